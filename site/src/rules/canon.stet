@@ -1,0 +1,116 @@
+// The canon is everything that has been entered. It may contradict itself, as a shared world does.
+import json { Json }
+import unicode
+import ./facts { Fact, FactId, PersonId, Reign, Statement }
+
+// Pronouns only choose words, such as "aunt" or "uncle". No question tests them.
+pub type Pronouns = she | he | they
+
+pub data Character { name: Text, pronouns: Pronouns = :they }
+
+pub type Refusal = blank_name | name_taken | unknown_character | unknown_fact | already_entered
+
+pub type Canon {
+  pub readonly title: Text,
+  pub readonly characters: Map<PersonId, Character> = Map(),
+  pub readonly facts: Map<FactId, Fact> = Map(),
+  next_id: Int = 1,
+}
+  // An id is never used twice, so a new fact can't inherit an old one's progress.
+  claim every id, _ in @facts { Int(id) < @next_id }
+  claim every id, _ in @characters { Int(id) < @next_id }
+  claim every _, fact in @facts { are_known(@characters, fact.statement) }
+
+Pronouns is Json
+Character is Json
+pub Canon is Json
+
+fn are_known(characters: Map<PersonId, Character>, statement: Statement) -> Bool {
+  if statement is :parent(parent, _) and not characters.has(parent) { return false }
+  characters.has(statement.subject())
+}
+
+pub fn Canon.new(title: Str) -> Canon { Canon { title } }
+
+pub fn Canon.retitle(edit self, title: Str) {
+  if unicode.trim(title).is_empty() { fail Refusal.blank_name }
+  @title = unicode.trim(title)
+}
+
+pub fn Canon.name(self, person: PersonId) -> Str { @characters[person].name }
+
+pub fn Canon.statement(self, id: FactId) -> Statement? { @facts.get(id)?.statement }
+
+pub fn Canon.find_character(self, name: Str) -> PersonId? {
+  wanted = unicode.name_key(name)
+  for id, character in @characters {
+    if unicode.name_key(character.name) == wanted { return id }
+  }
+
+  none
+}
+
+pub fn Canon.find_fact(self, statement: Statement) -> FactId? {
+  for id, fact in @facts {
+    if fact.statement == statement { return id }
+  }
+
+  none
+}
+
+pub fn Canon.reigns(self) -> List<Reign> {
+  @facts.filter_map((_, fact) => if fact.statement is :reigned(reign) { reign } else { none })
+}
+
+// Questions name their characters, so no two may share a name.
+fn Canon.checked(self, character: Character, owner: PersonId?) -> Character {
+  name = character.name.words().list().join(" ")
+  if unicode.trim(name).is_empty() { fail Refusal.blank_name }
+  if @find_character(name) is some(other) and owner != other { fail Refusal.name_taken }
+  Character { ..character, name: unicode.trim(name) }
+}
+
+pub fn Canon.add_character(edit self, character: Character) -> PersonId {
+  id = PersonId(@next_id)
+  @characters[id] = @checked(character, none)
+  @next_id += 1
+  id
+}
+
+pub fn Canon.change_character(edit self, id: PersonId, character: Character) {
+  if not @characters.has(id) { fail Refusal.unknown_character }
+  @characters[id] = @checked(character, id)
+}
+
+// The facts that mention the character go too.
+pub fn Canon.remove_character(edit self, person: PersonId) {
+  @facts.retain((_, fact) => not fact.statement.mentions(person))
+  @characters.retain((id, _) => id != person)
+}
+
+fn Canon.admit(self, statement: Statement, owner: FactId?) {
+  if not are_known(@characters, statement) { fail Refusal.unknown_character }
+  if @find_fact(statement) is some(other) and owner != other { fail Refusal.already_entered }
+}
+
+pub fn Canon.add_fact(edit self, fact: Fact) -> FactId {
+  claim if succeeds { not (old @facts).has(result) and @facts.get(result) == fact }
+  claim every id, other in old @facts { @facts.get(id) == other }
+
+  @admit(fact.statement, none)
+  id = FactId(@next_id)
+  @facts[id] = fact
+  @next_id += 1
+  id
+}
+
+pub fn Canon.replace_fact(edit self, id: FactId, fact: Fact) {
+  claim if fails { identical(self, old self) } else { @facts.get(id) == fact }
+  claim every other: FactId { other == id or @facts.get(other) == (old @facts).get(other) }
+
+  if not @facts.has(id) { fail Refusal.unknown_fact }
+  @admit(fact.statement, id)
+  @facts[id] = fact
+}
+
+pub fn Canon.remove_fact(edit self, id: FactId) { @facts.retain((other, _) => other != id) }

@@ -1,0 +1,29 @@
+// Short ways to write a canon in a test.
+import ./canon { Canon, Character }
+import ./facts { Fact, FactId, PersonId, Reign, Statement, Year }
+
+pub fn born(person: Int, year: Year) -> Statement { :born(PersonId(person), year) }
+
+pub fn died(person: Int, year: Year) -> Statement { :died(PersonId(person), year) }
+
+pub fn parent(elder: Int, child: Int) -> Statement { :parent(PersonId(elder), PersonId(child)) }
+
+pub fn reigned(ruler: Int, from: Year, until: Year?, realm: Str = "Orn") -> Statement {
+  :reigned(Reign { ruler: PersonId(ruler), realm, from, until })
+}
+
+const cast_size = 10
+
+// The id that `canon_of` gives to the statement at this position.
+pub fn fact_at(position: Int) -> FactId { FactId(cast_size + 1 + position) }
+
+// The characters are named P1 to P10. A statement that's repeated is entered once.
+pub fn canon_of(statements: [Statement]) -> Canon {
+  var canon = Canon("Test")
+  for number in 1..=cast_size { _ = canon.add_character(Character { name: "P{number}" }) }
+  for statement in statements {
+    if canon.find_fact(statement) is none { _ = canon.add_fact(Fact { statement }) }
+  }
+
+  canon
+}
