@@ -46,3 +46,12 @@ pub fn Statement.mentions(self, person: PersonId) -> Bool {
 pub fn Statement.people(self) -> List<PersonId> {
   if self is :parent(parent, child) { [parent, child] } else { [@subject()] }
 }
+
+// The latest year in which the subject can have been born, if the statement gives one.
+pub fn Statement.born_by(self) -> Year? {
+  match self {
+    :born(_, year) | :died(_, year) => year
+    :reigned(reign) => reign.from
+    :parent(_, _) => none
+  }
+}

@@ -27,3 +27,29 @@ pub fn canon_of(statements: [Statement]) -> Canon {
 
   canon
 }
+
+// Few people and few years, so that generated facts often meet.
+pub type Someone = Int where 1 <= it <= 5
+pub type Sometime = Int where 0 <= it <= 9
+
+pub type Sketch =
+  | birth(Someone, Sometime)
+  | death(Someone, Sometime)
+  | link(Someone, Someone)
+  | rule(Someone, Sometime, Sometime?, is_abroad: Bool)
+
+pub fn sketched(sketch: Sketch) -> Statement {
+  match sketch {
+    :birth(person, year) => born(person, year)
+    :death(person, year) => died(person, year)
+    :link(elder, child) => parent(elder, child)
+    :rule(ruler, from, until, is_abroad) => {
+      reigned(
+        ruler,
+        from,
+        until.map(year => Year(year)),
+        realm: if is_abroad { "Esk" } else { "Orn" },
+      )
+    }
+  }
+}

@@ -1,0 +1,50 @@
+// The canon's parents and children, indexed for walking up and down the tree.
+import ./canon { Canon }
+import ./facts { FactId, PersonId }
+
+pub data Link { id: FactId, parent: PersonId, child: PersonId }
+
+pub type Family {
+  pub readonly links: List<Link>,
+  by_child: Map<PersonId, List<Link>>,
+  by_parent: Map<PersonId, List<Link>>,
+}
+
+pub fn Family.new(links: [Link]) -> Family {
+  Family {
+    links,
+    by_child: links.group_by(link => link.child),
+    by_parent: links.group_by(link => link.parent),
+  }
+}
+
+pub fn links_in(canon: Canon) -> List<Link> {
+  canon.facts.filter_map((id, fact) => {
+    :parent(parent, child) = fact.statement else return none
+    Link { id, parent, child }
+  })
+}
+
+pub fn Family.to_parents(self, child: PersonId) -> List<Link> { @by_child.get(child) else [] }
+
+pub fn Family.to_children(self, parent: PersonId) -> List<Link> { @by_parent.get(parent) else [] }
+
+// The fewest links that lead down from `elder` to `heir`, in that order.
+pub fn Family.descent(self, elder: PersonId, heir: PersonId) -> List<Link>? {
+  var lines = Map<PersonId, List<Link>>.of_pairs([(heir, [])])
+  var next = 0
+  while next < lines.size and not lines.has(elder) {
+    for link in @to_parents(lines.key_at(next)) {
+      if not lines.has(link.parent) { lines[link.parent] = [link] + lines.value_at(next) }
+    }
+
+    next += 1
+  }
+
+  lines.get(elder)
+}
+
+// The same family without the links that would make someone their own ancestor.
+pub fn Family.without_loops(self) -> Family {
+  Family(@links.filter(link => @descent(link.child, link.parent) is none))
+}
