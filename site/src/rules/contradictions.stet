@@ -72,7 +72,13 @@ pub fn flaw_across(
   }
 }
 
+pub fn is_blamed(found: [Contradiction], id: FactId) -> Bool {
+  found.any(contradiction => contradiction.facts.has(id))
+}
+
 fn among_two(canon: Canon) -> List<Contradiction> {
+  claim blames_pairs(canon, result)
+
   var found = List<Contradiction>()
   for i, first in canon.facts {
     if flaw_of_one(first.statement) is some(flaw) { found.push(Contradiction { flaw, facts: [i] }) }
@@ -91,6 +97,8 @@ fn across_link(
   parent: PersonId,
   child: PersonId,
 ) -> List<Contradiction> {
+  claim blames_across(canon, link, parent, child, result)
+
   var found = List<Contradiction>()
   for i, first in canon.facts {
     if first.statement.subject() != parent and first.statement.subject() != child { continue }
@@ -104,6 +112,8 @@ fn across_link(
 }
 
 fn across_links(canon: Canon) -> List<Contradiction> {
+  claim blames_triples(canon, result)
+
   var found = List<Contradiction>()
   for link, fact in canon.facts {
     :parent(parent, child) = fact.statement else continue
@@ -121,5 +131,43 @@ fn along_lines(canon: Canon) -> List<Contradiction> {
 }
 
 pub fn contradictions_in(canon: Canon) -> List<Contradiction> {
+  claim blames_pairs(canon, result) and blames_triples(canon, result)
+
   among_two(canon) + across_links(canon) + along_lines(canon)
+}
+
+// Every fact that's flawed by itself, or together with another, is in a contradiction.
+pub spec fn blames_pairs(canon: Canon, found: [Contradiction]) -> Bool {
+  every i, first in canon.facts {
+    (flaw_of_one(first.statement) is none or is_blamed(found, i))
+      and every j, second in canon.facts {
+        flaw_of_two(first.statement, second.statement) is none
+          or (is_blamed(found, i) and is_blamed(found, j))
+      }
+  }
+}
+
+spec fn blames_across(
+  canon: Canon,
+  link: FactId,
+  parent: PersonId,
+  child: PersonId,
+  found: [Contradiction],
+) -> Bool {
+  every i, first in canon.facts {
+    every j, second in canon.facts {
+      if flaw_across(parent, child, first.statement, second.statement) is not none {
+        is_blamed(found, i) and is_blamed(found, link) and is_blamed(found, j)
+      }
+    }
+  }
+}
+
+// So is every parent link that clashes with two other facts, and so are those two.
+pub spec fn blames_triples(canon: Canon, found: [Contradiction]) -> Bool {
+  every link, fact in canon.facts {
+    if fact.statement is :parent(parent, child) and parent != child {
+      blames_across(canon, link, parent, child, found)
+    }
+  }
 }
