@@ -1,0 +1,60 @@
+// What can be asked, and what can be answered.
+import json { Json }
+import ./facts { FactId, PersonId, Statement, Year }
+
+// How a question's facts are put together.
+pub type Kind = recall | kinship(up: Int) | ruler | age | elder | alive | successor
+
+// A question is known by the chain of facts that it rests on, so what it depends on is never in
+// doubt. Its words and its answer come from those facts.
+pub data Question { kind: Kind, facts: List<FactId> }
+
+Kind is Json
+Question is Json
+
+pub type Event = birth(PersonId) | death(PersonId)
+
+// One person is `up` generations below an ancestor, and the other is `down` generations below.
+// So 1 and 1 are siblings, and with 0 and 1 the first is a parent of the second.
+pub data Kinship { up: Int, down: Int }
+
+pub type Life = unborn | living | dead
+
+pub type Ask =
+  | year_of(Event)
+  | parent_of(PersonId)
+  | reign_of(PersonId, realm: Text)
+  | relation(PersonId, to: PersonId)
+  | ruler_at(Event, realm: Text)
+  | age_at_death(PersonId)
+  | age_at_crowning(PersonId, realm: Text)
+  | elder_of(PersonId, PersonId)
+  | alive_at(PersonId, Event)
+  | successor_of(PersonId, realm: Text)
+
+pub type Answer =
+  | year(Int)
+  | span(from: Int, until: Int?)
+  | person(PersonId)
+  | kin(Kinship)
+  | age(Int)
+  | same_year
+  | life(Life)
+
+pub data Finding { ask: Ask, answer: Answer }
+
+pub fn recall_of(id: FactId) -> Question { Question { kind: :recall, facts: [id] } }
+
+pub fn Event.person(self) -> PersonId {
+  match self {
+    :birth(person) | :death(person) => person
+  }
+}
+
+pub fn dated_event(statement: Statement) -> (Event, Year)? {
+  match statement {
+    :born(person, year) => (Event.birth(person), year)
+    :died(person, year) => (Event.death(person), year)
+    else => none
+  }
+}
