@@ -4,9 +4,12 @@ import ./contradictions {
   Contradiction, blames_pairs, blames_triples, contradictions_in, is_blamed,
 }
 import ./facts { FactId, Statement }
+import ./family { Family, links_in }
 
 pub type Evidence {
   pub readonly canon: Canon,
+  // This has every link that was entered, including those that are contradicted.
+  pub readonly family: Family,
   pub readonly contradictions: List<Contradiction>,
   pub readonly sound: Map<FactId, Statement>,
 }
@@ -27,7 +30,7 @@ pub fn Evidence.new(canon: Canon) -> Evidence {
     if not is_blamed(contradictions, id) { sound[id] = fact.statement }
   }
 
-  Evidence { canon, contradictions, sound }
+  Evidence { canon, family: Family(links_in(canon)), contradictions, sound }
 }
 
 // These say what mustn't happen without using the rules in contradictions.stet.

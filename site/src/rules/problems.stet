@@ -1,0 +1,133 @@
+// Turns facts into questions. The search proposes chains freely, and only `pose` can admit one.
+import ./contradictions { is_blamed }
+import ./deduce { deduce, follows }
+import ./evidence { Evidence }
+import ./facts { FactId, PersonId, Reign, Statement }
+import ./kin { Route, routes_through }
+import ./questions { Finding, Kind, Question, dated_event, recall_of }
+
+// Two dates are only worth comparing if they're close enough to confuse.
+const near_years = 12
+
+// A question, with the statements that it rests on and the answer that they give.
+pub type Problem {
+  pub readonly question: Question,
+  pub readonly chain: List<Statement>,
+  pub readonly finding: Finding,
+}
+  claim follows(@finding, @chain)
+
+// Each link of the chain is a fact that the canon has now, and that nothing contradicts.
+pub spec fn rests_on(problem: Problem, evidence: Evidence) -> Bool {
+  problem.chain.size == problem.question.facts.size and every i, id in problem.question.facts {
+    evidence.canon.statement(id) == problem.chain[i] and not is_blamed(evidence.contradictions, id)
+  }
+}
+
+pub fn pose(evidence: Evidence, question: Question) -> Problem? {
+  claim if result is some(problem) { problem.question == question and rests_on(problem, evidence) }
+
+  if not question.facts.all(id => evidence.sound.has(id)) { return none }
+  chain = question.facts.map(id => evidence.sound[id])
+  Problem { question, chain, finding: try deduce(question.kind, chain) }
+}
+
+// Every question that's worth asking and that rests on this fact.
+pub fn problems_using(evidence: Evidence, id: FactId) -> List<Problem> {
+  claim every problem in result {
+    problem.question.facts.has(id) and rests_on(problem, evidence)
+  }
+
+  var problems = List<Problem>()
+  for question in proposals(evidence, id) {
+    problem = pose(evidence, question) else continue
+    if question.facts.has(id) and is_clear(evidence, problem) { problems.push(problem) }
+  }
+
+  problems
+}
+
+fn proposals(evidence: Evidence, id: FactId) -> List<Question> {
+  statement = evidence.sound.get(id) else return []
+  derived = if statement is :parent(_, child) {
+    routes_through(evidence.family, id, child).map(kinship_question)
+  } else {
+    date_questions(evidence, id, statement)
+  }
+
+  [recall_of(id)] + derived
+}
+
+// A pair is always asked about the same way round, so that it's one question with one record. The
+// ids choose the way, which mixes aunts with nieces.
+fn kinship_question(route: Route) -> Question {
+  (a, b) = (Int(route.people[0]), Int(route.end()))
+  chosen = if (a < b) == (a % 2 == b % 2) { route } else { route.reversed() }
+  Question { kind: :kinship(chosen.up), facts: chosen.links }
+}
+
+fn date_questions(evidence: Evidence, id: FactId, statement: Statement) -> List<Question> {
+  var questions = List<Question>()
+  for other_id, other in evidence.sound {
+    if other_id == id or other is :parent(_, _) { continue }
+    var kinds: List<Kind> = [:ruler, :age, :successor]
+    if are_near(statement, other) {
+      kinds.push(:alive)
+      questions.push(Question { kind: :elder, facts: [id, other_id].sorted() })
+    }
+
+    for kind in kinds {
+      questions.push(Question { kind, facts: [id, other_id] })
+      questions.push(Question { kind, facts: [other_id, id] })
+    }
+  }
+
+  questions + lifetime_questions(evidence, id)
+}
+
+// Asks whether someone was alive for an event that's near one end of their life.
+fn lifetime_questions(evidence: Evidence, id: FactId) -> List<Question> {
+  sound = evidence.sound
+  var births = Map<PersonId, FactId>()
+  for birth, statement in sound {
+    if statement is :born(person, _) { births[person] = birth }
+  }
+
+  var questions = List<Question>()
+  for death, statement in sound {
+    :died(person, _) = statement else continue
+    birth = births.get(person) else continue
+    events: List<FactId> = if id == birth or id == death { sound.keys() } else { [id] }
+    for event in events {
+      if are_near(sound[event], sound[birth]) or are_near(sound[event], statement) {
+        questions.push(Question { kind: :alive, facts: [birth, death, event] })
+      }
+    }
+  }
+
+  questions
+}
+
+fn are_near(a: Statement, b: Statement) -> Bool {
+  (some((_, first)), some((_, second))) = (dated_event(a), dated_event(b)) else return false
+  (Int(first) - second).abs() <= near_years
+}
+
+// "When she took the throne" is unclear of someone who took it twice, and "who took it next" is
+// unclear of a year in which two did. A contradicted reign counts, since it may turn out true.
+fn is_clear(evidence: Evidence, problem: Problem) -> Bool {
+  match (problem.question.kind, problem.chain[..]) {
+    (:age, [_, :reigned(reign)]) => is_only_reign(evidence, reign)
+    (:successor, [:reigned(before), :reigned(after)]) => {
+      reigns = evidence.canon.reigns()
+      rivals = reigns.count(other => other.realm == after.realm and other.from == after.from)
+      rivals == 1 and is_only_reign(evidence, before)
+    }
+    else => true
+  }
+}
+
+fn is_only_reign(evidence: Evidence, reign: Reign) -> Bool {
+  evidence.canon.reigns().count(other => other.ruler == reign.ruler and other.realm == reign.realm)
+    == 1
+}
