@@ -58,6 +58,10 @@ pub fn Canon.find_fact(self, statement: Statement) -> FactId? {
   none
 }
 
+pub fn Canon.facts_about(self, person: PersonId) -> List<FactId> {
+  @facts.filter_map((id, fact) => if fact.statement.mentions(person) { id } else { none })
+}
+
 pub fn Canon.reigns(self) -> List<Reign> {
   @facts.filter_map((_, fact) => if fact.statement is :reigned(reign) { reign } else { none })
 }

@@ -1,6 +1,9 @@
 // Short ways to write a canon in a test.
 import ./canon { Canon, Character }
+import ./evidence { Evidence }
 import ./facts { Fact, FactId, PersonId, Reign, Statement, Year }
+import ./problems { Problem, pose }
+import ./questions { Kind, Question }
 
 pub fn born(person: Int, year: Year) -> Statement { :born(PersonId(person), year) }
 
@@ -52,4 +55,12 @@ pub fn sketched(sketch: Sketch) -> Statement {
       )
     }
   }
+}
+
+pub const start = Moment.checked_from_ms(1_800_000_000_000) else panic("that's in range")
+
+// The problem that rests on the statements at these positions.
+pub fn problem_in(canon: Canon, kind: Kind, positions: [Int]) -> Problem {
+  question = Question { kind, facts: positions.map(fact_at) }
+  pose(Evidence(canon), question) else panic("those facts give no question")
 }

@@ -1,0 +1,132 @@
+// An editor's notebook is the canon and their progress on it. The two only change together, here,
+// so no edit can leave progress standing on a fact that has changed.
+import json { Json }
+import ./canon { Canon, Character }
+import ./facts { Fact, FactId, PersonId }
+import ./memory { Memory, Standing, after_right_answer, standing }
+import ./problems { Problem }
+import ./questions { Question }
+
+pub type Notebook {
+  pub readonly canon: Canon,
+  pub readonly facts: Map<FactId, Memory> = Map(),
+  pub readonly questions: Map<Question, Memory> = Map(),
+}
+
+pub Notebook is Json
+
+pub fn Notebook.new(canon: Canon) -> Notebook { Notebook { canon } }
+
+pub fn Notebook.standing(self, id: FactId, now: Moment) -> Standing {
+  standing(@facts.get(id), now)
+}
+
+// The questions that have been answered, and that a change to this fact would reset.
+pub fn Notebook.practised_on(self, id: FactId) -> Int {
+  @questions.count((question, _) => question.facts.has(id))
+}
+
+spec fn same_progress(before: Notebook, after: Notebook) -> Bool {
+  identical(after.facts, before.facts) and identical(after.questions, before.questions)
+}
+
+// Nothing has changed for any other fact, or for any question that doesn't rest on this one.
+spec fn only_touches(id: FactId, before: Notebook, after: Notebook) -> Bool {
+  (every other: FactId {
+    other == id or after.facts.get(other) == before.facts.get(other)
+  })
+    and every question: Question {
+      question.facts.has(id) or after.questions.get(question) == before.questions.get(question)
+    }
+}
+
+pub fn Notebook.revise(edit self, id: FactId, fact: Fact) {
+  spec is_changed = succeeds and (old @canon).statement(id) != fact.statement
+  claim only_touches(id, old self, self)
+  claim if succeeds { @canon.facts.get(id) == fact }
+
+  // A refused edit resets nothing, and nor does one that only changes the source.
+  claim if not is_changed { same_progress(old self, self) }
+
+  // Otherwise the fact comes up for review, with each question on it that had been answered.
+  claim if is_changed {
+    @facts.get(id) == :revised(2) and every question, _ in old @questions {
+      if question.facts.has(id) { @questions.get(question) == :revised(1) }
+    }
+  }
+
+  before = @canon.statement(id)
+  @canon.replace_fact(id, fact)
+  if before == fact.statement { return }
+
+  @facts[id] = :revised(2)
+  for question in @questions.keys() {
+    if question.facts.has(id) { @questions[question] = :revised(1) }
+  }
+}
+
+pub fn Notebook.add_fact(edit self, fact: Fact) -> FactId {
+  claim same_progress(old self, self)
+
+  @canon.add_fact(fact)
+}
+
+pub fn Notebook.strike(edit self, id: FactId) {
+  claim only_touches(id, old self, self)
+  claim not @canon.facts.has(id) and not @facts.has(id)
+  claim every question, _ in @questions { not question.facts.has(id) }
+
+  @canon.remove_fact(id)
+  @facts.retain((other, _) => other != id)
+  @questions.retain((question, _) => not question.facts.has(id))
+}
+
+pub fn Notebook.retitle(edit self, title: Str) {
+  claim same_progress(old self, self)
+
+  @canon.retitle(title)
+}
+
+pub fn Notebook.add_character(edit self, character: Character) -> PersonId {
+  claim same_progress(old self, self)
+
+  @canon.add_character(character)
+}
+
+pub fn Notebook.change_character(edit self, id: PersonId, character: Character) {
+  claim same_progress(old self, self)
+
+  @canon.change_character(id, character)
+}
+
+pub fn Notebook.remove_character(edit self, person: PersonId) {
+  for id in @canon.facts_about(person) { @strike(id) }
+  @canon.remove_character(person)
+}
+
+fn Notebook.is_current(self, problem: Problem) -> Bool {
+  ids = problem.question.facts
+  ids.map(id => @canon.statement(id)) == problem.chain.map(statement => some(statement))
+}
+
+// Another tab may have revised a fact since the problem was posed. Then the answer doesn't count.
+pub fn Notebook.record(edit self, problem: Problem, is_right: Bool, now: Moment) {
+  claim identical(@canon, old @canon)
+  claim if not (old self).is_current(problem) { same_progress(old self, self) }
+  claim every id: FactId {
+    problem.question.facts.has(id) or @facts.get(id) == (old @facts).get(id)
+  }
+
+  // A miss doesn't say which of its facts was forgotten. Only a miss on the bare fact does.
+  claim if not is_right and problem.question.kind != :recall { identical(@facts, old @facts) }
+
+  if not @is_current(problem) { return }
+  question = problem.question
+  if is_right {
+    @questions[question] = after_right_answer(@questions.get(question), now)
+    for id in question.facts { @facts[id] = after_right_answer(@facts.get(id), now) }
+  } else {
+    @questions[question] = :weak(1)
+    if question.kind == :recall { @facts[question.facts[0]] = :weak(2) }
+  }
+}
