@@ -62,6 +62,16 @@ pub fn Canon.facts_about(self, person: PersonId) -> List<FactId> {
   @facts.filter_map((id, fact) => if fact.statement.mentions(person) { id } else { none })
 }
 
+// The first year of birth that was entered for each character who has one.
+pub fn Canon.birth_years(self) -> Map<PersonId, Int> {
+  var years = Map<PersonId, Int>()
+  for _, fact in @facts {
+    if fact.statement is :born(person, year) and not years.has(person) { years[person] = year }
+  }
+
+  years
+}
+
 pub fn Canon.reigns(self) -> List<Reign> {
   @facts.filter_map((_, fact) => if fact.statement is :reigned(reign) { reign } else { none })
 }

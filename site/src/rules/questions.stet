@@ -40,10 +40,17 @@ pub type Answer =
   | age(Int)
   | same_year
   | life(Life)
+  // This fills out the choices in a small world. It's never the right one.
+  | unrecorded
 
 pub data Finding { ask: Ask, answer: Answer }
 
 pub fn recall_of(id: FactId) -> Question { Question { kind: :recall, facts: [id] } }
+
+// Cousins have the same name for each other, whichever of them is further from the ancestor.
+pub fn Kinship.as_named(self) -> Kinship {
+  if @up > @down >= 2 { Kinship { up: @down, down: @up } } else { self }
+}
 
 pub fn Event.person(self) -> PersonId {
   match self {

@@ -1,0 +1,66 @@
+// A card is a problem with answers to choose from. No choice that's marked wrong could be defended
+// from the canon, as a child's other parent could.
+import random { Rng }
+import ./decoys { decoys }
+import ./evidence { Evidence }
+import ./kin { routes_from }
+import ./problems { Problem, problems_using }
+import ./questions { Answer, Ask }
+
+const max_choices = 4
+
+pub type Card { pub readonly problem: Problem, pub readonly choices: List<Answer> }
+  claim @choices.count(choice => choice == @problem.finding.answer) == 1
+
+pub fn deal(evidence: Evidence, problem: Problem, edit rng: Rng) -> Card {
+  claim result.problem == problem
+
+  truth = problem.finding.answer
+  defensible = defensible_answers(evidence, problem.finding.ask)
+  tempting = decoys(evidence.canon, problem.finding, edit rng)
+  wrong = tempting.filter(decoy => decoy != truth and not defensible.has(decoy))
+
+  var choices = wrong.first_items(max_choices - 1) + [truth]
+  choices.sort_by(choice => place(choice))
+  Card { problem, choices }
+}
+
+// Choices are in their natural order, which says nothing about which is right.
+fn place(answer: Answer) -> (Int, Int) {
+  match answer {
+    :year(number) | :age(number) => (number, 0)
+    :span(from, until) => (from, until else 0)
+    :person(person) => (0, Int(person))
+    :kin(kinship) => (kinship.up - kinship.down, kinship.up)
+    :life(life) => (0, Int(life))
+    :same_year | :unrecorded => (1, 0)
+  }
+}
+
+// Most questions have one true answer, but these may have several. Contradicted facts count here,
+// since they may turn out true.
+fn defensible_answers(evidence: Evidence, ask: Ask) -> List<Answer> {
+  match ask {
+    :parent_of(child) => evidence.family.to_parents(child).map(link => Answer.person(link.parent))
+    :reign_of(ruler, realm) => {
+      reigns = evidence.canon.reigns().filter(it => it.ruler == ruler and it.realm == realm)
+      reigns.map(reign => Answer.span(reign.from, reign.until.map(year => Int(year))))
+    }
+    :relation(a, b) => {
+      routes = routes_from(evidence.family, a).filter(route => route.end() == b)
+      routes.map(route => Answer.kin(route.kinship().as_named()))
+    }
+    else => []
+  }
+}
+
+pub fn Card.is_right(self, choice: Answer?) -> Bool { choice == @problem.finding.answer }
+
+// Whether the card could still be dealt, now that the canon may have changed.
+pub fn Card.still_stands(self, evidence: Evidence) -> Bool {
+  defensible = defensible_answers(evidence, @problem.finding.ask)
+  problems_using(evidence, @problem.question.facts[0]).has(@problem) and @choices.all(choice => {
+    is_gone = choice is :person(person) and not evidence.canon.characters.has(person)
+    @is_right(choice) or not (is_gone or defensible.has(choice))
+  })
+}

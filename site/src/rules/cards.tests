@@ -1,0 +1,81 @@
+import random
+import ./canon { Canon, Character }
+import ./facts { Fact, PersonId }
+import ./helpers { Sketch, born, canon_of, died, fact_at, parent, problem_in, sketched }
+import ./questions { Kind, Kinship, recall_of }
+
+fn card_in(canon: Canon, kind: Kind, positions: [Int], seed: Int = 1) -> Card {
+  var rng = random.new(seed)
+  deal(Evidence(canon), problem_in(canon, kind, positions), edit rng)
+}
+
+test "a child's other parent is never a wrong answer" {
+  card = card_in(canon_of([parent(1, 3), parent(2, 3)]), :recall, [0], seed: each(0..30))
+  expect card.choices.size == 4 and card.choices.has(:person(PersonId(1)))
+  expect not card.choices.has(:person(PersonId(2))) and not card.choices.has(:person(PersonId(3)))
+}
+
+test "siblings who are also cousins aren't marked wrong for saying so" {
+  world = [parent(6, 4), parent(6, 5), parent(1, 2), parent(1, 3), parent(2, 4), parent(3, 5)]
+  card = card_in(canon_of(world), :kinship(1), [0, 1], seed: each(0..30))
+  expect card.choices.size == 4 and not card.choices.has(:kin(Kinship { up: 2, down: 2 }))
+}
+
+test "the right year may be in any place" {
+  places = Set.of(List.filled_by(40, seed => {
+    card_in(canon_of([born(1, 300)]), :recall, [0], seed: seed).choices.find(:year(300)) else -1
+  }))
+
+  expect places == Set.of([0, 1, 2, 3])
+}
+
+test "no age on offer is negative, or within a year of the right one" {
+  card = card_in(canon_of([born(1, 10), died(1, 15)]), :age, [0, 1], seed: each(0..30))
+  expect card.choices.all(choice => choice is :age(age) and age >= 0 and (age - 5).abs() != 1)
+}
+
+test "a world of two people still offers a choice" {
+  var canon = Canon("Two"), rng = random.new(1)
+  mother = canon.add_character(Character { name: "Maud" })
+  son = canon.add_character(Character { name: "Edric" })
+  link = canon.add_fact(Fact { statement: :parent(mother, son) })
+  evidence = Evidence(canon)
+  problem = problems_using(evidence, link).first_where(it => it.question == recall_of(link))
+  card = deal(evidence, problem else panic("a link can be recalled"), edit rng)
+  expect card.choices == [:person(mother), :unrecorded]
+}
+
+test "a card stands until an edit touches its facts or its choices" {
+  canon = canon_of([parent(1, 3), born(4, 10)])
+  card = card_in(canon, :recall, [0])
+  decoy = card.choices.first_where(choice => not card.is_right(choice))
+  some(:person(other)) = decoy else panic("the decoys are people")
+  var unrelated = canon, struck = canon, now_true = canon, gone = canon
+  unrelated.remove_fact(fact_at(1))
+  struck.remove_fact(fact_at(0))
+  _ = now_true.add_fact(Fact { statement: :parent(other, PersonId(3)) })
+  gone.remove_character(other)
+  stands = [unrelated, struck, now_true, gone].map(it => card.still_stands(Evidence(it)))
+  expect stands == [true, false, false, false]
+}
+
+test "no wrong choice is the answer to the same question by another chain" (
+  sketches: List<Sketch>,
+  seed: u8,
+) {
+  evidence = Evidence(canon_of(sketches.first_items(10).map(sketched)))
+  problems = evidence.sound.keys().flat_map(id => problems_using(evidence, id))
+  var rng = random.new(seed)
+  for problem in problems {
+    card = deal(evidence, problem, edit rng)
+    expect card.choices.size >= 2 and Set.of(card.choices).size == card.choices.size
+    expect card.still_stands(evidence)
+    for other in problems {
+      if other.finding.ask != problem.finding.ask or card.is_right(other.finding.answer) {
+        continue
+      }
+
+      expect not card.choices.has(other.finding.answer)
+    }
+  }
+}
