@@ -1,0 +1,116 @@
+// Chooses what to ask next. It picks the fact that most needs work, and then a question on it.
+import random { Rng }
+import ./evidence { Evidence }
+import ./facts { FactId }
+import ./memory { Standing, standing }
+import ./notebook { Notebook }
+import ./problems { Problem, problems_using, rests_on }
+import ./questions { Kind }
+
+// Why a question was chosen.
+pub type Reason = weak | revised | missed | due | unseen | practice
+
+pub data Pick { problem: Problem, reason: Reason }
+
+// `asked` is what this round has asked, and `traced` has the facts that it has found to be weak.
+pub data Situation {
+  evidence: read Evidence,
+  notebook: read Notebook,
+  now: Moment,
+  asked: List<Problem> = [],
+  traced: List<FactId> = [],
+}
+
+pub fn Situation.is_fresh(self, problem: Problem) -> Bool {
+  not @asked.any(other => other.finding.ask == problem.finding.ask)
+}
+
+fn Situation.fresh_problems(self, id: FactId) -> List<Problem> {
+  claim every problem in result { problem.question.facts.has(id) and @may_ask(problem) }
+
+  problems_using(@evidence, id).filter(problem => @is_fresh(problem))
+}
+
+pub spec fn Situation.may_ask(self, problem: Problem) -> Bool {
+  rests_on(problem, @evidence) and @is_fresh(problem)
+}
+
+fn Situation.needs_work(self, id: FactId) -> Bool {
+  @notebook.standing(id, @now) is :weak | :revised
+}
+
+fn Situation.facts_that_are(self, wanted: Standing) -> List<FactId> {
+  @evidence.sound.keys().filter(id => @notebook.standing(id, @now) == wanted)
+}
+
+pub fn Situation.pick(self, edit rng: Rng) -> Pick? {
+  claim if result is some(pick) { @may_ask(pick.problem) }
+
+  // While a weak or revised fact has a question that hasn't been asked, such a fact comes first.
+  claim every id, _ in @evidence.sound {
+    if @needs_work(id) and not @fresh_problems(id).is_empty() {
+      result is some(pick) and any used in pick.problem.question.facts { @needs_work(used) }
+    }
+  }
+
+  just_traced = @traced.filter(id => @notebook.standing(id, @now) == :weak)
+  @pick_on(just_traced, :weak, edit rng)
+    else @pick_on(@facts_that_are(:revised), :revised, edit rng)
+    else @pick_on(@facts_that_are(:weak), :weak, edit rng)
+    else @pick_again(:revised, :revised)
+    else @pick_again(:weak, :missed)
+    else @pick_on(@facts_that_are(:due), :due, edit rng)
+    else @pick_on(@facts_that_are(:unseen), :unseen, edit rng)
+    else @pick_on(@facts_that_are(:held), :practice, edit rng)
+}
+
+// A question on one of these facts.
+fn Situation.pick_on(self, take ids: List<FactId>, reason: Reason, edit rng: Rng) -> Pick? {
+  claim if result is some(pick) {
+    @may_ask(pick.problem) and any id in old ids { pick.problem.question.facts.has(id) }
+  } else {
+    every id in old ids { @fresh_problems(id).is_empty() }
+  }
+
+  rng.shuffle(edit ids)
+  for id in ids {
+    var problems = @fresh_problems(id)
+    rng.shuffle(edit problems)
+    length = rng.between(2, 4)
+    best = problems.min_by(problem => @preference(problem, id, length)) else continue
+    return Pick { problem: best, reason }
+  }
+
+  none
+}
+
+// Lower is better. A fact that has just been revised is asked bare, so that the change is seen.
+// After that come questions that aren't yet known, of a kind that this round has had least of.
+fn Situation.preference(self, problem: Problem, id: FactId, length: Int) -> (Int, Int, Int) {
+  kind = problem.question.kind
+  urgency = match standing(@notebook.questions.get(problem.question), @now) {
+    _ if kind == :recall => if @notebook.facts.get(id) == :revised(2) { 0 } else { 3 }
+    :revised => 1
+    :weak | :due | :unseen => 2
+    :held => 3
+  }
+
+  repeats = @asked.count(other => are_alike(other.question.kind, kind))
+  (urgency, repeats, (problem.chain.size - length).abs())
+}
+
+fn are_alike(a: Kind, b: Kind) -> Bool { a == b or (a is :kinship(_) and b is :kinship(_)) }
+
+// A question that was reset or missed, if the canon still gives it.
+fn Situation.pick_again(self, wanted: Standing, reason: Reason) -> Pick? {
+  claim if result is some(pick) { @may_ask(pick.problem) }
+
+  for question, memory in @notebook.questions {
+    if standing(memory, @now) != wanted { continue }
+    problems = @fresh_problems(question.facts.first() else continue)
+    problem = problems.first_where(it => it.question == question) else continue
+    return Pick { problem, reason }
+  }
+
+  none
+}

@@ -1,0 +1,62 @@
+import random
+import ./facts { Fact }
+import ./helpers { born, canon_of, died, fact_at, parent, problem_in, reigned, start }
+
+const world = canon_of([born(1, 15), died(1, 60), reigned(2, 10, 30), born(3, 20), parent(4, 5)])
+
+// Answers every pick rightly, until the questions run out.
+fn picks(take notebook: Notebook, seed: Int, now: Moment = start) -> List<Pick> {
+  evidence = Evidence(notebook.canon)
+  var rng = random.new(seed), made = List<Pick>()
+  loop {
+    asked = made.map(pick => pick.problem)
+    pick = Situation { evidence, notebook, now, asked }.pick(edit rng) else return made
+    notebook.record(pick.problem, true, now)
+    made.push(pick)
+  }
+}
+
+fn all_held() -> Notebook {
+  var notebook = Notebook(world)
+  for position in 0..5 {
+    notebook.record(problem_in(world, :recall, [position]), true, start)
+  }
+
+  notebook
+}
+
+test "an empty canon has nothing to ask" { expect picks(Notebook(canon_of([])), 1) == [] }
+
+test "every fact is met before any is merely practised" {
+  made = picks(Notebook(world), each(0..10))
+  first_meetings = made.filter(pick => pick.reason == :unseen)
+  expect made.starts_with(first_meetings)
+  expect Set.of(first_meetings.flat_map(pick => pick.problem.question.facts)).size == 5
+}
+
+test "a weak fact is reused in two different questions, and not asked bare" {
+  var notebook = all_held()
+  notebook.record(problem_in(world, :recall, [0]), false, start)
+  made = picks(notebook, each(0..10))
+  expect made[..2].all(pick => pick.reason == :weak and pick.problem.question.facts.has(fact_at(0)))
+  expect made[..2].all(pick => pick.problem.question.kind != :recall)
+  expect made[0].problem.question.kind != made[1].problem.question.kind
+  expect made[2].reason == :missed
+}
+
+test "a revised fact is asked bare, and then come the questions that it reset" {
+  var notebook = all_held()
+  reset = [problem_in(world, :age, [0, 1]), problem_in(world, :ruler, [0, 2])]
+  for problem in reset { notebook.record(problem, true, start) }
+  notebook.revise(fact_at(0), Fact { statement: born(1, 16) })
+  made = picks(notebook, each(0..10))
+  expect made[..4].map(pick => pick.reason) == [:revised, :revised, :revised, :practice]
+  expect made[0].problem.finding.answer == :year(16)
+  expect Set.of(made[1..3].map(pick => pick.problem.question))
+    == Set.of(reset.map(it => it.question))
+}
+
+test "facts come due the next day" {
+  expect picks(all_held(), 1, now: start + 23h)[0].reason == :practice
+  expect picks(all_held(), 1, now: start + 24h)[0].reason == :due
+}
