@@ -1,0 +1,77 @@
+// One question from start to finish. After a miss, each supporting fact is asked by itself.
+import random { Rng }
+import ./cards { Card, deal }
+import ./evidence { Evidence }
+import ./facts { FactId }
+import ./problems { pose, rests_on }
+import ./questions { Answer, Question, recall_of }
+import ./schedule { Pick, Reason }
+
+// The choice is none for "I don't know".
+pub data Reply { card: Card, choice: Answer? }
+
+pub fn Reply.is_right(self) -> Bool { @card.is_right(@choice) }
+
+pub type Attempt {
+  pub readonly reason: Reason,
+  pub readonly card: Card,
+  // A card for each supporting fact. A question that is one bare fact has none.
+  pub readonly probes: List<Card>,
+  // The reply to the question, and then those to the probes.
+  pub readonly replies: List<Reply> = [],
+}
+
+pub fn Attempt.new(evidence: Evidence, pick: Pick, edit rng: Rng) -> Attempt {
+  proved require rests_on(pick.problem, evidence)
+  spec question = pick.problem.question
+  claim result.card.problem == pick.problem
+  claim question.kind == :recall or every id in question.facts {
+    any probe in result.probes { probe.problem.question == recall_of(id) }
+  }
+
+  var probes = List<Card>()
+  if pick.problem.question.kind != :recall {
+    for id in probing_order(pick.problem.question) {
+      bare = pose(evidence, recall_of(id)) else panic("a sound fact can always be recalled")
+      probes.push(deal(evidence, bare, edit rng))
+    }
+  }
+
+  Attempt { reason: pick.reason, card: deal(evidence, pick.problem, edit rng), probes }
+}
+
+// Each branch of a family is asked from the bottom up, so no probe names the answer to a later one
+// on that branch.
+fn probing_order(question: Question) -> List<FactId> {
+  claim every id in question.facts { result.has(id) }
+
+  :kinship(up) = question.kind else return question.facts
+  question.facts[..up] + question.facts[up..].reversed()
+}
+
+// The card that's waiting for a reply, or none once the attempt is over.
+pub fn Attempt.waiting(self) -> Card? {
+  first = @replies.first() else return @card
+  if first.is_right() { none } else { @probes.get(@replies.size - 1) }
+}
+
+pub fn Attempt.reply(edit self, choice: Answer?) -> Reply? {
+  reply = Reply { card: try @waiting(), choice }
+  @replies.push(reply)
+  reply
+}
+
+pub fn Attempt.is_right(self) -> Bool { @replies.first()?.is_right() else false }
+
+// The reply that was given when this fact was asked by itself.
+pub fn Attempt.reply_on(self, id: FactId) -> Reply? {
+  @replies.first_where(reply => reply.card.problem.question == recall_of(id))
+}
+
+pub fn Attempt.forgotten(self) -> List<FactId> {
+  @card.problem.question.facts.filter(id => @reply_on(id) is some(reply) and not reply.is_right())
+}
+
+pub fn Attempt.still_stands(self, evidence: Evidence) -> Bool {
+  @card.still_stands(evidence) and @probes.all(probe => probe.still_stands(evidence))
+}

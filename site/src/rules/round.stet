@@ -1,0 +1,54 @@
+// A round of the drill: up to ten questions, each chosen in the light of those before it.
+import random
+import ./attempt { Attempt, Reply }
+import ./evidence { Evidence }
+import ./facts { FactId }
+import ./notebook { Notebook }
+import ./problems { rests_on }
+import ./questions { Answer }
+import ./schedule { Situation }
+
+pub const round_length = 10
+
+pub type Round {
+  // This is none once the round is over.
+  pub readonly current: Attempt? = none,
+  pub readonly finished: List<Attempt> = [],
+  rng: random.Rng,
+}
+
+pub fn Round.new(evidence: Evidence, notebook: Notebook, now: Moment, seed: Int) -> Round {
+  var round = Round { rng: random.new(seed) }
+  round.go_on(evidence, notebook, now)
+  round
+}
+
+pub fn Round.reply(edit self, choice: Answer?) -> Reply? {
+  if edit @current is some(attempt) { attempt.reply(choice) } else { none }
+}
+
+// Moves to the next question. If the current one was never answered, it doesn't count.
+pub fn Round.go_on(edit self, evidence: Evidence, notebook: Notebook, now: Moment) {
+  claim if @current is some(attempt) { rests_on(attempt.card.problem, evidence) }
+
+  if @current.take() is some(attempt) and not attempt.replies.is_empty() { @finished.push(attempt) }
+  if @finished.size >= round_length { return }
+
+  situation = Situation {
+    evidence,
+    notebook,
+    now,
+    asked: @finished.flat_map(done => done.replies.map(reply => reply.card.problem)),
+    traced: @forgotten(),
+  }
+
+  pick = situation.pick(edit @rng) else return
+  @current = Attempt(evidence, pick, edit @rng)
+}
+
+// The facts that this round's misses were traced to, each listed once.
+pub fn Round.forgotten(self) -> List<FactId> {
+  Set.of(@finished.flat_map(attempt => attempt.forgotten())).keys()
+}
+
+pub fn Round.score(self) -> Int { @finished.count(attempt => attempt.is_right()) }

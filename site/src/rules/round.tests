@@ -1,0 +1,44 @@
+import ./helpers { Sketch, born, canon_of, died, fact_at, parent, reigned, sketched, start }
+
+// Plays a round as an editor who knows everything but the forgotten facts.
+fn play(edit notebook: Notebook, forgotten: [FactId], seed: Int) -> Round {
+  evidence = Evidence(notebook.canon)
+  var round = Round(evidence, notebook, start, seed)
+  while round.current is some(attempt) {
+    if attempt.waiting() is some(card) {
+      is_known = not card.problem.question.facts.any(id => forgotten.has(id))
+      reply = round.reply(if is_known { card.problem.finding.answer } else { none })
+      notebook.record(card.problem, reply?.is_right() else false, start)
+    } else {
+      round.go_on(evidence, notebook, start)
+    }
+  }
+
+  round
+}
+
+test "the one forgotten fact is found, and the next question reuses it" {
+  world = [born(1, 15), died(1, 60), reigned(2, 10, 30), born(3, 20), parent(2, 1), parent(2, 3)]
+  var notebook = Notebook(canon_of(world))
+  round = play(edit notebook, [fact_at(0)], each(0..20))
+  expect round.forgotten() == [fact_at(0)]
+  expect notebook.facts.filter((_, memory) => memory is :weak(_)).keys() == [fact_at(0)]
+
+  missed = round.finished.find_where(attempt => not attempt.is_right()) else panic("one is missed")
+  (first, next) = (round.finished[missed].card.problem, round.finished[missed + 1].card.problem)
+  expect next.question.facts.has(fact_at(0)) and next.question != first.question
+}
+
+test "a round ends, repeats no question, and blames only forgotten facts" (
+  sketches: List<Sketch>,
+  gaps: List<u8>,
+  seed: u8,
+) {
+  var notebook = Notebook(canon_of(sketches.first_items(10).map(sketched)))
+  forgotten = gaps.first_items(3).map(gap => fact_at(gap % 10))
+  round = play(edit notebook, forgotten, seed)
+  expect round.finished.size <= 10
+  expect Set.of(round.finished.map(it => it.card.problem.question)).size == round.finished.size
+  expect round.forgotten().all(id => forgotten.has(id))
+  expect notebook.facts.all((id, memory) => (memory is :weak(_)) == round.forgotten().has(id))
+}
