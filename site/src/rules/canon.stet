@@ -128,3 +128,9 @@ pub fn Canon.replace_fact(edit self, id: FactId, fact: Fact) {
 }
 
 pub fn Canon.remove_fact(edit self, id: FactId) { @facts.retain((other, _) => other != id) }
+
+// Those who have no year of birth come last.
+pub fn Canon.eldest_first(self) -> List<PersonId> {
+  births = @birth_years()
+  @characters.keys().sorted_by(person => births.get(person) else Int.max_value())
+}

@@ -1,0 +1,103 @@
+// Draws a family tree. Each line is one fact, and so is each dot, in the color of its status.
+import ../layout/tree { Spot, card_height, card_width, lay_out }
+import ../rules/canon { Canon }
+import ../rules/facts { FactId, PersonId, Statement }
+import ../rules/family { Link }
+import ../rules/status { Status }
+
+const letters_on_a_card = 13
+const dots_on_a_card = 7
+
+pub view FamilyTree(
+  canon: Canon,
+  people: List<PersonId>,
+  links: List<Link>,
+  card: view(PersonId),
+  statuses: Map<FactId, Status>,
+) {
+  live layout = lay_out(people, links)
+
+  <svg
+    class="tree"
+    viewBox="0 0 {@layout.width} {@layout.height}"
+    style.max-width="{@layout.width}px"
+  >
+    for link in links key link.id {
+      <path
+        class="line {(statuses.get(link.id) else :unseen).name}"
+        data-link="{canon.name(link.parent)} to {canon.name(link.child)}"
+        d={@layout.line(link, links)}
+      />
+    }
+    for person, spot in @layout.spots key person {
+      <g transform="translate({spot.x} {spot.y})">card(person)</g>
+    }
+  </svg>
+}
+
+pub view Plaque(name: Str, detail: Str) {
+  <rect x={-card_width / 2} width={card_width} height={card_height} rx="9"/>
+  <text class="name" y="27">{shortened(name)}</text>
+  <text class="detail" y="44">{detail}</text>
+}
+
+// A card that opens its character.
+pub view CharacterCard(
+  canon: Canon,
+  person: PersonId,
+  statuses: Map<FactId, Status>,
+  is_selected: Bool,
+  on.select,
+) {
+  live own = canon.facts.filter(
+    (_, it) => it.statement.subject() == person and it.statement is not :parent(_, _)
+  )
+  live dots = @own.keys().first_items(dots_on_a_card).map(id => statuses.get(id) else :unseen)
+  live is_ruler = @own.any((_, fact) => fact.statement is :reigned(_))
+
+  <g
+    class="person"
+    class.ruler={@is_ruler}
+    role="button"
+    tabindex="0"
+    aria-label={canon.name(person)}
+    aria-pressed={is_selected}
+    on.click={on.select()}
+    on.keydown.enter={on.select()}
+    on.keydown.space.prevent={on.select()}
+  >
+    <Plaque name={canon.name(person)} detail={dates(@own.map((_, fact) => fact.statement))}/>
+    if @is_ruler {
+      <path class="crown" d="M-50 5 l-2 -14 l6 5 l4 -8 l4 8 l6 -5 l-2 14 z"/>
+    }
+    for i, status in @dots key i {
+      <circle class="dot {status.name}" cx={i * 11 - (@dots.size - 1) * 11 / 2} cy="54" r="3.5"/>
+    }
+  </g>
+}
+
+fn shortened(name: Str) -> Text {
+  if name.char_count() <= letters_on_a_card { return name }
+  var start = ""
+  for letter in name.chars {
+    if start.char_count() < letters_on_a_card - 1 { start.push_char(letter) }
+  }
+
+  "{start.trim()}…"
+}
+
+// A year that the canon gives in two ways is shown as a question mark.
+fn dates(statements: [Statement]) -> Text {
+  births = statements.filter_map(it => if it is :born(_, year) { "{year}" } else { none })
+  deaths = statements.filter_map(it => if it is :died(_, year) { "{year}" } else { none })
+  match (sole(births), sole(deaths)) {
+    (some(birth), some(death)) => "{birth} – {death}"
+    (some(birth), none) => "born {birth}"
+    (none, some(death)) => "died {death}"
+    (none, none) => ""
+  }
+}
+
+fn sole(years: [Text]) -> Text? {
+  if years.size > 1 { "?" } else { years.first() }
+}

@@ -1,0 +1,19 @@
+// What surrounds every screen.
+import icons { Icon }
+import router
+
+pub view Frame(children: view()) {
+  <div class="shell">
+    <header>
+      <a class="brand" href="/"><Icon name={icons.crown}/>"Keeping the Canon Straight"</a>
+      <nav>
+        <a href="/" aria-current={marker_for([])}><Icon name={icons.network}/>"Chronicle"</a>
+      </nav>
+    </header>
+    <main class="flow">children()</main>
+  </div>
+}
+
+fn marker_for(segments: [Text]) -> Str? {
+  if router.segments() == segments { "page" } else { none }
+}
