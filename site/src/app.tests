@@ -11,3 +11,18 @@ test "a first visit shows the sample's family tree" {
   expect tab.texts(css(".person[aria-label=Wren] .detail")) == ["born ?"]
   expect tab.count(css(".line")) == 19 and tab.count(css("[data-link='Isaut to Tamsin']")) == 1
 }
+
+test "the timeline draws each life and reign at its dates" {
+  tab = open_tab("/")
+  tab.click("Timeline")
+  expect tab.texts(css(".throne .title")) == ["Saltmere", "Highfell"]
+  expect tab.texts(css(".reign"))
+    == ["Aldric", "Maud", "Edric", "Isaut", "Perrin", "Nyx", "Senna", "Bram", "Hale"]
+  expect tab.texts(css(".life[data-name=Maud] small")) == ["240", "303"]
+  expect tab.count(css(".life")) == 15 and tab.count(css(".life[data-name=Wren]")) == 0
+
+  // The axis runs from 196 to 368, so 240 is 44 of its 172 years along, and 303 is 65 from the end.
+  maud = css(".life[data-name=Maud] .years")
+  expect tab.attribute(maud, "style") == "left: 25.58%; right: 37.8%;"
+  expect tab.attribute(css(".reign", text: "Nyx"), "style") == "left: 90.69%; right: 0%;"
+}

@@ -1,6 +1,7 @@
 // What surrounds every screen.
 import icons { Icon }
 import router
+import widgets/tooltips
 
 pub view Frame(children: view()) {
   <div class="shell">
@@ -11,6 +12,7 @@ pub view Frame(children: view()) {
       </nav>
     </header>
     <main class="flow">children()</main>
+    <tooltips.Tooltips/>
   </div>
 }
 

@@ -1,0 +1,47 @@
+.timeline { --titles: 6.5rem; position: relative; display: grid; padding-top: 1.6rem; font-size: 0.85rem }
+.axis { position: absolute; inset: 0 0 0 var(--titles) }
+.axis span, .axis i { position: absolute; inset-block: 0 }
+.axis span { translate: -50%; font-size: 0.75rem; color: var(--muted-foreground) }
+.axis span::after { content: ""; position: absolute; inset: 1.3rem auto 0 50%; border-left: 1px solid var(--rule); opacity: 0.5 }
+.axis i { top: 1.3rem; z-index: 1; border-left: 1.5px dashed var(--primary-text); translate: -50% }
+
+.lane { display: grid; grid-template-columns: var(--titles) 1fr; align-items: center; height: 1.85rem }
+.throne { height: 2.3rem }
+.throne + .life { margin-top: 0.5rem }
+.title { overflow: hidden; padding: 0.2rem; font: 600 1rem var(--font-heading); text-overflow: ellipsis; white-space: nowrap }
+.throne .title { font-style: italic; color: light-dark(#7d5a08, var(--gold)) }
+.track { position: relative; height: 100% }
+.track > * { position: absolute }
+
+.reign {
+  inset-block: 0.25rem;
+  min-width: 4px;
+  overflow: hidden;
+  border-inline: 1px solid var(--card);
+  border-bottom: 3px solid var(--tone);
+  border-radius: 5px 5px 0 0;
+  background: color-mix(in oklab, var(--gold) 38%, var(--card));
+  font-size: 0.75rem;
+  line-height: 1.6rem;
+  text-align: center;
+  text-overflow: ellipsis;
+  white-space: nowrap;
+}
+.reign.unseen { border-bottom-color: var(--gold) }
+
+.years { top: calc(50% - 3px); height: 6px; background: var(--rule) }
+.birth, .death { top: 50% }
+.birth > *, .death > *, .alone::before { position: absolute; translate: 0 -50% }
+b { left: -6px; width: 12px; height: 12px; border: 1.5px solid var(--tone); border-radius: 50%; background: var(--tone) }
+b.unseen { background: var(--card) }
+small { font-size: 0.75rem; color: var(--foreground); white-space: nowrap }
+.birth small { right: 10px }
+.death small { left: 10px }
+.alone::before { content: ""; width: min(3.5rem, 6vw); height: 6px }
+.birth.alone::before { left: 0; background: linear-gradient(to right, var(--rule), transparent) }
+.death.alone::before { right: 0; background: linear-gradient(to left, var(--rule), transparent) }
+
+@media (max-width: 40rem) {
+  .timeline { --titles: 4.5rem }
+  .title { font-size: 0.9rem }
+}
