@@ -34,3 +34,13 @@ h1 { font-size: 2.1rem; font-weight: 600 }
   border-radius: 14px;
   background: var(--card);
 }
+
+.tag {
+  padding: 0.1rem 0.6rem;
+  border-radius: 1rem;
+  background: color-mix(in oklab, var(--tone) 13%, transparent);
+  color: color-mix(in oklab, var(--tone) 80%, var(--foreground));
+  font-size: 0.8rem;
+  font-weight: 600;
+  white-space: nowrap;
+}

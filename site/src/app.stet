@@ -1,10 +1,10 @@
 // Keeping the Canon Straight. The rules are in rules/, the state is in the files beside this one,
 // and each screen is in views/.
-import calls { CallError }
 import ./views/chronicle
+import ./views/drill
 import ./views/frame { Frame }
 
-view Lost(error: CallError) at else in Frame {
+view Lost() at else in Frame {
   <title>"Not found"</title>
   <div class="empty">
     <h1>"This page isn’t in the canon"</h1>

@@ -1,5 +1,6 @@
 // The notebook, which is saved in the browser, and what the page derives from it.
 import storage
+import ./rules/attempt { Reply }
 import ./rules/evidence { Evidence }
 import ./rules/notebook { Notebook }
 import ./rules/sample { sample_canon }
@@ -20,4 +21,10 @@ task keep_time {
     await sleep(1m)
     @now = Clock.now()
   }
+}
+
+pub fn record(reply: Reply) {
+  moment = Clock.now()
+  @now = moment
+  @store.change(it => it.record(reply.card.problem, reply.is_right(), moment))
 }

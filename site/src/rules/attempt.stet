@@ -3,7 +3,7 @@ import random { Rng }
 import ./cards { Card, deal }
 import ./evidence { Evidence }
 import ./facts { FactId }
-import ./problems { pose, rests_on }
+import ./problems { Problem, pose, rests_on }
 import ./questions { Answer, Question, recall_of }
 import ./schedule { Pick, Reason }
 
@@ -68,8 +68,10 @@ pub fn Attempt.reply_on(self, id: FactId) -> Reply? {
   @replies.first_where(reply => reply.card.problem.question == recall_of(id))
 }
 
-pub fn Attempt.forgotten(self) -> List<FactId> {
-  @card.problem.question.facts.filter(id => @reply_on(id) is some(reply) and not reply.is_right())
+// The bare facts that were asked and missed.
+pub fn Attempt.slips(self) -> List<Problem> {
+  missed = @replies.filter(reply => not reply.is_right()).map(reply => reply.card.problem)
+  missed.filter(problem => problem.question.kind == :recall)
 }
 
 pub fn Attempt.still_stands(self, evidence: Evidence) -> Bool {

@@ -12,6 +12,8 @@ fn attempt_on(kind: Kind, positions: [Int]) -> Attempt {
   Attempt(evidence, Pick { problem, reason: :unseen }, edit rng)
 }
 
+fn Attempt.forgotten(self) -> List<FactId> { @slips().flat_map(slip => slip.question.facts) }
+
 test "a right answer ends the attempt, and a second reply is ignored" {
   var attempt = attempt_on(:kinship(2), [0, 1, 2, 3])
   _ = attempt.reply(attempt.card.problem.finding.answer)

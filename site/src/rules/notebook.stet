@@ -104,7 +104,7 @@ pub fn Notebook.remove_character(edit self, person: PersonId) {
   @canon.remove_character(person)
 }
 
-fn Notebook.is_current(self, problem: Problem) -> Bool {
+pub fn Notebook.is_current(self, problem: Problem) -> Bool {
   ids = problem.question.facts
   ids.map(id => @canon.statement(id)) == problem.chain.map(statement => some(statement))
 }

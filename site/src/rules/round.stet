@@ -39,16 +39,17 @@ pub fn Round.go_on(edit self, evidence: Evidence, notebook: Notebook, now: Momen
     notebook,
     now,
     asked: @finished.flat_map(done => done.replies.map(reply => reply.card.problem)),
-    traced: @forgotten(),
+    traced: @forgotten_in(notebook),
   }
 
   pick = situation.pick(edit @rng) else return
   @current = Attempt(evidence, pick, edit @rng)
 }
 
-// The facts that this round's misses were traced to, each listed once.
-pub fn Round.forgotten(self) -> List<FactId> {
-  Set.of(@finished.flat_map(attempt => attempt.forgotten())).keys()
+// The facts that this round's misses were traced to, apart from any that have changed since.
+pub fn Round.forgotten_in(self, notebook: Notebook) -> List<FactId> {
+  slips = @finished.flat_map(attempt => attempt.slips()).filter(slip => notebook.is_current(slip))
+  Set.of(slips.map(slip => slip.question.facts[0])).keys()
 }
 
 pub fn Round.score(self) -> Int { @finished.count(attempt => attempt.is_right()) }

@@ -21,7 +21,7 @@ test "the one forgotten fact is found, and the next question reuses it" {
   world = [born(1, 15), died(1, 60), reigned(2, 10, 30), born(3, 20), parent(2, 1), parent(2, 3)]
   var notebook = Notebook(canon_of(world))
   round = play(edit notebook, [fact_at(0)], each(0..20))
-  expect round.forgotten() == [fact_at(0)]
+  expect round.forgotten_in(notebook) == [fact_at(0)]
   expect notebook.facts.filter((_, memory) => memory is :weak(_)).keys() == [fact_at(0)]
 
   missed = round.finished.find_where(attempt => not attempt.is_right()) else panic("one is missed")
@@ -39,6 +39,8 @@ test "a round ends, repeats no question, and blames only forgotten facts" (
   round = play(edit notebook, forgotten, seed)
   expect round.finished.size <= 10
   expect Set.of(round.finished.map(it => it.card.problem.question)).size == round.finished.size
-  expect round.forgotten().all(id => forgotten.has(id))
-  expect notebook.facts.all((id, memory) => (memory is :weak(_)) == round.forgotten().has(id))
+  expect round.forgotten_in(notebook).all(id => forgotten.has(id))
+  expect notebook.facts.all(
+    (id, memory) => (memory is :weak(_)) == round.forgotten_in(notebook).has(id)
+  )
 }

@@ -16,3 +16,4 @@ text { text-anchor: middle; fill: var(--foreground) }
 .ruler rect { stroke: var(--gold) }
 .person:hover rect { stroke: var(--primary-text) }
 .person:focus-visible rect, .person[aria-pressed="true"] rect { stroke: var(--primary-text); stroke-width: 2.5 }
+.marked { fill: color-mix(in oklab, var(--gold) 18%, var(--card)); stroke: var(--gold) }

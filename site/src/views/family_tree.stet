@@ -35,10 +35,18 @@ pub view FamilyTree(
   </svg>
 }
 
-pub view Plaque(name: Str, detail: Str) {
-  <rect x={-card_width / 2} width={card_width} height={card_height} rx="9"/>
-  <text class="name" y="27">{shortened(name)}</text>
-  <text class="detail" y="44">{detail}</text>
+pub view Plaque(name: Str, detail: Str? = none, is_marked: Bool = false) {
+  <rect
+    class.marked={is_marked}
+    x={-card_width / 2}
+    width={card_width}
+    height={card_height}
+    rx="9"
+  />
+  <text class="name" y={if detail is none { 37 } else { 27 }}>
+    {shortened(name)}
+  </text>
+  if detail is some(words) { <text class="detail" y="44">{words}</text> }
 }
 
 // A card that opens its character.

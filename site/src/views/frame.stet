@@ -9,6 +9,7 @@ pub view Frame(children: view()) {
       <a class="brand" href="/"><Icon name={icons.crown}/>"Keeping the Canon Straight"</a>
       <nav>
         <a href="/" aria-current={marker_for([])}><Icon name={icons.network}/>"Chronicle"</a>
+        <a href="/drill" aria-current={marker_for(["drill"])}><Icon name={icons.swords}/>"Drill"</a>
       </nav>
     </header>
     <main class="flow">children()</main>

@@ -1,0 +1,24 @@
+// The round that's being played. Each reply is saved as it's given, but the round itself isn't.
+import ./desk
+import ./rules/questions { Answer }
+import ./rules/round { Round }
+
+pub var round: Round? = none
+
+// The canon can be edited in the middle of a question, here or in another tab.
+pub live is_stale = @round?.current is some(attempt) and not attempt.still_stands(desk.evidence)
+
+// Starts a round, unless one is under way.
+pub fn begin() {
+  if @round?.current is not none { return }
+  @round = Round(desk.evidence, desk.notebook, Clock.now(), Random.below(Int.max_value()))
+}
+
+pub fn reply(choice: Answer?) {
+  if @is_stale { return }
+  if edit @round is some(playing) and playing.reply(choice) is some(given) { desk.record(given) }
+}
+
+pub fn go_on() {
+  if edit @round is some(playing) { playing.go_on(desk.evidence, desk.notebook, Clock.now()) }
+}
