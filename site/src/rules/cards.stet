@@ -1,6 +1,7 @@
 // A card is a problem with answers to choose from. No choice that's marked wrong could be defended
 // from the canon, as a child's other parent could.
 import random { Rng }
+import ./canon { Canon }
 import ./decoys { decoys }
 import ./evidence { Evidence }
 import ./kin { routes_from }
@@ -21,19 +22,19 @@ pub fn deal(evidence: Evidence, problem: Problem, edit rng: Rng) -> Card {
   wrong = tempting.filter(decoy => decoy != truth and not defensible.has(decoy))
 
   var choices = wrong.first_items(max_choices - 1) + [truth]
-  choices.sort_by(choice => place(choice))
+  choices.sort_by(choice => place(evidence.canon, choice))
   Card { problem, choices }
 }
 
 // Choices are in their natural order, which says nothing about which is right.
-fn place(answer: Answer) -> (Int, Int) {
+fn place(canon: Canon, answer: Answer) -> (Int, Int, Text) {
   match answer {
-    :year(number) | :age(number) => (number, 0)
-    :span(from, until) => (from, until else 0)
-    :person(person) => (0, Int(person))
-    :kin(kinship) => (kinship.up - kinship.down, kinship.up)
-    :life(life) => (0, Int(life))
-    :same_year | :unrecorded => (1, 0)
+    :year(number) | :age(number) => (number, 0, "")
+    :span(from, until) => (from, until else 0, "")
+    :person(person) => (0, 0, canon.name(person))
+    :kin(kinship) => (kinship.up - kinship.down, kinship.up, "")
+    :life(life) => (0, Int(life), "")
+    :same_year | :unrecorded => (1, 0, "")
   }
 }
 

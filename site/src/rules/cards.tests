@@ -1,5 +1,5 @@
 import random
-import ./canon { Canon, Character }
+import ./canon { Character }
 import ./facts { Fact, PersonId }
 import ./helpers { Sketch, born, canon_of, died, fact_at, parent, problem_in, sketched }
 import ./questions { Kind, Kinship, recall_of }

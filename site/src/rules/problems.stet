@@ -58,11 +58,12 @@ fn proposals(evidence: Evidence, id: FactId) -> List<Question> {
   [recall_of(id)] + derived
 }
 
-// A pair is always asked about the same way round, so that it's one question with one record. The
-// ids choose the way, which mixes aunts with nieces.
+// A pair is always asked about the same way round, so that it's one question with one record.
+// Elders tend to be entered first, so the order of entry alone would give the answer away.
+fn goes_first(a: Int, b: Int) -> Bool { (a < b) == (a % 2 == b % 2) }
+
 fn kinship_question(route: Route) -> Question {
-  (a, b) = (Int(route.people[0]), Int(route.end()))
-  chosen = if (a < b) == (a % 2 == b % 2) { route } else { route.reversed() }
+  chosen = if goes_first(Int(route.people[0]), Int(route.end())) { route } else { route.reversed() }
   Question { kind: :kinship(chosen.up), facts: chosen.links }
 }
 
@@ -73,7 +74,11 @@ fn date_questions(evidence: Evidence, id: FactId, statement: Statement) -> List<
     var kinds: List<Kind> = [:ruler, :age, :successor]
     if are_near(statement, other) {
       kinds.push(:alive)
-      questions.push(Question { kind: :elder, facts: [id, other_id].sorted() })
+      is_first = goes_first(Int(id), Int(other_id))
+      questions.push(Question {
+        kind: :elder,
+        facts: if is_first { [id, other_id] } else { [other_id, id] },
+      })
     }
 
     for kind in kinds {

@@ -31,6 +31,12 @@ test "a birth is used in several kinds of question" {
   expect kinds(world, 2) == [:recall, :ruler, :successor, :ruler]
 }
 
+test "the elder isn't always named first" {
+  asks = findings([born(1, 10), born(2, 11), born(3, 12)], 0).map(finding => finding.ask)
+  expect asks.has(:elder_of(PersonId(2), PersonId(1)))
+  expect asks.has(:elder_of(PersonId(1), PersonId(3)))
+}
+
 test "a gap in the family tree leaves no question across it" {
   cousins = [parent(1, 2), parent(1, 3), parent(2, 4), parent(3, 5)]
   expect kinships(cousins, 4, 5) == Set.of([(2, 2)])

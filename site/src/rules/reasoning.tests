@@ -22,7 +22,7 @@ test "the sample's questions read well, and have the answers worked out by hand"
   expect key["Who ruled Highfell when Isaut died?"].0 == "Bram"
   expect key["To what age did Aldric live?"] == ("About 59", "From 212 to 271 is 59 years.")
   expect key["At what age did Isaut come to rule Saltmere?"].0 == "About 40"
-  expect key["Who was born first, Maud or Tancred?"]
+  expect key["Who was born first, Tancred or Maud?"]
     == ("Tancred", "Tancred is the elder, by 4 years.")
   expect key["Who came to rule Saltmere in the year that Edric’s reign ended?"]
     == ("Isaut", "Isaut’s reign began in 309, the year that the other ended.")
