@@ -8,7 +8,14 @@ pub type Pronouns = she | he | they
 
 pub data Character { name: Text, pronouns: Pronouns = :they }
 
-pub type Refusal = blank_name | name_taken | unknown_character | unknown_fact | already_entered
+pub type Refusal =
+  | blank_name
+  | name_taken
+  | unknown_character
+  | unknown_fact
+  | already_entered
+  | bad_year
+  | blank_realm
 
 pub type Canon {
   pub readonly title: Text,
@@ -30,11 +37,18 @@ fn are_known(characters: Map<PersonId, Character>, statement: Statement) -> Bool
   characters.has(statement.subject())
 }
 
+// A name without its stray spaces.
+pub fn tidy(name: Str) -> Text { unicode.trim(name).words().list().join(" ") }
+
+pub fn is_same_name(a: Str, b: Str) -> Bool {
+  unicode.name_key(tidy(a)) == unicode.name_key(tidy(b))
+}
+
 pub fn Canon.new(title: Str) -> Canon { Canon { title } }
 
 pub fn Canon.retitle(edit self, title: Str) {
-  if unicode.trim(title).is_empty() { fail Refusal.blank_name }
-  @title = unicode.trim(title)
+  if tidy(title).is_empty() { fail Refusal.blank_name }
+  @title = tidy(title)
 }
 
 pub fn Canon.name(self, person: PersonId) -> Str { @characters[person].name }
@@ -42,7 +56,7 @@ pub fn Canon.name(self, person: PersonId) -> Str { @characters[person].name }
 pub fn Canon.statement(self, id: FactId) -> Statement? { @facts.get(id)?.statement }
 
 pub fn Canon.find_character(self, name: Str) -> PersonId? {
-  wanted = unicode.name_key(name)
+  wanted = unicode.name_key(tidy(name))
   for id, character in @characters {
     if unicode.name_key(character.name) == wanted { return id }
   }
@@ -78,10 +92,10 @@ pub fn Canon.reigns(self) -> List<Reign> {
 
 // Questions name their characters, so no two may share a name.
 fn Canon.checked(self, character: Character, owner: PersonId?) -> Character {
-  name = character.name.words().list().join(" ")
-  if unicode.trim(name).is_empty() { fail Refusal.blank_name }
+  name = tidy(character.name)
+  if name.is_empty() { fail Refusal.blank_name }
   if @find_character(name) is some(other) and owner != other { fail Refusal.name_taken }
-  Character { ..character, name: unicode.trim(name) }
+  Character { ..character, name }
 }
 
 pub fn Canon.add_character(edit self, character: Character) -> PersonId {

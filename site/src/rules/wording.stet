@@ -1,5 +1,5 @@
 // Puts facts, questions and answers into English.
-import ./canon { Canon, Pronouns }
+import ./canon { Canon, Pronouns, Refusal }
 import ./contradictions { Flaw }
 import ./facts { Statement }
 import ./questions { Answer, Ask, Event, Kinship }
@@ -105,4 +105,14 @@ pub table complaint(flaw: Flaw) -> Str {
   :three_parents            => "More than two parents"
   :own_ancestor             => "Someone is their own ancestor"
   :no_time_for_generations  => "These generations don’t fit the dates"
+}
+
+pub table advice(refusal: Refusal) -> Str {
+  :blank_name        => "A name can’t be blank."
+  :name_taken        => "Another character has that name. Add a number or a byname."
+  :unknown_character => "That character has been removed from the canon."
+  :unknown_fact      => "That fact has been struck from the canon."
+  :already_entered   => "The canon already says that."
+  :bad_year          => "A year is a whole number of up to six digits, such as 312 or -40."
+  :blank_realm       => "Name the realm that was ruled."
 }
