@@ -8,6 +8,9 @@
   --radius: 10px;
   --background: light-dark(#f7f1e6, #191513);
   --card: light-dark(#fffcf6, #241f1c);
+  --popover: var(--card);
+  --secondary: light-dark(#ece2cf, #38302b);
+  --border: light-dark(#e4dac7, #3a322d);
   --rule: light-dark(#d6c9b2, #4a4039);
   --gold: light-dark(#b98a1e, #d9ae4a);
 }
@@ -21,6 +24,7 @@
 .unseen { --tone: light-dark(#8f8371, #8d8175) }
 
 h1 { font-size: 2.1rem; font-weight: 600 }
+h2, dialog h2 { font-family: var(--font-heading); font-size: 1.4rem; font-weight: 600 }
 .brand { font-family: var(--font-heading); font-size: 1.15rem }
 .brand svg { color: var(--gold) }
 
@@ -44,3 +48,23 @@ h1 { font-size: 2.1rem; font-weight: 600 }
   font-weight: 600;
   white-space: nowrap;
 }
+
+.facts { display: grid; gap: 0.55rem; margin: 0; padding: 0; list-style: none; outline: none }
+
+.note {
+  display: grid;
+  gap: 0.25rem;
+  margin: 0;
+  padding: 0.7rem 0.9rem;
+  border-radius: var(--radius);
+  background: color-mix(in oklab, var(--tone) 12%, var(--card));
+}
+.note q { font: 1.05rem var(--font-heading) }
+
+/* A form grows as it warns of things, so it hangs from the top, where its fields stay still. */
+@media (min-width: 40rem) {
+  dialog:has(.pair) { margin-top: 8vh }
+}
+
+/* Two fields to a row. */
+.pair { display: grid; grid-template-columns: repeat(2, minmax(0, 1fr)); align-items: start; gap: 1rem }

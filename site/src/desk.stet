@@ -1,7 +1,9 @@
 // The notebook, which is saved in the browser, and what the page derives from it.
 import storage
 import ./rules/attempt { Reply }
+import ./rules/drafts { CharacterDraft, FactDraft }
 import ./rules/evidence { Evidence }
+import ./rules/facts { FactId, PersonId }
 import ./rules/notebook { Notebook }
 import ./rules/sample { sample_canon }
 import ./rules/status { statuses_of }
@@ -28,3 +30,13 @@ pub fn record(reply: Reply) {
   @now = moment
   @store.change(it => it.record(reply.card.problem, reply.is_right(), moment))
 }
+
+pub fn save_fact(draft: FactDraft) -> FactId { @store.change(it => draft.save(edit it)) }
+
+pub fn save_character(draft: CharacterDraft) -> PersonId {
+  @store.change(it => draft.save(edit it))
+}
+
+pub fn strike(id: FactId) { @store.change(it => it.strike(id)) }
+
+pub fn remove_character(person: PersonId) { @store.change(it => it.remove_character(person)) }

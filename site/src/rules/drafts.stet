@@ -106,8 +106,8 @@ fn FactDraft.realm_in(self, canon: Canon) -> Text {
 }
 
 // The canon as it would be with this draft, and the contradictions that the draft would be in.
-pub fn FactDraft.preview(self, notebook: Notebook) -> (Canon, FactId, List<Contradiction>)? {
-  var trial = Notebook(notebook.canon)
+pub fn FactDraft.preview(self, canon: Canon) -> (Canon, FactId, List<Contradiction>)? {
+  var trial = Notebook(canon)
   id = @enter(edit trial) catch _ { return none }
   (trial.canon, id, contradictions_in(trial.canon).filter(found => found.facts.has(id)))
 }

@@ -30,7 +30,7 @@ test "a year that can't be read adds nobody" {
 test "a realm keeps one spelling, so that its reigns are compared" {
   var notebook = Notebook(canon_of([reigned(1, 10, 20)]))
   draft = FactDraft { kind: :reign, person: "P2", realm: " ORN ", year: "15" }
-  expect draft.preview(notebook)?.2.map(found => found.flaw) == some([:shared_throne])
+  expect draft.preview(notebook.canon)?.2.map(found => found.flaw) == some([:shared_throne])
   _ = draft.save(edit notebook)
   expect sentences(notebook)[1] == "P2 has ruled Orn since 15."
 }

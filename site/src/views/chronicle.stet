@@ -1,8 +1,11 @@
 // The first screen, where the canon is studied.
+import icons { Icon }
 import extra/zoomable { Zoomable }
 import widgets/tabs
 import ../desk
-import ../rules/facts { PersonId }
+import ../editing
+import ../rules/drafts { CharacterDraft }
+import ./dossier { Dossier }
 import ./family_tree { CharacterCard, FamilyTree }
 import ./frame { Frame }
 import ./meter { Meter }
@@ -14,8 +17,6 @@ table Picture | label: Str {
 }
 
 view Chronicle(edit show: Picture = :tree) at "/" in Frame {
-  var selected: PersonId? = none
-
   <title>"{desk.canon.title} · Keeping the Canon Straight"</title>
   <header>
     <hgroup>
@@ -25,7 +26,23 @@ view Chronicle(edit show: Picture = :tree) at "/" in Frame {
         "{desk.canon.facts.size.with_noun("fact", "facts")}"
       </p>
     </hgroup>
+    <div class="row">
+      <button on.click={editing.open(:character(CharacterDraft {}))}>
+        <Icon name={icons.user_plus}/>"Add a character"
+      </button>
+    </div>
   </header>
+  <div class="spread">
+    <Pictures show={edit @show}/>
+    if editing.selected is some(person) {
+      <Dossier person={person} key={person}/>
+    } else {
+      <Invitation/>
+    }
+  </div>
+}
+
+view Pictures(edit show: Picture) {
   <div class="sheet">
     <tabs.Tabs
       id="pictures"
@@ -38,15 +55,33 @@ view Chronicle(edit show: Picture = :tree) at "/" in Frame {
     </tabs.Tabs>
     <tabs.Panel id="pictures">
       match @show {
-        :tree => <WholeTree selected={@selected} on.select={@selected = value}/>
-        :timeline => <WholeTimeline on.select={@selected = value}/>
+        _ if desk.canon.characters.is_empty() => {
+          <p class="empty">
+            "Nobody lives here yet. Add a character, and the tree will grow from them."
+          </p>
+        }
+        :tree => <WholeTree/>
+        :timeline => <WholeTimeline/>
       }
     </tabs.Panel>
-    <Meter/>
   </div>
 }
 
-view WholeTree(selected: PersonId?, on.select: PersonId) {
+view Invitation() {
+  <aside class="sheet invitation" aria-label="Your progress">
+    <h2>"How well do you know it?"</h2>
+    <p>
+      "The drill works out questions from these facts. When you miss one, it finds the fact that you’ve forgotten, and brings it back in other questions."
+    </p>
+    <a class="button primary" href="/drill"><Icon name={icons.swords}/>"Start the drill"</a>
+    <Meter/>
+    <small class="muted">
+      "Each line and dot is one fact. Choose a character to read or revise theirs."
+    </small>
+  </aside>
+}
+
+view WholeTree() {
   <Zoomable label="The whole family">
     <FamilyTree
       canon={desk.canon}
@@ -59,18 +94,18 @@ view WholeTree(selected: PersonId?, on.select: PersonId) {
           canon={desk.canon}
           person={person}
           statuses={desk.statuses}
-          is_selected={selected == person}
-          on.select={on.select(person)}
+          is_selected={editing.selected == person}
+          on.select={editing.select(person)}
         />
       }
     </FamilyTree>
   </Zoomable>
 }
 
-view WholeTimeline(on.select: PersonId) {
+view WholeTimeline() {
   <TimelineChart canon={desk.canon} statements={desk.evidence.sound} statuses={desk.statuses}>
     view name(person) {
-      <button class="plain" on.click={on.select(person)}>{desk.canon.name(person)}</button>
+      <button class="plain" on.click={editing.select(person)}>{desk.canon.name(person)}</button>
     }
   </TimelineChart>
   if not desk.evidence.contradictions.is_empty() {

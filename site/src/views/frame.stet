@@ -1,7 +1,12 @@
 // What surrounds every screen.
 import icons { Icon }
 import router
+import widgets/dialog
+import widgets/toasts
 import widgets/tooltips
+import ../editing
+import ./character_form { CharacterForm }
+import ./fact_form { FactForm }
 
 pub view Frame(children: view()) {
   <div class="shell">
@@ -13,6 +18,13 @@ pub view Frame(children: view()) {
       </nav>
     </header>
     <main class="flow">children()</main>
+    match editing.form {
+      some(:fact(draft)) => <FactForm start={draft}/>
+      some(:character(draft)) => <CharacterForm start={draft}/>
+      none => {}
+    }
+    <dialog.ConfirmDialog/>
+    <toasts.ToastList/>
     <tooltips.Tooltips/>
   </div>
 }

@@ -1,0 +1,164 @@
+import test_tabs { BrowserTab, css, open_tab, role }
+import ./rules/helpers { born, canon_of, died, problem_in, reigned }
+import ./rules/notebook { Notebook }
+import ./steps { heading, open_with, tally }
+
+with test_tabs
+
+fn dossier(tab: BrowserTab) -> List<Text> { tab.texts(css(".dossier .sentence")) }
+
+// All four facts are known, through two questions on P1's birth and one that doesn't use it.
+fn open_studied() -> BrowserTab {
+  world = canon_of([born(1, 15), died(1, 60), reigned(2, 10, 30), born(3, 29)])
+  var notebook = Notebook(world)
+  notebook.record(problem_in(world, :age, [0, 1]), true, Clock.now())
+  notebook.record(problem_in(world, :ruler, [0, 2]), true, Clock.now())
+  notebook.record(problem_in(world, :ruler, [3, 2]), true, Clock.now())
+  open_with(notebook, "/")
+}
+
+test "a character's page lists their own facts, and then their children" {
+  tab = open_tab("/")
+  tab.click("Maud")
+  expect dossier(tab) == [
+    "Maud was born in 240.",
+    "Maud died in 303.",
+    "Aldric is Maud’s father.",
+    "Ysolde is Maud’s mother.",
+    "Maud ruled Saltmere from 271 to 303.",
+    "Maud is Edric’s mother.",
+    "Maud is Isaut’s mother.",
+  ]
+}
+
+test "a child is added with their facts, and is still there after a reload" {
+  tab = open_tab("/")
+  tab.click("Nyx")
+  tab.click("Add a child")
+  tab.type("Name", "Quill")
+  tab.type("Born in", "350")
+  tab.type("Other parent", "Jory")
+  expect tab.is_visible("This adds a new character.")
+  tab.click("Save")
+  expect dossier(tab)
+    == ["Quill was born in 350.", "Nyx is Quill’s mother.", "Jory is Quill’s parent."]
+  tab.reload()
+  expect tab.is_visible("18 characters and 61 facts")
+}
+
+test "a form that's refused says why, keeps what was typed and saves nothing" {
+  tab = open_tab("/")
+  tab.click("Add a character")
+  tab.type("Name", "maud")
+  tab.type("Born in", "long ago")
+  tab.click("Save")
+  expect tab.has_text(css("dialog .alert"), "Another character has that name")
+  tab.type("Name", "Maud II")
+  tab.click("Save")
+  expect tab.has_text(css("dialog .alert"), "A year is a whole number")
+  expect tab.value("Name") == "Maud II"
+  tab.click("Cancel")
+  expect tab.is_visible("16 characters and 58 facts")
+  tab.click("Add a character")
+  expect tab.value("Name") == ""
+}
+
+test "a revision resets what rests on the fact, and the drill asks that first" {
+  tab = open_studied()
+  tab.click("P1")
+  tab.click("Revise: P1 was born in 15.")
+  expect tab.count(css(".note")) == 0
+  tab.type("Year", "12")
+  expect tab.has_text(css(".note"), "with 2 questions that you’ve answered")
+  tab.click("Save")
+  tab.click("Close")
+  expect tally(tab) == ["Known 3", "Revised 1"]
+
+  tab.click("Start the drill")
+  answers = Map<Text, Text>.of_pairs([
+    ("In what year was P1 born?", "12"),
+    ("To what age did P1 live?", "About 48"),
+    ("Who ruled Orn when P1 was born?", "P2"),
+  ])
+  for _ in 0..3 {
+    expect tab.is_visible("The canon was revised")
+    tab.click(answers[heading(tab)])
+    expect tab.is_visible("That’s right.")
+    tab.click("Next")
+  }
+
+  expect tab.is_visible("Extra practice")
+}
+
+test "a new source and a new name reset nothing" {
+  tab = open_studied()
+  tab.click("P1")
+  tab.click("Revise: P1 was born in 15.")
+  tab.type("Source", "Book 9")
+  tab.click("Save")
+  tab.click("More for P1")
+  tab.click("Rename")
+  tab.type("Name", "Quill")
+  tab.click("Save")
+  expect dossier(tab) == ["Quill was born in 15.", "Quill died in 60."]
+  expect tab.texts(css(".dossier .fact small")) == ["Known · Book 9", "Known"]
+  tab.click("Close")
+  expect tally(tab) == ["Known 4"]
+}
+
+test "a contradiction is pointed out before it's saved, and striking it restores the other fact" {
+  tab = open_studied()
+  tab.click("P3")
+  tab.click("Add a fact")
+  tab.click("Reign")
+  tab.type("Realm", "orn")
+  tab.type("From", "29")
+  expect tab.texts(css(".note q")) == ["P2 ruled Orn from 10 to 30."]
+  tab.click("Save")
+  tab.click("Close")
+  expect tally(tab) == ["Known 3", "Contradicted 2"]
+
+  tab.click("P3")
+  tab.click("Strike: P3 has ruled Orn since 29.")
+  tab.click("Strike it")
+  tab.click("Close")
+  expect tally(tab) == ["Known 4"]
+}
+
+test "removing a character asks first, and withdraws a question that names them" {
+  tab = open_studied()
+  tab.click("P1")
+  tab.click("Revise: P1 was born in 15.")
+  tab.type("Year", "12")
+  tab.click("Save")
+  tab.click(role(:link, "Drill"))
+  expect heading(tab) == "In what year was P1 born?"
+
+  tab.click("Chronicle")
+  for answer in ["Cancel", "Remove"] {
+    tab.click("More for P1")
+    tab.click("Remove from the canon")
+    expect tab.has_text(role(:dialog), "That strikes 2 facts too")
+    tab.click(answer)
+  }
+
+  expect tally(tab) == ["Known 2"]
+  tab.click(role(:link, "Drill"))
+  expect heading(tab) == "The canon has changed under this question"
+  tab.click("Next question")
+  expect tab.is_visible("Question 1 of 10") and not heading(tab).contains("P1")
+}
+
+test "a fact that another tab strikes can't be saved from an open form" {
+  tab = open_studied()
+  tab.click("P1")
+  tab.click("Revise: P1 died in 60.")
+  other = open_tab("/")
+  other.click("P1")
+  other.click("Strike: P1 died in 60.")
+  other.click("Strike it")
+  tab.type("Year", "61")
+  tab.click("Save")
+  expect tab.is_visible("That fact has been struck from the canon.")
+  expect dossier(other) == ["P1 was born in 15."]
+}
