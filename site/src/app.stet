@@ -3,6 +3,7 @@
 import ./views/chronicle
 import ./views/drill
 import ./views/frame { Frame }
+import ./views/ledger
 
 view Lost() at else in Frame {
   <title>"Not found"</title>

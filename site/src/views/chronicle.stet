@@ -75,6 +75,13 @@ view Invitation() {
     </p>
     <a class="button primary" href="/drill"><Icon name={icons.swords}/>"Start the drill"</a>
     <Meter/>
+    if not desk.evidence.contradictions.is_empty() {
+      count = desk.evidence.contradictions.size
+      <div class="note contradicted">
+        <a href="/facts">"Settle {count.with_noun("contradiction", "contradictions")}"</a>
+        <small>"Facts that disagree are kept out of the drill."</small>
+      </div>
+    }
     <small class="muted">
       "Each line and dot is one fact. Choose a character to read or revise theirs."
     </small>

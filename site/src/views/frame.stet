@@ -15,6 +15,9 @@ pub view Frame(children: view()) {
       <nav>
         <a href="/" aria-current={marker_for([])}><Icon name={icons.network}/>"Chronicle"</a>
         <a href="/drill" aria-current={marker_for(["drill"])}><Icon name={icons.swords}/>"Drill"</a>
+        <a href="/facts" aria-current={marker_for(["facts"])}>
+          <Icon name={icons.scroll_text}/>"Facts"
+        </a>
       </nav>
     </header>
     <main class="flow">children()</main>
