@@ -1,4 +1,5 @@
 // What's typed into the forms, and how it becomes facts. A draft is saved whole or not at all.
+import json { Json }
 import ./canon { Canon, Character, Pronouns, Refusal, is_same_name, tidy }
 import ./contradictions { Contradiction, contradictions_in }
 import ./facts { Fact, FactId, PersonId, Reign, Statement, Year }
@@ -10,6 +11,8 @@ pub table FactKind | label: Str {
   parent           | "Parent"
   reign            | "Reign"
 }
+
+FactKind is Json
 
 // The id is that of the fact being revised. A name that's new to the canon adds a character.
 pub data FactDraft {
@@ -71,7 +74,7 @@ pub fn FactDraft.save(self, edit notebook: Notebook) -> FactId {
   id
 }
 
-fn FactDraft.enter(self, edit notebook: Notebook) -> FactId {
+pub fn FactDraft.enter(self, edit notebook: Notebook) -> FactId {
   person = find_or_add(edit notebook, @person)
   statement: Statement = match @kind {
     :birth => :born(person, read_year(@year))

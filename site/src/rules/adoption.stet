@@ -1,0 +1,76 @@
+// Brings a notebook into line with another edition of the canon. It's done by ordinary edits, so
+// progress is kept on every fact that the two editions share.
+import ./canon { Canon }
+import ./drafts { kind_of }
+import ./facts { Fact, PersonId, Reign, Statement }
+import ./notebook { Notebook }
+
+pub data Changes { kept: Int = 0, revised: Int = 0, added: Int = 0, struck: Int = 0 }
+
+pub fn adopt(edit notebook: Notebook, edition: Canon) -> Changes {
+  notebook.retitle(edition.title)
+  people = adopt_characters(edit notebook, edition)
+  incoming =
+    edition.facts.map((_, fact) => Fact { ..fact, statement: recast(fact.statement, people) })
+  changes = adopt_facts(edit notebook, incoming)
+  cast = Set.of(people.values())
+  for person in notebook.canon.characters.keys() {
+    if not cast.has(person) { notebook.remove_character(person) }
+  }
+
+  changes
+}
+
+// Clears the notebook first, so that a name which two worlds share is only a coincidence.
+pub fn start_over(edit notebook: Notebook, world: Canon) {
+  _ = adopt(edit notebook, Canon(world.title))
+  _ = adopt(edit notebook, world)
+}
+
+// Characters are matched by name. Returns the notebook's id for each of the edition's.
+fn adopt_characters(edit notebook: Notebook, edition: Canon) -> Map<PersonId, PersonId> {
+  var people = Map<PersonId, PersonId>()
+  for id, character in edition.characters {
+    people[id] =
+      notebook.canon.find_character(character.name) else notebook.add_character(character)
+    notebook.change_character(people[id], character)
+  }
+
+  people
+}
+
+// A new fact revises an outdated one if it's of the same kind, and about the same character.
+fn adopt_facts(edit notebook: Notebook, incoming: [Fact]) -> Changes {
+  wanted = Set.of(incoming.map(fact => fact.statement))
+  var outdated = notebook.canon.facts.filter((_, fact) => not wanted.has(fact.statement))
+  var changes = Changes {}
+  for fact in incoming {
+    if notebook.canon.find_fact(fact.statement) is some(id) {
+      notebook.revise(id, fact)
+      changes.kept += 1
+    } else if outdated.keys().first_where(id => are_versions(outdated[id], fact)) is some(id) {
+      notebook.revise(id, fact)
+      outdated.swap_remove(id)
+      changes.revised += 1
+    } else {
+      _ = notebook.add_fact(fact)
+      changes.added += 1
+    }
+  }
+
+  for id, _ in outdated { notebook.strike(id) }
+  Changes { ..changes, struck: outdated.size }
+}
+
+fn are_versions(a: Fact, b: Fact) -> Bool {
+  kind_of(a.statement) == kind_of(b.statement) and a.statement.subject() == b.statement.subject()
+}
+
+fn recast(statement: Statement, people: Map<PersonId, PersonId>) -> Statement {
+  match statement {
+    :born(person, year) => :born(people[person], year)
+    :died(person, year) => :died(people[person], year)
+    :parent(parent, child) => :parent(people[parent], people[child])
+    :reigned(reign) => :reigned(Reign { ..reign, ruler: people[reign.ruler] })
+  }
+}
