@@ -1,6 +1,8 @@
 // The notebook, which is saved in the browser, and what the page derives from it.
 import storage
+import ./rules/adoption
 import ./rules/attempt { Reply }
+import ./rules/canon { Canon }
 import ./rules/drafts { CharacterDraft, FactDraft }
 import ./rules/evidence { Evidence }
 import ./rules/facts { FactId, PersonId }
@@ -13,6 +15,7 @@ live store = storage.slot("notebook", Notebook(sample_canon()))
 var now = Clock.now()
 
 pub live notebook = @store.value
+pub live is_damaged = @store.is_unreadable
 pub live canon = @notebook.canon
 pub live evidence = Evidence(@canon)
 pub live statuses = statuses_of(@evidence, @notebook, @now)
@@ -40,3 +43,9 @@ pub fn save_character(draft: CharacterDraft) -> PersonId {
 pub fn strike(id: FactId) { @store.change(it => it.strike(id)) }
 
 pub fn remove_character(person: PersonId) { @store.change(it => it.remove_character(person)) }
+
+pub fn retitle(title: Str) { @store.change(it => it.retitle(title)) }
+
+pub fn adopt(edition: Canon) { @store.change(it => _ = adoption.adopt(edit it, edition)) }
+
+pub fn start_over(world: Canon) { @store.change(it => adoption.start_over(edit it, world)) }

@@ -22,3 +22,5 @@ pub fn reply(choice: Answer?) {
 pub fn go_on() {
   if edit @round is some(playing) { playing.go_on(desk.evidence, desk.notebook, Clock.now()) }
 }
+
+pub fn abandon() { @round = none }

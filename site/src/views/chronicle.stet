@@ -10,6 +10,7 @@ import ./family_tree { CharacterCard, FamilyTree }
 import ./frame { Frame }
 import ./meter { Meter }
 import ./timeline { TimelineChart }
+import ./world_menu { WorldMenu }
 
 table Picture | label: Str {
   tree        | "Family tree"
@@ -30,6 +31,7 @@ view Chronicle(edit show: Picture = :tree) at "/" in Frame {
       <button on.click={editing.open(:character(CharacterDraft {}))}>
         <Icon name={icons.user_plus}/>"Add a character"
       </button>
+      <WorldMenu/>
     </div>
   </header>
   <div class="spread">

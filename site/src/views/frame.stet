@@ -4,6 +4,7 @@ import router
 import widgets/dialog
 import widgets/toasts
 import widgets/tooltips
+import ../desk
 import ../editing
 import ./character_form { CharacterForm }
 import ./fact_form { FactForm }
@@ -20,7 +21,14 @@ pub view Frame(children: view()) {
         </a>
       </nav>
     </header>
-    <main class="flow">children()</main>
+    <main class="flow">
+      if desk.is_damaged {
+        <p class="alert warning" role="alert">
+          "The canon that this browser had saved couldn’t be read, so this is the sample. If you’ve downloaded yours, open it under Share."
+        </p>
+      }
+      children()
+    </main>
     match editing.form {
       some(:fact(draft)) => <FactForm start={draft}/>
       some(:character(draft)) => <CharacterForm start={draft}/>

@@ -1,0 +1,57 @@
+// The steps that change the whole canon at once. Each asks before anything is lost.
+import browser
+import widgets/dialog
+import widgets/toasts
+import ./desk
+import ./rules/adoption { Changes, adopt }
+import ./rules/canon { Canon }
+import ./rules/canon_file { Unreadable, read_canon, write_canon }
+import ./rules/notebook { Notebook }
+import ./session
+
+pub fn download() {
+  Files.download(File([write_canon(desk.canon)], "{desk.canon.title}.json"))
+}
+
+pub action start_over(world: Canon) {
+  skip if running
+
+  detail = "This erases “{desk.canon.title}” and your progress on it. To keep the canon, download it first."
+  is_wanted = desk.canon.characters.is_empty()
+    or await dialog.confirm(
+      "Replace this world?",
+      detail: detail,
+      accept: "Replace it",
+      is_destructive: true,
+    )
+  if not is_wanted { return }
+  desk.start_over(world)
+  session.abandon()
+}
+
+pub action open_edition(file: File) {
+  queue if running
+
+  text = await Files.read_text(file) else ""
+  edition = read_canon(text) catch Unreadable(error) {
+    toasts.show("That file couldn’t be read as a canon. {error.reason}", kind: :error, duration: 0s)
+    return
+  }
+
+  var trial = Notebook(desk.canon)
+  changes = adopt(edit trial, edition)
+  question = "Adopt this edition of “{edition.title}”?"
+  if await dialog.confirm(
+    question,
+    detail: describe(changes),
+    accept: "Adopt it",
+    is_destructive: changes.struck > 0,
+  ) {
+    desk.adopt(edition)
+  }
+}
+
+fn describe(changes: Changes) -> Text {
+  "It revises {changes.revised.with_noun("fact", "facts")}, adds {changes.added} and strikes {changes.struck}. "
+    + "You keep your progress on the {changes.kept} that it leaves alone."
+}

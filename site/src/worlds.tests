@@ -1,0 +1,70 @@
+import test_tabs { BrowserTab, css, open_tab, role }
+import ./rules/helpers { born, canon_of, died, problem_in }
+import ./steps { heading, open_with, tally }
+
+with test_tabs
+
+fn choose_file(tab: BrowserTab, text: Str) {
+  tab.add_file("canon.json", "application/json", text.bytes)
+  tab.click("Share")
+  tab.type(css("input[type=file]"), "canon.json")
+}
+
+test "a blank world is started only once it's confirmed, and can be named" {
+  tab = open_tab("/drill")
+  tab.click("Chronicle")
+  for (answer, counts) in [
+    ("Cancel", "16 characters and 58 facts"),
+    ("Replace it", "0 characters and 0 facts"),
+  ] {
+    tab.click("World")
+    tab.click("Start a blank world")
+    tab.click(answer)
+    expect tab.is_visible(counts)
+  }
+
+  tab.click("World")
+  tab.click("Rename this world")
+  tab.type("The world’s name", " ")
+  tab.click("Save")
+  expect tab.is_visible("A name can’t be blank.")
+  tab.type("The world’s name", "Orn")
+  tab.click("Save")
+  expect heading(tab) == "Orn"
+  tab.click(role(:link, "Drill"))
+  expect heading(tab) == "There’s nothing to ask yet"
+}
+
+test "a colleague's revision comes up for review, and the rest stays known" {
+  world = canon_of([born(1, 15), died(1, 60)])
+  var notebook = Notebook(world)
+  notebook.record(problem_in(world, :age, [0, 1]), true, Clock.now())
+  tab = open_with(notebook, "/")
+  tab.click("Share")
+  tab.click("Download the canon")
+  tab.press("escape")
+  choose_file(tab, tab.downloads()[0].text().replace("60", "61"))
+  expect tab.has_text(
+    role(:dialog),
+    "It revises 1 fact, adds 0 and strikes 0. You keep your progress on the 1 ",
+  )
+  tab.click("Adopt it")
+  expect tally(tab) == ["Known 1", "Revised 1"]
+  tab.click("Start the drill")
+  expect heading(tab) == "In what year did P1 die?"
+}
+
+test "a file that isn't a canon changes nothing" {
+  tab = open_tab("/")
+  choose_file(tab, "Once upon a time")
+  expect tab.has_text(css(".toast"), "That file couldn’t be read as a canon.")
+  expect tab.is_visible("16 characters and 58 facts")
+}
+
+test "a save that can't be read is owned up to" {
+  tab = open_tab("/")
+  expect tab.count(css("main .alert")) == 0
+  tab.store(:local, "notebook", "torn")
+  tab.reload()
+  expect tab.has_text(css("main .alert"), "couldn’t be read")
+}
