@@ -35,6 +35,19 @@ test "a blank world is started only once it's confirmed, and can be named" {
   expect heading(tab) == "There’s nothing to ask yet"
 }
 
+test "an invented dynasty starts with no progress, and with a round of its own" {
+  tab = open_tab("/drill")
+  tab.click("I don’t know")
+  tab.click("Chronicle")
+  tab.click("World")
+  tab.click("Invent a dynasty")
+  tab.click("Replace it")
+  expect heading(tab) != "The Herons of Saltmere" and tab.count(css(".person")) >= 18
+  expect tally(tab).size == 1 and tally(tab)[0].starts_with("Not yet asked")
+  tab.click("Start the drill")
+  expect tab.is_visible("Question 1 of 10") and tab.is_visible("New ground")
+}
+
 test "a colleague's revision comes up for review, and the rest stays known" {
   world = canon_of([born(1, 15), died(1, 60)])
   var notebook = Notebook(world)

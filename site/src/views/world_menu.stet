@@ -5,6 +5,7 @@ import widgets/dialog
 import widgets/menus
 import ../desk
 import ../rules/canon { Canon }
+import ../rules/invent { invent }
 import ../rules/sample { sample_canon }
 import ../rules/wording { advice }
 import ../worlds
@@ -21,6 +22,7 @@ pub view WorldMenu() {
     <menus.MenuItem on.click={worlds.start_over(sample_canon())}>
       "Start with the Herons"
     </menus.MenuItem>
+    <menus.MenuItem on.click={worlds.start_over(invent(Random.below(Int.max_value())))}>"Invent a dynasty"</menus.MenuItem>
   </menus.Menu>
   <menus.Popover popup_label="Share the canon">
     view label() { <Icon name={icons.arrow_left_right}/> "Share" }
