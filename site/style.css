@@ -10,6 +10,8 @@
   --card: light-dark(#fffcf6, #241f1c);
   --popover: var(--card);
   --secondary: light-dark(#ece2cf, #38302b);
+  --accent: light-dark(#e9ddc6, #3a322d);
+  --muted: light-dark(#efe6d5, #2e2824);
   --border: light-dark(#e4dac7, #3a322d);
   --rule: light-dark(#d6c9b2, #4a4039);
   --gold: light-dark(#b98a1e, #d9ae4a);
@@ -33,7 +35,7 @@ h2, dialog h2 { font-family: var(--font-heading); font-size: 1.4rem; font-weight
   grid-template-columns: minmax(0, 1fr);
   align-content: start;
   gap: 1rem;
-  padding: 1.25rem;
+  padding: clamp(0.8rem, 3vw, 1.25rem);
   border: 1px solid var(--rule);
   border-radius: 14px;
   background: var(--card);
@@ -54,7 +56,6 @@ h2, dialog h2 { font-family: var(--font-heading); font-size: 1.4rem; font-weight
 .note {
   display: grid;
   gap: 0.25rem;
-  margin: 0;
   padding: 0.7rem 0.9rem;
   border-radius: var(--radius);
   background: color-mix(in oklab, var(--tone) 12%, var(--card));

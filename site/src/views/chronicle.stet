@@ -91,24 +91,30 @@ view Invitation() {
 }
 
 view WholeTree() {
-  <Zoomable label="The whole family">
-    <FamilyTree
-      canon={desk.canon}
-      people={desk.canon.eldest_first()}
-      links={desk.evidence.family.links}
-      statuses={desk.statuses}
+  <div class="window">
+    <Zoomable
+      label="The whole family"
+      fills={true}
+      most={F64(max(4, desk.canon.characters.size / 4))}
     >
-      view card(person) {
-        <CharacterCard
-          canon={desk.canon}
-          person={person}
-          statuses={desk.statuses}
-          is_selected={editing.selected == person}
-          on.select={editing.select(person)}
-        />
-      }
-    </FamilyTree>
-  </Zoomable>
+      <FamilyTree
+        canon={desk.canon}
+        people={desk.canon.eldest_first()}
+        links={desk.evidence.family.links}
+        statuses={desk.statuses}
+      >
+        view card(person) {
+          <CharacterCard
+            canon={desk.canon}
+            person={person}
+            statuses={desk.statuses}
+            is_selected={editing.selected == person}
+            on.select={editing.select(person)}
+          />
+        }
+      </FamilyTree>
+    </Zoomable>
+  </div>
 }
 
 view WholeTimeline() {

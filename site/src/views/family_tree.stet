@@ -5,7 +5,8 @@ import ../rules/facts { FactId, PersonId, Statement }
 import ../rules/family { Link }
 import ../rules/status { Status }
 
-const letters_on_a_card = 13
+const large_letters_on_a_card = 11
+const letters_on_a_card = 16
 const dots_on_a_card = 7
 
 pub view FamilyTree(
@@ -43,7 +44,11 @@ pub view Plaque(name: Str, detail: Str? = none, is_marked: Bool = false) {
     height={card_height}
     rx="9"
   />
-  <text class="name" y={if detail is none { 37 } else { 27 }}>
+  <text
+    class="name"
+    class.long={name.char_count() > large_letters_on_a_card}
+    y={if detail is none { 37 } else { 27 }}
+  >
     {shortened(name)}
   </text>
   if detail is some(words) { <text class="detail" y="44">{words}</text> }
@@ -69,6 +74,7 @@ pub view CharacterCard(
     role="button"
     tabindex="0"
     aria-label={canon.name(person)}
+    data-tip={if canon.name(person).char_count() > letters_on_a_card { canon.name(person) }}
     aria-pressed={is_selected}
     on.click={on.select()}
     on.keydown.enter={on.select()}

@@ -23,7 +23,7 @@ const columns: List<data_table.Column> = [
   data_table.column("year", "Year", numeric: true),
   data_table.column("source", "Source", filter: true),
   data_table.column("status", "Status", filter: true),
-  data_table.actions_column("Actions"),
+  data_table.actions_column("Actions", width: 80),
 ]
 
 view Ledger() at "/facts" in Frame {
@@ -51,7 +51,7 @@ view Ledger() at "/facts" in Frame {
   if not desk.evidence.contradictions.is_empty() {
     <Contradictions found={desk.evidence.contradictions}/>
   }
-  <div class="sheet">
+  <div class="sheet entries">
     if @entries.is_empty() {
       <p class="empty">"There are no facts yet. Add a birth, a death, a parent or a reign."</p>
     } else {

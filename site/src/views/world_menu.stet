@@ -22,7 +22,9 @@ pub view WorldMenu() {
     <menus.MenuItem on.click={worlds.start_over(sample_canon())}>
       "Start with the Herons"
     </menus.MenuItem>
-    <menus.MenuItem on.click={worlds.start_over(invent(Random.below(Int.max_value())))}>"Invent a dynasty"</menus.MenuItem>
+    <menus.MenuItem on.click={worlds.start_over(invent(Random.below(Int.max_value())))}>
+      "Invent a dynasty"
+    </menus.MenuItem>
   </menus.Menu>
   <menus.Popover popup_label="Share the canon">
     view label() { <Icon name={icons.arrow_left_right}/> "Share" }
