@@ -9,9 +9,9 @@
   --background: light-dark(#f7f1e6, #191513);
   --card: light-dark(#fffcf6, #241f1c);
   --popover: var(--card);
-  --secondary: light-dark(#ece2cf, #38302b);
-  --accent: light-dark(#e9ddc6, #3a322d);
-  --muted: light-dark(#efe6d5, #2e2824);
+  --secondary: light-dark(#f0e6d3, #38302b);
+  --accent: light-dark(#eee3ce, #3a322d);
+  --muted: light-dark(#f2eadb, #2e2824);
   --border: light-dark(#e4dac7, #3a322d);
   --rule: light-dark(#d6c9b2, #4a4039);
   --gold: light-dark(#b98a1e, #d9ae4a);

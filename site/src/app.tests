@@ -26,3 +26,14 @@ test "the timeline draws each life and reign at its dates" {
   expect tab.attribute(maud, "style") == "left: 25.58%; right: 37.8%;"
   expect tab.attribute(css(".reign", text: "Nyx"), "style") == "left: 90.69%; right: 0%;"
 }
+
+test "every screen fits a phone" {
+  tab = open_tab(each("/", "/?show=timeline", "/drill", "/facts", "/nowhere"))
+  tab.resize(360, 740)
+  expect not tab.overflows_horizontally(css("html"))
+}
+
+test "no run of clicks and keys breaks the page" {
+  set_time_limit(120s)
+  open_tab(each("/", "/drill", "/facts")).run_random_steps(80)
+}

@@ -79,3 +79,15 @@ pub fn routes_through(family: Family, link: FactId, child: PersonId) -> List<Rou
 
   found
 }
+
+// Someone with their relatives within two links, and the other parent of each descendant.
+pub fn close_family(family: Family, person: PersonId) -> Set<PersonId> {
+  near = routes_from(family, person).filter(route => route.links.size <= 2)
+  var people = Set.of([person] + near.map(route => route.end()))
+  for route in near {
+    if route.up > 0 { continue }
+    for link in family.to_parents(route.end()) { people.add(link.parent) }
+  }
+
+  people
+}

@@ -1,6 +1,5 @@
 .spread { display: grid; grid-template-columns: minmax(0, 1fr) 21rem; align-items: start; gap: 1.25rem }
 .spread > :global(aside) { position: sticky; top: 4.5rem }
-.window { height: min(35rem, 85vw) }
 .invitation h2 { margin: 0 }
 .invitation p { margin: 0 }
 .invitation .button { min-height: 2.75rem; font-size: 1rem }
