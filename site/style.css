@@ -9,8 +9,8 @@
   --background: light-dark(#f7f1e6, #191513);
   --card: light-dark(#fffcf6, #241f1c);
   --popover: var(--card);
-  --secondary: light-dark(#f0e6d3, #38302b);
-  --accent: light-dark(#eee3ce, #3a322d);
+  --secondary: light-dark(#f2e9d8, #312a26);
+  --accent: light-dark(#f1e7d5, #312a26);
   --muted: light-dark(#f2eadb, #2e2824);
   --border: light-dark(#e4dac7, #3a322d);
   --rule: light-dark(#d6c9b2, #4a4039);

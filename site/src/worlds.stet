@@ -3,11 +3,12 @@ import browser
 import widgets/dialog
 import widgets/toasts
 import ./desk
-import ./rules/adoption { Changes, adopt }
 import ./rules/canon { Canon }
 import ./rules/canon_file { Unreadable, read_canon, write_canon }
-import ./rules/notebook { Notebook }
 import ./session
+
+// An edition that has been opened, and is waiting to be adopted or turned down.
+pub var offered: Canon? = none
 
 pub fn download() {
   Files.download(File([write_canon(desk.canon)], "{desk.canon.title}.json"))
@@ -38,20 +39,9 @@ pub action open_edition(file: File) {
     return
   }
 
-  var trial = Notebook(desk.canon)
-  changes = adopt(edit trial, edition)
-  question = "Adopt this edition of “{edition.title}”?"
-  if await dialog.confirm(
-    question,
-    detail: describe(changes),
-    accept: "Adopt it",
-    is_destructive: changes.struck > 0,
-  ) {
-    desk.adopt(edition)
-  }
+  @offered = edition
 }
 
-fn describe(changes: Changes) -> Text {
-  "It revises {changes.revised.with_noun("fact", "facts")}, adds {changes.added} and strikes {changes.struck}. "
-    + "You keep your progress on the {changes.kept} that it leaves alone."
+pub fn answer_offer(is_accepted: Bool) {
+  if @offered.take() is some(edition) and is_accepted { desk.adopt(edition) }
 }

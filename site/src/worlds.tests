@@ -1,6 +1,7 @@
 import test_tabs { BrowserTab, css, open_tab, role }
 import ./rules/helpers { born, canon_of, died, problem_in }
 import ./steps { heading, open_with, tally }
+import ./rules/notebook { Notebook }
 
 with test_tabs
 
@@ -57,14 +58,22 @@ test "a colleague's revision comes up for review, and the rest stays known" {
   tab.click("Download the canon")
   tab.press("escape")
   choose_file(tab, tab.downloads()[0].text().replace("60", "61"))
-  expect tab.has_text(
-    role(:dialog),
-    "It revises 1 fact, adds 0 and strikes 0. You keep your progress on the 1 ",
-  )
+  expect tab.texts(css(".changes del")) == ["P1 died in 60."]
+  expect tab.texts(css(".changes ins")) == ["P1 died in 61."]
+  expect tab.has_text(role(:dialog), "It revises 1 fact, adds 0 and strikes 0.")
+  expect tab.has_text(role(:dialog), "You keep your progress on the 1 that")
   tab.click("Adopt it")
   expect tally(tab) == ["Known 1", "Revised 1"]
   tab.click("Start the drill")
   expect heading(tab) == "In what year did P1 die?"
+}
+
+test "an edition that's turned down changes nothing" {
+  tab = open_tab("/")
+  choose_file(tab, `{"title": "Bare", "characters": [], "facts": []}`)
+  expect tab.has_text(role(:dialog), "It revises 0 facts, adds 0 and strikes 58.")
+  tab.click("Cancel")
+  expect tab.is_visible("16 characters and 58 facts")
 }
 
 test "a file that isn't a canon changes nothing" {

@@ -4,8 +4,15 @@ import ./canon { Canon }
 import ./drafts { kind_of }
 import ./facts { Fact, PersonId, Reign, Statement }
 import ./notebook { Notebook }
+import ./wording { sentence }
 
-pub data Changes { kept: Int = 0, revised: Int = 0, added: Int = 0, struck: Int = 0 }
+// Each change is in words, since a struck fact may name someone who is no longer in the canon.
+pub data Changes {
+  kept: Int = 0,
+  revised: List<(Text, Text)> = [],
+  added: List<Text> = [],
+  struck: List<Text> = [],
+}
 
 pub fn adopt(edit notebook: Notebook, edition: Canon) -> Changes {
   notebook.retitle(edition.title)
@@ -45,21 +52,22 @@ fn adopt_facts(edit notebook: Notebook, incoming: [Fact]) -> Changes {
   var outdated = notebook.canon.facts.filter((_, fact) => not wanted.has(fact.statement))
   var changes = Changes {}
   for fact in incoming {
+    words = sentence(notebook.canon, fact.statement)
     if notebook.canon.find_fact(fact.statement) is some(id) {
       notebook.revise(id, fact)
       changes.kept += 1
     } else if outdated.keys().first_where(id => are_versions(outdated[id], fact)) is some(id) {
       notebook.revise(id, fact)
+      changes.revised.push((sentence(notebook.canon, outdated[id].statement), words))
       outdated.swap_remove(id)
-      changes.revised += 1
     } else {
       _ = notebook.add_fact(fact)
-      changes.added += 1
+      changes.added.push(words)
     }
   }
 
   for id, _ in outdated { notebook.strike(id) }
-  Changes { ..changes, struck: outdated.size }
+  Changes { ..changes, struck: outdated.map((_, fact) => sentence(notebook.canon, fact.statement)) }
 }
 
 fn are_versions(a: Fact, b: Fact) -> Bool {

@@ -1,5 +1,4 @@
 import ./helpers { Sketch, born, canon_of, died, parent, problem_in, sketched, start }
-import ./wording { sentence }
 
 fn sentences(canon: Canon) -> Set<Text> {
   Set.of(canon.facts.map((_, fact) => sentence(canon, fact.statement)))
@@ -17,7 +16,13 @@ fn all_known(canon: Canon) -> Notebook {
 test "a new edition keeps progress on the facts that it leaves alone" {
   var notebook = all_known(canon_of([born(1, 10), died(1, 60), parent(1, 2), born(3, 5)]))
   changes = adopt(edit notebook, canon_of([died(2, 90), parent(1, 2), died(1, 61), born(1, 10)]))
-  expect changes == Changes { kept: 2, revised: 1, added: 1, struck: 1 }
+  expect changes == Changes {
+    kept: 2,
+    revised: [("P1 died in 60.", "P1 died in 61.")],
+    added: ["P2 died in 90."],
+    struck: ["P3 was born in 5."],
+  }
+
   standings = notebook.canon.facts.map((id, _) => notebook.standing(id, start))
   expect standings == [:held, :revised, :held, :unseen]
 }
@@ -42,5 +47,5 @@ test "after any edition is adopted, the canon says just what it does" (
   changes = adopt(edit notebook, edition)
   expect sentences(notebook.canon) == sentences(edition) and notebook.canon.characters.size == 9
   expect changes.kept == sentences(before).keys().count(words => sentences(edition).has(words))
-  expect changes.kept + changes.revised + changes.struck == before.facts.size
+  expect changes.kept + changes.revised.size + changes.struck.size == before.facts.size
 }

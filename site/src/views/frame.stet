@@ -6,8 +6,10 @@ import widgets/toasts
 import widgets/tooltips
 import ../desk
 import ../editing
+import ../worlds
 import ./character_form { CharacterForm }
 import ./fact_form { FactForm }
+import ./offer { Offer }
 
 pub view Frame(children: view()) {
   <div class="shell">
@@ -34,6 +36,7 @@ pub view Frame(children: view()) {
       some(:character(draft)) => <CharacterForm start={draft}/>
       none => {}
     }
+    if worlds.offered is some(edition) { <Offer edition={edition}/> }
     <dialog.ConfirmDialog/>
     <toasts.ToastList/>
     <tooltips.Tooltips/>
