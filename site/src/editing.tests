@@ -69,7 +69,7 @@ test "a revision resets what rests on the fact, and the drill asks that first" {
   tab.click("Revise: P1 was born in 15.")
   expect tab.count(css(".note")) == 0
   tab.type("Year", "12")
-  expect tab.has_text(css(".note"), "with 2 questions that you’ve answered")
+  expect tab.has_text(css(".note"), "2 questions that you’ve answered from it will be reset")
   tab.click("Save")
   tab.click("Close")
   expect tally(tab) == ["Known 3", "Revised 1"]

@@ -100,6 +100,10 @@ pub fn Notebook.change_character(edit self, id: PersonId, character: Character) 
 }
 
 pub fn Notebook.remove_character(edit self, person: PersonId) {
+  claim every id, fact in old @canon.facts {
+    fact.statement.mentions(person) or @facts.get(id) == (old @facts).get(id)
+  }
+
   for id in @canon.facts_about(person) { @strike(id) }
   @canon.remove_character(person)
 }

@@ -29,16 +29,21 @@ pub fn Round.reply(edit self, choice: Answer?) -> Reply? {
 
 // Moves to the next question. If the current one was never answered, it doesn't count.
 pub fn Round.go_on(edit self, evidence: Evidence, notebook: Notebook, now: Moment) {
-  claim if @current is some(attempt) { rests_on(attempt.card.problem, evidence) }
+  claim if @current is some(attempt) {
+    rests_on(attempt.card.problem, evidence)
+      and every probe in attempt.probes { rests_on(probe.problem, evidence) }
+  }
 
   if @current.take() is some(attempt) and not attempt.replies.is_empty() { @finished.push(attempt) }
   if @finished.size >= round_length { return }
 
+  // A question may be asked again if the canon has since changed its facts.
+  asked = @finished.flat_map(done => done.replies.map(reply => reply.card.problem))
   situation = Situation {
     evidence,
     notebook,
     now,
-    asked: @finished.flat_map(done => done.replies.map(reply => reply.card.problem)),
+    asked: asked.filter(problem => notebook.is_current(problem)),
     traced: @forgotten_in(notebook),
   }
 

@@ -75,6 +75,33 @@ test "a weak fact is kept if the page is reloaded partway through the probes" {
   expect tab.is_visible("Reusing a weak fact")
 }
 
+test "a fact that another tab revises during the probes is withdrawn, and then asked afresh" {
+  tab = open_at_who_ruled()
+  tab.click("I don’t know")
+  tab.click("15")
+  other = open_tab("/facts")
+  other.click("Revise: P1 was born in 15.")
+  other.type("Year", "16")
+  other.click("Save")
+  expect heading(tab) == "The canon has changed under this question"
+  tab.press("0")
+  tab.click("Next question")
+  expect heading(tab) == "In what year was P1 born?" and tab.is_visible("The canon was revised")
+  tab.click("16")
+  expect tab.is_visible("That’s right.")
+  expect other.texts(css("tbody .tag")) == ["Revised", "Not yet asked", "Not yet asked"]
+}
+
+test "two tabs that drill at once both keep their answers" {
+  (tab, other) = (open_at_who_ruled(), open_tab("/drill"))
+  for each_tab in [tab, other] { each_tab.click("I don’t know") }
+  tab.click("15")
+  other.click("15")
+  other.click("I don’t know")
+  tab.visit("/")
+  expect tally(tab) == ["Known 1", "Weak 1", "Not yet asked 1"]
+}
+
 test "a kinship is drawn from its own chain" {
   family = canon_of([parent(1, 2), parent(1, 4), parent(4, 6), parent(7, 6)])
   var notebook = Notebook(family)

@@ -106,7 +106,7 @@ view Consequences(draft: FactDraft) {
       <p class="note revised" role="status">
         "This fact will come up for review"
         if count > 0 {
-          ", with {count.with_noun("question", "questions")} that you’ve answered from it"
+          ", and {count.with_noun("question", "questions")} that you’ve answered from it will be reset"
         }
         ". The rest of your progress stays."
       </p>
