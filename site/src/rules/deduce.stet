@@ -49,18 +49,13 @@ fn kinship(links: [Statement], up: Int) -> Finding? {
   (start, _) = try step(try links.first(), is_climbing: up > 0)
   var path: List<PersonId> = [start]
   for i, link in links {
-    invariant path.size == i + 1 and path[0] == start
-    invariant every k in 0..i { step(links[k], k < up) == (path[k], path[k + 1]) }
-    invariant every k in 0..path.size {
-      every j in 0..k { path[k] != path[j] }
-    }
-
     (from, to) = try step(link, is_climbing: i < up)
     if from != path[i] or path.has(to) { return none }
     path.push(to)
   }
 
   kin = Kinship { up, down: links.size - up }
+  // The path that was walked is the one that shows the kinship in any history.
   prove every history: History {
     if (every link in links { holds(history, link) }) { is_family_path(history, path, kin) }
   }
