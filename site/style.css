@@ -22,7 +22,7 @@
 .due { --tone: light-dark(#2a6aa8, #7db4ec) }
 .weak { --tone: light-dark(#c2362b, #ff8a7a) }
 .revised { --tone: light-dark(#7a45b5, #c39cf2) }
-.contradicted { --tone: light-dark(#b25c00, #f5a742) }
+.contradicted { --tone: light-dark(#9c6500, #f5a742) }
 .unseen { --tone: light-dark(#8f8371, #8d8175) }
 
 h1 { font-size: 2.1rem; font-weight: 600 }

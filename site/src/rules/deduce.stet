@@ -55,6 +55,7 @@ fn kinship(links: [Statement], up: Int) -> Finding? {
   }
 
   kin = Kinship { up, down: links.size - up }
+
   // The path that was walked is the one that shows the kinship in any history.
   prove every history: History {
     if (every link in links { holds(history, link) }) { is_family_path(history, path, kin) }

@@ -65,15 +65,14 @@ pub fn Situation.pick(self, edit rng: Rng) -> Pick? {
 }
 
 // A question on one of these facts.
-fn Situation.pick_on(self, take ids: List<FactId>, reason: Reason, edit rng: Rng) -> Pick? {
+fn Situation.pick_on(self, ids: [FactId], reason: Reason, edit rng: Rng) -> Pick? {
   claim if result is some(pick) {
-    @may_ask(pick.problem) and any id in old ids { pick.problem.question.facts.has(id) }
+    @may_ask(pick.problem) and any id in ids { pick.problem.question.facts.has(id) }
   } else {
-    every id in old ids { @fresh_problems(id).is_empty() }
+    every id in ids { @fresh_problems(id).is_empty() }
   }
 
-  rng.shuffle(edit ids)
-  for id in ids {
+  for id in @in_turn(ids, edit rng) {
     var problems = @fresh_problems(id)
     rng.shuffle(edit problems)
     length = rng.between(2, 4)
@@ -82,6 +81,20 @@ fn Situation.pick_on(self, take ids: List<FactId>, reason: Reason, edit rng: Rng
   }
 
   none
+}
+
+// A random order, except that parent links and dates take turns to come first. Otherwise a whole
+// round can go by on dates, since a weak date only leads on to others.
+fn Situation.in_turn(self, ids: [FactId], edit rng: Rng) -> List<FactId> {
+  claim every id in ids { result.has(id) }
+  claim every id in result { ids.has(id) }
+
+  kinds = @asked.map(problem => problem.question.kind).filter(kind => kind != :recall)
+  is_family_turn = kinds.count(kind => kind is :kinship(_)) * 2 <= kinds.size
+  var order = ids.list()
+  rng.shuffle(edit order)
+  order.sort_by(id => (@evidence.sound.get(id) is some(:parent(_, _))) != is_family_turn)
+  order
 }
 
 // Lower is better. A fact that has just been revised is asked bare, so that the change is seen.

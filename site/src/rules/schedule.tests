@@ -1,6 +1,7 @@
 import random
 import ./facts { Fact }
 import ./helpers { born, canon_of, died, fact_at, parent, problem_in, reigned, start }
+import ./sample { sample_canon }
 
 const world = canon_of([born(1, 15), died(1, 60), reigned(2, 10, 30), born(3, 20), parent(4, 5)])
 
@@ -32,6 +33,19 @@ test "every fact is met before any is merely practised" {
   first_meetings = made.filter(pick => pick.reason == :unseen)
   expect made.starts_with(first_meetings)
   expect Set.of(first_meetings.flat_map(pick => pick.problem.question.facts)).size == 5
+}
+
+test "kinship takes turns with dates" {
+  evidence = Evidence(sample_canon())
+  notebook = Notebook(evidence.canon)
+  var rng = random.new(each(0..5)), asked = List<Problem>()
+  for _ in 0..4 {
+    pick = Situation { evidence, notebook, now: start, asked }.pick(edit rng)
+      else panic("there are many")
+    asked.push(pick.problem)
+  }
+
+  expect asked.map(problem => problem.question.kind is :kinship(_)) == [true, false, true, false]
 }
 
 test "a weak fact is reused in two different questions, and not asked bare" {
