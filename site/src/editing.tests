@@ -73,6 +73,7 @@ test "a revision resets what rests on the fact, and the drill asks that first" {
   tab.click("Save")
   tab.click("Close")
   expect tally(tab) == ["Known 3", "Revised 1"]
+  expect tab.count(css("[aria-label=P1] .dot.revised")) == 1 and tab.count(css(".dot.held")) == 3
 
   tab.click("Start the drill")
   answers = Map<Text, Text>.of_pairs([

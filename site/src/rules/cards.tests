@@ -1,8 +1,10 @@
 import random
 import ./canon { Character }
 import ./facts { Fact, PersonId }
-import ./helpers { Sketch, born, canon_of, died, fact_at, parent, problem_in, sketched }
+import ./helpers { Sketch, born, canon_of, died, fact_at, parent, problem_in, reigned, sketched }
 import ./questions { Kind, Kinship, recall_of }
+import ./sample { sample_canon }
+import ./wording { label }
 
 fn card_in(canon: Canon, kind: Kind, positions: [Int], seed: Int = 1) -> Card {
   var rng = random.new(seed)
@@ -19,6 +21,22 @@ test "siblings who are also cousins aren't marked wrong for saying so" {
   world = [parent(6, 4), parent(6, 5), parent(1, 2), parent(1, 3), parent(2, 4), parent(3, 5)]
   card = card_in(canon_of(world), :kinship(1), [0, 1], seed: each(0..30))
   expect card.choices.size == 4 and not card.choices.has(:kin(Kinship { up: 2, down: 2 }))
+}
+
+test "a ruler's other reign is never a wrong answer" {
+  card =
+    card_in(canon_of([reigned(1, 20, 20), reigned(1, 16, 20)]), :recall, [0], seed: each(0..30))
+  expect not card.choices.has(:span(16, 20))
+}
+
+test "no two choices on a card read the same" {
+  evidence = Evidence(sample_canon())
+  var rng = random.new(each(0..3))
+  for problem in evidence.sound.keys().flat_map(id => problems_using(evidence, id)) {
+    choices = deal(evidence, problem, edit rng).choices
+    labels = Set.of(choices.map(choice => label(evidence.canon, problem.finding.ask, choice)))
+    expect labels.size == choices.size
+  }
 }
 
 test "the right year may be in any place" {

@@ -50,6 +50,8 @@ test "the sample's relatives are rightly named, whichever way round they're aske
     expect asked == [some(a_to_b), none] or asked == [none, some(b_to_a)]
   }
 
+  direct = key.get("What is Aldric to Perrin?") else key["What is Perrin to Aldric?"]
+  expect direct.1.starts_with("They’re 3 generations apart")
   expect key["What is Bram to Maud?"].1
     == "Bram is Ysolde’s grandson, and Maud is Ysolde’s daughter. So Bram is Maud’s nephew."
 }

@@ -24,6 +24,9 @@ test "a right answer shows its chain, and counts for each fact in it" {
   expect tab.texts(css(".chain li"))
     == ["P1 was born in 15.", "P2 ruled Orn from 10 to 30.", "15 falls within P2’s reign."]
   expect tab.texts(css(".reign")) == ["P2"] and tab.texts(css(".life small")) == ["15"]
+
+  // The axis runs from 6 to 34, and the line through 15 is 9 of its 28 years along.
+  expect tab.attribute(css(".axis i"), "style") == "left: 32.14%;"
   tab.visit("/")
   expect tally(tab) == ["Known 2", "Not yet asked 1"]
   wait(24h + 1m)
@@ -110,6 +113,7 @@ test "a kinship is drawn from its own chain" {
   expect heading(tab) == "What is P2 to P6?"
   tab.click("Parent’s sibling")
   expect tab.texts(css(".tree .name")).sorted() == ["P1", "P2", "P4", "P6"]
+  expect tab.texts(css(".marked + .name")).sorted() == ["P2", "P6"]
   expect tab.count(css(".line.held")) == 3 and tab.count(css(".line")) == 3
 }
 
@@ -121,6 +125,14 @@ test "the number keys choose, and do nothing once the question is answered" {
   expect tab.is_visible("That’s right.")
   tab.press("enter")
   expect tab.is_visible("Question 2 of 10")
+  expect tab.count(css(".pips .held")) == 1 and tab.count(css(".pips .weak")) == 0
+}
+
+test "a key that's held down doesn't answer the probes" {
+  tab = open_at_who_ruled()
+  tab.key_down("0")
+  tab.key_repeat("0")
+  expect tab.is_visible("Fact 1 of 2")
 }
 
 test "a double click doesn't answer the probe that follows" {
