@@ -126,7 +126,7 @@ fn across_links(canon: Canon) -> List<Contradiction> {
 // The contradictions that run through several generations.
 fn along_lines(canon: Canon) -> List<Contradiction> {
   loops = lineage.loops(canon).map(facts => Contradiction { flaw: :own_ancestor, facts })
-  crowded = lineage.crowded_lines(canon)
+  crowded = lineage.crowded_lines(canon, Set.of(loops.flat_map(found => found.facts)))
   loops + crowded.map(facts => Contradiction { flaw: :no_time_for_generations, facts })
 }
 

@@ -1,8 +1,16 @@
-import ./facts { max_year }
+import random
+import ./canon { Character }
+import ./facts { Fact, Year, max_year }
 import ./helpers { Sketch, born, canon_of, died, fact_at, parent, reigned, sketched }
 
 fn flaws(statements: [Statement]) -> List<Flaw> {
   contradictions_in(canon_of(statements)).map(contradiction => contradiction.flaw)
+}
+
+// The positions of the statements that no contradiction names.
+fn in_use(statements: [Statement]) -> List<Int> {
+  found = contradictions_in(canon_of(statements))
+  List.filled_by(statements.size, i => i).filter(i => not is_blamed(found, fact_at(i)))
 }
 
 expect flaws([]) == []
@@ -34,6 +42,47 @@ test "dates are checked through people who have none" {
   expect contradictions_in(canon_of(line + [born(3, 11)]))
     == [Contradiction { flaw: :no_time_for_generations, facts: [0, 1, 2, 3].map(fact_at) }]
   expect flaws([born(1, 50), parent(1, 3), parent(2, 3), died(2, 20)]) == [:no_time_for_generations]
+}
+
+test "both of two lines that clash are set aside" {
+  diamond = [born(1, 300), parent(1, 2), parent(1, 3), parent(2, 4), parent(3, 4), born(4, 250)]
+  expect contradictions_in(canon_of(diamond)).map(it => it.facts)
+    == [[0, 1, 3, 5].map(fact_at), [0, 2, 4, 5].map(fact_at)]
+}
+
+test "a shorter line is set aside only if it clashes too" {
+  lines = [parent(1, 2), parent(2, 5), parent(1, 3), parent(3, 4), parent(4, 5), born(1, 10)]
+  expect in_use(lines + [born(5, 11)]) == []
+  expect in_use(lines + [born(5, 12)]) == [0, 1]
+}
+
+test "a line is checked against the death of a parent who is on a longer one" {
+  longer = [parent(1, 2), parent(2, 3), parent(3, 5)]
+  expect in_use([born(1, 50), died(3, 20)] + longer + [parent(1, 5)]) == []
+}
+
+test "a loop doesn't hide a line that runs through it" {
+  line = [born(1, 10), parent(1, 2), parent(2, 3), parent(3, 4), parent(3, 2)]
+  expect in_use(line + [born(4, 12)]) == []
+  expect in_use(line + [born(4, 13)]) == [0, 1, 3, 5]
+}
+
+test "a knot of loops is searched in a bounded time, and lines outside it are still found" {
+  var statements = [born(1, 10), parent(1, 2)].list()
+  for elder in 2..=10 {
+    for child in 2..=10 { statements.push(parent(elder, child)) }
+  }
+
+  var canon = canon_of(statements)
+  (son, heir) = (
+    canon.add_character(Character { name: "Son" }),
+    canon.add_character(Character { name: "Heir" }),
+  )
+  line = [parent(1, Int(son)), parent(Int(son), Int(heir)), born(Int(heir), 11)]
+  var ids = [fact_at(0)].list()
+  for statement in line { ids.push(canon.add_fact(Fact { statement })) }
+  expect along_lines(canon).filter(it => it.flaw == :no_time_for_generations).map(it => it.facts)
+    == [ids]
 }
 
 test "one wrong year isn't blamed on every ancestor" {
@@ -89,15 +138,87 @@ fn fits(statement: Statement, all: [Statement], births: [Int], deaths: [Int]) ->
   }
 }
 
-test "no history fits a contradiction, and one fits all the facts that are left" (
-  sketches: List<Sketch>,
-) {
-  canon = canon_of(sketches.first_items(12).map(sketched))
+// Every set of these statements that no history fits, but would if any one of them were left out.
+fn smallest_clashes(statements: [Statement]) -> List<List<Statement>> {
+  var clashes = List<List<Statement>>(), possible: List<List<Statement>> = [[]]
+  for statement in statements {
+    for others in copy possible {
+      more = others + [statement]
+      if clashes.any(clash => clash.all(it => more.has(it))) { continue }
+      if has_history(more) { possible.push(more) } else { clashes.push(more) }
+    }
+  }
+
+  clashes
+}
+
+// The one kind of clash that isn't blamed as a whole: a line of descent that passes through someone
+// who has a year of birth of their own.
+fn passes_a_birth(clash: [Statement], all: [Statement]) -> Bool {
+  all.any(statement => {
+    :born(person, _) = statement else return false
+    is_child = clash.any(it => it is :parent(_, child) and child == person)
+    children = clash.count(it => it is :parent(elder, _) and elder == person)
+
+    // A line may end with a link up to a parent who had died, which isn't a step down through them.
+    steps_down = children - clash.count(it => it is :died(dead, _) and dead == person)
+    is_child and steps_down > 0 and clash.any(it => it is :born(elder, _) and elder != person)
+  })
+}
+
+fn is_death_before_birth(clash: [Statement]) -> Bool {
+  clash.any(death => {
+    :died(person, _) = death else return false
+    clash.any(it => it is :born(_, _))
+      and not clash.any(it => it is :parent(elder, _) and elder == person)
+  })
+}
+
+fn check_against_model(statements: [Statement]) {
+  canon = canon_of(statements)
   found = contradictions_in(canon)
   for contradiction in found {
     expect not has_history(contradiction.facts.map(id => canon.facts[id].statement))
+    expect Set.of(contradiction.facts).size == contradiction.facts.size
   }
 
-  left = canon.facts.filter((id, _) => not found.any(other => other.facts.has(id)))
-  expect has_history(left.map((_, fact) => fact.statement))
+  all = canon.facts.map((_, fact) => fact.statement)
+  blamed = found.flat_map(it => it.facts).map(id => canon.facts[id].statement)
+  left = all.filter(statement => not blamed.has(statement))
+  expect has_history(left)
+
+  clashes = smallest_clashes(all)
+  for clash in clashes {
+    expect passes_a_birth(clash, all) or clash.filter(statement => left.has(statement)) == []
+  }
+
+  // No bystander is blamed, unless a statement is false by itself or someone dies before their
+  // birth. Such a fact is also listed with others that it can't agree with.
+  if clashes.any(clash => clash.size == 1 or is_death_before_birth(clash)) { return }
+  expect blamed.filter(statement => not clashes.any(clash => clash.has(statement))) == []
+}
+
+test "what's set aside agrees with the model, in any small canon" (sketches: List<Sketch>) {
+  check_against_model(sketches.first_items(12).map(sketched))
+}
+
+// Generated canons seldom have two lines between the same people, so these are mostly links.
+test "what's set aside agrees with the model, in families that intermarry" {
+  set_time_limit(120s)
+  var rng = random.new(each(0..600)), statements = [born(1, 3)].list()
+  for _ in 0..6 {
+    elder = rng.between(1, 4)
+    child = if rng.chance(0.15) { rng.between(1, 5) } else { rng.between(elder + 1, 5) }
+    statements.push(parent(elder, child))
+  }
+
+  for _ in 0..2 {
+    (person, year) = (max(rng.between(1, 5), rng.between(1, 5)), Year(rng.between(1, 7)))
+    statements.push(
+      [born(person, year), died(person, year), reigned(person, year, 9)][rng.below(3)]
+    )
+  }
+
+  rng.shuffle(edit statements)
+  check_against_model(statements)
 }

@@ -1,7 +1,7 @@
 // Searches for the contradictions that no three facts show, since they span generations.
 import ./canon { Canon }
-import ./facts { FactId, PersonId, Year }
-import ./family { Family, links_in }
+import ./facts { FactId, PersonId }
+import ./family { Family, Link, links_in }
 
 // Lines of descent that return to where they began. Every link that's in a loop is in one of them.
 pub fn loops(canon: Canon) -> List<List<FactId>> {
@@ -35,50 +35,85 @@ fn deadlines_in(canon: Canon, family: Family) -> Map<PersonId, List<Deadline>> {
   deadlines
 }
 
-// The longest line down to each descendant. A line stops at anyone who has a birth year, since the
-// trouble would then show in a shorter line that begins or ends with them.
-fn longest_lines(
-  family: Family,
-  elder: PersonId,
-  dated: Set<PersonId>,
-) -> Map<PersonId, List<FactId>> {
-  var lines = Map<PersonId, List<FactId>>.of_pairs([(elder, [])])
-  var waiting = Deque<PersonId>()
-  waiting.push_back(elder)
-  while waiting.pop_front() is some(person) {
-    for link in family.to_children(person) {
-      line = lines[person] + [link.id]
-      if lines.get(link.child) is some(known) and known.size >= line.size { continue }
-      lines[link.child] = line
-      if not dated.has(link.child) { waiting.push_back(link.child) }
-    }
-  }
+// The ways through a knot of loops multiply with its size, so the search takes only this many steps
+// inside loops. Their links are set aside anyway, and what it misses shows once they're settled.
+const most_steps_in_loops = 20_000
 
-  lines
+// Someone whom a line has reached, and the earliest year that it lets them be born. A line can only
+// meet anyone twice by going round a loop, so `passed` has just those on the loop that it's in.
+data Place { person: PersonId, earliest: Int, passed: List<PersonId> = [] }
+
+// Follows every line of descent from a birth. Lines that reach the same place go on alike, so the
+// rest is only searched once.
+type Search {
+  family: Family,
+  looped: Set<FactId>,
+  dated: Set<PersonId>,
+  deadlines: Map<PersonId, List<Deadline>>,
+  steps_in_loops: Int = 0,
+  endings: Map<Place, List<FactId>?> = Map(),
+  found: List<List<FactId>> = [],
+  blamed: Set<FactId> = Set(),
 }
 
-// Lines whose dates leave less than a year for each generation. Each runs from an ancestor's birth.
-pub fn crowded_lines(canon: Canon) -> List<List<FactId>> {
-  family = Family(links_in(canon)).without_loops()
-  deadlines = deadlines_in(canon, family)
-  births: List<(FactId, PersonId, Year)> = canon.facts.filter_map((id, fact) => {
-    :born(person, year) = fact.statement else return none
-    (id, person, year)
-  })
-
-  dated = Set.of(births.map(birth => birth.1))
-  var found = List<List<FactId>>()
-  for (birth, elder, year) in births {
-    for heir, line in longest_lines(family, elder, dated) {
-      for deadline in deadlines.get(heir) else [] {
-        // Anything shorter is a direct contradiction, and a line that doubles back has a shorter.
-        is_long = line.size > 0 and line.size + deadline.facts.size > 2
-        if is_long and deadline.year < year + line.size and not line.has(deadline.facts[0]) {
-          found.push([birth] + line + deadline.facts)
-        }
-      }
+// Lists the crowded lines that begin with `line`, and returns how one of them ends.
+fn Search.follow(edit self, line: [FactId], place: Place) -> List<FactId>? {
+  if @endings.get(place) is some(known) { return known }
+  var ending: List<FactId>? = none
+  for link in @family.to_children(place.person) {
+    next = @step(place, link) else continue
+    for rest in @endings_after(line, link, next) {
+      @report(line + [link.id] + rest)
+      ending = [link.id] + rest
     }
   }
 
-  found
+  @endings[place] = ending
+  ending
+}
+
+fn Search.step(edit self, from: Place, link: Link) -> Place? {
+  next = Place { person: link.child, earliest: from.earliest + 1 }
+  if not @looped.has(link.id) { return next }
+  if from.passed.has(link.child) or @steps_in_loops >= most_steps_in_loops { return none }
+  @steps_in_loops += 1
+  Place { ..next, passed: from.passed + [from.person] }
+}
+
+// The deadlines that this link overruns, and then a way on from it to another. A line stops at
+// anyone who has a birth year, since the trouble would then show in a shorter line that begins or
+// ends with them.
+fn Search.endings_after(edit self, line: [FactId], link: Link, next: Place) -> List<List<FactId>> {
+  overrun = (@deadlines.get(link.child) else []).filter(deadline => deadline.year < next.earliest)
+
+  // A line that doubles back up its last link has a shorter one inside it.
+  var endings = overrun.map(deadline => deadline.facts).filter(facts => not facts.has(link.id))
+  if not @dated.has(link.child) and @follow(line + [link.id], next) is some(rest) {
+    endings.push(rest)
+  }
+
+  endings
+}
+
+// Three facts are a direct contradiction. Lines can far outnumber facts, so one is only listed if
+// it blames something new.
+fn Search.report(edit self, line: [FactId]) {
+  if line.size <= 3 or line.all(id => @blamed.has(id)) { return }
+  for id in line { @blamed.add(id) }
+  @found.push(line)
+}
+
+// Lines whose dates leave less than a year for each generation. Each runs from an ancestor's birth,
+// and every fact that's in such a line is in one of these. `looped` has the links that are in
+// loops.
+pub fn crowded_lines(canon: Canon, looped: Set<FactId>) -> List<List<FactId>> {
+  family = Family(links_in(canon).filter(link => link.parent != link.child))
+  deadlines = deadlines_in(canon, family)
+  var search = Search { family, looped, dated: Set.of(canon.birth_years().keys()), deadlines }
+  for id, fact in canon.facts {
+    :born(person, year) = fact.statement else continue
+    _ = search.follow([id], Place { person, earliest: year })
+  }
+
+  search.found
 }
