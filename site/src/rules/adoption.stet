@@ -1,8 +1,8 @@
 // Brings a notebook into line with another edition of the canon. It's done by ordinary edits, so
 // progress is kept on every fact that the two editions share.
-import ./canon { Canon }
+import ./canon { Canon, is_same_name }
 import ./drafts { kind_of }
-import ./facts { Fact, PersonId, Reign, Statement }
+import ./facts { Fact, FactId, PersonId, Reign, Statement }
 import ./notebook { Notebook }
 import ./wording { sentence }
 
@@ -46,20 +46,22 @@ fn adopt_characters(edit notebook: Notebook, edition: Canon) -> Map<PersonId, Pe
   people
 }
 
-// A new fact revises an outdated one if it's of the same kind, and about the same character.
 fn adopt_facts(edit notebook: Notebook, incoming: [Fact]) -> Changes {
   wanted = Set.of(incoming.map(fact => fact.statement))
   var outdated = notebook.canon.facts.filter((_, fact) => not wanted.has(fact.statement))
+  earlier = earlier_versions(
+    outdated,
+    incoming.filter(fact => notebook.canon.find_fact(fact.statement) is none),
+  )
   var changes = Changes {}
   for fact in incoming {
     words = sentence(notebook.canon, fact.statement)
     if notebook.canon.find_fact(fact.statement) is some(id) {
       notebook.revise(id, fact)
       changes.kept += 1
-    } else if outdated.keys().first_where(id => are_versions(outdated[id], fact)) is some(id) {
+    } else if earlier.get(fact.statement) is some(id) and outdated.swap_remove(id) is some(before) {
       notebook.revise(id, fact)
-      changes.revised.push((sentence(notebook.canon, outdated[id].statement), words))
-      outdated.swap_remove(id)
+      changes.revised.push((sentence(notebook.canon, before.statement), words))
     } else {
       _ = notebook.add_fact(fact)
       changes.added.push(words)
@@ -70,8 +72,41 @@ fn adopt_facts(edit notebook: Notebook, incoming: [Fact]) -> Changes {
   Changes { ..changes, struck: outdated.map((_, fact) => sentence(notebook.canon, fact.statement)) }
 }
 
+// Which outdated fact each new statement revises. It has to be of the same kind, and about the same
+// character. If that leaves a choice, the closest pairs are matched first.
+fn earlier_versions(outdated: Map<FactId, Fact>, fresh: [Fact]) -> Map<Statement, FactId> {
+  var pairs = List<(FactId, Statement)>()
+  for fact in fresh {
+    for id, before in outdated {
+      if are_versions(before, fact) { pairs.push((id, fact.statement)) }
+    }
+  }
+
+  pairs.sort_by(((id, statement)) => distance(outdated[id].statement, statement))
+  var earlier = Map<Statement, FactId>(), taken = Set<FactId>()
+  for (id, statement) in pairs {
+    if earlier.has(statement) or taken.has(id) { continue }
+    earlier[statement] = id
+    taken.add(id)
+  }
+
+  earlier
+}
+
 fn are_versions(a: Fact, b: Fact) -> Bool {
   kind_of(a.statement) == kind_of(b.statement) and a.statement.subject() == b.statement.subject()
+}
+
+// Lower is closer. For reigns, the realm counts most, and then whichever end has moved less.
+fn distance(a: Statement, b: Statement) -> (Bool, Int, Int) {
+  match (a, b) {
+    (:born(_, x), :born(_, y)) | (:died(_, x), :died(_, y)) => (false, (Int(x) - y).abs(), 0)
+    (:reigned(x), :reigned(y)) => {
+      (starts, ends) = ((Int(x.from) - y.from).abs(), (x.end() - y.end()).abs())
+      (not is_same_name(x.realm, y.realm), min(starts, ends), max(starts, ends))
+    }
+    else => (false, 0, 0)
+  }
 }
 
 fn recast(statement: Statement, people: Map<PersonId, PersonId>) -> Statement {

@@ -1,4 +1,6 @@
-import ./helpers { Sketch, born, canon_of, died, parent, problem_in, sketched, start }
+import ./helpers {
+  Sketch, born, canon_of, died, fact_at, parent, problem_in, reigned, sketched, start,
+}
 
 fn sentences(canon: Canon) -> Set<Text> {
   Set.of(canon.facts.map((_, fact) => sentence(canon, fact.statement)))
@@ -25,6 +27,56 @@ test "a new edition keeps progress on the facts that it leaves alone" {
 
   standings = notebook.canon.facts.map((id, _) => notebook.standing(id, start))
   expect standings == [:held, :revised, :held, :unseen]
+}
+
+test "of a ruler's two reigns, the one in the same realm is revised" {
+  world = canon_of([reigned(1, 10, 20), reigned(1, 12, 30, realm: "Vale"), born(2, 15)])
+  in_vale = problem_in(world, :ruler, [2, 1])
+  var notebook = Notebook(world)
+  for problem in [problem_in(world, :ruler, [2, 0]), in_vale] {
+    notebook.record(problem, true, start)
+  }
+
+  changes = adopt(edit notebook, canon_of([reigned(1, 12, 31, realm: "Vale"), born(2, 15)]))
+  expect changes.revised == [("P1 ruled Vale from 12 to 30.", "P1 ruled Vale from 12 to 31.")]
+  expect changes.struck == ["P1 ruled Orn from 10 to 20."]
+  expect notebook.questions.keys() == [in_vale.question]
+  expect notebook.questions[in_vale.question] == :revised(1)
+}
+
+// What each of the old statements becomes, which mustn't depend on the order of either edition.
+fn expect_fates(before: [Statement], edition: [Statement], fates: [Statement?]) {
+  for old_order in [before.list(), before.reversed()] {
+    for new_order in [edition.list(), edition.reversed()] {
+      world = canon_of(old_order)
+      var notebook = Notebook(world)
+      _ = adopt(edit notebook, canon_of(new_order))
+      expect before.map(it => notebook.canon.statement(try world.find_fact(it))) == fates
+    }
+  }
+}
+
+test "each fact is revised into the version that's most like it" {
+  (early, late, vale) = (reigned(1, 10, 20), reigned(1, 30, 40), reigned(1, 10, 20, realm: "Vale"))
+  (longer, still_going) = (reigned(1, 30, 41), reigned(1, 30, none))
+  expect_fates([early, late], [longer], [none, longer])
+  expect_fates([early, still_going], [longer], [none, longer])
+  expect_fates([early, reigned(1, 22, 40)], [reigned(1, 15, 40)], [none, reigned(1, 15, 40)])
+  expect_fates([late], [early, longer], [longer])
+  expect_fates([vale, late], [early], [none, early])
+  expect_fates([early], [vale], [vale])
+  expect_fates(
+    [vale, late],
+    [reigned(1, 31, 40, realm: "VALE")],
+    [reigned(1, 31, 40, realm: "VALE"), none],
+  )
+  expect_fates([born(1, 10), born(1, 50)], [born(1, 51)], [none, born(1, 51)])
+  expect_fates(
+    [parent(1, 3), parent(2, 3)],
+    [parent(4, 3), parent(1, 3)],
+    [parent(1, 3), parent(4, 3)],
+  )
+  expect_fates([born(1, 10)], [born(2, 10), died(1, 10)], [none])
 }
 
 test "starting over keeps no progress, and reuses no id" {
