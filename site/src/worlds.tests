@@ -1,4 +1,7 @@
 import test_tabs { BrowserTab, css, open_tab, role }
+import ./rules/canon { Character }
+import ./rules/facts { Fact }
+import ./rules/sample { sample_canon }
 import ./rules/helpers { born, canon_of, died, problem_in }
 import ./steps { heading, open_with, tally }
 import ./rules/notebook { Notebook }
@@ -66,6 +69,19 @@ test "a colleague's revision comes up for review, and the rest stays known" {
   expect tally(tab) == ["Known 1", "Revised 1"]
   tab.click("Start the drill")
   expect heading(tab) == "In what year did P1 die?"
+}
+
+test "a fact that a colleague adds is asked before all those that haven't been asked yet" {
+  tab = open_tab("/")
+  var edition = sample_canon()
+  quill = edition.add_character(Character { name: "Quill" })
+  _ = edition.add_fact(Fact { statement: :born(quill, 333) })
+  choose_file(tab, write_canon(edition))
+  expect tab.has_text(role(:dialog), "It revises 0 facts, adds 1 and strikes 0.")
+  tab.click("Adopt it")
+  expect tally(tab) == ["Revised 1", "Contradicted 2", "Not yet asked 56"]
+  tab.click("Start the drill")
+  expect heading(tab) == "In what year was Quill born?" and tab.is_visible("The canon was revised")
 }
 
 test "an edition that's turned down changes nothing" {

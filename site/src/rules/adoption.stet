@@ -53,6 +53,9 @@ fn adopt_facts(edit notebook: Notebook, incoming: [Fact]) -> Changes {
     outdated,
     incoming.filter(fact => notebook.canon.find_fact(fact.statement) is none),
   )
+
+  // An edition that keeps no fact is a new world to learn, and has no changes to put first.
+  is_new_world = outdated.size == notebook.canon.facts.size
   var changes = Changes {}
   for fact in incoming {
     words = sentence(notebook.canon, fact.statement)
@@ -63,7 +66,7 @@ fn adopt_facts(edit notebook: Notebook, incoming: [Fact]) -> Changes {
       notebook.revise(id, fact)
       changes.revised.push((sentence(notebook.canon, before.statement), words))
     } else {
-      _ = notebook.add_fact(fact)
+      _ = if is_new_world { notebook.add_fact(fact) } else { notebook.add_for_review(fact) }
       changes.added.push(words)
     }
   }

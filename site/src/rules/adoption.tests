@@ -26,7 +26,7 @@ test "a new edition keeps progress on the facts that it leaves alone" {
   }
 
   standings = notebook.canon.facts.map((id, _) => notebook.standing(id, start))
-  expect standings == [:held, :revised, :held, :unseen]
+  expect standings == [:held, :revised, :held, :revised]
 }
 
 test "of a ruler's two reigns, the one in the same realm is revised" {
@@ -77,6 +77,12 @@ test "each fact is revised into the version that's most like it" {
     [parent(1, 3), parent(4, 3)],
   )
   expect_fates([born(1, 10)], [born(2, 10), died(1, 10)], [none])
+}
+
+test "an edition that keeps no fact is a new world, whose facts are just not yet asked" {
+  var notebook = all_known(canon_of(each([born(1, 10)].list(), [])))
+  _ = adopt(edit notebook, canon_of([born(2, 10), died(2, 60)]))
+  expect notebook.canon.facts.map((id, _) => notebook.standing(id, start)) == [:unseen, :unseen]
 }
 
 test "starting over keeps no progress, and reuses no id" {

@@ -71,6 +71,19 @@ pub fn Notebook.add_fact(edit self, fact: Fact) -> FactId {
   @canon.add_fact(fact)
 }
 
+// A fact that someone else has added is news to this editor, just as a revision is.
+pub fn Notebook.add_for_review(edit self, fact: Fact) -> FactId {
+  claim if fails {
+    same_progress(old self, self)
+  } else {
+    @facts.get(result) == :revised(2) and only_touches(result, old self, self)
+  }
+
+  id = @canon.add_fact(fact)
+  @facts[id] = :revised(2)
+  id
+}
+
 pub fn Notebook.strike(edit self, id: FactId) {
   claim only_touches(id, old self, self)
   claim not @canon.facts.has(id) and not @facts.has(id)
