@@ -73,6 +73,10 @@ pub fn Canon.find_fact(self, statement: Statement) -> FactId? {
 }
 
 pub fn Canon.facts_about(self, person: PersonId) -> List<FactId> {
+  claim every id: FactId {
+    result.has(id) == (@facts.get(id)?.statement.mentions(person) else false)
+  }
+
   @facts.filter_map((id, fact) => if fact.statement.mentions(person) { id } else { none })
 }
 

@@ -3,7 +3,7 @@ import json { Json }
 import ./canon { Canon, Character, Pronouns, Refusal, is_same_name, tidy }
 import ./contradictions { Contradiction, contradictions_in }
 import ./facts { Fact, FactId, PersonId, Reign, Statement, Year }
-import ./notebook { Notebook }
+import ./notebook { Notebook, keeps_facts, resets_just_what_changed, same_progress }
 
 pub table FactKind | label: Str {
   birth            | "Birth"
@@ -67,6 +67,8 @@ pub fn draft_of(canon: Canon, id: FactId) -> FactDraft {
 
 pub fn FactDraft.save(self, edit notebook: Notebook) -> FactId {
   claim if fails { identical(notebook, old notebook) }
+  claim resets_just_what_changed(old notebook, notebook)
+  claim if succeeds { @is_entered_at(result, old notebook, notebook) }
 
   var changed = copy notebook
   id = @enter(edit changed)
@@ -74,7 +76,23 @@ pub fn FactDraft.save(self, edit notebook: Notebook) -> FactId {
   id
 }
 
+// The draft has replaced the fact that it was opened on, or else been added and reset nothing.
+// No other fact has changed.
+spec fn FactDraft.is_entered_at(self, id: FactId, before: Notebook, after: Notebook) -> Bool {
+  (after.canon.statement(id) is some(statement) and kind_of(statement) == @kind)
+    and (every other, fact in before.canon.facts {
+      other == id or after.canon.facts.get(other) == fact
+    })
+    and match @id {
+      some(opened) => id == opened
+      none => not before.canon.facts.has(id) and same_progress(before, after)
+    }
+}
+
 pub fn FactDraft.enter(self, edit notebook: Notebook) -> FactId {
+  claim if succeeds { resets_just_what_changed(old notebook, notebook) }
+  claim if succeeds { @is_entered_at(result, old notebook, notebook) }
+
   person = find_or_add(edit notebook, @person)
   statement: Statement = match @kind {
     :birth => :born(person, read_year(@year))
@@ -117,6 +135,7 @@ pub fn FactDraft.preview(self, canon: Canon) -> (Canon, FactId, List<Contradicti
 
 pub fn CharacterDraft.save(self, edit notebook: Notebook) -> PersonId {
   claim if fails { identical(notebook, old notebook) }
+  claim same_progress(old notebook, notebook) and keeps_facts(old notebook, notebook)
 
   character = Character { name: @name, pronouns: @pronouns }
   var changed = copy notebook

@@ -26,7 +26,7 @@ pub fn Notebook.practised_on(self, id: FactId) -> Int {
   @questions.count((question, _) => question.facts.has(id))
 }
 
-spec fn same_progress(before: Notebook, after: Notebook) -> Bool {
+pub spec fn same_progress(before: Notebook, after: Notebook) -> Bool {
   identical(after.facts, before.facts) and identical(after.questions, before.questions)
 }
 
@@ -40,10 +40,64 @@ spec fn only_touches(id: FactId, before: Notebook, after: Notebook) -> Bool {
     }
 }
 
+// Every fact that the canon had is still there, as it was.
+pub spec fn keeps_facts(before: Notebook, after: Notebook) -> Bool {
+  every id, fact in before.canon.facts { after.canon.facts.get(id) == fact }
+}
+
+pub spec fn is_unchanged(id: FactId, before: Notebook, after: Notebook) -> Bool {
+  after.canon.statement(id) == before.canon.statement(id)
+}
+
+// The rule for any edit, however many facts it changes. Progress on a fact is kept if the fact is,
+// comes up for review if it's revised, and goes if it's struck. So does that on each question that
+// rests on it, and no question gains progress.
+pub spec fn resets_just_what_changed(before: Notebook, after: Notebook) -> Bool {
+  (every id, _ in before.canon.facts {
+    if not after.canon.facts.has(id) {
+      not after.facts.has(id)
+    } else if is_unchanged(id, before, after) {
+      after.facts.get(id) == before.facts.get(id)
+    } else {
+      after.facts.get(id) == :revised(2)
+    }
+  })
+    and (every question, memory in before.questions {
+      if (every id in question.facts { before.canon.facts.has(id) }) {
+        if (any id in question.facts { not after.canon.facts.has(id) }) {
+          not after.questions.has(question)
+        } else if (every id in question.facts { is_unchanged(id, before, after) }) {
+          after.questions.get(question) == memory
+        } else {
+          after.questions.get(question) == :revised(1)
+        }
+      }
+    })
+    and (every id, _ in after.facts { after.canon.facts.has(id) or before.facts.has(id) })
+    and every question, _ in after.questions { before.questions.has(question) }
+}
+
+// Two edits in a row keep the rule too, unless the second takes back some of the first.
+pub proof fn edits_add_up(before: Notebook, midway: Notebook, after: Notebook) {
+  require resets_just_what_changed(before, midway) and resets_just_what_changed(midway, after)
+  require every id, _ in before.canon.facts {
+    is_unchanged(id, before, midway)
+      or is_unchanged(id, midway, after)
+      or (midway.canon.facts.has(id) and not after.canon.facts.has(id))
+  }
+
+  claim resets_just_what_changed(before, after)
+}
+
 pub fn Notebook.revise(edit self, id: FactId, fact: Fact) {
   spec is_changed = succeeds and (old @canon).statement(id) != fact.statement
   claim only_touches(id, old self, self)
   claim if succeeds { @canon.facts.get(id) == fact }
+  claim every other: FactId {
+    other == id or @canon.facts.get(other) == (old @canon).facts.get(other)
+  }
+
+  claim resets_just_what_changed(old self, self)
 
   // A refused edit resets nothing, and nor does one that only changes the source.
   claim if not is_changed { same_progress(old self, self) }
@@ -66,7 +120,7 @@ pub fn Notebook.revise(edit self, id: FactId, fact: Fact) {
 }
 
 pub fn Notebook.add_fact(edit self, fact: Fact) -> FactId {
-  claim same_progress(old self, self)
+  claim same_progress(old self, self) and keeps_facts(old self, self)
 
   @canon.add_fact(fact)
 }
@@ -88,6 +142,11 @@ pub fn Notebook.strike(edit self, id: FactId) {
   claim only_touches(id, old self, self)
   claim not @canon.facts.has(id) and not @facts.has(id)
   claim every question, _ in @questions { not question.facts.has(id) }
+  claim every other: FactId {
+    other == id or @canon.facts.get(other) == (old @canon).facts.get(other)
+  }
+
+  claim resets_just_what_changed(old self, self)
 
   @canon.remove_fact(id)
   @facts.retain((other, _) => other != id)
@@ -117,7 +176,30 @@ pub fn Notebook.remove_character(edit self, person: PersonId) {
     fact.statement.mentions(person) or @facts.get(id) == (old @facts).get(id)
   }
 
-  for id in @canon.facts_about(person) { @strike(id) }
+  // The facts that mention them are struck, with the questions on those, and all else is kept.
+  claim every id, fact in old @canon.facts {
+    if fact.statement.mentions(person) {
+      not @canon.facts.has(id)
+    } else {
+      @canon.facts.get(id) == fact
+    }
+  }
+
+  claim resets_just_what_changed(old self, self)
+
+  about = @canon.facts_about(person)
+  for at, id in about {
+    invariant resets_just_what_changed(old self, self)
+    invariant every other: FactId {
+      @canon.facts.get(other)
+        == if about[..at].has(other) { none } else { (old @canon).facts.get(other) }
+    }
+
+    spec midway = self
+    @strike(id)
+    proof edits_add_up(old self, midway, self)
+  }
+
   @canon.remove_character(person)
 }
 
