@@ -3,7 +3,7 @@
 import ./canon { Canon, is_same_name }
 import ./drafts { kind_of }
 import ./facts { Fact, FactId, PersonId, Reign, Statement }
-import ./notebook { Notebook }
+import ./notebook { Notebook, edits_add_up, is_unchanged, resets_just_what_changed, same_progress }
 import ./wording { sentence }
 
 // Each change is in words, since a struck fact may name someone who is no longer in the canon.
@@ -14,7 +14,36 @@ pub data Changes {
   struck: List<Text> = [],
 }
 
+// A statement that's made both before and after is still the same fact, and so keeps its progress.
+spec fn keeps_what_is_shared(before: Notebook, after: Notebook) -> Bool {
+  every id, fact in before.canon.facts {
+    is_unchanged(id, before, after)
+      or every _, other in after.canon.facts { other.statement != fact.statement }
+  }
+}
+
+// If any fact was kept, those that were added are up for review.
+spec fn reviews_what_is_added(before: Notebook, after: Notebook) -> Bool {
+  if (any id, _ in before.canon.facts { is_unchanged(id, before, after) }) {
+    is_all_added_for_review(before, after)
+  }
+}
+
+spec fn is_all_added_for_review(before: Notebook, after: Notebook) -> Bool {
+  every id, _ in after.canon.facts {
+    before.canon.facts.has(id) or after.facts.get(id) == :revised(2)
+  }
+}
+
+spec fn is_fair_to_progress(before: Notebook, after: Notebook) -> Bool {
+  resets_just_what_changed(before, after)
+    and keeps_what_is_shared(before, after)
+    and reviews_what_is_added(before, after)
+}
+
 pub fn adopt(edit notebook: Notebook, edition: Canon) -> Changes {
+  claim if succeeds { is_fair_to_progress(old notebook, notebook) }
+
   notebook.retitle(edition.title)
   people = adopt_characters(edit notebook, edition)
   incoming =
@@ -22,10 +51,31 @@ pub fn adopt(edit notebook: Notebook, edition: Canon) -> Changes {
   changes = adopt_facts(edit notebook, incoming)
   cast = Set.of(people.values())
   for person in notebook.canon.characters.keys() {
-    if not cast.has(person) { notebook.remove_character(person) }
+    invariant is_fair_to_progress(old notebook, notebook)
+
+    if cast.has(person) { continue }
+    spec midway = notebook
+    notebook.remove_character(person)
+    proof removal_is_fair(old notebook, midway, notebook, person)
   }
 
   changes
+}
+
+proof fn removal_is_fair(before: Notebook, midway: Notebook, after: Notebook, person: PersonId) {
+  require is_fair_to_progress(before, midway) and resets_just_what_changed(midway, after)
+  require every id, _ in after.canon.facts { midway.canon.facts.has(id) }
+  require every id, fact in midway.canon.facts {
+    if fact.statement.mentions(person) {
+      not after.canon.facts.has(id)
+    } else {
+      after.canon.facts.get(id) == fact
+    }
+  }
+
+  claim is_fair_to_progress(before, after)
+
+  edits_add_up(before, midway, after)
 }
 
 // Clears the notebook first, so that a name which two worlds share is only a coincidence.
@@ -36,6 +86,9 @@ pub fn start_over(edit notebook: Notebook, world: Canon) {
 
 // Characters are matched by name. Returns the notebook's id for each of the edition's.
 fn adopt_characters(edit notebook: Notebook, edition: Canon) -> Map<PersonId, PersonId> {
+  claim same_progress(old notebook, notebook)
+    and identical(notebook.canon.facts, old notebook.canon.facts)
+
   var people = Map<PersonId, PersonId>()
   for id, character in edition.characters {
     people[id] =
@@ -47,6 +100,8 @@ fn adopt_characters(edit notebook: Notebook, edition: Canon) -> Map<PersonId, Pe
 }
 
 fn adopt_facts(edit notebook: Notebook, incoming: [Fact]) -> Changes {
+  claim if succeeds { is_fair_to_progress(old notebook, notebook) }
+
   wanted = Set.of(incoming.map(fact => fact.statement))
   var outdated = notebook.canon.facts.filter((_, fact) => not wanted.has(fact.statement))
   earlier = earlier_versions(
@@ -55,24 +110,56 @@ fn adopt_facts(edit notebook: Notebook, incoming: [Fact]) -> Changes {
   )
 
   // An edition that keeps no fact is a new world to learn, and has no changes to put first.
-  is_new_world = outdated.size == notebook.canon.facts.size
+  is_new_world = not notebook.canon.facts.any((_, fact) => wanted.has(fact.statement))
   var changes = Changes {}
   for fact in incoming {
+    invariant resets_just_what_changed(old notebook, notebook)
+    invariant is_partway(old notebook, notebook, wanted, outdated)
+    invariant is_new_world or is_all_added_for_review(old notebook, notebook)
+
+    spec midway = notebook
+    prove wanted.has(fact.statement)
     words = sentence(notebook.canon, fact.statement)
     if notebook.canon.find_fact(fact.statement) is some(id) {
       notebook.revise(id, fact)
       changes.kept += 1
+      prove every other: FactId { is_unchanged(other, midway, notebook) }
+      proof edits_add_up(old notebook, midway, notebook)
     } else if earlier.get(fact.statement) is some(id) and outdated.swap_remove(id) is some(before) {
       notebook.revise(id, fact)
       changes.revised.push((sentence(notebook.canon, before.statement), words))
+      proof edits_add_up(old notebook, midway, notebook)
     } else {
       _ = if is_new_world { notebook.add_fact(fact) } else { notebook.add_for_review(fact) }
       changes.added.push(words)
+      proof edits_add_up(old notebook, midway, notebook)
     }
   }
 
-  for id, _ in outdated { notebook.strike(id) }
+  spec revised = notebook
+  notebook.strike_all(outdated.keys())
+  proof edits_add_up(old notebook, revised, notebook)
+  prove every _, fact in notebook.canon.facts { wanted.has(fact.statement) }
+  prove every id, fact in old notebook.canon.facts {
+    is_unchanged(id, old notebook, notebook) == wanted.has(fact.statement)
+  }
+
   Changes { ..changes, struck: outdated.map((_, fact) => sentence(notebook.canon, fact.statement)) }
+}
+
+// Nothing has been struck yet. Only facts that aren't wanted have been revised, and `outdated` has
+// the rest of those.
+spec fn is_partway(
+  before: Notebook,
+  now: Notebook,
+  wanted: Set<Statement>,
+  outdated: Map<FactId, Fact>,
+) -> Bool {
+  (every id, fact in before.canon.facts {
+    now.canon.facts.has(id) and (is_unchanged(id, before, now) or not wanted.has(fact.statement))
+  })
+    and (every id, _ in outdated { before.canon.facts.has(id) and is_unchanged(id, before, now) })
+    and every id, fact in now.canon.facts { outdated.has(id) != wanted.has(fact.statement) }
 }
 
 // Which outdated fact each new statement revises. It has to be of the same kind, and about the same

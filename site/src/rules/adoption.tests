@@ -1,3 +1,6 @@
+import ./canon { Character }
+import ./evidence { Evidence }
+import ./problems { problems_using }
 import ./helpers {
   Sketch, born, canon_of, died, fact_at, parent, problem_in, reigned, sketched, start,
 }
@@ -106,4 +109,82 @@ test "after any edition is adopted, the canon says just what it does" (
   expect sentences(notebook.canon) == sentences(edition) and notebook.canon.characters.size == 9
   expect changes.kept == sentences(before).keys().count(words => sentences(edition).has(words))
   expect changes.kept + changes.revised.size + changes.struck.size == before.facts.size
+}
+
+// Every question that the canon gives has been answered, and every third one wrongly.
+fn studied(canon: Canon) -> Notebook {
+  evidence = Evidence(canon)
+  var notebook = Notebook(canon)
+  for i, problem in evidence.sound.keys().flat_map(id => problems_using(evidence, id)) {
+    notebook.record(problem, i % 3 != 0, start)
+  }
+
+  notebook
+}
+
+// A colleague's file numbers its characters in its own way, so P1 is the tenth here.
+fn edition_of(statements: [Statement]) -> Canon {
+  var edition = Canon("Second"), people = Map<PersonId, PersonId>()
+  for number in reverse 1..=10 {
+    people[PersonId(number)] = edition.add_character(Character { name: "P{number}" })
+  }
+
+  for statement in Set.of(statements) {
+    _ = edition.add_fact(Fact { statement: recast(statement, people), source: "Book II" })
+  }
+
+  edition
+}
+
+test "any edition resets the progress on what it changes, and on nothing else" (
+  shared: List<Sketch>,
+  dropped: List<Sketch>,
+  added: List<Sketch>,
+  loses_someone: Bool,
+) {
+  before = studied(canon_of((dropped.first_items(3) + shared.first_items(5)).map(sketched)))
+  var edition = edition_of((shared.first_items(5) + added.first_items(3)).map(sketched))
+  if loses_someone {
+    edition.remove_character(edition.find_character("P5") else panic("all ten are there"))
+  }
+
+  var after = copy before
+  changes = adopt(edit after, edition)
+  expect sentences(after.canon) == sentences(edition)
+  expect after.canon.facts.all((_, fact) => fact.source == "Book II")
+
+  kept = before.canon.facts.filter((_, fact) => {
+    sentences(edition).has(sentence(before.canon, fact.statement))
+  })
+
+  for id, fact in after.canon.facts {
+    if kept.has(id) {
+      expect fact.statement == kept[id].statement and after.facts.get(id) == before.facts.get(id)
+    } else if before.canon.facts.has(id) or not kept.is_empty() {
+      expect after.facts.get(id) == :revised(2)
+    } else {
+      expect not after.facts.has(id)
+    }
+  }
+
+  for question, memory in before.questions {
+    if question.facts.all(id => kept.has(id)) {
+      expect after.questions.get(question) == memory
+    } else if question.facts.all(id => after.canon.facts.has(id)) {
+      expect after.questions.get(question) == :revised(1)
+    } else {
+      expect not after.questions.has(question)
+    }
+  }
+
+  // The dialog lists what really happens.
+  struck = before.canon.facts.filter((id, _) => not after.canon.facts.has(id))
+  expect changes.struck.sorted()
+    == struck.map((_, fact) => sentence(before.canon, fact.statement)).sorted()
+  expect changes.kept == kept.size
+  expect changes.added.size == after.canon.facts.count((id, _) => not before.canon.facts.has(id))
+
+  // A second reading of the same file finds nothing new.
+  var again = copy after
+  expect adopt(edit again, edition) == Changes { kept: edition.facts.size } and again == after
 }

@@ -133,6 +133,8 @@ pub fn Notebook.add_for_review(edit self, fact: Fact) -> FactId {
     @facts.get(result) == :revised(2) and only_touches(result, old self, self)
   }
 
+  claim resets_just_what_changed(old self, self)
+
   id = @canon.add_fact(fact)
   @facts[id] = :revised(2)
   id
@@ -151,6 +153,25 @@ pub fn Notebook.strike(edit self, id: FactId) {
   @canon.remove_fact(id)
   @facts.retain((other, _) => other != id)
   @questions.retain((question, _) => not question.facts.has(id))
+}
+
+pub fn Notebook.strike_all(edit self, ids: [FactId]) {
+  claim resets_just_what_changed(old self, self)
+  claim every id: FactId {
+    @canon.facts.get(id) == if ids.has(id) { none } else { (old @canon).facts.get(id) }
+  }
+
+  for at, id in ids {
+    invariant resets_just_what_changed(old self, self)
+    invariant every other: FactId {
+      @canon.facts.get(other)
+        == if ids[..at].has(other) { none } else { (old @canon).facts.get(other) }
+    }
+
+    spec midway = self
+    @strike(id)
+    proof edits_add_up(old self, midway, self)
+  }
 }
 
 pub fn Notebook.retitle(edit self, title: Str) {
@@ -185,21 +206,10 @@ pub fn Notebook.remove_character(edit self, person: PersonId) {
     }
   }
 
+  claim every id, _ in @canon.facts { (old @canon).facts.has(id) }
   claim resets_just_what_changed(old self, self)
 
-  about = @canon.facts_about(person)
-  for at, id in about {
-    invariant resets_just_what_changed(old self, self)
-    invariant every other: FactId {
-      @canon.facts.get(other)
-        == if about[..at].has(other) { none } else { (old @canon).facts.get(other) }
-    }
-
-    spec midway = self
-    @strike(id)
-    proof edits_add_up(old self, midway, self)
-  }
-
+  @strike_all(@canon.facts_about(person))
   @canon.remove_character(person)
 }
 
