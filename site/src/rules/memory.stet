@@ -16,6 +16,9 @@ Memory is Json
 pub type Standing = revised | weak | due | unseen | held
 
 pub fn standing(memory: Memory?, now: Moment) -> Standing {
+  claim (result == :weak) == (memory is some(:weak(_)))
+  claim (result == :revised) == (memory is some(:revised(_)))
+
   match memory else return :unseen {
     :revised(_) => :revised
     :weak(_) => :weak
@@ -23,7 +26,19 @@ pub fn standing(memory: Memory?, now: Moment) -> Standing {
   }
 }
 
+// It's now known, or else it needs one more right answer where it needed two.
+pub spec fn is_mending(before: Memory?, after: Memory?) -> Bool {
+  after is some(:held(_, _))
+    or (before == :weak(2) and after == :weak(1))
+    or (before == :revised(2) and after == :revised(1))
+}
+
 pub fn after_right_answer(memory: Memory?, now: Moment) -> Memory {
+  claim is_mending(memory, result)
+
+  // One lucky guess doesn't mend what has just been missed or revised.
+  claim if memory is some(:weak(2) | :revised(2)) { standing(result, now) == standing(memory, now) }
+
   // Answering again before it's due doesn't put off the review, so cramming earns nothing.
   claim if standing(memory, now) == :held { memory == result }
 

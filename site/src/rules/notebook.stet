@@ -3,9 +3,9 @@
 import json { Json }
 import ./canon { Canon, Character }
 import ./facts { Fact, FactId, PersonId }
-import ./memory { Memory, Standing, after_right_answer, standing }
+import ./memory { Memory, Standing, after_right_answer, is_mending, standing }
 import ./problems { Problem }
-import ./questions { Question }
+import ./questions { Question, recall_of }
 
 pub type Notebook {
   pub readonly canon: Canon,
@@ -214,26 +214,57 @@ pub fn Notebook.remove_character(edit self, person: PersonId) {
 }
 
 pub fn Notebook.is_current(self, problem: Problem) -> Bool {
+  claim result
+    == (problem.chain.size == problem.question.facts.size
+      and every i, id in problem.question.facts { @canon.statement(id) == problem.chain[i] })
+
   ids = problem.question.facts
   ids.map(id => @canon.statement(id)) == problem.chain.map(statement => some(statement))
 }
 
 // Another tab may have revised a fact since the problem was posed. Then the answer doesn't count.
 pub fn Notebook.record(edit self, problem: Problem, is_right: Bool, now: Moment) {
+  spec counts = (old self).is_current(problem)
   claim identical(@canon, old @canon)
-  claim if not (old self).is_current(problem) { same_progress(old self, self) }
+  claim if not counts { same_progress(old self, self) }
+  claim every other: Question {
+    other == problem.question or @questions.get(other) == (old @questions).get(other)
+  }
+
   claim every id: FactId {
     problem.question.facts.has(id) or @facts.get(id) == (old @facts).get(id)
   }
 
   // A miss doesn't say which of its facts was forgotten. Only a miss on the bare fact does.
   claim if not is_right and problem.question.kind != :recall { identical(@facts, old @facts) }
+  claim if counts and not is_right {
+    @questions.get(problem.question) == :weak(1) and every id: FactId {
+      if problem.question == recall_of(id) { @facts.get(id) == :weak(2) }
+    }
+  }
+
+  // A right answer counts for the question and for each of its facts, and sets none of them back.
+  claim if counts and is_right {
+    @questions.get(problem.question)
+        == after_right_answer((old @questions).get(problem.question), now)
+      and every id in problem.question.facts { is_mending((old @facts).get(id), @facts.get(id)) }
+  }
 
   if not @is_current(problem) { return }
   question = problem.question
   if is_right {
     @questions[question] = after_right_answer(@questions.get(question), now)
-    for id in question.facts { @facts[id] = after_right_answer(@facts.get(id), now) }
+    for at, id in question.facts {
+      invariant every other: FactId {
+        if question.facts[..at].has(other) {
+          is_mending((old @facts).get(other), @facts.get(other))
+        } else {
+          @facts.get(other) == (old @facts).get(other)
+        }
+      }
+
+      @facts[id] = after_right_answer(@facts.get(id), now)
+    }
   } else {
     @questions[question] = :weak(1)
     if question.kind == :recall { @facts[question.facts[0]] = :weak(2) }
