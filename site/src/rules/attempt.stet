@@ -24,7 +24,7 @@ pub type Attempt {
 pub fn Attempt.new(evidence: Evidence, pick: Pick, edit rng: Rng) -> Attempt {
   proved require rests_on(pick.problem, evidence)
   spec question = pick.problem.question
-  claim result.card.problem == pick.problem
+  claim result.card.problem == pick.problem and result.replies.is_empty()
   claim every probe in result.probes { rests_on(probe.problem, evidence) }
   claim question.kind == :recall or every id in question.facts {
     any probe in result.probes { probe.problem.question == recall_of(id) }

@@ -26,6 +26,9 @@ pub spec fn rests_on(problem: Problem, evidence: Evidence) -> Bool {
 
 pub fn pose(evidence: Evidence, question: Question) -> Problem? {
   claim if result is some(problem) { problem.question == question and rests_on(problem, evidence) }
+  claim every id, _ in evidence.sound {
+    if question == recall_of(id) { result is not none }
+  }
 
   if not question.facts.all(id => evidence.sound.has(id)) { return none }
   chain = question.facts.map(id => evidence.sound[id])
@@ -38,8 +41,15 @@ pub fn problems_using(evidence: Evidence, id: FactId) -> List<Problem> {
     problem.question.facts.has(id) and rests_on(problem, evidence)
   }
 
+  // A fact that nothing contradicts can always be asked, if only by itself.
+  claim if evidence.sound.has(id) {
+    any problem in result { problem.question == recall_of(id) }
+  }
+
   var problems = List<Problem>()
-  for question in proposals(evidence, id) {
+  for at, question in proposals(evidence, id) {
+    invariant at == 0 or any problem in problems { problem.question == recall_of(id) }
+
     problem = pose(evidence, question) else continue
     if question.facts.has(id) and is_clear(evidence, problem) { problems.push(problem) }
   }
@@ -48,6 +58,8 @@ pub fn problems_using(evidence: Evidence, id: FactId) -> List<Problem> {
 }
 
 fn proposals(evidence: Evidence, id: FactId) -> List<Question> {
+  claim if evidence.sound.has(id) { result.first() == recall_of(id) } else { result.is_empty() }
+
   statement = evidence.sound.get(id) else return []
   derived = if statement is :parent(_, child) {
     routes_through(evidence.family, id, child).map(kinship_question)

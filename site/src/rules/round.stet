@@ -4,7 +4,7 @@ import ./attempt { Attempt, Reply }
 import ./evidence { Evidence }
 import ./facts { FactId }
 import ./notebook { Notebook }
-import ./problems { rests_on }
+import ./problems { Problem, problems_using, rests_on }
 import ./questions { Answer }
 import ./schedule { Situation }
 
@@ -18,6 +18,9 @@ pub type Round {
 }
 
 pub fn Round.new(evidence: Evidence, notebook: Notebook, now: Moment, seed: Int) -> Round {
+  claim result.finished.is_empty() and result.has_chosen_well(evidence, notebook)
+  claim result.current is not none or evidence.sound.is_empty()
+
   var round = Round { rng: random.new(seed) }
   round.go_on(evidence, notebook, now)
   round
@@ -34,21 +37,78 @@ pub fn Round.go_on(edit self, evidence: Evidence, notebook: Notebook, now: Momen
       and every probe in attempt.probes { rests_on(probe.problem, evidence) }
   }
 
+  claim @has_chosen_well(evidence, notebook)
+  claim @current is not none or not @finished.is_empty() or evidence.sound.is_empty()
+  claim @finished
+    == old @finished + match old @current {
+      some(attempt) if not attempt.replies.is_empty() => [attempt]
+      else => []
+    }
+
   if @current.take() is some(attempt) and not attempt.replies.is_empty() { @finished.push(attempt) }
   if @finished.size >= round_length { return }
 
-  // A question may be asked again if the canon has since changed its facts.
-  asked = @finished.flat_map(done => done.replies.map(reply => reply.card.problem))
   situation = Situation {
     evidence,
     notebook,
     now,
-    asked: asked.filter(problem => notebook.is_current(problem)),
+    asked: @asked_in(notebook),
     traced: @forgotten_in(notebook),
+  }
+
+  prove every problem: Problem { situation.is_fresh(problem) != @has_asked(problem, notebook) }
+  prove every id, _ in evidence.sound {
+    if @has_more_on(id, evidence, notebook) { not situation.fresh_problems(id).is_empty() }
   }
 
   pick = situation.pick(edit @rng) else return
   @current = Attempt(evidence, pick, edit @rng)
+}
+
+// A question may be asked again if the canon has since changed its facts.
+fn Round.asked_in(self, notebook: Notebook) -> List<Problem> {
+  claim if @finished.is_empty() { result.is_empty() }
+  claim every problem: Problem {
+    result.any(other => other.finding.ask == problem.finding.ask) == @has_asked(problem, notebook)
+  }
+
+  asked = @finished.flat_map(done => done.replies.map(reply => reply.card.problem))
+  asked.filter(problem => notebook.is_current(problem))
+}
+
+// What a round owes its player whenever it moves on.
+spec fn Round.has_chosen_well(self, evidence: Evidence, notebook: Notebook) -> Bool {
+  match @current {
+    // It only ends when it's full, or has asked all that there is to ask.
+    none => @finished.size >= round_length
+      or every id, _ in evidence.sound { not @has_more_on(id, evidence, notebook) }
+    // Otherwise it asks something new, on a weak or revised fact if one has a question left.
+    some(attempt) => @finished.size < round_length
+      and attempt.replies.is_empty()
+      and not @has_asked(attempt.card.problem, notebook)
+      and every id, _ in evidence.sound {
+        if is_shaky(notebook, id) and @has_more_on(id, evidence, notebook) {
+          any used in attempt.card.problem.question.facts { is_shaky(notebook, used) }
+        }
+      }
+  }
+}
+
+spec fn is_shaky(notebook: Notebook, id: FactId) -> Bool {
+  notebook.facts.get(id) is some(:weak(_) | :revised(_))
+}
+
+spec fn Round.has_more_on(self, id: FactId, evidence: Evidence, notebook: Notebook) -> Bool {
+  any problem in problems_using(evidence, id) { not @has_asked(problem, notebook) }
+}
+
+spec fn Round.has_asked(self, problem: Problem, notebook: Notebook) -> Bool {
+  any done in @finished {
+    any reply in done.replies {
+      reply.card.problem.finding.ask == problem.finding.ask
+        and notebook.is_current(reply.card.problem)
+    }
+  }
 }
 
 // The facts that this round's misses were traced to, apart from any that have changed since.

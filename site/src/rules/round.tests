@@ -1,3 +1,7 @@
+import ./facts { Fact }
+import ./problems { pose }
+import ./questions { recall_of }
+import ./sample { sample_canon }
 import ./helpers { Sketch, born, canon_of, died, fact_at, parent, reigned, sketched, start }
 
 // Plays a round as an editor who knows everything but the forgotten facts.
@@ -29,6 +33,24 @@ test "the one forgotten fact is found, and the next question reuses it" {
   expect next.question.facts.has(fact_at(0)) and next.question != first.question
 }
 
+test "a weak or revised fact comes before all that's new" {
+  var notebook = Notebook(sample_canon())
+  evidence = Evidence(notebook.canon)
+  id = evidence.sound.keys()[each(0, 20, 40)]
+  if each(true, false) {
+    notebook.record(pose(evidence, recall_of(id)) else panic("it's sound"), false, start)
+  } else {
+    statement = evidence.sound[id]
+    notebook.strike(id)
+    _ = notebook.add_for_review(Fact { statement })
+  }
+
+  shaky = notebook.facts.keys()[0]
+  round = play(edit notebook, [], each(0..3))
+  expect round.finished.size == 10
+  expect round.finished[0].card.problem.question.facts.has(shaky)
+}
+
 test "a round ends, repeats no question, and blames only forgotten facts" (
   sketches: List<Sketch>,
   gaps: List<u8>,
@@ -38,6 +60,7 @@ test "a round ends, repeats no question, and blames only forgotten facts" (
   forgotten = gaps.first_items(3).map(gap => fact_at(gap % 10))
   round = play(edit notebook, forgotten, seed)
   expect round.finished.size <= 10
+  expect round.finished.is_empty() == Evidence(notebook.canon).sound.is_empty()
   expect Set.of(round.finished.map(it => it.card.problem.question)).size == round.finished.size
   expect round.forgotten_in(notebook).all(id => forgotten.has(id))
   expect notebook.facts.all(

@@ -25,8 +25,9 @@ pub fn Situation.is_fresh(self, problem: Problem) -> Bool {
   not @asked.any(other => other.finding.ask == problem.finding.ask)
 }
 
-fn Situation.fresh_problems(self, id: FactId) -> List<Problem> {
+pub fn Situation.fresh_problems(self, id: FactId) -> List<Problem> {
   claim every problem in result { problem.question.facts.has(id) and @may_ask(problem) }
+  claim if @asked.is_empty() and @evidence.sound.has(id) { not result.is_empty() }
 
   problems_using(@evidence, id).filter(problem => @is_fresh(problem))
 }
@@ -53,6 +54,10 @@ pub fn Situation.pick(self, edit rng: Rng) -> Pick? {
     }
   }
 
+  // It only gives up once every question has been asked.
+  claim result is not none or every id, _ in @evidence.sound { @fresh_problems(id).is_empty() }
+  claim result is not none or not @asked.is_empty() or @evidence.sound.is_empty()
+
   just_traced = @traced.filter(id => @notebook.standing(id, @now) == :weak)
   @pick_on(just_traced, :weak, edit rng)
     else @pick_on(@facts_that_are(:revised), :revised, edit rng)
@@ -71,6 +76,10 @@ fn Situation.pick_on(self, ids: [FactId], reason: Reason, edit rng: Rng) -> Pick
   } else {
     every id in ids { @fresh_problems(id).is_empty() }
   }
+
+  claim result is not none
+    or not @asked.is_empty()
+    or every id in ids { not @evidence.sound.has(id) }
 
   for id in @in_turn(ids, edit rng) {
     var problems = @fresh_problems(id)
