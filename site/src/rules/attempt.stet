@@ -1,6 +1,6 @@
 // One question from start to finish. After a miss, each supporting fact is asked by itself.
 import random { Rng }
-import ./cards { Card, deal }
+import ./cards { Card, deal, is_fair }
 import ./evidence { Evidence }
 import ./facts { FactId }
 import ./problems { Problem, pose, rests_on }
@@ -20,6 +20,10 @@ pub type Attempt {
   // The reply to the question, and then those to the probes.
   pub readonly replies: List<Reply> = [],
 }
+  claim @replies.size <= @probes.size + 1
+  claim every i, reply in @replies {
+    reply.card == if i == 0 { @card } else { @probes[i - 1] }
+  }
 
 pub fn Attempt.new(evidence: Evidence, pick: Pick, edit rng: Rng) -> Attempt {
   proved require rests_on(pick.problem, evidence)
@@ -52,11 +56,23 @@ fn probing_order(question: Question) -> List<FactId> {
 
 // The card that's waiting for a reply, or none once the attempt is over.
 pub fn Attempt.waiting(self) -> Card? {
+  claim if result is some(card) { card == @card or @probes.has(card) }
+
+  // It isn't over until the question is answered and, after a miss, so is every probe.
+  claim (result is none) == (@is_right() or @replies.size == @probes.size + 1)
+
   first = @replies.first() else return @card
   if first.is_right() { none } else { @probes.get(@replies.size - 1) }
 }
 
 pub fn Attempt.reply(edit self, choice: Answer?) -> Reply? {
+  claim result == (old self).waiting().map(card => Reply { card, choice })
+  claim if result is some(reply) {
+    @replies == old @replies + [reply]
+  } else {
+    identical(self, old self)
+  }
+
   reply = Reply { card: try @waiting(), choice }
   @replies.push(reply)
   reply
@@ -76,5 +92,12 @@ pub fn Attempt.slips(self) -> List<Problem> {
 }
 
 pub fn Attempt.still_stands(self, evidence: Evidence) -> Bool {
+  // Whichever of its cards is shown, no edit has changed or contradicted that card's facts.
+  claim if result {
+    every card in [@card] + @probes {
+      rests_on(card.problem, evidence) and is_fair(card, evidence.canon)
+    }
+  }
+
   @card.still_stands(evidence) and @probes.all(probe => probe.still_stands(evidence))
 }

@@ -1,5 +1,6 @@
 import random
-import ./helpers { canon_of, fact_at, parent, problem_in }
+import ./facts { Fact }
+import ./helpers { born, canon_of, fact_at, parent, problem_in }
 import ./questions { Kind }
 
 const cousins = canon_of([parent(2, 4), parent(1, 2), parent(1, 3), parent(3, 5)])
@@ -32,6 +33,18 @@ test "a miss asks each fact from the bottom up, and blames only the one that sli
 
   expect asked == [0, 1, 3, 2].map(fact_at)
   expect not attempt.is_right() and attempt.forgotten() == [fact_at(2)]
+}
+
+test "an attempt stands until an edit revises, contradicts or outdates its chain" {
+  // The search only asks about these two cousins this way round.
+  attempt = attempt_on(:kinship(2), [3, 2, 1, 0])
+  var unrelated = cousins, revised = cousins, contradicted = cousins, closer = cousins
+  _ = unrelated.add_fact(Fact { statement: born(1, 10) })
+  revised.replace_fact(fact_at(2), Fact { statement: parent(9, 3) })
+  _ = contradicted.add_fact(Fact { statement: parent(5, 3) })
+  _ = closer.add_fact(Fact { statement: parent(2, 5) })
+  stands = [unrelated, revised, contradicted, closer].map(it => attempt.still_stands(Evidence(it)))
+  expect stands == [true, false, false, false]
 }
 
 test "a bare fact that's missed isn't asked again at once" {

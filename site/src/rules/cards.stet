@@ -4,8 +4,9 @@ import random { Rng }
 import ./canon { Canon }
 import ./decoys { decoys }
 import ./evidence { Evidence }
+import ./facts { Statement }
 import ./kin { routes_from }
-import ./problems { Problem, problems_using }
+import ./problems { Problem, problems_using, rests_on }
 import ./questions { Answer, Ask }
 
 const max_choices = 4
@@ -13,8 +14,27 @@ const max_choices = 4
 pub type Card { pub readonly problem: Problem, pub readonly choices: List<Answer> }
   claim @choices.count(choice => choice == @problem.finding.answer) == 1
 
+// The card doesn't offer, as a wrong answer, a parent or a reign that the canon gives.
+pub spec fn is_fair(card: Card, canon: Canon) -> Bool {
+  every _, fact in canon.facts {
+    every choice in card.choices {
+      choice == card.problem.finding.answer
+        or not states(fact.statement, card.problem.finding.ask, choice)
+    }
+  }
+}
+
+spec fn states(statement: Statement, ask: Ask, answer: Answer) -> Bool {
+  match statement {
+    :parent(parent, child) => ask == :parent_of(child) and answer == :person(parent)
+    :reigned(reign) => ask == :reign_of(reign.ruler, reign.realm)
+      and answer == :span(reign.from, reign.until.map(year => Int(year)))
+    else => false
+  }
+}
+
 pub fn deal(evidence: Evidence, problem: Problem, edit rng: Rng) -> Card {
-  claim result.problem == problem
+  claim result.problem == problem and is_fair(result, evidence.canon)
 
   truth = problem.finding.answer
   defensible = defensible_answers(evidence, problem.finding.ask)
@@ -41,6 +61,12 @@ fn place(canon: Canon, answer: Answer) -> (Int, Int, Text) {
 // Most questions have one true answer, but these may have several. Contradicted facts count here,
 // since they may turn out true.
 fn defensible_answers(evidence: Evidence, ask: Ask) -> List<Answer> {
+  claim every _, fact in evidence.canon.facts {
+    every answer: Answer {
+      if states(fact.statement, ask, answer) { result.has(answer) }
+    }
+  }
+
   match ask {
     :parent_of(child) => evidence.family.to_parents(child).map(link => Answer.person(link.parent))
     :reign_of(ruler, realm) => {
@@ -59,6 +85,10 @@ pub fn Card.is_right(self, choice: Answer?) -> Bool { choice == @problem.finding
 
 // Whether the card could still be dealt, now that the canon may have changed.
 pub fn Card.still_stands(self, evidence: Evidence) -> Bool {
+  claim if result {
+    rests_on(@problem, evidence) and is_fair(self, evidence.canon)
+  }
+
   defensible = defensible_answers(evidence, @problem.finding.ask)
   problems_using(evidence, @problem.question.facts[0]).has(@problem) and @choices.all(choice => {
     is_gone = choice is :person(person) and not evidence.canon.characters.has(person)

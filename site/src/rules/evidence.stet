@@ -4,7 +4,7 @@ import ./contradictions {
   Contradiction, blames_pairs, blames_triples, contradictions_in, is_blamed,
 }
 import ./facts { FactId, Statement }
-import ./family { Family, links_in }
+import ./family { Family, Link, links_in }
 
 pub type Evidence {
   pub readonly canon: Canon,
@@ -14,6 +14,11 @@ pub type Evidence {
   pub readonly sound: Map<FactId, Statement>,
 }
   claim blames_pairs(@canon, @contradictions) and blames_triples(@canon, @contradictions)
+  claim every id, fact in @canon.facts {
+    if fact.statement is :parent(parent, child) {
+      @family.to_parents(child).has(Link { id, parent, child })
+    }
+  }
   claim every id, statement in @sound {
     @canon.statement(id) == statement and not is_blamed(@contradictions, id)
   }

@@ -95,6 +95,21 @@ test "a fact that another tab revises during the probes is withdrawn, and then a
   expect other.texts(css("tbody .tag")) == ["Revised", "Not yet asked", "Not yet asked"]
 }
 
+test "a question is withdrawn while another tab contradicts it, and takes no answer" {
+  tab = open_at_who_ruled()
+  other = open_tab("/facts")
+  other.click("Add a fact")
+  other.type("Character", "P1")
+  other.type("Year", "16")
+  other.click("Save")
+  expect heading(tab) == "The canon has changed under this question"
+  for key in ["1", "0", "0"] { tab.press(key) }
+  other.click(css(".case [aria-label='Strike: P1 was born in 16.']"))
+  other.click("Strike it")
+  expect heading(tab) == who_ruled
+  expect other.texts(css("tbody .tag")) == ["Not yet asked", "Not yet asked", "Not yet asked"]
+}
+
 test "two tabs that drill at once both keep their answers" {
   (tab, other) = (open_at_who_ruled(), open_tab("/drill"))
   for each_tab in [tab, other] { each_tab.click("I don’t know") }
