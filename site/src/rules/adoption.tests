@@ -88,6 +88,15 @@ test "an edition that keeps no fact is a new world, whose facts are just not yet
   expect notebook.canon.facts.map((id, _) => notebook.standing(id, start)) == [:unseen, :unseen]
 }
 
+test "an edition's title, spellings and pronouns are adopted, and reset nothing" {
+  before = all_known(canon_of([born(1, 10)]))
+  var edition = copy before.canon, notebook = copy before
+  edition.retitle("Second")
+  edition.change_character(PersonId(1), Character { name: "p1", pronouns: :she })
+  expect adopt(edit notebook, edition) == Changes { kept: 1 }
+  expect notebook.canon == edition and notebook.facts == before.facts
+}
+
 test "starting over keeps no progress, and reuses no id" {
   world = canon_of([born(1, 10)])
   var notebook = all_known(world)

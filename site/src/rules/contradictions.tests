@@ -67,22 +67,21 @@ test "a loop doesn't hide a line that runs through it" {
   expect in_use(line + [born(4, 13)]) == [0, 1, 3, 5]
 }
 
-test "a knot of loops is searched in a bounded time, and lines outside it are still found" {
-  var statements = [born(1, 10), parent(1, 2)].list()
-  for elder in 2..=10 {
-    for child in 2..=10 { statements.push(parent(elder, child)) }
+test "a knot of loops is searched in a bounded time, and a line outside it is still found" {
+  var canon = canon_of([born(1, 10), parent(1, 2), parent(2, 3), born(3, 11)]), knot = List<Int>()
+  for number in 0..14 {
+    knot.push(Int(canon.add_character(Character { name: "K{number}" })))
   }
 
-  var canon = canon_of(statements)
-  (son, heir) = (
-    canon.add_character(Character { name: "Son" }),
-    canon.add_character(Character { name: "Heir" }),
-  )
-  line = [parent(1, Int(son)), parent(Int(son), Int(heir)), born(Int(heir), 11)]
-  var ids = [fact_at(0)].list()
-  for statement in line { ids.push(canon.add_fact(Fact { statement })) }
-  expect along_lines(canon).filter(it => it.flaw == :no_time_for_generations).map(it => it.facts)
-    == [ids]
+  for elder in [1] + knot {
+    for child in knot { _ = canon.add_fact(Fact { statement: parent(elder, child) }) }
+  }
+
+  // Entering it again puts the line's first link after the knot's.
+  canon.remove_fact(fact_at(1))
+  first_link = canon.add_fact(Fact { statement: parent(1, 2) })
+  lines = along_lines(canon).filter(it => it.flaw == :no_time_for_generations)
+  expect lines.map(it => it.facts) == [[fact_at(0), first_link, fact_at(2), fact_at(3)]]
 }
 
 test "one wrong year isn't blamed on every ancestor" {
