@@ -38,6 +38,7 @@ pub fn Round.go_on(edit self, evidence: Evidence, notebook: Notebook, now: Momen
   }
 
   claim @has_chosen_well(evidence, notebook)
+  claim @reuses_what_was_forgotten(evidence, notebook)
   claim @current is not none or not @finished.is_empty() or evidence.sound.is_empty()
   claim @finished
     == old @finished + match old @current {
@@ -91,6 +92,17 @@ spec fn Round.has_chosen_well(self, evidence: Evidence, notebook: Notebook) -> B
           any used in attempt.card.problem.question.facts { is_shaky(notebook, used) }
         }
       }
+  }
+}
+
+// While a fact that a miss was traced to is still weak and has a question left, such a fact is
+// next.
+spec fn Round.reuses_what_was_forgotten(self, evidence: Evidence, notebook: Notebook) -> Bool {
+  forgotten = @forgotten_in(notebook)
+  @current is not some(attempt) or every id in forgotten {
+    if notebook.facts.get(id) is some(:weak(_)) and @has_more_on(id, evidence, notebook) {
+      any used in attempt.card.problem.question.facts { forgotten.has(used) }
+    }
   }
 }
 

@@ -33,6 +33,15 @@ test "the one forgotten fact is found, and the next question reuses it" {
   expect next.question.facts.has(fact_at(0)) and next.question != first.question
 }
 
+test "a fact that has just slipped is reused ahead of the revised facts that are waiting" {
+  world = [born(1, 15), died(1, 60), reigned(2, 10, 30), born(3, 200), died(3, 260)]
+  var notebook = Notebook(canon_of([]))
+  for statement in world { _ = notebook.add_for_review(Fact { statement }) }
+  round = play(edit notebook, [fact_at(0)], each(0..20))
+  missed = round.finished.find_where(attempt => not attempt.is_right()) else panic("one is missed")
+  expect round.finished[missed + 1].card.problem.question.facts.has(fact_at(0))
+}
+
 test "a weak or revised fact comes before all that's new" {
   var notebook = Notebook(sample_canon())
   evidence = Evidence(notebook.canon)

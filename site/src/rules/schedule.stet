@@ -54,6 +54,13 @@ pub fn Situation.pick(self, edit rng: Rng) -> Pick? {
     }
   }
 
+  // Ahead of those come the facts that this round's misses were traced to.
+  claim every id in @traced {
+    if @notebook.standing(id, @now) == :weak and not @fresh_problems(id).is_empty() {
+      result is some(pick) and any used in pick.problem.question.facts { @traced.has(used) }
+    }
+  }
+
   // It only gives up once every question has been asked.
   claim result is not none or every id, _ in @evidence.sound { @fresh_problems(id).is_empty() }
   claim result is not none or not @asked.is_empty() or @evidence.sound.is_empty()
