@@ -114,7 +114,18 @@ pub fn Notebook.revise(edit self, id: FactId, fact: Fact) {
   if before == fact.statement { return }
 
   @facts[id] = :revised(2)
-  for question in @questions.keys() {
+  questions = @questions.keys()
+  for at, question in questions {
+    // Of the questions that have been passed, just those on this fact are up for review.
+    invariant every other: Question {
+      @questions.get(other)
+        == if questions[..at].has(other) and other.facts.has(id) {
+          :revised(1)
+        } else {
+          (old @questions).get(other)
+        }
+    }
+
     if question.facts.has(id) { @questions[question] = :revised(1) }
   }
 }
@@ -161,13 +172,7 @@ pub fn Notebook.strike_all(edit self, ids: [FactId]) {
     @canon.facts.get(id) == if ids.has(id) { none } else { (old @canon).facts.get(id) }
   }
 
-  for at, id in ids {
-    invariant resets_just_what_changed(old self, self)
-    invariant every other: FactId {
-      @canon.facts.get(other)
-        == if ids[..at].has(other) { none } else { (old @canon).facts.get(other) }
-    }
-
+  for id in ids {
     spec midway = self
     @strike(id)
     proof edits_add_up(old self, midway, self)
