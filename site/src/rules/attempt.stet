@@ -78,7 +78,11 @@ pub fn Attempt.reply(edit self, choice: Answer?) -> Reply? {
   reply
 }
 
-pub fn Attempt.is_right(self) -> Bool { @replies.first()?.is_right() else false }
+pub fn Attempt.is_right(self) -> Bool {
+  claim result == (@replies.size > 0 and @replies[0].choice == @card.problem.finding.answer)
+
+  @replies.first()?.is_right() else false
+}
 
 // The reply that was given when this fact was asked by itself.
 pub fn Attempt.reply_on(self, id: FactId) -> Reply? {

@@ -40,6 +40,12 @@ pub fn Statement.subject(self) -> PersonId {
 }
 
 pub fn Statement.mentions(self, person: PersonId) -> Bool {
+  claim result == match self {
+    :born(named, _) | :died(named, _) => named == person
+    :parent(elder, child) => elder == person or child == person
+    :reigned(reign) => reign.ruler == person
+  }
+
   @subject() == person or (self is :parent(parent, _) and parent == person)
 }
 

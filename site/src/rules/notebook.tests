@@ -74,3 +74,10 @@ test "an answer about a fact that has since been revised doesn't count" {
 test "a notebook reads back as it was saved" {
   expect json.try_decode<Notebook>(json.encode(studied())) == studied()
 }
+
+test "a saved notebook isn't read if it would reuse an id, or names an unknown character" {
+  saved = json.encode(studied())
+  damaged =
+    each(saved.replace(`"next_id":15`, `"next_id":14`), saved.replace(`"ruler":2`, `"ruler":99`))
+  expect damaged != saved and json.try_decode<Notebook>(damaged) is none
+}
