@@ -104,10 +104,8 @@ fn adopt_facts(edit notebook: Notebook, incoming: [Fact]) -> Changes {
 
   wanted = Set.of(incoming.map(fact => fact.statement))
   var outdated = notebook.canon.facts.filter((_, fact) => not wanted.has(fact.statement))
-  earlier = earlier_versions(
-    outdated,
-    incoming.filter(fact => notebook.canon.find_fact(fact.statement) is none),
-  )
+  stated = Set.of(notebook.canon.facts.map((_, fact) => fact.statement))
+  earlier = earlier_versions(outdated, incoming.filter(fact => not stated.has(fact.statement)))
 
   // An edition that keeps no fact is a new world to learn, and has no changes to put first.
   is_new_world = not notebook.canon.facts.any((_, fact) => wanted.has(fact.statement))
