@@ -121,6 +121,9 @@ fn adopt_facts(edit notebook: Notebook, incoming: [Fact]) -> Changes {
     if notebook.canon.find_fact(fact.statement) is some(id) {
       notebook.revise(id, fact)
       changes.kept += 1
+
+      // Only its source can have changed.
+      prove is_unchanged(id, midway, notebook)
       prove every other: FactId { is_unchanged(other, midway, notebook) }
       proof edits_add_up(old notebook, midway, notebook)
     } else if earlier.get(fact.statement) is some(id) and outdated.swap_remove(id) is some(before) {

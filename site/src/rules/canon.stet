@@ -65,6 +65,8 @@ pub fn Canon.find_character(self, name: Str) -> PersonId? {
 }
 
 pub fn Canon.find_fact(self, statement: Statement) -> FactId? {
+  claim if result is some(id) { @statement(id) == statement }
+
   for id, fact in @facts {
     if fact.statement == statement { return id }
   }
