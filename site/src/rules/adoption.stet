@@ -140,6 +140,12 @@ fn adopt_facts(edit notebook: Notebook, incoming: [Fact]) -> Changes {
   spec revised = notebook
   notebook.strike_all(outdated.keys())
   proof edits_add_up(old notebook, revised, notebook)
+
+  // What's left was there before the striking, and wasn't outdated.
+  prove every id, fact in notebook.canon.facts {
+    revised.canon.facts.get(id) == fact and not outdated.has(id)
+  }
+
   prove every _, fact in notebook.canon.facts { wanted.has(fact.statement) }
   prove every id, fact in old notebook.canon.facts {
     is_unchanged(id, old notebook, notebook) == wanted.has(fact.statement)
