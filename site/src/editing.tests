@@ -91,6 +91,31 @@ test "a revision resets what rests on the fact, and the drill asks that first" {
   expect tab.is_visible("Extra practice")
 }
 
+test "a question whose answer a revision changes is reviewed, though another chain now gives it" {
+  world = canon_of([born(1, 15), reigned(2, 10, 30), reigned(3, 30, 50), died(1, 80), died(4, 36)])
+  var notebook = Notebook(world)
+  notebook.record(problem_in(world, :ruler, [0, 1]), true, Clock.now())
+  tab = open_with(notebook, "/facts")
+  tab.click("Revise: P1 was born in 15.")
+  tab.type("Year", "35")
+  tab.click("Save")
+  tab.click(role(:link, "Drill"))
+  answers = Map<Text, Text>.of_pairs([
+    ("In what year was P1 born?", "35"),
+    ("To what age did P1 live?", "About 45"),
+    ("Was P1 alive when P4 died?", "Yes"),
+    ("Who ruled Orn when P1 was born?", "P3"),
+  ])
+  var reviewed = List<Text>()
+  while tab.is_visible("The canon was revised") {
+    reviewed.push(heading(tab))
+    tab.click(answers[heading(tab)])
+    tab.click("Next")
+  }
+
+  expect reviewed.has("Who ruled Orn when P1 was born?")
+}
+
 test "a new source and a new name reset nothing" {
   tab = open_studied()
   tab.click("P1")
