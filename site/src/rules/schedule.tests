@@ -1,6 +1,8 @@
 import random
-import ./facts { Fact }
+import ./facts { Fact, Reign, Statement, Year }
 import ./helpers { born, canon_of, died, fact_at, parent, problem_in, reigned, start }
+import ./invent { invent }
+import ./questions { Ask }
 import ./sample { sample_canon }
 
 const world = canon_of([born(1, 15), died(1, 60), reigned(2, 10, 30), born(3, 20), parent(4, 5)])
@@ -73,4 +75,50 @@ test "a revised fact is asked bare, and then come the questions that it reset" {
 test "facts come due the next day" {
   expect picks(all_held(), 1, now: start + 23h)[0].reason == :practice
   expect picks(all_held(), 1, now: start + 24h)[0].reason == :due
+}
+
+fn all_problems(evidence: Evidence) -> List<Problem> {
+  evidence.sound.keys().flat_map(id => problems_using(evidence, id))
+}
+
+// The same kind of statement, with another year, parent or end.
+fn retold(notebook: Notebook, statement: Statement, edit rng: Rng) -> Statement {
+  people = notebook.canon.characters.keys()
+  shift = rng.between(-15, 15)
+  match statement {
+    :born(person, year) => :born(person, Year(year + shift))
+    :died(person, year) => :died(person, Year(year + shift))
+    :parent(_, child) => :parent(people[rng.below(people.size)], child)
+    :reigned(reign) => :reigned(Reign { ..reign, until: Year(reign.end() - shift.abs()) })
+  }
+}
+
+test "whatever was answered from a revised fact is reviewed, if the drill still asks it" {
+  set_time_limit(120s)
+  seed = each(0..60)
+  var rng = random.new(seed), notebook = Notebook(invent(seed, size: 7))
+  before = copy notebook.canon
+  answered = all_problems(Evidence(before))
+  for problem in answered { notebook.record(problem, true, start) }
+  for _ in 0..rng.between(1, 3) {
+    id = before.facts.keys()[rng.below(before.facts.size)]
+    statement = retold(notebook, notebook.canon.facts[id].statement, edit rng)
+    if notebook.canon.find_fact(statement) is none { notebook.revise(id, Fact { statement }) }
+  }
+
+  evidence = Evidence(notebook.canon)
+  offered = Set.of(all_problems(evidence).map(problem => problem.finding.ask))
+  reset = answered.filter(problem => not notebook.is_current(problem))
+  owed = reset.map(problem => problem.finding.ask).filter(ask => offered.has(ask))
+
+  // Each is picked in a round of its own, so the review only ends once they're all on record.
+  var reviewed = List<Ask>()
+  while Situation { evidence, notebook, now: start }.pick(edit rng) is some(pick)
+      and pick.reason == :revised {
+    reviewed.push(pick.problem.finding.ask)
+    notebook.record(pick.problem, true, start)
+    expect reviewed.size <= answered.size
+  }
+
+  expect owed.filter(ask => not reviewed.has(ask)) == []
 }
