@@ -1,16 +1,20 @@
 // An editor's notebook is the canon and their progress on it. The two only change together, here,
 // so no edit can leave progress standing on a fact that has changed.
 import json { Json }
-import ./canon { Canon, Character }
-import ./facts { Fact, FactId, PersonId }
+import ./canon { Canon, Character, Refusal }
+import ./deduce { deduce }
+import ./facts { Fact, FactId, PersonId, Statement }
 import ./memory { Memory, Standing, after_right_answer, is_mending, standing }
 import ./problems { Problem }
-import ./questions { Question, recall_of }
+import ./questions { Ask, Question, recall_of }
 
 pub type Notebook {
   pub readonly canon: Canon,
   pub readonly facts: Map<FactId, Memory> = Map(),
   pub readonly questions: Map<Question, Memory> = Map(),
+  // What each question asked when a revision reset it, until that's next answered. If the revision
+  // changed the answer, it may now take another chain to give it.
+  pub readonly reopened: Map<Ask, Question> = Map(),
 }
 
 pub Notebook is Json
@@ -27,7 +31,9 @@ pub fn Notebook.practised_on(self, id: FactId) -> Int {
 }
 
 pub spec fn same_progress(before: Notebook, after: Notebook) -> Bool {
-  identical(after.facts, before.facts) and identical(after.questions, before.questions)
+  identical(after.facts, before.facts)
+    and identical(after.questions, before.questions)
+    and identical(after.reopened, before.reopened)
 }
 
 // Nothing has changed for any other fact, or for any question that doesn't rest on this one.
@@ -109,10 +115,16 @@ pub fn Notebook.revise(edit self, id: FactId, fact: Fact) {
     }
   }
 
-  before = @canon.statement(id)
+  // No question is reopened unless it rests on this fact.
+  claim every ask, question in @reopened {
+    question.facts.has(id) or (old @reopened).get(ask) == question
+  }
+
+  before = @canon.statement(id) else fail Refusal.unknown_fact
   @canon.replace_fact(id, fact)
   if before == fact.statement { return }
 
+  @reopen(id, before)
   @facts[id] = :revised(2)
   questions = @questions.keys()
   for at, question in questions {
@@ -127,6 +139,16 @@ pub fn Notebook.revise(edit self, id: FactId, fact: Fact) {
     }
 
     if question.facts.has(id) { @questions[question] = :revised(1) }
+  }
+}
+
+// Notes what each answered question on this fact asked, back when the fact said `before`.
+fn Notebook.reopen(edit self, id: FactId, before: Statement) {
+  for question, _ in @questions {
+    if not question.facts.has(id) { continue }
+    chain =
+      question.facts.filter_map(link => if link == id { before } else { @canon.statement(link) })
+    if deduce(question.kind, chain) is some(finding) { @reopened[finding.ask] = question }
   }
 }
 
@@ -155,6 +177,7 @@ pub fn Notebook.strike(edit self, id: FactId) {
   claim only_touches(id, old self, self)
   claim not @canon.facts.has(id) and not @facts.has(id)
   claim every question, _ in @questions { not question.facts.has(id) }
+  claim every _, question in @reopened { not question.facts.has(id) }
   claim every other: FactId {
     other == id or @canon.facts.get(other) == (old @canon).facts.get(other)
   }
@@ -164,6 +187,7 @@ pub fn Notebook.strike(edit self, id: FactId) {
   @canon.remove_fact(id)
   @facts.retain((other, _) => other != id)
   @questions.retain((question, _) => not question.facts.has(id))
+  @reopened.retain((_, question) => not question.facts.has(id))
 }
 
 pub fn Notebook.strike_all(edit self, ids: [FactId]) {
@@ -255,7 +279,13 @@ pub fn Notebook.record(edit self, problem: Problem, is_right: Bool, now: Moment)
       and every id in problem.question.facts { is_mending((old @facts).get(id), @facts.get(id)) }
   }
 
+  // What a revision reopened stays open until it's answered, by whichever chain.
+  claim every ask, _ in old @reopened {
+    @reopened.has(ask) != (counts and ask == problem.finding.ask)
+  }
+
   if not @is_current(problem) { return }
+  @reopened.retain((ask, _) => ask != problem.finding.ask)
   question = problem.question
   if is_right {
     @questions[question] = after_right_answer(@questions.get(question), now)

@@ -73,6 +73,16 @@ test "an answer about a fact that has since been revised doesn't count" {
 
 test "a notebook reads back as it was saved" {
   expect json.try_decode<Notebook>(json.encode(studied())) == studied()
+
+  var revised = studied()
+  revised.revise(fact_at(0), Fact { statement: born(1, 35) })
+  expect revised.reopened.size == 2 and json.try_decode<Notebook>(json.encode(revised)) == revised
+}
+
+test "a notebook that was saved with no list of reopened questions is still read" {
+  saved = json.encode(studied())
+  earlier = saved.replace(`,"reopened":[]`, "")
+  expect earlier != saved and json.try_decode<Notebook>(earlier) == studied()
 }
 
 test "a saved notebook isn't read if it would reuse an id, or names an unknown character" {

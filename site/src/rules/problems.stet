@@ -4,7 +4,7 @@ import ./deduce { deduce, follows }
 import ./evidence { Evidence }
 import ./facts { FactId, PersonId, Reign, Statement }
 import ./kin { Route, routes_through }
-import ./questions { Finding, Kind, Question, dated_event, recall_of }
+import ./questions { Ask, Finding, Kind, Question, dated_event, recall_of }
 
 // Two dates are only worth comparing if they're close enough to confuse.
 const near_years = 12
@@ -55,6 +55,31 @@ pub fn problems_using(evidence: Evidence, id: FactId) -> List<Problem> {
   }
 
   problems
+}
+
+// The problems that ask this, whichever chains answer it now.
+pub fn problems_asking(evidence: Evidence, ask: Ask) -> List<Problem> {
+  claim every problem in result { problem.finding.ask == ask and rests_on(problem, evidence) }
+
+  leads = evidence.sound.filter((_, statement) => is_lead(statement, ask)).keys()
+  leads.flat_map(id => problems_using(evidence, id)).filter(problem => problem.finding.ask == ask)
+}
+
+// Every chain that answers `ask` has such a statement, so the search can start from those alone.
+fn is_lead(statement: Statement, ask: Ask) -> Bool {
+  event = dated_event(statement)?.0
+  match ask {
+    :year_of(wanted) | :ruler_at(wanted, _) | :alive_at(_, wanted) => event == wanted
+    :age_at_death(person) | :age_at_crowning(person, _) | :elder_of(person, _) => {
+      event == :birth(person)
+    }
+    :reign_of(ruler, _) | :successor_of(ruler, _) => {
+      statement is :reigned(reign) and reign.ruler == ruler
+    }
+    :parent_of(person) | :relation(person, _) => {
+      statement is :parent(_, _) and statement.mentions(person)
+    }
+  }
 }
 
 fn proposals(evidence: Evidence, id: FactId) -> List<Question> {

@@ -67,6 +67,13 @@ test "in a year of three rulers, nobody is called the successor" {
   expect kinds([reigned(1, 10, 20), reigned(2, 20, 20), reigned(3, 20, 30)], 0) == [:recall]
 }
 
+test "a question is found from what it asks" (sketches: List<Sketch>) {
+  evidence = Evidence(canon_of(sketches.first_items(10).map(sketched)))
+  for problem in evidence.sound.keys().flat_map(id => problems_using(evidence, id)) {
+    expect problems_asking(evidence, problem.finding.ask).has(problem)
+  }
+}
+
 test "a question is found once from each of its facts" (sketches: List<Sketch>) {
   evidence = Evidence(canon_of(sketches.first_items(10).map(sketched)))
   for id, _ in evidence.sound {

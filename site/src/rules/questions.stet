@@ -32,6 +32,9 @@ pub type Ask =
   | alive_at(PersonId, Event)
   | successor_of(PersonId, realm: Text)
 
+Event is Json
+Ask is Json
+
 pub type Answer =
   | year(Int)
   | span(from: Int, until: Int?)

@@ -4,7 +4,7 @@ import ./evidence { Evidence }
 import ./facts { FactId }
 import ./memory { Standing, standing }
 import ./notebook { Notebook }
-import ./problems { Problem, problems_using, rests_on }
+import ./problems { Problem, problems_asking, problems_using, rests_on }
 import ./questions { Kind }
 
 // Why a question was chosen.
@@ -70,6 +70,7 @@ pub fn Situation.pick(self, edit rng: Rng) -> Pick? {
     else @pick_on(@facts_that_are(:revised), :revised, edit rng)
     else @pick_on(@facts_that_are(:weak), :weak, edit rng)
     else @pick_again(:revised, :revised)
+    else @pick_reopened()
     else @pick_again(:weak, :missed)
     else @pick_on(@facts_that_are(:due), :due, edit rng)
     else @pick_on(@facts_that_are(:unseen), :unseen, edit rng)
@@ -129,6 +130,18 @@ fn Situation.preference(self, problem: Problem, id: FactId, length: Int) -> (Int
 }
 
 fn are_alike(a: Kind, b: Kind) -> Bool { a == b or (a is :kinship(_) and b is :kinship(_)) }
+
+// A question that was reset, and that may now take another chain to answer.
+fn Situation.pick_reopened(self) -> Pick? {
+  claim if result is some(pick) { @may_ask(pick.problem) }
+
+  for ask, _ in @notebook.reopened {
+    problem = problems_asking(@evidence, ask).first_where(it => @is_fresh(it)) else continue
+    return Pick { problem, reason: :revised }
+  }
+
+  none
+}
 
 // A question that was reset or missed, if the canon still gives it.
 fn Situation.pick_again(self, wanted: Standing, reason: Reason) -> Pick? {
