@@ -2,7 +2,7 @@ import test_tabs { BrowserTab, css, open_tab, role }
 import ./rules/canon { Character }
 import ./rules/facts { Fact }
 import ./rules/sample { sample_canon }
-import ./rules/helpers { born, canon_of, died, problem_in }
+import ./rules/helpers { born, canon_of, died, fact_at, problem_in }
 import ./steps { heading, open_with, tally }
 import ./rules/notebook { Notebook }
 
@@ -82,6 +82,18 @@ test "a fact that a colleague adds is asked before all those that haven't been a
   expect tally(tab) == ["Revised 1", "Contradicted 2", "Not yet asked 56"]
   tab.click("Start the drill")
   expect heading(tab) == "In what year was Quill born?" and tab.is_visible("The canon was revised")
+}
+
+test "an edition that would erase a source or a character says so first" {
+  var mine = canon_of([born(1, 15)])
+  mine.replace_fact(fact_at(0), Fact { statement: born(1, 15), source: "Book 9, chapter 2" })
+  _ = mine.add_character(Character { name: "Quill", pronouns: :she })
+  tab = open_with(Notebook(mine), "/")
+  choose_file(tab, write_canon(canon_of([born(1, 15)])))
+  expect tab.texts(css(".changes del"))
+    == ["Quill (she)", "P1 was born in 15. Source: Book 9, chapter 2"]
+  expect tab.texts(css(".changes ins")) == ["P1 was born in 15. No source"]
+  expect tab.has_text(role(:dialog), "It also changes 1 character and 1 source.")
 }
 
 test "an edition that's turned down changes nothing" {
