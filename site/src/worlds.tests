@@ -1,10 +1,12 @@
+import random { Rng }
 import test_tabs { BrowserTab, css, open_tab, role }
-import ./rules/canon { Character }
-import ./rules/facts { Fact }
+import ./rules/canon { Character, Pronouns }
+import ./rules/facts { Fact, Year }
 import ./rules/sample { sample_canon }
 import ./rules/helpers { born, canon_of, died, fact_at, problem_in }
 import ./steps { heading, open_with, tally }
 import ./rules/notebook { Notebook }
+import ./rules/wording { sentence }
 
 with test_tabs
 
@@ -94,6 +96,51 @@ test "an edition that would erase a source or a character says so first" {
     == ["Quill (she)", "P1 was born in 15. Source: Book 9, chapter 2"]
   expect tab.texts(css(".changes ins")) == ["P1 was born in 15. No source"]
   expect tab.has_text(role(:dialog), "It also changes 1 character and 1 source.")
+}
+
+// Each thing that an editor can have entered, as the words that it takes to recognize it.
+fn entered(canon: Canon) -> List<List<Text>> {
+  [[canon.title].list()]
+    + canon.characters.map((_, it) => [it.name, it.pronouns.name].list())
+    + canon.facts.map((_, it) => [sentence(canon, it.statement)].list())
+}
+
+// The source of each character's one fact.
+fn sources(canon: Canon) -> Map<Text, Text> {
+  Map.of(canon.facts.values(), it => (Text(canon.name(it.statement.subject())), it.source))
+}
+
+// Two canons from this have much in common, and may differ in anything.
+fn some_canon(edit rng: Rng) -> Canon {
+  var canon = Canon(["Herons", "Otters"][rng.below(2)])
+  for name in ["Maud", "Quill", "Wren"] {
+    if rng.chance(0.2) { continue }
+    person = canon.add_character(Character { name, pronouns: Pronouns.all[rng.below(3)] })
+    if rng.chance(0.3) { continue }
+    source = ["", "Book 1", "Book 2"][rng.below(3)]
+    _ = canon.add_fact(Fact { statement: :born(person, Year(rng.between(10, 11))), source })
+  }
+
+  canon
+}
+
+test "an edition takes away nothing that was entered, unless it has listed that" {
+  set_time_limit(120s)
+  var rng = random.new(each(0..20))
+  (mine, theirs) = (some_canon(edit rng), some_canon(edit rng))
+  tab = open_with(Notebook(mine), "/")
+  choose_file(tab, write_canon(theirs))
+  listed = tab.texts(css(".changes del"))
+  var lost = entered(mine).filter(words => not entered(theirs).has(words))
+
+  // A fact that's struck takes its source with it, which goes without saying.
+  for name, source in sources(mine) {
+    if sources(theirs).get(name) is some(other) and other != source {
+      lost.push(["{name} was born", source])
+    }
+  }
+
+  expect lost.filter(words => not listed.any(line => words.all(it => line.contains(it)))) == []
 }
 
 test "an edition that's turned down changes nothing" {
