@@ -1,7 +1,7 @@
 import random { Rng }
 import test_tabs { BrowserTab, css, open_tab, role }
 import ./rules/canon { Character, Pronouns }
-import ./rules/facts { Fact, Year }
+import ./rules/facts { Fact, PersonId, Year }
 import ./rules/sample { sample_canon }
 import ./rules/helpers { born, canon_of, died, fact_at, problem_in }
 import ./steps { heading, open_with, tally }
@@ -67,6 +67,7 @@ test "a colleague's revision comes up for review, and the rest stays known" {
   expect tab.texts(css(".changes ins")) == ["P1 died in 61."]
   expect tab.has_text(role(:dialog), "It revises 1 fact, adds 0 and strikes 0.")
   expect tab.has_text(role(:dialog), "You keep your progress on the 1 that")
+  expect not tab.has_text(role(:dialog), "It also changes")
   tab.click("Adopt it")
   expect tally(tab) == ["Known 1", "Revised 1"]
   tab.click("Start the drill")
@@ -141,6 +142,24 @@ test "an edition takes away nothing that was entered, unless it has listed that"
   }
 
   expect lost.filter(words => not listed.any(line => words.all(it => line.contains(it)))) == []
+}
+
+test "an edition's new title, characters and sources are listed after its facts" {
+  tab = open_with(Notebook(canon_of([born(1, 15)])), "/")
+  var edition = canon_of([born(1, 16)])
+  edition.retitle("Second")
+  edition.change_character(PersonId(2), Character { name: "p2", pronouns: :he })
+  _ = edition.add_character(Character { name: "Quill" })
+  edition.replace_fact(fact_at(0), Fact { statement: born(1, 16), source: "Book 2" })
+  choose_file(tab, write_canon(edition))
+  expect tab.has_text(role(:dialog), "It also changes the world’s name, 2 characters and 1 source.")
+  expect tab.texts(css(".changes ins")) == [
+    "P1 was born in 16.",
+    "Second",
+    "p2 (he)",
+    "Quill (they)",
+    "P1 was born in 16. Source: Book 2",
+  ]
 }
 
 test "an edition that's turned down changes nothing" {
