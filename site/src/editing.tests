@@ -188,3 +188,19 @@ test "a fact that another tab strikes can't be saved from an open form" {
   expect tab.is_visible("That fact has been struck from the canon.")
   expect dossier(other) == ["P1 was born in 15."]
 }
+
+test "a form that was left open doesn't undo another tab's revision" {
+  tab = open_studied()
+  tab.click("P1")
+  tab.click("Revise: P1 died in 60.")
+  other = open_tab("/")
+  other.click("P1")
+  other.click("Revise: P1 died in 60.")
+  other.type("Year", "61")
+  other.click("Save")
+  tab.type("Source", "Book 9")
+  tab.click("Save")
+  expect dossier(other) == ["P1 was born in 15.", "P1 died in 61."]
+  expect tab.has_text(css("dialog .alert"), "has changed since this form was opened")
+  expect tab.value("Source") == "Book 9"
+}

@@ -24,7 +24,11 @@ pub fn amendments(before: Canon, after: Canon) -> List<Amendment> {
     }
   }
 
-  retitled: List<Amendment> = if after.title == before.title { [] } else { [:title(before.title, after.title)] }
+  retitled: List<Amendment> = if after.title == before.title {
+    []
+  } else {
+    [:title(before.title, after.title)]
+  }
 
   changed = before.characters.filter_map((id, character) => {
     later = after.characters.get(id)

@@ -48,7 +48,10 @@ data Rehearsal { changes: Changes, outcome: Canon }
 
 fn rehearse(canon: Canon, edition: Canon) -> Rehearsal {
   var trial = Notebook(canon)
-  changes = adopt(edit trial, edition) catch _ { panic("an edition's names and facts are already checked") }
+  changes = adopt(edit trial, edition) catch _ {
+    panic("an edition's names and facts are already checked")
+  }
+
   Rehearsal { changes, outcome: trial.canon }
 }
 
