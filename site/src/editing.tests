@@ -1,7 +1,7 @@
 import test_tabs { BrowserTab, css, open_tab, role }
-import ./rules/helpers { born, canon_of, died, problem_in, reigned }
+import ./rules/helpers { born, canon_of, died, parent, problem_in, reigned }
 import ./rules/notebook { Notebook }
-import ./steps { heading, open_with, tally }
+import ./steps { heading, open_with, open_world, tally }
 
 with test_tabs
 
@@ -203,4 +203,35 @@ test "a form that was left open doesn't undo another tab's revision" {
   expect dossier(other) == ["P1 was born in 15.", "P1 died in 61."]
   expect tab.has_text(css("dialog .alert"), "has changed since this form was opened")
   expect tab.value("Source") == "Book 9"
+}
+
+// Opens the form that has this field, on P2 or their reign, and changes it.
+fn begin_change(tab: BrowserTab, field: Str, value: Str) {
+  tab.click("P2")
+  if field is "Name" | "Pronoun" {
+    tab.click("More for P2")
+    tab.click("Rename")
+  } else {
+    tab.click("Revise: P2 ruled Orn from 10 to 30.")
+  }
+
+  tab.type(field, value)
+}
+
+const changes: List<(Str, Str)> = [
+  ("Name", "Quill"), ("Pronoun", "she"), ("Until", "31"), ("Source", "Book 9"),
+]
+
+test "whichever two fields are changed in two tabs, the first change to be saved is kept" {
+  set_time_limit(120s)
+  ((late_field, late_value), (field, value)) = (changes[each(0..4)], changes[each(0..4)])
+  tab = open_world([reigned(2, 10, 30), parent(2, 3)], "/")
+  begin_change(tab, late_field, late_value)
+  other = open_tab("/")
+  begin_change(other, field, value)
+  other.click("Save")
+  tab.click("Save")
+  expect other.is_visible("10 characters and 2 facts")
+  shown = other.texts(css(".dossier .fact")).join(" ")
+  expect shown.contains(if field == "Pronoun" { "mother" } else { value })
 }
