@@ -2,7 +2,7 @@
 import storage
 import ./rules/adoption
 import ./rules/attempt { Reply }
-import ./rules/canon { Canon }
+import ./rules/canon { Canon, Refusal }
 import ./rules/drafts { CharacterDraft, FactDraft }
 import ./rules/evidence { Evidence }
 import ./rules/facts { FactId, PersonId }
@@ -34,10 +34,19 @@ pub fn record(reply: Reply) {
   @store.change(it => it.record(reply.card.problem, reply.is_right(), moment))
 }
 
-pub fn save_fact(draft: FactDraft) -> FactId { @store.change(it => draft.save(edit it)) }
+// `start` is what the form showed when it was opened.
+pub fn save_fact(start: FactDraft, draft: FactDraft) -> FactId {
+  @store.change(it => {
+    if start.is_outdated(it.canon) { fail Refusal.outdated_form }
+    draft.save(edit it)
+  })
+}
 
-pub fn save_character(draft: CharacterDraft) -> PersonId {
-  @store.change(it => draft.save(edit it))
+pub fn save_character(start: CharacterDraft, draft: CharacterDraft) -> PersonId {
+  @store.change(it => {
+    if start.is_outdated(it.canon) { fail Refusal.outdated_form }
+    draft.save(edit it)
+  })
 }
 
 pub fn strike(id: FactId) { @store.change(it => it.strike(id)) }

@@ -16,6 +16,7 @@ pub type Refusal =
   | already_entered
   | bad_year
   | blank_realm
+  | outdated_form
 
 pub type Canon {
   pub readonly title: Text,

@@ -65,6 +65,20 @@ pub fn draft_of(canon: Canon, id: FactId) -> FactDraft {
   }
 }
 
+pub fn character_draft_of(canon: Canon, id: PersonId) -> CharacterDraft {
+  CharacterDraft { id, name: canon.name(id), pronouns: canon.characters[id].pronouns }
+}
+
+// A form saves all of its fields, so it would undo what another tab has changed since it was
+// opened. These take the draft as it was then.
+pub fn FactDraft.is_outdated(self, canon: Canon) -> Bool {
+  @id is some(id) and canon.facts.has(id) and draft_of(canon, id) != self
+}
+
+pub fn CharacterDraft.is_outdated(self, canon: Canon) -> Bool {
+  @id is some(id) and canon.characters.has(id) and character_draft_of(canon, id) != self
+}
+
 pub fn FactDraft.save(self, edit notebook: Notebook) -> FactId {
   claim if fails { identical(notebook, old notebook) }
   claim resets_just_what_changed(old notebook, notebook)

@@ -115,4 +115,5 @@ pub table advice(refusal: Refusal) -> Str {
   :already_entered   => "The canon already says that."
   :bad_year          => "A year is a whole number of up to six digits, such as 312 or -40."
   :blank_realm       => "Name the realm that was ruled."
+  :outdated_form     => "That has changed since this form was opened. Cancel, and open it again."
 }

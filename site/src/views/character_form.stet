@@ -14,7 +14,7 @@ pub view CharacterForm(start: CharacterDraft) {
   live title = if start.id is none { "Add a character" } else { "Rename {start.name}" }
 
   fn save() {
-    person = desk.save_character(@draft) catch refusal {
+    person = desk.save_character(start, @draft) catch refusal {
       @problem = advice(refusal)
       return
     }

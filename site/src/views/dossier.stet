@@ -3,7 +3,7 @@ import icons { Icon }
 import widgets/menus
 import ../desk
 import ../editing
-import ../rules/drafts { CharacterDraft, FactDraft, FactKind, kind_of }
+import ../rules/drafts { CharacterDraft, FactDraft, FactKind, character_draft_of, kind_of }
 import ../rules/facts { PersonId }
 import ./fact_row { FactRow }
 
@@ -15,11 +15,7 @@ pub view Dossier(person: PersonId) {
   })
 
   fn rename() {
-    editing.open(:character(CharacterDraft {
-      id: person,
-      name: @character.name,
-      pronouns: @character.pronouns,
-    }))
+    editing.open(:character(character_draft_of(desk.canon, person)))
   }
 
   fn add_fact() {

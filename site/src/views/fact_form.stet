@@ -20,7 +20,7 @@ pub view FactForm(start: FactDraft) {
   live title = if start.id is none { "Add a fact" } else { "Revise a fact" }
 
   fn save() {
-    id = desk.save_fact(@draft) catch refusal {
+    id = desk.save_fact(start, @draft) catch refusal {
       @problem = advice(refusal)
       return
     }
