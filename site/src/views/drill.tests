@@ -1,4 +1,4 @@
-import test_tabs { BrowserTab, css, open_tab, wait }
+import test_tabs { BrowserTab, css, open_tab, role, wait }
 import ../steps { heading, open_with, open_world, tally }
 import ../rules/helpers { born, canon_of, died, parent, problem_in, reigned }
 import ../rules/notebook { Notebook }
@@ -93,6 +93,23 @@ test "a fact that another tab revises during the probes is withdrawn, and then a
   tab.click("16")
   expect tab.is_visible("That’s right.")
   expect other.texts(css("tbody .tag")) == ["Revised", "Not yet asked", "Not yet asked"]
+}
+
+test "an editor who was right, and mends the canon, isn't marked wrong in the round" {
+  tab = open_world([born(1, 15)], "/drill")
+  year = tab.texts(css(".choice")).first_where(it => it != "15") else panic("there are four")
+  tab.click(year)
+  tab.click("Facts")
+  tab.click("Revise: P1 was born in 15.")
+  tab.type("Year", year)
+  tab.click("Save")
+  tab.click(role(:link, "Drill"))
+  expect tab.is_visible("It’s been withdrawn, so that you aren’t marked against an old version.")
+  tab.click("Next question")
+  expect tab.is_visible("Question 2 of 10") and tab.count(css(".pips .weak")) == 0
+  tab.click(year)
+  tab.click("Next")
+  expect heading(tab) == "1 of 1 right"
 }
 
 test "a question is withdrawn while another tab contradicts it, and takes no answer" {
