@@ -46,6 +46,11 @@ pub fn Round.go_on(edit self, evidence: Evidence, notebook: Notebook, now: Momen
       else => []
     }
 
+  // Nobody is marked against facts that have been changed or contradicted under their question.
+  claim if old @current is some(attempt) and not attempt.replies.is_empty() {
+    rests_on(attempt.card.problem, evidence) or @marks().last() == some(none)
+  }
+
   if @current.take() is some(attempt) and not attempt.replies.is_empty() { @finished.push(attempt) }
   if @finished.size >= round_length { return }
 
@@ -129,4 +134,5 @@ pub fn Round.forgotten_in(self, notebook: Notebook) -> List<FactId> {
   Set.of(slips.map(slip => slip.question.facts[0])).keys()
 }
 
-pub fn Round.score(self) -> Int { @finished.count(attempt => attempt.is_right()) }
+// Whether each finished question was answered rightly, or none if it doesn't count.
+pub fn Round.marks(self) -> List<Bool?> { @finished.map(attempt => some(attempt.is_right())) }
