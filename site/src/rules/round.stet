@@ -14,8 +14,11 @@ pub type Round {
   // This is none once the round is over.
   pub readonly current: Attempt? = none,
   pub readonly finished: List<Attempt> = [],
+  // Whether each of those was answered rightly, or none if an edit had withdrawn it.
+  pub readonly marks: List<Bool?> = [],
   rng: random.Rng,
 }
+  claim @marks.size == @finished.size
 
 pub fn Round.new(evidence: Evidence, notebook: Notebook, now: Moment, seed: Int) -> Round {
   claim result.finished.is_empty() and result.has_chosen_well(evidence, notebook)
@@ -48,10 +51,14 @@ pub fn Round.go_on(edit self, evidence: Evidence, notebook: Notebook, now: Momen
 
   // Nobody is marked against facts that have been changed or contradicted under their question.
   claim if old @current is some(attempt) and not attempt.replies.is_empty() {
-    rests_on(attempt.card.problem, evidence) or @marks().last() == some(none)
+    rests_on(attempt.card.problem, evidence) or @marks.last() == some(none)
   }
 
-  if @current.take() is some(attempt) and not attempt.replies.is_empty() { @finished.push(attempt) }
+  if @current.take() is some(attempt) and not attempt.replies.is_empty() {
+    @marks.push(if attempt.still_stands(evidence) { attempt.is_right() } else { none })
+    @finished.push(attempt)
+  }
+
   if @finished.size >= round_length { return }
 
   situation = Situation {
@@ -133,6 +140,3 @@ pub fn Round.forgotten_in(self, notebook: Notebook) -> List<FactId> {
   slips = @finished.flat_map(attempt => attempt.slips()).filter(slip => notebook.is_current(slip))
   Set.of(slips.map(slip => slip.question.facts[0])).keys()
 }
-
-// Whether each finished question was answered rightly, or none if it doesn't count.
-pub fn Round.marks(self) -> List<Bool?> { @finished.map(attempt => some(attempt.is_right())) }

@@ -65,7 +65,7 @@ view Tally(round: Round, attempt: Attempt) {
     <span class="count">"Question {round.finished.size + 1} of {round_length}"</span>
     <span class="pips" aria-hidden="true">
       for i in 0..round_length {
-        was_right = round.marks().get(i) else none
+        was_right = round.marks.get(i) else none
         <i
           class.held={was_right == true}
           class.weak={was_right == false}
