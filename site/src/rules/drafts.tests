@@ -35,6 +35,17 @@ test "a realm keeps one spelling, so that its reigns are compared" {
   expect sentences(notebook)[1] == "P2 has ruled Orn since 15."
 }
 
+test "a name or a realm that's pasted with another kind of space is the same one" {
+  (space, other) = (each(" ", "\u{a0}"), each("\u{a0}", "\u{202f}", "\u{2009} ", "\u{3000}"))
+  var notebook = Notebook(Canon("Test"))
+  first = FactDraft { kind: :reign, person: "Maud{space}II", realm: "Iron{space}Isles", year: "7" }
+  _ = first.save(edit notebook)
+  second = FactDraft { kind: :reign, person: "Maud{other}II", realm: "Iron{other}Isles", year: "8" }
+  _ = second.save(edit notebook)
+  expect notebook.canon.characters.size == 1
+  expect contradictions_in(notebook.canon).map(found => found.flaw) == [:shared_throne]
+}
+
 test "a fact that's opened and saved is unchanged" (sketches: List<Sketch>) {
   before = Notebook(canon_of(sketches.first_items(6).map(sketched)))
   var notebook = copy before

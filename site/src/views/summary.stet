@@ -9,7 +9,9 @@ pub view Summary(round: Round) {
   live forgotten = round.forgotten_in(desk.notebook)
 
   <div class="sheet summary">
-    <h1>"{round.marks.count(it => it == true)} of {round.marks.count(it => it is not none)} right"</h1>
+    <h1>
+      "{round.marks.count(it => it == true)} of {round.marks.count(it => it is not none)} right"
+    </h1>
     if @forgotten.is_empty() {
       <p>"No weak fact turned up in this round."</p>
     } else {
