@@ -41,9 +41,10 @@ fn are_known(characters: Map<PersonId, Character>, statement: Statement) -> Bool
 // A name without its stray spaces.
 pub fn tidy(name: Str) -> Text { unicode.trim(name).words().list().join(" ") }
 
-pub fn is_same_name(a: Str, b: Str) -> Bool {
-  unicode.name_key(tidy(a)) == unicode.name_key(tidy(b))
-}
+// Names that differ only in their capitals or their kinds of space have the same key.
+fn name_key(name: Str) -> Text { unicode.name_key(unicode.words(name).join(" ")) }
+
+pub fn is_same_name(a: Str, b: Str) -> Bool { name_key(a) == name_key(b) }
 
 pub fn Canon.new(title: Str) -> Canon { Canon { title } }
 
@@ -57,9 +58,14 @@ pub fn Canon.name(self, person: PersonId) -> Str { @characters[person].name }
 pub fn Canon.statement(self, id: FactId) -> Statement? { @facts.get(id)?.statement }
 
 pub fn Canon.find_character(self, name: Str) -> PersonId? {
-  wanted = unicode.name_key(tidy(name))
+  // Keys are slow to work out, and a file names a character in every fact.
   for id, character in @characters {
-    if unicode.name_key(character.name) == wanted { return id }
+    if character.name == name { return id }
+  }
+
+  wanted = name_key(name)
+  for id, character in @characters {
+    if name_key(character.name) == wanted { return id }
   }
 
   none
