@@ -177,6 +177,16 @@ test "a file that isn't a canon changes nothing" {
   expect tab.is_visible("16 characters and 58 facts")
 }
 
+// A test can't kill the browser, so it looks in the one area that outlasts that.
+test "an edit is saved where a crash can't take it back" {
+  tab = open_tab("/facts")
+  tab.click("Add a fact")
+  tab.type("Character", "Quill")
+  tab.type("Year", "333")
+  tab.click("Save")
+  expect (tab.stored(:unsent, "notebook") else "").contains("Quill")
+}
+
 test "a save that can't be read is owned up to" {
   tab = open_tab("/")
   expect tab.count(css("main .alert")) == 0
