@@ -10,12 +10,15 @@ import ./rules/notebook { Notebook }
 import ./rules/sample { sample_canon }
 import ./rules/status { statuses_of }
 
-live store = storage.slot("notebook", Notebook(sample_canon()))
+// Only the area :unsent outlasts a crash. Earlier versions of the page saved in :local, and what
+// they left there stands in until the first save.
+live earlier = storage.slot("notebook", Notebook(sample_canon()))
+live store = storage.slot("notebook", @earlier.value, area: :unsent)
 
 var now = Clock.now()
 
 pub live notebook = @store.value
-pub live is_damaged = @store.is_unreadable
+pub live is_damaged = @store.is_unreadable or (@store.found is none and @earlier.is_unreadable)
 pub live canon = @notebook.canon
 pub live evidence = Evidence(@canon)
 pub live statuses = statuses_of(@evidence, @notebook, @now)

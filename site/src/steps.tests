@@ -1,13 +1,14 @@
 // Steps that the page's tests share.
 import json
-import test_tabs { BrowserTab, css, open_blank_tab }
+import test_tabs { BrowserTab, css, open_tab }
 import ./rules/facts { Statement }
 import ./rules/helpers { canon_of }
 import ./rules/notebook { Notebook }
 
 pub fn open_with(notebook: Notebook, address: Str) -> BrowserTab {
-  tab = open_blank_tab()
-  tab.store(:local, "notebook", json.encode(notebook))
+  // Only a page that's open can store in :unsent.
+  tab = open_tab("/nowhere")
+  tab.store(:unsent, "notebook", json.encode(notebook))
   tab.visit(address)
   tab
 }

@@ -1,5 +1,6 @@
+import json
 import random { Rng }
-import test_tabs { BrowserTab, css, open_tab, role }
+import test_tabs { BrowserTab, css, open_blank_tab, open_tab, role }
 import ./rules/canon { Character, Pronouns }
 import ./rules/facts { Fact, PersonId, Year }
 import ./rules/sample { sample_canon }
@@ -190,7 +191,24 @@ test "an edit is saved where a crash can't take it back" {
 test "a save that can't be read is owned up to" {
   tab = open_tab("/")
   expect tab.count(css("main .alert")) == 0
-  tab.store(:local, "notebook", "torn")
+  tab.store(each(:local, :unsent), "notebook", "torn")
   tab.reload()
   expect tab.has_text(css("main .alert"), "couldn’t be read")
+}
+
+test "what an earlier version of the page saved is carried on from" {
+  world = canon_of([born(1, 15), died(1, 60)])
+  var notebook = Notebook(world)
+  notebook.record(problem_in(world, :recall, [0]), true, Clock.now())
+  tab = open_blank_tab()
+  tab.store(:local, "notebook", json.encode(notebook))
+  tab.visit("/")
+  expect tally(tab) == ["Known 1", "Not yet asked 1"]
+  tab.click("Add a character")
+  tab.type("Name", "Quill")
+  tab.type("Born in", "40")
+  tab.click("Save")
+  tab.reload()
+  expect tab.is_visible("11 characters and 3 facts")
+    and tally(tab) == ["Known 1", "Not yet asked 2"]
 }

@@ -26,7 +26,7 @@ pub view Frame(children: view()) {
     <main class="flow">
       if desk.is_damaged {
         <p class="alert warning" role="alert">
-          "The canon that this browser had saved couldn’t be read, so this is the sample. If you’ve downloaded yours, open it under Share."
+          "The canon that this browser had saved couldn’t be read, so this one is standing in for it. If you’ve downloaded yours, open it under Share."
         </p>
       }
       children()
