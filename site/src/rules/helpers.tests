@@ -2,7 +2,7 @@
 import ./canon { Canon, Character }
 import ./evidence { Evidence }
 import ./facts { Fact, FactId, PersonId, Reign, Statement, Year }
-import ./problems { Problem, pose }
+import ./problems { Problem, pose, problems_using }
 import ./questions { Kind, Question }
 
 pub fn born(person: Int, year: Year) -> Statement { :born(PersonId(person), year) }
@@ -20,10 +20,14 @@ const cast_size = 10
 // The id that `canon_of` gives to the statement at this position.
 pub fn fact_at(position: Int) -> FactId { FactId(cast_size + 1 + position) }
 
-// The characters are named P1 to P10. A statement that's repeated is entered once.
-pub fn canon_of(statements: [Statement]) -> Canon {
+// The characters are named P1 to P10, unless they're given names. A statement that's repeated is
+// entered once.
+pub fn canon_of(statements: [Statement], names: [Text] = []) -> Canon {
   var canon = Canon("Test")
-  for number in 1..=cast_size { _ = canon.add_character(Character { name: "P{number}" }) }
+  for number in 1..=cast_size {
+    _ = canon.add_character(Character { name: names.get(number - 1) else "P{number}" })
+  }
+
   for statement in statements {
     if canon.find_fact(statement) is none { _ = canon.add_fact(Fact { statement }) }
   }
@@ -63,4 +67,8 @@ pub const start = Moment.checked_from_ms(1_800_000_000_000) else panic("that's i
 pub fn problem_in(canon: Canon, kind: Kind, positions: [Int]) -> Problem {
   question = Question { kind, facts: positions.map(fact_at) }
   pose(Evidence(canon), question) else panic("those facts give no question")
+}
+
+pub fn all_problems(evidence: Evidence) -> List<Problem> {
+  evidence.sound.keys().flat_map(id => problems_using(evidence, id))
 }

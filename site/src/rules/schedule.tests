@@ -1,6 +1,6 @@
 import random
 import ./facts { Fact, Reign, Statement, Year }
-import ./helpers { born, canon_of, died, fact_at, parent, problem_in, reigned, start }
+import ./helpers { all_problems, born, canon_of, died, fact_at, parent, problem_in, reigned, start }
 import ./invent { invent }
 import ./questions { Ask }
 import ./sample { sample_canon }
@@ -75,10 +75,6 @@ test "a revised fact is asked bare, and then come the questions that it reset" {
 test "facts come due the next day" {
   expect picks(all_held(), 1, now: start + 23h)[0].reason == :practice
   expect picks(all_held(), 1, now: start + 24h)[0].reason == :due
-}
-
-fn all_problems(evidence: Evidence) -> List<Problem> {
-  evidence.sound.keys().flat_map(id => problems_using(evidence, id))
 }
 
 // The same kind of statement, with another year, parent or end.

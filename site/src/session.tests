@@ -1,0 +1,82 @@
+import test_tabs { BrowserTab, css }
+import ./rules/helpers { born, canon_of, parent, problem_in, reigned }
+import ./rules/notebook { Notebook }
+import ./steps { Turn, open_with, play_round }
+
+with test_tabs
+
+const names: List<Text> = ["Ann", "Bor", "Cai", "Dun", "Eve", "Fay"]
+
+const cousins =
+  canon_of([parent(1, 2), parent(1, 3), parent(2, 4), parent(6, 4), parent(3, 5)], names: names)
+
+const two_reigns =
+  canon_of([born(1, 240), reigned(2, 230, 245), reigned(3, 245, 260)], names: names)
+
+fn add_parent(tab: BrowserTab, elder: Str, child: Str) {
+  tab.visit("/facts")
+  tab.click("Add a fact")
+  tab.click(css("dialog button", text: "Parent"))
+  tab.type("Child", child)
+  tab.type("Their parent", elder)
+  tab.click("Save")
+}
+
+fn add_birth(tab: BrowserTab, name: Str, year: Str) {
+  tab.visit("/facts")
+  tab.click("Add a fact")
+  tab.type("Character", name)
+  tab.type("Year", year)
+  tab.click("Save")
+}
+
+fn strike(tab: BrowserTab, words: Str) {
+  tab.visit("/facts")
+  tab.click(css("tbody [aria-label='Strike: {words}']"))
+  tab.click("Strike it")
+}
+
+fn statuses(tab: BrowserTab) -> List<Text> {
+  tab.visit("/facts")
+  tab.texts(css("tbody .tag"))
+}
+
+fn revisions(turns: [Turn]) -> List<Text> {
+  revised = turns.filter(turn => turn.tag == "The canon was revised")
+  revised.map(turn => "{turn.question} {turn.answer}").sorted()
+}
+
+test "cousins whom a new fact makes siblings are asked about as a revision" {
+  var notebook = Notebook(cousins)
+  notebook.record(problem_in(cousins, :kinship(2), [4, 1, 0, 2]), true, Clock.now())
+  notebook.record(problem_in(cousins, :kinship(0), [1, 4]), true, Clock.now())
+  notebook.record(problem_in(cousins, :recall, [3]), true, Clock.now())
+  tab = open_with(notebook, "/")
+  add_parent(tab, "Fay", "Eve")
+  expect statuses(tab) == ["Known", "Known", "Known", "Known", "Known", "Not yet asked"]
+  expect revisions(play_round(tab)) == ["What is Eve to Dun? Sibling"]
+  expect revisions(play_round(tab)) == []
+}
+
+fn open_with_two_births() -> BrowserTab {
+  tab = open_with(Notebook(two_reigns), "/")
+  expect play_round(tab).size == 5
+  add_birth(tab, "Ann", "250")
+  tab.reload()
+  tab
+}
+
+test "a year that's replaced by adding one and striking the other is asked as a revision" {
+  tab = open_with_two_births()
+  strike(tab, "Ann was born in 240.")
+  expect statuses(tab) == ["Known", "Known", "Not yet asked"]
+  expect revisions(play_round(tab))
+    == ["In what year was Ann born? 250", "Who ruled Orn when Ann was born? Cai"]
+}
+
+test "a contradiction that's settled for the old year revises nothing" {
+  tab = open_with_two_births()
+  strike(tab, "Ann was born in 250.")
+  expect statuses(tab) == ["Known", "Known", "Known"]
+  expect revisions(play_round(tab)) == []
+}
