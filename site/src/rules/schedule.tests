@@ -1,9 +1,14 @@
+import json
 import random
+import ./adoption { adopt }
+import ./canon { Canon }
+import ./drafts { draft_of }
 import ./facts { Fact, Reign, Statement, Year }
 import ./helpers { all_problems, born, canon_of, died, fact_at, parent, problem_in, reigned, start }
 import ./invent { invent }
 import ./questions { Ask }
 import ./sample { sample_canon }
+import ./wording { label, prompt, sentence }
 
 const world = canon_of([born(1, 15), died(1, 60), reigned(2, 10, 30), born(3, 20), parent(4, 5)])
 
@@ -117,4 +122,89 @@ test "whatever was answered from a revised fact is reviewed, if the drill still 
   }
 
   expect owed.filter(ask => not reviewed.has(ask)) == []
+}
+
+// A problem as an editor knows it, which is by its words. A child may have two parents, and a ruler
+// two reigns, so such an answer holds for as long as its one fact does.
+data Lesson { question: Text, answer: Text, fact: Text? }
+
+fn lesson_of(canon: Canon, problem: Problem) -> Lesson {
+  ask = problem.finding.ask
+  Lesson {
+    question: match ask {
+      :elder_of(a, b) => "Elder: {[canon.name(a), canon.name(b)].sorted().join(", ")}"
+      else => prompt(canon, ask)
+    },
+    answer: label(canon, ask, problem.finding.answer),
+    fact: if ask is :parent_of(_) | :reign_of(_, _) {
+      sentence(canon, problem.chain[0])
+    } else {
+      none
+    },
+  }
+}
+
+// Changes the canon in some way that revises no fact. What's refused is left out.
+fn add_or_strike(edit notebook: Notebook, first: Canon, edit rng: Rng) {
+  id = first.facts.keys()[rng.below(first.facts.size)]
+  (statement, draft) = (first.facts[id].statement, draft_of(first, id))
+  var other = Notebook(first)
+  other.revise(id, Fact { statement: retold(other, statement, edit rng) }) catch _ {}
+  way = rng.below(5)
+  if way <= 2 {
+    notebook.strike_all(notebook.canon.facts.keys().filter(it => {
+      now = draft_of(notebook.canon, it)
+      now.kind == draft.kind and now.person == draft.person and now.parent == draft.parent
+    }))
+  }
+
+  if way == 4 and notebook.canon.find_character(draft.person) is some(person) {
+    notebook.remove_character(person)
+  }
+
+  entered: List<FactId> = match way {
+    0 => []
+    4 => other.canon.facts_about(statement.subject())
+    else => [id]
+  }
+
+  for again in entered {
+    _ = draft_of(other.canon, again).save(edit notebook) catch _ { continue }
+  }
+}
+
+test "however the canon is changed, an answer that replaces one that was shown is reviewed" {
+  set_time_limit(120s)
+  seed = each(0..120)
+  first = invent(seed, size: 7)
+  is_by_file = seed % 3 == 0
+  var rng = random.new(seed), notebook = Notebook(first), shown = List<Lesson>()
+  for _ in 0..rng.between(1, 6) {
+    for problem in all_problems(Evidence(notebook.canon)) {
+      if rng.chance(0.8) { continue }
+      notebook.record(problem, rng.chance(0.7), start)
+      shown.push(lesson_of(notebook.canon, problem))
+    }
+
+    var edited = json.decode<Notebook>(json.encode(notebook))
+    add_or_strike(edit edited, first, edit rng)
+    if is_by_file { _ = adopt(edit notebook, edited.canon) } else { notebook = edited }
+  }
+
+  evidence = Evidence(notebook.canon)
+  given = all_problems(evidence).map(problem => lesson_of(evidence.canon, problem))
+  stated = evidence.canon.facts.map((_, fact) => sentence(evidence.canon, fact.statement))
+  wrong = shown.filter(it => not given.has(it) and not stated.any(words => it.fact == words))
+  owed = wrong.filter(lesson => {
+    others = given.filter(it => it.question == lesson.question)
+    shown.last_where(it => it.question == lesson.question) == lesson
+      and others.any(it => it.fact is none or not shown.has(it))
+  })
+
+  revisions = picks(notebook, seed).filter(pick => pick.reason == :revised)
+  reviewed = revisions.map(pick => lesson_of(evidence.canon, pick.problem).question)
+  expect owed.filter(lesson => not reviewed.has(lesson.question)) == []
+
+  // Nothing else is called a revision, apart from the facts that a file changes.
+  expect is_by_file or reviewed.all(question => wrong.any(it => it.question == question))
 }
