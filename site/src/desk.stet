@@ -6,14 +6,14 @@ import ./rules/canon { Canon, Refusal }
 import ./rules/drafts { CharacterDraft, FactDraft }
 import ./rules/evidence { Evidence }
 import ./rules/facts { FactId, PersonId }
-import ./rules/notebook { Notebook }
+import ./rules/notebook { Notebook, read_notebook }
 import ./rules/sample { sample_canon }
 import ./rules/status { statuses_of }
 
 // Only the area :unsent outlasts a crash. Earlier versions of the page saved in :local, and what
 // they left there stands in until the first save.
-live earlier = storage.slot("notebook", Notebook(sample_canon()))
-live store = storage.slot("notebook", @earlier.value, area: :unsent)
+live earlier = storage.slot("notebook", Notebook(sample_canon()), from_text: read_notebook)
+live store = storage.slot("notebook", @earlier.value, from_text: read_notebook, area: :unsent)
 
 var now = Clock.now()
 

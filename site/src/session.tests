@@ -1,7 +1,7 @@
 import test_tabs { BrowserTab, css }
-import ./rules/helpers { born, canon_of, parent, problem_in, reigned }
+import ./rules/helpers { born, canon_of, died, parent, problem_in, reigned }
 import ./rules/notebook { Notebook }
-import ./steps { Turn, open_with, play_round }
+import ./steps { Turn, heading, open_with, play_round }
 
 with test_tabs
 
@@ -79,4 +79,18 @@ test "a contradiction that's settled for the old year revises nothing" {
   strike(tab, "Ann was born in 250.")
   expect statuses(tab) == ["Known", "Known", "Known"]
   expect revisions(play_round(tab)) == []
+}
+
+test "a probe whose answer has changed is called a revision" {
+  world = canon_of([born(1, 240), died(1, 303)], names: names)
+  var notebook = Notebook(world)
+  notebook.record(problem_in(world, :recall, [0]), true, Clock.now())
+  notebook.record(problem_in(world, :recall, [1]), false, Clock.now())
+  tab = open_with(notebook, "/")
+  strike(tab, "Ann was born in 240.")
+  add_birth(tab, "Ann", "250")
+  tab.visit("/drill")
+  expect heading(tab) == "To what age did Ann live?" and tab.is_visible("Reusing a weak fact")
+  tab.press("0")
+  expect heading(tab) == "In what year was Ann born?" and tab.is_visible("The canon was revised")
 }

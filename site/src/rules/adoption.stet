@@ -59,6 +59,7 @@ pub fn adopt(edit notebook: Notebook, edition: Canon) -> Changes {
     proof removal_is_fair(old notebook, midway, notebook, person)
   }
 
+  if changes.kept == 0 { notebook.forget_last_world() }
   changes
 }
 

@@ -22,11 +22,15 @@ pub type Canon {
   pub readonly title: Text,
   pub readonly characters: Map<PersonId, Character> = Map(),
   pub readonly facts: Map<FactId, Fact> = Map(),
+  // The characters who have been removed, by the keys of their names. One who's entered again gets
+  // their id back, so a question about them is still the same question.
+  removed: Map<Text, PersonId> = Map(),
   next_id: Int = 1,
 }
-  // An id is never used twice, so a new fact can't inherit an old one's progress.
+  // A fact's id is never used twice, so a new fact can't inherit an old one's progress.
   claim every id, _ in @facts { Int(id) < @next_id }
   claim every id, _ in @characters { Int(id) < @next_id }
+  claim every _, id in @removed { Int(id) < @next_id }
   claim every _, fact in @facts { are_known(@characters, fact.statement) }
 
 Pronouns is Json
@@ -112,8 +116,9 @@ fn Canon.checked(self, character: Character, owner: PersonId?) -> Character {
 }
 
 pub fn Canon.add_character(edit self, character: Character) -> PersonId {
-  id = PersonId(@next_id)
-  @characters[id] = @checked(character, none)
+  checked = @checked(character, none)
+  id = @removed.swap_remove(name_key(checked.name)) else PersonId(@next_id)
+  @characters[id] = checked
   @next_id += 1
   id
 }
@@ -125,9 +130,12 @@ pub fn Canon.change_character(edit self, id: PersonId, character: Character) {
 
 // The facts that mention the character go too.
 pub fn Canon.remove_character(edit self, person: PersonId) {
+  if @characters.get(person) is some(character) { @removed[name_key(character.name)] = person }
   @facts.retain((_, fact) => not fact.statement.mentions(person))
   @characters.retain((id, _) => id != person)
 }
+
+pub fn Canon.forget_removed(edit self) { @removed = Map() }
 
 fn Canon.admit(self, statement: Statement, owner: FactId?) {
   if not are_known(@characters, statement) { fail Refusal.unknown_character }

@@ -63,6 +63,42 @@ pub fn Route.reversed(self) -> Route {
   Route { people: @people.reversed(), links: @links.reversed(), up: @kinship().down }
 }
 
+// The routes from `a` that end at `b`. It climbs from both, so it meets none of their other
+// relatives.
+pub fn routes_between(family: Family, a: PersonId, b: PersonId) -> List<Route> {
+  descents = climbs_from(family, b).map(climb => climb.reversed())
+  var routes = List<Route>()
+  for climb in climbs_from(family, a) {
+    for descent in descents {
+      below = descent.people[1..]
+      if descent.people[0] != climb.end() or below.any(it => climb.people.has(it)) { continue }
+      routes.push(Route {
+        ..climb,
+        people: climb.people + below,
+        links: climb.links + descent.links,
+      })
+    }
+  }
+
+  routes
+}
+
+// Every route up to an ancestor, and the one that stays where it is.
+fn climbs_from(family: Family, person: PersonId) -> List<Route> {
+  var climbs = [Route { people: [person] }].list(), next = 0
+  while next < climbs.size and climbs[next].up < max_generations {
+    climb = copy climbs[next]
+    for link in family.to_parents(climb.end()) {
+      if climb.people.has(link.parent) { continue }
+      climbs.push(climb.then(link.id, link.parent, climb.up + 1))
+    }
+
+    next += 1
+  }
+
+  climbs
+}
+
 // Every closest route that uses the link down to `child`. One end of such a route is that child or
 // a near descendant.
 pub fn routes_through(family: Family, link: FactId, child: PersonId) -> List<Route> {

@@ -4,9 +4,11 @@ import json { Json }
 import ./canon { Canon, Character, Refusal }
 import ./deduce { deduce }
 import ./facts { Fact, FactId, PersonId, Statement }
+import ./family { Family, links_in }
 import ./memory { Memory, Standing, after_right_answer, is_mending, standing }
 import ./problems { Problem }
-import ./questions { Ask, Question, recall_of }
+import ./questions { Ask, Finding, Question, recall_of }
+import ./shown { Shown, joint_answers }
 
 pub type Notebook {
   pub readonly canon: Canon,
@@ -15,11 +17,51 @@ pub type Notebook {
   // What each question asked when a revision reset it, until that's next answered. If the revision
   // changed the answer, it may now take another chain to give it.
   pub readonly reopened: Map<Ask, Question> = Map(),
+  // No edit touches this. Its keys and answers are in the form that `Finding.as_learned` gives.
+  pub readonly shown: Map<Ask, Shown> = Map(),
 }
 
 pub Notebook is Json
 
 pub fn Notebook.new(canon: Canon) -> Notebook { Notebook { canon } }
+
+pub fn read_notebook(text: Str) -> Notebook? {
+  var notebook = try json.try_decode<Notebook>(text)
+  if notebook.shown.is_empty() { notebook.shown = notebook.shown_by_progress() }
+  notebook
+}
+
+// Earlier versions of the page didn't save the answers that they showed. A question's facts still
+// give its answer, unless it has been reset. Then :unrecorded stands for it, which any answer
+// revises.
+fn Notebook.shown_by_progress(self) -> Map<Ask, Shown> {
+  family = Family(links_in(@canon))
+  var shown = Map.of(@reopened.keys(), ask => (ask, Shown { lapsed: [:unrecorded] }))
+  for question, memory in @questions {
+    Finding { ask, answer } = @finding_of(question) else continue
+    edit answers = shown.get_or_insert(ask, Shown {})
+    if memory is :revised(_) {
+      if answers.lapsed.is_empty() { answers.lapsed.push(:unrecorded) }
+    } else if ask is :relation(_, _) and not joint_answers(@canon, family, ask).has(answer) {
+      if not answers.lapsed.has(answer) { answers.lapsed.push(answer) }
+    } else if not answers.current.has(answer) {
+      answers.current.push(answer)
+    }
+  }
+
+  shown
+}
+
+// What the question's facts give now, whether or not the drill would ask it.
+pub fn Notebook.finding_of(self, question: Question) -> Finding? {
+  deduce(question.kind, question.facts.filter_map(id => @canon.statement(id)))?.as_learned()
+}
+
+// Whether this answer takes the place of one that the editor was shown. `family` is the canon's.
+pub fn Notebook.is_revision(self, finding: Finding, family: Family) -> Bool {
+  Finding { ask, answer } = finding.as_learned()
+  @shown.get(ask) is some(shown) and shown.is_revised_by(answer, joint_answers(@canon, family, ask))
+}
 
 pub fn Notebook.standing(self, id: FactId, now: Moment) -> Standing {
   standing(@facts.get(id), now)
@@ -34,6 +76,7 @@ pub spec fn same_progress(before: Notebook, after: Notebook) -> Bool {
   identical(after.facts, before.facts)
     and identical(after.questions, before.questions)
     and identical(after.reopened, before.reopened)
+    and identical(after.shown, before.shown)
 }
 
 // Nothing has changed for any other fact, or for any question that doesn't rest on this one.
@@ -104,6 +147,7 @@ pub fn Notebook.revise(edit self, id: FactId, fact: Fact) {
   }
 
   claim resets_just_what_changed(old self, self)
+  claim identical(@shown, old @shown)
 
   // A refused edit resets nothing, and nor does one that only changes the source.
   claim if not is_changed { same_progress(old self, self) }
@@ -183,6 +227,7 @@ pub fn Notebook.strike(edit self, id: FactId) {
   }
 
   claim resets_just_what_changed(old self, self)
+  claim identical(@shown, old @shown)
 
   @canon.remove_fact(id)
   @facts.retain((other, _) => other != id)
@@ -237,9 +282,16 @@ pub fn Notebook.remove_character(edit self, person: PersonId) {
 
   claim every id, _ in @canon.facts { (old @canon).facts.has(id) }
   claim resets_just_what_changed(old self, self)
+  claim identical(@shown, old @shown)
 
   @strike_all(@canon.facts_about(person))
   @canon.remove_character(person)
+}
+
+// A new world's answers don't revise the last one's, even if the two share some names.
+pub fn Notebook.forget_last_world(edit self) {
+  @shown = Map()
+  @canon.forget_removed()
 }
 
 pub fn Notebook.is_current(self, problem: Problem) -> Bool {
@@ -284,7 +336,22 @@ pub fn Notebook.record(edit self, problem: Problem, is_right: Bool, now: Moment)
     @reopened.has(ask) != (counts and ask == problem.finding.ask)
   }
 
+  // Its answer has now been shown, whether or not it was the one given, and no other question's
+  // has.
+  spec learned = problem.finding.as_learned()
+  claim if counts {
+    @shown.get(learned.ask) is some(shown) and shown.current.has(learned.answer)
+  }
+
+  claim every ask: Ask {
+    ask == learned.ask or @shown.get(ask) == (old @shown).get(ask)
+  }
+
   if not @is_current(problem) { return }
+  family = Family(links_in(@canon))
+  finding = problem.finding.as_learned()
+  joint = joint_answers(@canon, family, finding.ask)
+  @shown[finding.ask] = (@shown.get(finding.ask) else Shown {}).after(finding.answer, joint)
   @reopened.retain((ask, _) => ask != problem.finding.ask)
   question = problem.question
   if is_right {

@@ -46,8 +46,21 @@ pub fn problems_using(evidence: Evidence, id: FactId) -> List<Problem> {
     any problem in result { problem.question == recall_of(id) }
   }
 
+  problems_among(evidence, evidence.sound, id)
+}
+
+// The same, but a date is only tried with the facts in `among`.
+fn problems_among(evidence: Evidence, among: Map<FactId, Statement>, id: FactId) -> List<Problem> {
+  claim every problem in result {
+    problem.question.facts.has(id) and rests_on(problem, evidence)
+  }
+
+  claim if evidence.sound.has(id) {
+    any problem in result { problem.question == recall_of(id) }
+  }
+
   var problems = List<Problem>()
-  for at, question in proposals(evidence, id) {
+  for at, question in proposals(evidence, among, id) {
     invariant at == 0 or any problem in problems { problem.question == recall_of(id) }
 
     problem = pose(evidence, question) else continue
@@ -61,8 +74,25 @@ pub fn problems_using(evidence: Evidence, id: FactId) -> List<Problem> {
 pub fn problems_asking(evidence: Evidence, ask: Ask) -> List<Problem> {
   claim every problem in result { problem.finding.ask == ask and rests_on(problem, evidence) }
 
-  leads = evidence.sound.filter((_, statement) => is_lead(statement, ask)).keys()
-  leads.flat_map(id => problems_using(evidence, id)).filter(problem => problem.finding.ask == ask)
+  among = evidence.sound.filter((_, statement) => bears_on(statement, ask))
+  leads = among.filter((_, statement) => is_lead(statement, ask)).keys()
+  leads.flat_map(id => problems_among(evidence, among, id)).filter(it => it.finding.ask == ask)
+}
+
+// Whether the statement is a lead for `ask`, or a date that could be put with one.
+fn bears_on(statement: Statement, ask: Ask) -> Bool {
+  is_lead(statement, ask) or match ask {
+    :ruler_at(_, realm) | :successor_of(_, realm) => {
+      statement is :reigned(reign) and reign.realm == realm
+    }
+    :age_at_death(person)
+        | :age_at_crowning(person, _)
+        | :elder_of(_, person)
+        | :alive_at(person, _) => {
+      statement.subject() == person
+    }
+    else => false
+  }
 }
 
 // Every chain that answers `ask` has such a statement, so the search can start from those alone.
@@ -82,14 +112,14 @@ fn is_lead(statement: Statement, ask: Ask) -> Bool {
   }
 }
 
-fn proposals(evidence: Evidence, id: FactId) -> List<Question> {
+fn proposals(evidence: Evidence, among: Map<FactId, Statement>, id: FactId) -> List<Question> {
   claim if evidence.sound.has(id) { result.first() == recall_of(id) } else { result.is_empty() }
 
   statement = evidence.sound.get(id) else return []
   derived = if statement is :parent(_, child) {
     routes_through(evidence.family, id, child).map(kinship_question)
   } else {
-    date_questions(evidence, id, statement)
+    date_questions(among, id, statement)
   }
 
   [recall_of(id)] + derived
@@ -104,9 +134,13 @@ fn kinship_question(route: Route) -> Question {
   Question { kind: :kinship(chosen.up), facts: chosen.links }
 }
 
-fn date_questions(evidence: Evidence, id: FactId, statement: Statement) -> List<Question> {
+fn date_questions(
+  sound: Map<FactId, Statement>,
+  id: FactId,
+  statement: Statement,
+) -> List<Question> {
   var questions = List<Question>()
-  for other_id, other in evidence.sound {
+  for other_id, other in sound {
     if other_id == id or other is :parent(_, _) { continue }
     var kinds: List<Kind> = [:ruler, :age, :successor]
     if are_near(statement, other) {
@@ -124,12 +158,11 @@ fn date_questions(evidence: Evidence, id: FactId, statement: Statement) -> List<
     }
   }
 
-  questions + lifetime_questions(evidence, id)
+  questions + lifetime_questions(sound, id)
 }
 
 // Asks whether someone was alive for an event that's near one end of their life.
-fn lifetime_questions(evidence: Evidence, id: FactId) -> List<Question> {
-  sound = evidence.sound
+fn lifetime_questions(sound: Map<FactId, Statement>, id: FactId) -> List<Question> {
   var births = Map<PersonId, FactId>()
   for birth, statement in sound {
     if statement is :born(person, _) { births[person] = birth }

@@ -46,7 +46,24 @@ pub type Answer =
   // This fills out the choices in a small world. It's never the right one.
   | unrecorded
 
+Kinship is Json
+Life is Json
+Answer is Json
+
 pub data Finding { ask: Ask, answer: Answer }
+
+// Findings that an editor couldn't tell apart are equal in this form. Which of two people is named
+// first goes by the ids of their births, so it can change when one is entered again.
+pub fn Finding.as_learned(self) -> Finding {
+  Finding {
+    ask: if @ask is :elder_of(a, b) and b < a { :elder_of(b, a) } else { @ask },
+    answer: if @answer is :kin(kinship) { :kin(kinship.as_named()) } else { @answer },
+  }
+}
+
+pub fn Ask.wordings(self) -> List<Ask> {
+  if self is :elder_of(a, b) { [self, :elder_of(b, a)] } else { [self] }
+}
 
 pub fn recall_of(id: FactId) -> Question { Question { kind: :recall, facts: [id] } }
 

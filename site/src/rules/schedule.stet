@@ -5,7 +5,8 @@ import ./facts { FactId }
 import ./memory { Standing, standing }
 import ./notebook { Notebook }
 import ./problems { Problem, problems_asking, problems_using, rests_on }
-import ./questions { Kind }
+import ./questions { Ask, Finding, Kind }
+import ./shown { joint_answers }
 
 // Why a question was chosen.
 pub type Reason = weak | revised | missed | due | unseen | practice
@@ -65,16 +66,26 @@ pub fn Situation.pick(self, edit rng: Rng) -> Pick? {
   claim result is not none or every id, _ in @evidence.sound { @fresh_problems(id).is_empty() }
   claim result is not none or not @asked.is_empty() or @evidence.sound.is_empty()
 
+  // An answer that replaces one that was shown is called a revision, whatever it was chosen for.
+  claim if result is some(pick) and @is_revision(pick.problem) { pick.reason == :revised }
+
   just_traced = @traced.filter(id => @notebook.standing(id, @now) == :weak)
-  @pick_on(just_traced, :weak, edit rng)
+  chosen = @pick_on(just_traced, :weak, edit rng)
     else @pick_on(@facts_that_are(:revised), :revised, edit rng)
     else @pick_on(@facts_that_are(:weak), :weak, edit rng)
     else @pick_again(:revised, :revised)
     else @pick_reopened()
+    else @pick_changed()
     else @pick_again(:weak, :missed)
     else @pick_on(@facts_that_are(:due), :due, edit rng)
     else @pick_on(@facts_that_are(:unseen), :unseen, edit rng)
     else @pick_on(@facts_that_are(:held), :practice, edit rng)
+    else return none
+  if @is_revision(chosen.problem) { Pick { ..chosen, reason: :revised } } else { chosen }
+}
+
+fn Situation.is_revision(self, problem: Problem) -> Bool {
+  @notebook.is_revision(problem.finding, @evidence.family)
 }
 
 // A question on one of these facts.
@@ -141,6 +152,33 @@ fn Situation.pick_reopened(self) -> Pick? {
   }
 
   none
+}
+
+// A question that now has another answer in place of the one that was shown.
+fn Situation.pick_changed(self) -> Pick? {
+  claim if result is some(pick) { @may_ask(pick.problem) }
+
+  for ask in @asks_in_doubt().flat_map(it => it.wordings()) {
+    problems = problems_asking(@evidence, ask)
+    problem = problems.first_where(it => @is_fresh(it) and @is_revision(it)) else continue
+    return Pick { problem, reason: :revised }
+  }
+
+  none
+}
+
+// Searching for every question that was ever answered would be slow. While an answer's own facts
+// still give it, any other would contradict them, unless it's a closer kinship.
+fn Situation.asks_in_doubt(self) -> List<Ask> {
+  upheld = Set.of(@notebook.questions.filter_map((question, _) => @notebook.finding_of(question)))
+  @notebook.shown.filter_map((ask, shown) => {
+    is_upheld = shown.current.all(answer => match ask {
+      :relation(_, _) => joint_answers(@evidence.canon, @evidence.family, ask).has(answer)
+      else => upheld.has(Finding { ask, answer })
+    })
+
+    if is_upheld and shown.lapsed.is_empty() { none } else { ask }
+  })
 }
 
 // A question that was reset or missed, if the canon still gives it.

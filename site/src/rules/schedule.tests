@@ -1,11 +1,12 @@
 import json
 import random
-import ./adoption { adopt }
-import ./canon { Canon }
-import ./drafts { draft_of }
+import ./adoption { adopt, start_over }
+import ./canon { Canon, Character }
+import ./drafts { FactDraft, draft_of }
 import ./facts { Fact, Reign, Statement, Year }
 import ./helpers { all_problems, born, canon_of, died, fact_at, parent, problem_in, reigned, start }
 import ./invent { invent }
+import ./notebook { read_notebook }
 import ./questions { Ask }
 import ./sample { sample_canon }
 import ./wording { label, prompt, sentence }
@@ -169,15 +170,23 @@ fn add_or_strike(edit notebook: Notebook, first: Canon, edit rng: Rng) {
   }
 
   for again in entered {
-    _ = draft_of(other.canon, again).save(edit notebook) catch _ { continue }
+    _ = FactDraft { ..draft_of(other.canon, again), id: none }.save(edit notebook) catch _ {
+      continue
+    }
   }
 }
 
 test "however the canon is changed, an answer that replaces one that was shown is reviewed" {
   set_time_limit(120s)
-  seed = each(0..120)
-  first = invent(seed, size: 7)
+  seed = each(0..300)
   is_by_file = seed % 3 == 0
+
+  // A character whom a fact brings back is "they", and the same answers must keep the same words.
+  var first = invent(seed, size: 7)
+  for id, character in copy first.characters {
+    first.change_character(id, Character { ..character, pronouns: :they })
+  }
+
   var rng = random.new(seed), notebook = Notebook(first), shown = List<Lesson>()
   for _ in 0..rng.between(1, 6) {
     for problem in all_problems(Evidence(notebook.canon)) {
@@ -207,4 +216,107 @@ test "however the canon is changed, an answer that replaces one that was shown i
 
   // Nothing else is called a revision, apart from the facts that a file changes.
   expect is_by_file or reviewed.all(question => wrong.any(it => it.question == question))
+}
+
+// The answers that come up as revisions, which are then on record.
+fn review(edit notebook: Notebook) -> List<Text> {
+  revisions = picks(notebook, 1).filter(pick => pick.reason == :revised)
+  for pick in revisions { notebook.record(pick.problem, true, start) }
+  revisions.map(pick => lesson_of(notebook.canon, pick.problem).answer)
+}
+
+// Each of these has been asked bare.
+fn recalled(statements: [Statement]) -> Notebook {
+  var notebook = Notebook(canon_of(statements))
+  for i in 0..statements.size {
+    notebook.record(problem_in(canon_of(statements), :recall, [i]), true, start)
+  }
+
+  notebook
+}
+
+fn state(edit notebook: Notebook, statement: Statement) {
+  _ = notebook.add_fact(Fact { statement })
+}
+
+test "a second parent or reign is no revision, but each that takes another's place is" {
+  var notebook = recalled([parent(1, 3), reigned(1, 10, 20)])
+  for statement in [parent(2, 3), reigned(1, 30, 40)] { state(edit notebook, statement) }
+  expect review(edit notebook) == []
+
+  notebook = recalled([parent(1, 3), parent(2, 3)])
+  notebook.strike(fact_at(1))
+  expect review(edit notebook) == []
+  notebook.record(problem_in(notebook.canon, :recall, [0]), true, start)
+  notebook.strike(fact_at(0))
+  for statement in [parent(4, 3), parent(5, 3)] { state(edit notebook, statement) }
+  expect review(edit notebook) == ["P4"]
+  expect review(edit notebook) == ["P5"]
+  expect review(edit notebook) == []
+}
+
+test "an answer that changes back is a revision only if the other was shown" {
+  var notebook = recalled([born(1, 240)])
+  steps: List<(Year, List<Text>)> = [(240, []), (250, ["250"]), (240, ["240"])]
+  for (year, revisions) in steps {
+    notebook.strike_all(notebook.canon.facts.keys())
+    state(edit notebook, born(1, year))
+    expect review(edit notebook) == revisions
+  }
+}
+
+test "a changed answer is called a revision even when it's chosen for a weak fact" {
+  var notebook = recalled([born(1, 15), died(1, 60)])
+  notebook.record(problem_in(notebook.canon, :age, [0, 1]), false, start)
+  notebook.record(problem_in(notebook.canon, :recall, [0]), false, start)
+  notebook.strike(fact_at(1))
+  state(edit notebook, died(1, 70))
+  expect review(edit notebook) == ["About 55", "70"]
+}
+
+test "a new world has nothing to review, though it has the same names" {
+  var notebook = recalled([born(1, 240), born(2, 300)])
+  if each(true, false) {
+    start_over(edit notebook, canon_of([born(1, 250), born(2, 300)]))
+  } else {
+    _ = adopt(edit notebook, canon_of([died(3, 9)]))
+    state(edit notebook, born(1, 250))
+  }
+
+  expect notebook.shown.is_empty() and review(edit notebook) == []
+}
+
+// The notebook as it's read from a save that has no record of the answers that were shown.
+fn from_earlier_save(notebook: Notebook) -> Notebook {
+  (earlier, some(_)) = json.encode(notebook).cut_text(`,"shown":`) else panic("it's saved last")
+  read_notebook(earlier + "}") else panic("an earlier save is read")
+}
+
+test "progress from an earlier save is reviewed, whether its answer changed before or after" {
+  var notebook = recalled([parent(1, 2), parent(1, 3), parent(2, 4), parent(3, 5), parent(6, 4)])
+  notebook.record(problem_in(notebook.canon, :kinship(2), [3, 1, 0, 2]), each(true, false), start)
+  is_changed_before = each(true, false)
+  if is_changed_before { state(edit notebook, parent(6, 5)) }
+  notebook = from_earlier_save(notebook)
+  if not is_changed_before {
+    expect review(edit notebook) == []
+    state(edit notebook, parent(6, 5))
+  }
+
+  expect review(edit notebook) == ["Sibling"]
+
+  // Such a save now has progress on both kinships.
+  notebook = from_earlier_save(notebook)
+  expect review(edit notebook) == []
+  notebook.strike(fact_at(5))
+  expect review(edit notebook) == ["First cousin"]
+}
+
+test "a question that an earlier save had reset is still reviewed once its fact is replaced" {
+  var notebook = recalled([born(1, 240)])
+  notebook.revise(fact_at(0), Fact { statement: born(1, 250) })
+  notebook = from_earlier_save(notebook)
+  notebook.strike(fact_at(0))
+  state(edit notebook, born(1, 250))
+  expect review(edit notebook) == ["250"]
 }

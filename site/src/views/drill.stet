@@ -60,7 +60,16 @@ fn choose(number: Int) {
   if number <= card.choices.size { session.reply(card.choices.get(number - 1)) }
 }
 
+// A probe may be the first to ask a question whose answer has changed.
+fn reason_for(attempt: Attempt) -> Reason {
+  card = attempt.waiting() else return attempt.reason
+  is_revision = desk.notebook.is_revision(card.problem.finding, desk.evidence.family)
+  if is_revision { :revised } else { attempt.reason }
+}
+
 view Tally(round: Round, attempt: Attempt) {
+  live reason = reason_for(attempt)
+
   <div class="tally">
     <span class="count">"Question {round.finished.size + 1} of {round_length}"</span>
     <span class="pips" aria-hidden="true">
@@ -73,7 +82,7 @@ view Tally(round: Round, attempt: Attempt) {
         ></i>
       }
     </span>
-    <span class="tag {tag(attempt.reason).1}">{tag(attempt.reason).0}</span>
+    <span class="tag {tag(@reason).1}">{tag(@reason).0}</span>
   </div>
 }
 

@@ -1,0 +1,56 @@
+// The answers that an editor has been shown to one question. They're kept by what was asked, and
+// not by a chain of facts, so they outlast any edit and can be compared with what the canon says
+// now.
+import json { Json }
+import ./canon { Canon }
+import ./family { Family }
+import ./kin { routes_between }
+import ./questions { Answer, Ask }
+
+// `current` has those that were true when the question was last answered. There are several if,
+// say, a child has two parents. `lapsed` has those that weren't, and that nothing has yet replaced.
+pub data Shown { current: List<Answer> = [], lapsed: List<Answer> = [] }
+
+Shown is Json
+
+// The answers to `ask` that the canon gives side by side, so that none of them replaces another.
+// Contradicted facts count here, since they may turn out true.
+pub fn joint_answers(canon: Canon, family: Family, ask: Ask) -> List<Answer> {
+  match ask {
+    :parent_of(child) => family.to_parents(child).map(link => Answer.person(link.parent))
+    :reign_of(ruler, realm) => {
+      reigns = canon.reigns().filter(it => it.ruler == ruler and it.realm == realm)
+      reigns.map(reign => Answer.span(reign.from, reign.until.map(year => Int(year))))
+    }
+    :relation(a, b) => {
+      routes = routes_between(family, a, b)
+      fewest_links = routes.map(route => route.links.size).min()
+      closest = routes.filter(route => fewest_links == route.links.size)
+      closest.map(route => Answer.kin(route.kinship().as_named()))
+    }
+    else => []
+  }
+}
+
+// Whether `answer` would take the place of one that was shown.
+pub fn Shown.is_revised_by(self, answer: Answer, joint: [Answer]) -> Bool {
+  not @current.has(answer) and (@lapsed + @current).any(it => it != answer and not joint.has(it))
+}
+
+pub fn Shown.after(self, answer: Answer, joint: [Answer]) -> Shown {
+  // Any other answer is now a revision, unless the canon gives the two side by side.
+  claim every later: Answer {
+    every later_joint: List<Answer> {
+      if later == answer {
+        not result.is_revised_by(later, later_joint)
+      } else {
+        result.is_revised_by(later, later_joint) or joint.has(later) or later_joint.has(answer)
+      }
+    }
+  }
+
+  others = (@lapsed + @current).filter(it => it != answer)
+  var lapsed = others.filter(it => not joint.has(it))
+  if not @current.has(answer) { _ = lapsed.pop() }
+  Shown { current: others.filter(it => joint.has(it)) + [answer], lapsed }
+}
