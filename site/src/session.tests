@@ -1,7 +1,8 @@
 import test_tabs { BrowserTab, css }
+import ./rules/canon { Canon }
 import ./rules/helpers { born, canon_of, died, parent, problem_in, reigned }
 import ./rules/notebook { Notebook }
-import ./steps { Turn, heading, open_with, play_round }
+import ./steps { Turn, answer_rightly, heading, open_with, play_round }
 
 with test_tabs
 
@@ -93,4 +94,50 @@ test "a probe whose answer has changed is called a revision" {
   expect heading(tab) == "To what age did Ann live?" and tab.is_visible("Reusing a weak fact")
   tab.press("0")
   expect heading(tab) == "In what year was Ann born?" and tab.is_visible("The canon was revised")
+}
+
+const fathered = [parent(2, 3), parent(2, 4), parent(2, 5)].list()
+
+// Every link is known but the first, which is that Bor is Cai's father.
+fn with_weak_father(world: Canon) -> Notebook {
+  var notebook = Notebook(world)
+  for i in 0..world.facts.size {
+    notebook.record(problem_in(world, :recall, [i]), i > 0, Clock.now())
+  }
+
+  notebook
+}
+
+test "a weak father isn't reused or mended by what the mother would answer" {
+  world = canon_of(fathered + [parent(1, 3), parent(1, 4), parent(1, 5)], names: names)
+  var notebook = with_weak_father(world)
+  for links in [[1, 0], [0, 2]] {
+    notebook.record(problem_in(world, :kinship(1), links), true, Clock.now())
+  }
+
+  tab = open_with(notebook, "/")
+  expect statuses(tab)[0] == "Weak"
+  tab.visit("/drill")
+  expect [answer_rightly(tab), answer_rightly(tab)] == [
+    Turn { tag: "Reusing a weak fact", question: "What is Cai to Bor?", answer: "Child" },
+    Turn {
+      tag: "Reusing a weak fact",
+      question: "Which of these is a parent of Cai?",
+      answer: "Bor",
+    },
+  ]
+  expect statuses(tab)[0] == "Known"
+}
+
+test "with no mother, a question on two siblings does mend their father's link" {
+  world = canon_of(fathered, names: names)
+  tab = open_with(with_weak_father(world), "/drill")
+  turns = [answer_rightly(tab), answer_rightly(tab)]
+  expect turns.has(Turn {
+    tag: "Reusing a weak fact",
+    question: "What is Cai to Eve?",
+    answer: "Sibling",
+  })
+
+  expect statuses(tab)[0] == "Known"
 }
