@@ -320,3 +320,46 @@ test "a question that an earlier save had reset is still reviewed once its fact 
   state(edit notebook, born(1, 250))
   expect review(edit notebook) == ["250"]
 }
+
+// A family that intermarries, and has no contradictions.
+fn intermarried(edit rng: Rng) -> Canon {
+  var links = List<Statement>()
+  for child in 3..=9 {
+    for _ in 0..2 {
+      links.push(parent(rng.between(max(1, child - 4), child - 1), child))
+    }
+  }
+
+  canon_of(links)
+}
+
+test "a weak or revised link is chosen for, and mended by, just the answers that need it" {
+  set_time_limit(120s)
+  var rng = random.new(each(0..60))
+  var notebook = Notebook(intermarried(edit rng))
+  position = rng.below(notebook.canon.facts.size)
+  (id, canon) = (fact_at(position), copy notebook.canon)
+  if rng.chance(0.5) {
+    notebook.record(problem_in(canon, :recall, [position]), false, start)
+  } else {
+    for fact in [Fact { statement: parent(10, 9) }, canon.facts[id]] { notebook.revise(id, fact) }
+  }
+
+  // An answer needs the link unless a canon without it gives that answer too.
+  var without = copy canon
+  without.remove_fact(id)
+  needless = all_problems(Evidence(without)).map(problem => lesson_of(canon, problem))
+  for problem in problems_using(Evidence(canon), id) {
+    var after = copy notebook
+    after.record(problem, true, start)
+    expect (after.facts[id] == notebook.facts[id]) == needless.has(lesson_of(canon, problem))
+  }
+
+  made = picks(notebook, rng.below(100))
+  for pick in made.filter(it => it.reason is :weak | :revised) {
+    expect not needless.has(lesson_of(canon, pick.problem))
+  }
+
+  asked = made.map(pick => lesson_of(canon, pick.problem).question)
+  expect needless.all(lesson => asked.has(lesson.question))
+}
