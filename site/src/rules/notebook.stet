@@ -67,6 +67,10 @@ pub fn Notebook.standing(self, id: FactId, now: Moment) -> Standing {
   standing(@facts.get(id), now)
 }
 
+pub fn Notebook.needs_mending(self, id: FactId) -> Bool {
+  @facts.get(id) is some(:weak(_) | :revised(_))
+}
+
 // The questions that have been answered, and that a change to this fact would reset.
 pub fn Notebook.practised_on(self, id: FactId) -> Int {
   @questions.count((question, _) => question.facts.has(id))
@@ -325,10 +329,19 @@ pub fn Notebook.record(edit self, problem: Problem, is_right: Bool, now: Moment)
   }
 
   // A right answer counts for the question and for each of its facts, and sets none of them back.
+  // But a weak or revised fact that it didn't need stays just as it was.
   claim if counts and is_right {
     @questions.get(problem.question)
         == after_right_answer((old @questions).get(problem.question), now)
-      and every id in problem.question.facts { is_mending((old @facts).get(id), @facts.get(id)) }
+      and every id in problem.question.facts {
+        before = (old @facts).get(id)
+        if before is some(:weak(_) | :revised(_))
+            and not problem.needs(id, Family(links_in(@canon))) {
+          @facts.get(id) == before
+        } else {
+          is_mending(before, @facts.get(id))
+        }
+      }
   }
 
   // What a revision reopened stays open until it's answered, by whichever chain.
@@ -356,9 +369,10 @@ pub fn Notebook.record(edit self, problem: Problem, is_right: Bool, now: Moment)
   question = problem.question
   if is_right {
     @questions[question] = after_right_answer(@questions.get(question), now)
-    for at, id in question.facts {
+    credited = question.facts.filter(id => not @needs_mending(id) or problem.needs(id, family))
+    for at, id in credited {
       invariant every other: FactId {
-        if question.facts[..at].has(other) {
+        if credited[..at].has(other) {
           is_mending((old @facts).get(other), @facts.get(other))
         } else {
           @facts.get(other) == (old @facts).get(other)

@@ -3,7 +3,8 @@ import ./contradictions { is_blamed }
 import ./deduce { deduce, follows }
 import ./evidence { Evidence }
 import ./facts { FactId, PersonId, Reign, Statement }
-import ./kin { Route, routes_through }
+import ./family { Family }
+import ./kin { Route, routes_between, routes_through }
 import ./questions { Ask, Finding, Kind, Question, dated_event, recall_of }
 
 // Two dates are only worth comparing if they're close enough to confuse.
@@ -22,6 +23,19 @@ pub spec fn rests_on(problem: Problem, evidence: Evidence) -> Bool {
   problem.chain.size == problem.question.facts.size and every i, id in problem.question.facts {
     evidence.canon.statement(id) == problem.chain[i] and not is_blamed(evidence.contradictions, id)
   }
+}
+
+// Whether it takes this fact to know the answer. Full siblings are siblings by either parent, so
+// that needs none of its links. A contradicted link counts as a way round, since an editor may know
+// it.
+pub fn Problem.needs(self, id: FactId, family: Family) -> Bool {
+  claim if result { @question.facts.has(id) }
+
+  if not @question.facts.has(id) { return false }
+  (:relation(a, b), :kin(kinship)) = (@finding.ask, @finding.answer) else return true
+  routes_between(family, a, b).all(route => {
+    route.links.has(id) or route.kinship().as_named() != kinship.as_named()
+  })
 }
 
 pub fn pose(evidence: Evidence, question: Question) -> Problem? {

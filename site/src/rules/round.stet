@@ -74,6 +74,10 @@ pub fn Round.go_on(edit self, evidence: Evidence, notebook: Notebook, now: Momen
     if @has_more_on(id, evidence, notebook) { not situation.fresh_problems(id).is_empty() }
   }
 
+  prove every id: FactId {
+    if @can_mend(id, evidence, notebook) { situation.can_mend(id) }
+  }
+
   pick = situation.pick(edit @rng) else return
   @current = Attempt(evidence, pick, edit @rng)
 }
@@ -95,24 +99,27 @@ spec fn Round.has_chosen_well(self, evidence: Evidence, notebook: Notebook) -> B
     // It only ends when it's full, or has asked all that there is to ask.
     none => @finished.size >= round_length
       or every id, _ in evidence.sound { not @has_more_on(id, evidence, notebook) }
-    // Otherwise it asks something new, on a weak or revised fact if one has a question left.
+    // Otherwise it asks something new, which needs a weak or revised fact if any question left
+    // does.
     some(attempt) => @finished.size < round_length
       and attempt.replies.is_empty()
       and not @has_asked(attempt.card.problem, notebook)
       and every id, _ in evidence.sound {
-        if is_shaky(notebook, id) and @has_more_on(id, evidence, notebook) {
-          any used in attempt.card.problem.question.facts { is_shaky(notebook, used) }
+        if is_shaky(notebook, id) and @can_mend(id, evidence, notebook) {
+          any used in attempt.card.problem.question.facts {
+            is_shaky(notebook, used) and attempt.card.problem.needs(used, evidence.family)
+          }
         }
       }
   }
 }
 
-// While a fact that a miss was traced to is still weak and has a question left, such a fact is
-// next.
+// While a fact that a miss was traced to is still weak, and a question that needs it is left,
+// such a fact is next.
 spec fn Round.reuses_what_was_forgotten(self, evidence: Evidence, notebook: Notebook) -> Bool {
   forgotten = @forgotten_in(notebook)
   @current is not some(attempt) or every id in forgotten {
-    if notebook.facts.get(id) is some(:weak(_)) and @has_more_on(id, evidence, notebook) {
+    if notebook.facts.get(id) is some(:weak(_)) and @can_mend(id, evidence, notebook) {
       any used in attempt.card.problem.question.facts { forgotten.has(used) }
     }
   }
@@ -124,6 +131,12 @@ spec fn is_shaky(notebook: Notebook, id: FactId) -> Bool {
 
 spec fn Round.has_more_on(self, id: FactId, evidence: Evidence, notebook: Notebook) -> Bool {
   any problem in problems_using(evidence, id) { not @has_asked(problem, notebook) }
+}
+
+spec fn Round.can_mend(self, id: FactId, evidence: Evidence, notebook: Notebook) -> Bool {
+  any problem in problems_using(evidence, id) {
+    problem.needs(id, evidence.family) and not @has_asked(problem, notebook)
+  }
 }
 
 spec fn Round.has_asked(self, problem: Problem, notebook: Notebook) -> Bool {

@@ -37,8 +37,28 @@ pub spec fn Situation.may_ask(self, problem: Problem) -> Bool {
   rests_on(problem, @evidence) and @is_fresh(problem)
 }
 
-fn Situation.needs_work(self, id: FactId) -> Bool {
-  @notebook.standing(id, @now) is :weak | :revised
+// Only a question that needs a weak or revised fact is asked for that fact's sake.
+fn Situation.problems_for(self, id: FactId, reason: Reason) -> List<Problem> {
+  claim every problem in result { @may_ask(problem) and @serves(problem, id, reason) }
+  claim if result.is_empty() { @is_spent(id, reason) }
+
+  problems = @fresh_problems(id)
+  if reason is not :weak | :revised { return problems }
+  problems.filter(problem => problem.needs(id, @evidence.family))
+}
+
+spec fn Situation.serves(self, problem: Problem, id: FactId, reason: Reason) -> Bool {
+  problem.question.facts.has(id)
+    and (reason is not :weak | :revised or problem.needs(id, @evidence.family))
+}
+
+spec fn Situation.is_spent(self, id: FactId, reason: Reason) -> Bool {
+  if reason is :weak | :revised { return not @can_mend(id) }
+  @fresh_problems(id).is_empty() and not (@asked.is_empty() and @evidence.sound.has(id))
+}
+
+pub spec fn Situation.can_mend(self, id: FactId) -> Bool {
+  any problem in @fresh_problems(id) { problem.needs(id, @evidence.family) }
 }
 
 fn Situation.facts_that_are(self, wanted: Standing) -> List<FactId> {
@@ -48,16 +68,25 @@ fn Situation.facts_that_are(self, wanted: Standing) -> List<FactId> {
 pub fn Situation.pick(self, edit rng: Rng) -> Pick? {
   claim if result is some(pick) { @may_ask(pick.problem) }
 
-  // While a weak or revised fact has a question that hasn't been asked, such a fact comes first.
+  // While a question that hasn't been asked needs a weak or revised fact, such a one comes first.
   claim every id, _ in @evidence.sound {
-    if @needs_work(id) and not @fresh_problems(id).is_empty() {
-      result is some(pick) and any used in pick.problem.question.facts { @needs_work(used) }
+    if @notebook.needs_mending(id) and @can_mend(id) {
+      result is some(pick) and any used in pick.problem.question.facts {
+        @notebook.needs_mending(used) and pick.problem.needs(used, @evidence.family)
+      }
+    }
+  }
+
+  // A question is only said to reuse a weak fact if it needs one.
+  claim if result is some(pick) and pick.reason == :weak {
+    any used in pick.problem.question.facts {
+      @notebook.standing(used, @now) == :weak and pick.problem.needs(used, @evidence.family)
     }
   }
 
   // Ahead of those come the facts that this round's misses were traced to.
   claim every id in @traced {
-    if @notebook.standing(id, @now) == :weak and not @fresh_problems(id).is_empty() {
+    if @notebook.standing(id, @now) == :weak and @can_mend(id) {
       result is some(pick) and any used in pick.problem.question.facts { @traced.has(used) }
     }
   }
@@ -80,6 +109,8 @@ pub fn Situation.pick(self, edit rng: Rng) -> Pick? {
     else @pick_on(@facts_that_are(:due), :due, edit rng)
     else @pick_on(@facts_that_are(:unseen), :unseen, edit rng)
     else @pick_on(@facts_that_are(:held), :practice, edit rng)
+    // Any question that's left is on weak or revised links, and needs none of them.
+    else @pick_on(@evidence.sound.keys(), :practice, edit rng)
     else return none
   if @is_revision(chosen.problem) { Pick { ..chosen, reason: :revised } } else { chosen }
 }
@@ -91,17 +122,19 @@ fn Situation.is_revision(self, problem: Problem) -> Bool {
 // A question on one of these facts.
 fn Situation.pick_on(self, ids: [FactId], reason: Reason, edit rng: Rng) -> Pick? {
   claim if result is some(pick) {
-    @may_ask(pick.problem) and any id in ids { pick.problem.question.facts.has(id) }
+    @may_ask(pick.problem)
+      and pick.reason == reason
+      and any id in ids { @serves(pick.problem, id, reason) }
   } else {
-    every id in ids { @fresh_problems(id).is_empty() }
+    every id in ids { @is_spent(id, reason) }
   }
 
-  claim result is not none
-    or not @asked.is_empty()
-    or every id in ids { not @evidence.sound.has(id) }
+  order = @in_turn(ids, edit rng)
+  for at, id in order {
+    invariant every tried in order[..at] { @is_spent(tried, reason) }
 
-  for id in @in_turn(ids, edit rng) {
-    var problems = @fresh_problems(id)
+    var problems = @problems_for(id, reason)
+    prove not problems.is_empty() or @is_spent(id, reason)
     rng.shuffle(edit problems)
     length = rng.between(2, 4)
     best = problems.min_by(problem => @preference(problem, id, length)) else continue
@@ -144,7 +177,7 @@ fn are_alike(a: Kind, b: Kind) -> Bool { a == b or (a is :kinship(_) and b is :k
 
 // A question that was reset, and that may now take another chain to answer.
 fn Situation.pick_reopened(self) -> Pick? {
-  claim if result is some(pick) { @may_ask(pick.problem) }
+  claim if result is some(pick) { @may_ask(pick.problem) and pick.reason == :revised }
 
   for ask, _ in @notebook.reopened {
     problem = problems_asking(@evidence, ask).first_where(it => @is_fresh(it)) else continue
@@ -156,7 +189,7 @@ fn Situation.pick_reopened(self) -> Pick? {
 
 // A question that now has another answer in place of the one that was shown.
 fn Situation.pick_changed(self) -> Pick? {
-  claim if result is some(pick) { @may_ask(pick.problem) }
+  claim if result is some(pick) { @may_ask(pick.problem) and pick.reason == :revised }
 
   for ask in @asks_in_doubt().flat_map(it => it.wordings()) {
     problems = problems_asking(@evidence, ask)
@@ -183,7 +216,7 @@ fn Situation.asks_in_doubt(self) -> List<Ask> {
 
 // A question that was reset or missed, if the canon still gives it.
 fn Situation.pick_again(self, wanted: Standing, reason: Reason) -> Pick? {
-  claim if result is some(pick) { @may_ask(pick.problem) }
+  claim if result is some(pick) { @may_ask(pick.problem) and pick.reason == reason }
 
   for question, memory in @notebook.questions {
     if standing(memory, @now) != wanted { continue }

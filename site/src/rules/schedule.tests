@@ -363,3 +363,16 @@ test "a weak or revised link is chosen for, and mended by, just the answers that
   asked = made.map(pick => lesson_of(canon, pick.problem).question)
   expect needless.all(lesson => asked.has(lesson.question))
 }
+
+test "siblings whose links are all weak are still asked about, as practice" {
+  canon = canon_of([parent(1, 3), parent(1, 4), parent(2, 3), parent(2, 4)])
+  var notebook = Notebook(canon)
+  for i in 0..4 {
+    notebook.record(problem_in(canon, :recall, [i]), false, start)
+  }
+
+  evidence = Evidence(canon)
+  asked = all_problems(evidence).filter(problem => problem.chain.size == 1)
+  var rng = random.new(1)
+  expect Situation { evidence, notebook, now: start, asked }.pick(edit rng)?.reason == :practice
+}
