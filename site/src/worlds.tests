@@ -4,7 +4,7 @@ import test_tabs { BrowserTab, css, open_blank_tab, open_tab, role }
 import ./rules/canon { Character, Pronouns }
 import ./rules/facts { Fact, PersonId, Year }
 import ./rules/sample { sample_canon }
-import ./rules/helpers { born, canon_of, died, fact_at, problem_in }
+import ./rules/helpers { born, canon_of, died, fact_at, parent, problem_in, reigned }
 import ./steps { heading, open_with, tally }
 import ./rules/notebook { Notebook }
 import ./rules/wording { sentence }
@@ -161,6 +161,86 @@ test "an edition's new title, characters and sources are listed after its facts"
     "Quill (they)",
     "P1 was born in 16. Source: Book 2",
   ]
+}
+
+// The colleague has the same canon from a handwritten file, so their ids aren't mine.
+const by_hand = """
+  \{"title": "Test", "characters": [\{"name": "Bor"}, \{"name": "Maud"}], "facts": [
+    \{"kind": "birth", "person": "Bor", "year": 250},
+    \{"kind": "birth", "person": "Maud", "year": 240},
+    \{"kind": "death", "person": "Maud", "year": 303},
+    \{"kind": "parent", "person": "Cai", "parent": "Maud"},
+    \{"kind": "reign", "person": "Maud", "realm": "Orn", "year": 271, "until": 303}
+  ]}
+  """
+
+// My tab, in which all five facts are known, and the colleague's.
+fn open_both() -> (BrowserTab, BrowserTab) {
+  facts = [born(1, 240), died(1, 303), parent(1, 2), reigned(1, 271, 303), born(3, 250)]
+  var world = canon_of(facts, names: ["Maud", "Cai", "Bor"])
+  for number in 4..=10 { world.remove_character(PersonId(number)) }
+  var notebook = Notebook(world)
+  for i in 0..5 {
+    notebook.record(problem_in(world, :recall, [i]), true, Clock.now())
+  }
+
+  theirs = open_tab("/", browser: "colleague")
+  choose_file(theirs, by_hand)
+  theirs.click("Adopt it")
+  (open_with(notebook, "/"), theirs)
+}
+
+fn rename(tab: BrowserTab, name: Str, new_name: Str) {
+  for control in [name, "More for {name}", "Rename"] { tab.click(control) }
+  tab.type("Name", new_name)
+  tab.click("Save")
+}
+
+fn send_file(from: BrowserTab, to: BrowserTab) {
+  for tab in [from, to] { tab.reload() }
+  from.click("Share")
+  from.click("Download the canon")
+  choose_file(to, from.downloads()[0].text())
+}
+
+test "a colleague's renaming resets nothing, though they revise a fact too" {
+  (mine, theirs) = open_both()
+  rename(theirs, "Maud", "Maude")
+  theirs.click("Revise: Maude died in 303.")
+  theirs.type("Year", "304")
+  theirs.click("Save")
+  send_file(theirs, mine)
+  expect mine.has_text(role(:dialog), "It revises 1 fact, adds 0 and strikes 0.")
+  expect mine.texts(css(".changes small")) == ["Maud is renamed Maude."]
+  mine.click("Adopt it")
+  mine.click("Facts")
+  expect mine.texts(css("tbody .tag")) == ["Known", "Revised", "Known", "Known", "Known"]
+  expect mine.texts(css("tbody .sentence"))[1] == "Maude died in 304."
+}
+
+test "a colleague's file takes back my renaming, and resets nothing" {
+  (mine, theirs) = open_both()
+  rename(mine, "Maud", "Maude")
+  send_file(theirs, mine)
+  expect mine.has_text(role(:dialog), "It revises 0 facts, adds 0 and strikes 0.")
+  expect mine.texts(css(".changes small")) == ["Maude is renamed Maud."]
+  mine.click("Adopt it")
+  expect tally(mine) == ["Known 5"] and mine.is_visible("Maud")
+}
+
+test "characters whom we added separately aren't taken for one" {
+  (mine, theirs) = open_both()
+  for (tab, name) in [(mine, "Fay"), (theirs, "Gil")] {
+    tab.click("Add a character")
+    tab.type("Name", name)
+    tab.type("Born in", "280")
+    tab.click("Save")
+  }
+
+  send_file(theirs, mine)
+  expect mine.texts(css(".changes del")) == ["Fay was born in 280.", "Fay (they)"]
+  expect mine.texts(css(".changes ins")) == ["Gil was born in 280.", "Gil (they)"]
+  expect mine.texts(css(".changes small")) == []
 }
 
 test "an edition that's turned down changes nothing" {
