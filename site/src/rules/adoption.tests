@@ -1,4 +1,9 @@
+import json
+import random
 import ./canon { Character }
+import ./canon_file { read_canon, write_canon }
+import ./facts { Year }
+import ./notebook { read_notebook }
 import ./evidence { Evidence }
 import ./problems { problems_using }
 import ./helpers {
@@ -196,4 +201,46 @@ test "any edition resets the progress on what it changes, and on nothing else" (
   // A second reading of the same file finds nothing new.
   var again = copy after
   expect adopt(edit again, edition) == Changes { kept: edition.facts.size } and again == after
+}
+
+fn receive(edit notebook: Notebook, canon: Canon) -> Changes {
+  adopt(edit notebook, read_canon(write_canon(canon)))
+}
+
+fn add_born(edit notebook: Notebook, name: Str, year: Int) -> PersonId {
+  person = notebook.add_character(Character { name })
+  _ = notebook.add_fact(Fact { statement: :born(person, Year(year)) })
+  person
+}
+
+// Each character has a year of birth of their own, by which the test knows who they really are.
+test "however editors rename, add, remove and exchange characters, each stays who they are" {
+  var rng = random.new(each(0..100)), first = Notebook(Canon("Test"))
+  for year in 0..3 { _ = add_born(edit first, "N{year} 0", year) }
+  var editors = List.filled(3, first)
+  for year in 3..33 {
+    sent = copy editors[rng.below(3)].canon
+    edit notebook = editors[rng.below(3)]
+    notebook = read_notebook(json.encode(studied(notebook.canon))) else panic("it reads back")
+    before = copy notebook
+    years = before.canon.birth_years()
+    way = rng.below(8)
+    if way == 0 or years.is_empty() {
+      _ = add_born(edit notebook, "N{year} 0", year)
+    } else if way == 1 {
+      notebook.remove_character(years.key_at(rng.below(years.size)))
+    } else if way <= 4 {
+      person = years.key_at(rng.below(years.size))
+      notebook.change_character(person, Character { name: "N{years[person]} {rng.below(4)}" })
+    } else {
+      changes = receive(edit notebook, sent)
+      shared = years.filter((_, it) => sent.birth_years().values().has(it))
+      expect changes.kept == shared.size and changes.revised == []
+      for id, fact in before.canon.facts {
+        if shared.has(fact.statement.subject()) {
+          expect notebook.standing(id, start) == before.standing(id, start)
+        }
+      }
+    }
+  }
 }
