@@ -45,6 +45,7 @@ pub fn adopt(edit notebook: Notebook, edition: Canon) -> Changes {
   claim if succeeds { is_fair_to_progress(old notebook, notebook) }
 
   notebook.retitle(edition.title)
+  var origins = copy notebook.canon.origins
   people = adopt_characters(edit notebook, edition)
   incoming =
     edition.facts.map((_, fact) => Fact { ..fact, statement: recast(fact.statement, people) })
@@ -59,6 +60,9 @@ pub fn adopt(edit notebook: Notebook, edition: Canon) -> Changes {
     proof removal_is_fair(old notebook, midway, notebook, person)
   }
 
+  // Where the two disagree on whose an origin is, the edition's next version will go by its own.
+  for origin, id in edition.origins { origins[origin] = people[id] }
+  notebook.set_origins(origins)
   if changes.kept == 0 { notebook.forget_last_world() }
   changes
 }
@@ -85,16 +89,37 @@ pub fn start_over(edit notebook: Notebook, world: Canon) {
   _ = adopt(edit notebook, world)
 }
 
-// Characters are matched by name. Returns the notebook's id for each of the edition's.
+// Returns the notebook's id for each of the edition's.
 fn adopt_characters(edit notebook: Notebook, edition: Canon) -> Map<PersonId, PersonId> {
   claim same_progress(old notebook, notebook)
     and identical(notebook.canon.facts, old notebook.canon.facts)
 
+  var people = shared_characters(notebook.canon, edition)
+  for id, character in edition.characters {
+    if not people.has(id) { people[id] = notebook.add_character(character) }
+    notebook.change_character(people[id], character)
+  }
+
+  people
+}
+
+// Characters are matched by name, and then those who are left by their origins.
+fn shared_characters(canon: Canon, edition: Canon) -> Map<PersonId, PersonId> {
+  claim every id, character in edition.characters {
+    if canon.find_character(character.name) is some(person) { result.get(id) == person }
+  }
+
   var people = Map<PersonId, PersonId>()
   for id, character in edition.characters {
-    people[id] =
-      notebook.canon.find_character(character.name) else notebook.add_character(character)
-    notebook.change_character(people[id], character)
+    if canon.find_character(character.name) is some(person) { people[id] = person }
+  }
+
+  var taken = Set.of(people.values())
+  for origin, id in edition.origins {
+    person = canon.origins.get(origin) else continue
+    if people.has(id) or taken.has(person) { continue }
+    people[id] = person
+    taken.add(person)
   }
 
   people

@@ -244,3 +244,53 @@ test "however editors rename, add, remove and exchange characters, each stays wh
     }
   }
 }
+
+fn renamed(take canon: Canon, renamings: [(Str, Str)]) -> Canon {
+  for (name, new_name) in renamings {
+    person = canon.find_character(name) else panic("they're in the canon")
+    canon.change_character(person, Character { name: new_name })
+  }
+
+  canon
+}
+
+const pair = canon_of([born(1, 10), born(2, 20), born(3, 30)], names: ["Ann", "Bor"])
+
+test "a name that both canons have is matched by name, and can be followed from then on" {
+  var notebook = Notebook(pair)
+  swapped = renamed(pair, [("Ann", "X"), ("Bor", "Ann"), ("X", "Bor")])
+  expect receive(edit notebook, swapped).revised.size == 2
+  expect notebook.canon.name(PersonId(1)) == "Ann"
+  expect receive(edit notebook, renamed(swapped, [("Ann", "Anne")])) == Changes { kept: 3 }
+}
+
+test "a new character who has another's former name isn't taken for them" {
+  shared = renamed(pair, [("Ann", "Anne")])
+  var mine = Notebook(shared), theirs = Notebook(shared)
+  _ = add_born(edit theirs, "Ann", 40)
+  theirs.remove_character(PersonId(1))
+  expect receive(edit mine, theirs.canon)
+    == Changes { kept: 2, added: ["Ann was born in 40."], struck: ["Anne was born in 10."] }
+}
+
+test "a file with no origins goes by names alone" {
+  var notebook = Notebook(renamed(pair, [("Ann", "Anne")]))
+  birth = `{"kind": "birth", "person": "Ann", "year": 10}`
+  older = `{"title": "T", "characters": [{"name": "Ann"}], "facts": [ALL]}`.replace("ALL", birth)
+  expect adopt(edit notebook, read_canon(older)).added == ["Ann was born in 10."]
+  expect receive(edit notebook, renamed(pair, [("Ann", "Annie")])).kept == 1
+}
+
+test "an origin that two of a file's characters have is ignored" {
+  text = write_canon(renamed(pair, [("Ann", "Anne")])).replace("bor#1", "ann#1")
+  var notebook = Notebook(pair)
+  expect adopt(edit notebook, read_canon(text)).added == ["Anne was born in 10."]
+}
+
+test "a character from a save that has no origins is followed through a renaming" {
+  var earlier = copy pair
+  earlier.set_origins(Map())
+  var notebook = read_notebook(json.encode(Notebook(earlier))) else panic("it's read")
+  theirs = renamed(notebook.canon, [("Ann", "Anne")])
+  expect receive(edit notebook, theirs) == Changes { kept: 3 }
+}

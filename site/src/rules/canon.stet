@@ -8,6 +8,11 @@ pub type Pronouns = she | he | they
 
 pub data Character { name: Text, pronouns: Pronouns = :they }
 
+// What a character is known by in files, whatever they're called. It's the name that they were
+// entered under, and a number in case a renamed character has that too, as in "maud#1". So two
+// editors who each entered Maud agree on it without ever having exchanged a file.
+pub type Origin = distinct Text
+
 pub type Refusal =
   | blank_name
   | name_taken
@@ -22,6 +27,8 @@ pub type Canon {
   pub readonly title: Text,
   pub readonly characters: Map<PersonId, Character> = Map(),
   pub readonly facts: Map<FactId, Fact> = Map(),
+  // A character has several once a file has matched them, by name, to one with another origin.
+  pub readonly origins: Map<Origin, PersonId> = Map(),
   // The characters who have been removed, by the keys of their names. One who's entered again gets
   // their id back, so a question about them is still the same question.
   removed: Map<Text, PersonId> = Map(),
@@ -30,10 +37,12 @@ pub type Canon {
   // A fact's id is never used twice, so a new fact can't inherit an old one's progress.
   claim every id, _ in @facts { Int(id) < @next_id }
   claim every id, _ in @characters { Int(id) < @next_id }
+  claim every _, id in @origins { @characters.has(id) }
   claim every _, id in @removed { Int(id) < @next_id }
   claim every _, fact in @facts { are_known(@characters, fact.statement) }
 
 Pronouns is Json
+Origin is Json
 Character is Json
 pub Canon is Json
 
@@ -120,7 +129,27 @@ pub fn Canon.add_character(edit self, character: Character) -> PersonId {
   id = @removed.swap_remove(name_key(checked.name)) else PersonId(@next_id)
   @characters[id] = checked
   @next_id += 1
+  @add_origin(id)
   id
+}
+
+fn Canon.add_origin(edit self, person: PersonId) {
+  key = name_key(@name(person))
+  var number = 1
+  while @origins.has(Origin("{key}#{number}")) { number += 1 }
+  @origins[Origin("{key}#{number}")] = person
+}
+
+pub fn Canon.set_origins(edit self, origins: Map<Origin, PersonId>) {
+  @origins = origins.filter((_, person) => @characters.has(person))
+}
+
+// A character from an earlier save or a handwritten file starts from the name that they have now.
+pub fn Canon.add_missing_origins(edit self) {
+  covered = Set.of(@origins.values())
+  for person in @characters.keys() {
+    if not covered.has(person) { @add_origin(person) }
+  }
 }
 
 pub fn Canon.change_character(edit self, id: PersonId, character: Character) {
@@ -133,6 +162,7 @@ pub fn Canon.remove_character(edit self, person: PersonId) {
   if @characters.get(person) is some(character) { @removed[name_key(character.name)] = person }
   @facts.retain((_, fact) => not fact.statement.mentions(person))
   @characters.retain((id, _) => id != person)
+  @origins.retain((_, id) => id != person)
 }
 
 pub fn Canon.forget_removed(edit self) { @removed = Map() }

@@ -1,8 +1,9 @@
 // The file that editors pass around. It has the canon and nobody's progress. It goes by names, so
-// it can be read and mended by hand.
+// it can be read and mended by hand. A character's origins only serve to follow a renaming.
 import json { Json }
-import ./canon { Canon, Character }
+import ./canon { Canon, Character, Origin, Pronouns }
 import ./drafts { FactDraft, FactKind, draft_of }
+import ./facts { PersonId }
 import ./notebook { Notebook }
 import ./wording { advice }
 
@@ -16,20 +17,24 @@ data Entry {
   source: Text? = none,
 }
 
-data CanonFile { title: Text, characters: List<Character>, facts: List<Entry> }
+data Member { name: Text, pronouns: Pronouns = :they, origins: List<Origin> = [] }
+
+data CanonFile { title: Text, characters: List<Member>, facts: List<Entry> }
 
 Entry is Json
+Member is Json
 CanonFile is Json
 
 pub data Unreadable { reason: Text }
 
 pub fn write_canon(canon: Canon) -> Text {
   facts = canon.facts.map((id, _) => entry_of(draft_of(canon, id)))
-  json.pretty(json.encode(CanonFile {
-    title: canon.title,
-    characters: canon.characters.values(),
-    facts,
-  }))
+  origins = canon.origins.keys().group_by(origin => canon.origins[origin])
+  characters = canon.characters.map((id, it) => {
+    Member { name: it.name, pronouns: it.pronouns, origins: origins.get(id) else [] }
+  })
+
+  json.pretty(json.encode(CanonFile { title: canon.title, characters, facts }))
 }
 
 pub fn read_canon(text: Str) -> Canon {
@@ -39,10 +44,14 @@ pub fn read_canon(text: Str) -> Canon {
     fail Unreadable { reason: "Title: {advice(refusal)}" }
   }
 
-  for i, character in file.characters {
-    _ = notebook.add_character(character) catch refusal {
+  var holders = Map<Origin, List<PersonId>>()
+  for i, member in file.characters {
+    character = Character { name: member.name, pronouns: member.pronouns }
+    person = notebook.add_character(character) catch refusal {
       fail Unreadable { reason: "Character {i + 1}: {advice(refusal)}" }
     }
+
+    for origin in member.origins { holders.get_or_insert(origin, []).push(person) }
   }
 
   for i, entry in file.facts {
@@ -51,7 +60,11 @@ pub fn read_canon(text: Str) -> Canon {
     }
   }
 
-  notebook.canon
+  // An origin that has been copied by hand to a second character says nothing about either.
+  holders.retain((_, people) => people.size == 1)
+  var canon = copy notebook.canon
+  canon.set_origins(Map.of(holders.keys(), origin => (origin, holders[origin][0])))
+  canon
 }
 
 fn entry_of(draft: FactDraft) -> Entry {

@@ -1,7 +1,7 @@
 // An editor's notebook is the canon and their progress on it. The two only change together, here,
 // so no edit can leave progress standing on a fact that has changed.
 import json { Json }
-import ./canon { Canon, Character, Refusal }
+import ./canon { Canon, Character, Origin, Refusal }
 import ./deduce { deduce }
 import ./facts { Fact, FactId, PersonId, Statement }
 import ./family { Family, links_in }
@@ -28,6 +28,7 @@ pub fn Notebook.new(canon: Canon) -> Notebook { Notebook { canon } }
 pub fn read_notebook(text: Str) -> Notebook? {
   var notebook = try json.try_decode<Notebook>(text)
   if notebook.shown.is_empty() { notebook.shown = notebook.shown_by_progress() }
+  notebook.canon.add_missing_origins()
   notebook
 }
 
@@ -268,6 +269,13 @@ pub fn Notebook.change_character(edit self, id: PersonId, character: Character) 
   claim same_progress(old self, self)
 
   @canon.change_character(id, character)
+}
+
+pub fn Notebook.set_origins(edit self, origins: Map<Origin, PersonId>) {
+  claim same_progress(old self, self) and identical(@canon.facts, old @canon.facts)
+
+  @canon.set_origins(origins)
+  @canon.add_missing_origins()
 }
 
 pub fn Notebook.remove_character(edit self, person: PersonId) {

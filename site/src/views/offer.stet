@@ -33,6 +33,9 @@ pub view Offer(edition: Canon) {
           <li class="unseen">
             if before is some(words) { <del>{words}</del> }
             if after is some(words) { <ins>{words}</ins> }
+            if amendment is :character(some(was), some(now)) and was.name != now.name {
+              <small class="muted">"{was.name} is renamed {now.name}."</small>
+            }
           </li>
         }
       </ul>
