@@ -1,6 +1,9 @@
 import test_tabs { css, open_tab, role }
-import ../rules/helpers { born, died, parent, reigned }
-import ../steps { open_world }
+import ../rules/evidence { Evidence }
+import ../rules/facts { Fact }
+import ../rules/helpers { add_large_loop, all_problems, born, canon_of, died, parent, reigned }
+import ../rules/notebook { Notebook }
+import ../steps { open_with, open_world, tally }
 
 with test_tabs
 
@@ -43,4 +46,34 @@ test "a world's first fact brings its characters, and gives the drill a question
   expect tab.texts(css("tbody .sentence")) == ["Jory is Quill’s parent."]
   tab.click(role(:link, "Drill"))
   expect tab.count(css(".choice")) == 4
+}
+
+test "a large loop doesn't leave another family's clashing births in the drill" {
+  var canon = canon_of([], names: ["Xan", "Yve", "Zed", "Wil"])
+  add_large_loop(edit canon)
+  for statement in [born(1, 100), born(3, 101)] { _ = canon.add_fact(Fact { statement }) }
+  var notebook = Notebook(canon)
+  for problem in all_problems(Evidence(canon)) {
+    if problem.question.kind == :elder { notebook.record(problem, true, Clock.now()) }
+  }
+
+  for statement in [parent(1, 2), parent(2, 3), parent(3, 4), parent(4, 1)] {
+    _ = notebook.add_fact(Fact { statement })
+  }
+
+  drilled = all_problems(Evidence(notebook.canon)).flat_map(problem => problem.chain)
+  expect not drilled.has(born(1, 100)) and not drilled.has(born(3, 101))
+
+  tab = open_with(notebook, "/facts")
+  expect tab.texts(css(".case h3"))[0] == "A loop of ancestry needs settling first"
+  expect tab.texts(css(".case:first-child .sentence"))
+    == ["A1 was born in 0.", "Xan was born in 100.", "Zed was born in 101."]
+
+  // With the line between them cut, both births are back, with their progress.
+  tab.visit("/")
+  for control in ["Zed", "Strike: Yve is Zed’s parent.", "Strike it", "Close"] {
+    tab.click(control)
+  }
+
+  expect tally(tab)[0] == "Known 2"
 }
