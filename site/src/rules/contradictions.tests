@@ -1,7 +1,9 @@
 import random
 import ./canon { Character }
 import ./facts { Fact, Year, max_year }
-import ./helpers { Sketch, born, canon_of, died, fact_at, parent, reigned, sketched }
+import ./helpers {
+  Sketch, add_large_loop, born, canon_of, died, fact_at, parent, reigned, sketched,
+}
 
 fn flaws(statements: [Statement]) -> List<Flaw> {
   contradictions_in(canon_of(statements)).map(contradiction => contradiction.flaw)
@@ -202,9 +204,8 @@ test "what's set aside agrees with the model, in any small canon" (sketches: Lis
 }
 
 // Generated canons seldom have two lines between the same people, so these are mostly links.
-test "what's set aside agrees with the model, in families that intermarry" {
-  set_time_limit(120s)
-  var rng = random.new(each(0..600)), statements = [born(1, 3)].list()
+fn intermarried(seed: Int) -> List<Statement> {
+  var rng = random.new(seed), statements = [born(1, 3)].list()
   for _ in 0..6 {
     elder = rng.between(1, 4)
     child = if rng.chance(0.15) { rng.between(1, 5) } else { rng.between(elder + 1, 5) }
@@ -219,5 +220,50 @@ test "what's set aside agrees with the model, in families that intermarry" {
   }
 
   rng.shuffle(edit statements)
-  check_against_model(statements)
+  statements
+}
+
+test "what's set aside agrees with the model, in families that intermarry" {
+  set_time_limit(120s)
+  check_against_model(intermarried(each(0..600)))
+}
+
+// The same statement about other people, whose ids are higher by `shift`.
+fn moved(statement: Statement, shift: Int) -> Statement {
+  match statement {
+    :born(person, year) => born(Int(person) + shift, year)
+    :died(person, year) => died(Int(person) + shift, year)
+    :parent(elder, child) => parent(Int(elder) + shift, Int(child) + shift)
+    :reigned(it) => reigned(Int(it.ruler) + shift, it.from, it.until, realm: "Realm {shift}")
+  }
+}
+
+test "a search that gives up sets aside each date that a full one does, and none far from a loop" {
+  set_time_limit(120s)
+  batch = each(0..20)
+  families = List.filled_by(50, i => intermarried(batch * 50 + i))
+  var canon = canon_of([]), shifts = List<Int>()
+  add_large_loop(edit canon)
+  for i, family in families {
+    people = List.filled_by(5, n => canon.add_character(Character { name: "F{i} {n}" }))
+    shifts.push(Int(people[0]) - 1)
+    for statement in Set.of(family) {
+      _ = canon.add_fact(Fact { statement: moved(statement, shifts[i]) })
+    }
+  }
+
+  found = contradictions_in(canon)
+  for i, family in families {
+    alone = canon_of(family)
+    full = contradictions_in(alone)
+    has_loop = full.any(it => it.flaw == :own_ancestor)
+    for id, fact in alone.facts {
+      same = canon.find_fact(moved(fact.statement, shifts[i])) else panic("it was added")
+      if not has_loop {
+        expect is_blamed(found, same) == is_blamed(full, id)
+      } else if fact.statement is not :parent(_, _) and is_blamed(full, id) {
+        expect is_blamed(found, same)
+      }
+    }
+  }
 }
