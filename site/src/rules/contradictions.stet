@@ -15,6 +15,8 @@ pub type Flaw =
   | three_parents
   | own_ancestor
   | no_time_for_generations
+  // These dates may or may not clash. The search gave up in a loop before it could tell.
+  | unchecked
 
 pub data Contradiction { flaw: Flaw, facts: List<FactId> }
 
@@ -126,8 +128,10 @@ fn across_links(canon: Canon) -> List<Contradiction> {
 // The contradictions that run through several generations.
 fn along_lines(canon: Canon) -> List<Contradiction> {
   loops = lineage.loops(canon).map(facts => Contradiction { flaw: :own_ancestor, facts })
-  crowded = lineage.crowded_lines(canon, Set.of(loops.flat_map(found => found.facts)))
-  loops + crowded.map(facts => Contradiction { flaw: :no_time_for_generations, facts })
+  lines = lineage.search_lines(canon, Set.of(loops.flat_map(found => found.facts)))
+  crowded = lines.crowded.map(facts => Contradiction { flaw: :no_time_for_generations, facts })
+  if lines.unchecked.is_empty() { return loops + crowded }
+  loops + crowded + [Contradiction { flaw: :unchecked, facts: lines.unchecked }]
 }
 
 pub fn contradictions_in(canon: Canon) -> List<Contradiction> {

@@ -19,6 +19,8 @@ pub fn loops(canon: Canon) -> List<List<FactId>> {
 // Some facts, which together say that someone was born no later than a year.
 data Deadline { year: Int, facts: List<FactId> }
 
+fn Deadline.date(self) -> FactId { @facts[@facts.size - 1] }
+
 fn deadlines_in(canon: Canon, family: Family) -> Map<PersonId, List<Deadline>> {
   var deadlines = Map<PersonId, List<Deadline>>()
   for id, fact in canon.facts {
@@ -36,7 +38,7 @@ fn deadlines_in(canon: Canon, family: Family) -> Map<PersonId, List<Deadline>> {
 }
 
 // The ways through a knot of loops multiply with its size, so the search takes only this many steps
-// inside loops. Their links are set aside anyway, and what it misses shows once they're settled.
+// inside loops. Their links are set aside anyway, and so are the dates that it then can't check.
 const most_steps_in_loops = 20_000
 
 // Someone whom a line has reached, and the earliest year that it lets them be born. A line can only
@@ -51,6 +53,7 @@ type Search {
   dated: Set<PersonId>,
   deadlines: Map<PersonId, List<Deadline>>,
   steps_in_loops: Int = 0,
+  has_given_up: Bool = false,
   endings: Map<Place, List<FactId>?> = Map(),
   found: List<List<FactId>> = [],
   blamed: Set<FactId> = Set(),
@@ -75,7 +78,12 @@ fn Search.follow(edit self, line: [FactId], place: Place) -> List<FactId>? {
 fn Search.step(edit self, from: Place, link: Link) -> Place? {
   next = Place { person: link.child, earliest: from.earliest + 1 }
   if not @looped.has(link.id) { return next }
-  if from.passed.has(link.child) or @steps_in_loops >= most_steps_in_loops { return none }
+  if from.passed.has(link.child) { return none }
+  if @steps_in_loops >= most_steps_in_loops {
+    @has_given_up = true
+    return none
+  }
+
   @steps_in_loops += 1
   Place { ..next, passed: from.passed + [from.person] }
 }
@@ -103,17 +111,44 @@ fn Search.report(edit self, line: [FactId]) {
   @found.push(line)
 }
 
-// Lines whose dates leave less than a year for each generation. Each runs from an ancestor's birth,
-// and every fact that's in such a line is in one of these. `looped` has the links that are in
-// loops.
-pub fn crowded_lines(canon: Canon, looped: Set<FactId>) -> List<List<FactId>> {
+// Those whom a line from `elder` could reach by way of a loop.
+fn Search.heirs_past_loops(self, elder: PersonId) -> List<PersonId> {
+  var reached = [(elder, false)].list(), seen = Set.of([(elder, false), (elder, true)]), next = 0
+  while reached.get(next) is some((person, is_past_loop)) {
+    next += 1
+    if person != elder and @dated.has(person) { continue }
+    for link in @family.to_children(person) {
+      heir = (link.child, is_past_loop or @looped.has(link.id))
+      if seen.add(heir) { reached.push(heir) }
+    }
+  }
+
+  reached.filter(it => it.1).map(it => it.0)
+}
+
+pub data Lines {
+  // Lines whose dates leave less than a year for each generation. Each runs from an ancestor's birth.
+  // Unless the search gave up, every fact that's in such a line is in one of these.
+  crowded: List<List<FactId>>,
+  // The dates at either end of each line that it gave up on.
+  unchecked: List<FactId>,
+}
+
+// `looped` has the links that are in loops.
+pub fn search_lines(canon: Canon, looped: Set<FactId>) -> Lines {
   family = Family(links_in(canon).filter(link => link.parent != link.child))
   deadlines = deadlines_in(canon, family)
   var search = Search { family, looped, dated: Set.of(canon.birth_years().keys()), deadlines }
+  var unchecked = Set<FactId>()
   for id, fact in canon.facts {
     :born(person, year) = fact.statement else continue
     _ = search.follow([id], Place { person, earliest: year })
+    if not search.has_given_up { continue }
+    for heir in search.heirs_past_loops(person) {
+      unchecked.add(id)
+      for deadline in search.deadlines.get(heir) else [] { unchecked.add(deadline.date()) }
+    }
   }
 
-  search.found
+  Lines { crowded: search.found, unchecked: unchecked.keys() }
 }

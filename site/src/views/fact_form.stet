@@ -95,10 +95,14 @@ view Consequences(draft: FactDraft) {
     if contradictions.first() is some(contradiction) {
       <div class="note contradicted" role="status">
         <b>"{complaint(contradiction.flaw)}."</b>
-        for other in contradiction.facts if other != id key other {
-          <q>{sentence(canon, canon.facts[other].statement)}</q>
+        if contradiction.flaw == :unchecked {
+          <span>"You can save it, but no question will use this date until it can be checked."</span>
+        } else {
+          for other in contradiction.facts if other != id key other {
+            <q>{sentence(canon, canon.facts[other].statement)}</q>
+          }
+          <span>"You can save it, but no question will use these facts until they agree."</span>
         }
-        <span>"You can save it, but no question will use these facts until they agree."</span>
       </div>
     }
     if draft.id is not none and canon.statement(id) != desk.canon.statement(id) {

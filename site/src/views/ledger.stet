@@ -75,13 +75,21 @@ view Cell(entry: Entry, field: Str, text: Str) {
 }
 
 view Contradictions(found: List<Contradiction>) {
+  // A large loop is many contradictions, which would crowd out the dates that are waiting on it.
+  live listed = found.sorted_by(it => it.flaw != :unchecked).first_items(most_contradictions).list()
+
   <div class="note contradicted disputes">
     <h2>{found.size.with_noun("contradiction", "contradictions")}</h2>
     <p>"No question uses these facts until they agree. Revise or strike whichever is wrong."</p>
     <div class="cases">
-      for i, contradiction in found.first_items(most_contradictions) key i {
+      for i, contradiction in @listed key i {
         <div class="sheet case">
           <h3>{complaint(contradiction.flaw)}</h3>
+          if contradiction.flaw == :unchecked {
+            <p>
+              "These dates may be right, but they can’t be checked while someone is their own ancestor. They keep their progress."
+            </p>
+          }
           <ul class="facts">
             for id in contradiction.facts key id { <FactRow id={id}/> }
           </ul>

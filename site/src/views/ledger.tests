@@ -69,11 +69,12 @@ test "a large loop doesn't leave another family's clashing births in the drill" 
   expect tab.texts(css(".case:first-child .sentence"))
     == ["A1 was born in 0.", "Xan was born in 100.", "Zed was born in 101."]
 
-  // With the line between them cut, both births are back, with their progress.
-  tab.visit("/")
-  for control in ["Zed", "Strike: Yve is Zed’s parent.", "Strike it", "Close"] {
-    tab.click(control)
-  }
+  tab.click("Add a fact")
+  tab.type("Character", "B16")
+  tab.type("Year", "200")
+  expect tab.has_text(css("dialog .note"), "no question will use this date until it can be checked")
 
-  expect tally(tab)[0] == "Known 2"
+  // With both lines between them cut, the births are back, with their progress.
+  notebook.strike_all([parent(2, 3), parent(4, 1)].filter_map(it => notebook.canon.find_fact(it)))
+  expect tally(open_with(notebook, "/"))[0] == "Known 2"
 }
