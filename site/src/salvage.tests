@@ -1,4 +1,5 @@
 import json
+import random
 import test_tabs { BrowserTab, css, open_tab }
 import ./rules/helpers { born, canon_of }
 import ./rules/notebook { Notebook }
@@ -29,4 +30,35 @@ test "an unreadable save can be downloaded until its warning is dismissed" {
   expect salvaged(tab) == []
   tab.reload()
   expect salvaged(tab) == []
+}
+
+test "whatever two tabs do, both offer each unreadable text until it's dismissed" {
+  set_time_limit(120s)
+  var rng = random.new(each(0..12)), owed = List<Text>()
+  tabs = [open_tab("/drill"), open_tab("/drill")]
+  if rng.chance(0.7) {
+    // An earlier version of the page may have left one, and saved since.
+    owed.push(" \{left\r\nbehind ")
+    tabs[0].store(:local, ["notebook", "notebook.unread"][rng.below(2)], owed[0])
+  }
+
+  for step in 0..10 {
+    tab = tabs[rng.below(2)]
+    is_torn = owed.any(text => tab.stored(:unsent, "notebook") == text)
+    match rng.below(6) {
+      0 | 1 if not is_torn => {
+        owed.push("torn {step}")
+        tab.store(:unsent, "notebook", "torn {step}")
+      }
+      2 => tab.reload()
+      3 if not owed.is_empty() => {
+        dismissed = salvaged(tab).first()
+        owed.retain(text => dismissed != text)
+        tab.click(css("main .alert:first-child button", text: "Dismiss"))
+      }
+      else => if tab.is_visible("I don’t know") { tab.click("I don’t know") }
+    }
+
+    for either in tabs { expect salvaged(either).sorted() == owed.sorted() }
+  }
 }
