@@ -1,4 +1,5 @@
 // The notebook, which is saved in the browser, and what the page derives from it.
+import page { StorageArea }
 import storage
 import ./rules/adoption
 import ./rules/attempt { Reply }
@@ -18,7 +19,10 @@ live store = storage.slot("notebook", @earlier.value, from_text: read_notebook, 
 var now = Clock.now()
 
 pub live notebook = @store.value
-pub live is_damaged = @store.is_unreadable or (@store.found is none and @earlier.is_unreadable)
+pub live unreadable_areas = StorageArea.all.filter(area => {
+  (area == :unsent and @store.is_unreadable) or (area == :local and @earlier.is_unreadable)
+})
+
 pub live canon = @notebook.canon
 pub live evidence = Evidence(@canon)
 pub live statuses = statuses_of(@evidence, @notebook, @now)

@@ -1,6 +1,6 @@
 import json
 import random
-import test_tabs { BrowserTab, css, open_tab }
+import test_tabs { BrowserTab, css, open_tab, wait }
 import ./rules/helpers { born, canon_of }
 import ./rules/notebook { Notebook }
 
@@ -8,6 +8,8 @@ with test_tabs
 
 // What each warning downloads.
 fn salvaged(tab: BrowserTab) -> List<Text> {
+  // Only ten downloads can begin at a time, and any more wait their turn.
+  wait(2s)
   before = tab.downloads().size
   for i in 0..tab.count(css("main .alert")) {
     tab.click(css("main .alert:nth-child({i + 1}) button", text: "Download what was saved"))

@@ -6,6 +6,7 @@ import widgets/toasts
 import widgets/tooltips
 import ../desk
 import ../editing
+import ../salvage { Remnant }
 import ../worlds
 import ./character_form { CharacterForm }
 import ./fact_form { FactForm }
@@ -24,11 +25,7 @@ pub view Frame(children: view()) {
       </nav>
     </header>
     <main class="flow">
-      if desk.is_damaged {
-        <p class="alert warning" role="alert">
-          "The canon that this browser had saved couldn’t be read, so this one is standing in for it. If you’ve downloaded yours, open it under Share."
-        </p>
-      }
+      for remnant in salvage.remnants key (remnant.area, remnant.name) { <Warning remnant={remnant}/> }
       children()
     </main>
     match editing.form {
@@ -40,6 +37,22 @@ pub view Frame(children: view()) {
     <dialog.ConfirmDialog/>
     <toasts.ToastList/>
     <tooltips.Tooltips/>
+  </div>
+}
+
+view Warning(remnant: Remnant) {
+  <div class="alert warning" role="alert">
+    <div class="stack">
+      <span>
+        "The canon that this browser had saved couldn’t be read, so this one is standing in for it. If you’ve downloaded yours, open it under Share. If not, what was saved may be your only copy."
+      </span>
+      <div class="row">
+        <button on.click={salvage.download(remnant)}>
+          <Icon name={icons.download}/>"Download what was saved"
+        </button>
+        <button class="ghost" on.click={salvage.dismiss(remnant)}>"Dismiss"</button>
+      </div>
+    </div>
   </div>
 }
 
