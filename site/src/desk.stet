@@ -19,6 +19,7 @@ live store = storage.slot("notebook", @earlier.value, from_text: read_notebook, 
 var now = Clock.now()
 
 pub live notebook = @store.value
+
 pub live unreadable_areas = StorageArea.all.filter(area => {
   (area == :unsent and @store.is_unreadable) or (area == :local and @earlier.is_unreadable)
 })

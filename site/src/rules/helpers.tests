@@ -73,14 +73,16 @@ pub fn all_problems(evidence: Evidence) -> List<Problem> {
   evidence.sound.keys().flat_map(id => problems_using(evidence, id))
 }
 
-// Adds 16 generations of two, each pair the parents of the next. A1 was born in 0, and A16 is wrongly
-// their parent. That makes more ways round the loop than the search will try.
+// Adds 16 generations of two, each pair the parents of the next. A1 was born in 0, and A16 is
+// wrongly their parent. That makes more ways round the loop than the search will try.
 pub fn add_large_loop(edit canon: Canon) {
   var pairs = List<List<PersonId>>()
   for generation in 1..=16 {
     pair = ["A", "B"].map(it => canon.add_character(Character { name: "{it}{generation}" }))
     for elder in pairs.last() else [] {
-      for child in pair { _ = canon.add_fact(Fact { statement: :parent(elder, child) }) }
+      for child in pair {
+        _ = canon.add_fact(Fact { statement: :parent(elder, child) })
+      }
     }
 
     pairs.push(pair)

@@ -127,8 +127,8 @@ fn Search.heirs_past_loops(self, elder: PersonId) -> List<PersonId> {
 }
 
 pub data Lines {
-  // Lines whose dates leave less than a year for each generation. Each runs from an ancestor's birth.
-  // Unless the search gave up, every fact that's in such a line is in one of these.
+  // Lines whose dates leave less than a year for each generation. Each runs from an ancestor's
+  // birth. Unless the search gave up, every fact that's in such a line is in one of these.
   crowded: List<List<FactId>>,
   // The dates at either end of each line that it gave up on.
   unchecked: List<FactId>,

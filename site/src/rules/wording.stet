@@ -105,7 +105,7 @@ pub table complaint(flaw: Flaw) -> Str {
   :three_parents            => "More than two parents"
   :own_ancestor             => "Someone is their own ancestor"
   :no_time_for_generations  => "These generations don’t fit the dates"
-  :unchecked => "A loop of ancestry needs settling first"
+  :unchecked                => "A loop of ancestry needs settling first"
 }
 
 pub table advice(refusal: Refusal) -> Str {

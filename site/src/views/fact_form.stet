@@ -96,7 +96,9 @@ view Consequences(draft: FactDraft) {
       <div class="note contradicted" role="status">
         <b>"{complaint(contradiction.flaw)}."</b>
         if contradiction.flaw == :unchecked {
-          <span>"You can save it, but no question will use this date until it can be checked."</span>
+          <span>
+            "You can save it, but no question will use this date until it can be checked."
+          </span>
         } else {
           for other in contradiction.facts if other != id key other {
             <q>{sentence(canon, canon.facts[other].statement)}</q>

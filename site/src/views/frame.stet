@@ -25,7 +25,9 @@ pub view Frame(children: view()) {
       </nav>
     </header>
     <main class="flow">
-      for remnant in salvage.remnants key (remnant.area, remnant.name) { <Warning remnant={remnant}/> }
+      for remnant in salvage.remnants key (remnant.area, remnant.name) {
+        <Warning remnant={remnant}/>
+      }
       children()
     </main>
     match editing.form {
