@@ -46,6 +46,24 @@ test "a child is added with their facts, and is still there after a reload" {
   expect tab.is_visible("18 characters and 61 facts")
 }
 
+test "a new character's source is given to each of their facts" {
+  tab = open_tab("/")
+  tab.click("Add a character")
+  for (field, text) in [
+    ("Name", "Quill"),
+    ("Born in", "350"),
+    ("Died in", "400"),
+    ("One parent", "Nyx"),
+    ("Other parent", "Jory"),
+    ("Source", " Book 4,  ch. 1"),
+  ] {
+    tab.type(field, text)
+  }
+
+  tab.click("Save")
+  expect tab.texts(css(".dossier .fact small")) == List.filled(4, "Not yet asked · Book 4, ch. 1")
+}
+
 test "a form that's refused says why, keeps what was typed and saves nothing" {
   tab = open_tab("/")
   tab.click("Add a character")

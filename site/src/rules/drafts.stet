@@ -26,7 +26,7 @@ pub data FactDraft {
   source: Text = "",
 }
 
-// Only a new character's draft has years and parents, and any of those may be blank.
+// Only a new character's draft has years, parents and a source, and any of those may be blank.
 pub data CharacterDraft {
   id: PersonId? = none,
   name: Text = "",
@@ -35,6 +35,7 @@ pub data CharacterDraft {
   died: Text = "",
   first_parent: Text = "",
   second_parent: Text = "",
+  source: Text = "",
 }
 
 pub fn kind_of(statement: Statement) -> FactKind {
@@ -168,7 +169,8 @@ fn CharacterDraft.facts(self) -> List<FactDraft> {
     FactDraft { kind: :parent, person: @name, parent: @second_parent },
   ]
 
-  drafts.filter(draft => not is_blank(draft.year + draft.parent))
+  filled = drafts.filter(draft => not is_blank(draft.year + draft.parent))
+  filled.map(draft => FactDraft { ..draft, source: @source })
 }
 
 fn find_or_add(edit notebook: Notebook, name: Str) -> PersonId {

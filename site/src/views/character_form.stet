@@ -41,6 +41,11 @@ pub view CharacterForm(start: CharacterDraft) {
           <PersonField label="Other parent" name={edit @draft.second_parent}/>
         }
       </div>
+      if start.id is none {
+        <label>
+          "Source" <input placeholder="A book and chapter, if you like" value={edit @draft.source}/>
+        </label>
+      }
       <small class="muted">
         if start.id is none {
           "Leave blank whatever the canon doesn’t say."
