@@ -1,7 +1,9 @@
 import random
 import ./canon { Character }
 import ./facts { Fact, PersonId }
-import ./helpers { Sketch, born, canon_of, died, fact_at, parent, problem_in, reigned, sketched }
+import ./helpers {
+  Sketch, all_problems, born, canon_of, died, fact_at, parent, problem_in, reigned, sketched,
+}
 import ./questions { Kind, Kinship, recall_of }
 import ./sample { sample_canon }
 import ./wording { label }
@@ -27,6 +29,23 @@ test "a ruler's other reign is never a wrong answer" {
   card =
     card_in(canon_of([reigned(1, 20, 20), reigned(1, 16, 20)]), :recall, [0], seed: each(0..30))
   expect not card.choices.has(:span(16, 20))
+}
+
+test "a question on a throne offers those who have held it before anyone else" {
+  evidence = Evidence(sample_canon())
+  var rng = random.new(each(0..3))
+  for problem in all_problems(evidence) {
+    (named, realm) = match problem.finding.ask {
+      :ruler_at(event, realm) => (event.person(), realm)
+      :successor_of(ruler, realm) => (ruler, realm)
+      else => continue
+    }
+
+    reigns = evidence.canon.reigns().filter(it => it.realm == realm and it.ruler != named)
+    choices = deal(evidence, problem, edit rng).choices
+    expect reigns.count(it => choices.has(:person(it.ruler))) == min(4, reigns.size)
+    expect choices.size == 4 and not choices.has(:person(named))
+  }
 }
 
 test "no two choices on a card read the same" {

@@ -49,22 +49,25 @@ fn kinships(truth: Kinship, edit rng: Rng) -> List<Answer> {
   near.map(it => Answer.kin(it))
 }
 
-// People of about the right generation, and rulers first if the question is about a throne.
+// People of about the right generation. If the question is about a throne, those who have held it
+// come first, and then other rulers.
 fn people(canon: Canon, ask: Ask, truth: PersonId, edit rng: Rng) -> List<Answer> {
-  (named, is_about_throne) = match ask {
-    :ruler_at(event, _) => (event.person(), true)
-    :successor_of(ruler, _) => (ruler, true)
-    :parent_of(child) => (child, false)
-    else => (truth, false)
+  (named, throne): (PersonId, Text?) = match ask {
+    :ruler_at(event, realm) => (event.person(), realm)
+    :successor_of(ruler, realm) => (ruler, realm)
+    :parent_of(child) => (child, none)
+    else => (truth, none)
   }
 
-  rulers = Set.of(canon.reigns().map(reign => reign.ruler))
+  reigns = canon.reigns()
+  rulers = Set.of(reigns.map(reign => reign.ruler))
+  holders = Set.of(reigns.filter(reign => throne == reign.realm).map(reign => reign.ruler))
   births = canon.birth_years()
   var others = canon.characters.keys().filter(person => person != named)
   rng.shuffle(edit others)
   others.sort_by(person => {
     generations_apart = ((births.get(person) else 0) - (births.get(truth) else 0)).abs() / 25
-    (is_about_throne and not rulers.has(person), generations_apart)
+    (not holders.has(person), throne is not none and not rulers.has(person), generations_apart)
   })
 
   others.map(person => Answer.person(person))
