@@ -35,7 +35,9 @@ pub action open_edition(file: File) {
 
   text = await Files.read_text(file) else ""
   edition = read_canon(text) catch Unreadable(error) {
-    toasts.show("That file couldn’t be read as a canon. {error.reason}", kind: :error, duration: 0s)
+    wanted = "Choose a canon file, which is the .json file that “Download the canon” saves."
+    message = "{wanted} That file couldn’t be read as a canon. {error.reason}"
+    toasts.show(message, kind: :error, duration: 0s)
     return
   }
 

@@ -251,9 +251,11 @@ test "an edition that's turned down changes nothing" {
   expect tab.is_visible("16 characters and 58 facts")
 }
 
-test "a file that isn't a canon changes nothing" {
+test "a file that isn't a canon changes nothing, and the page first says what's wanted" {
   tab = open_tab("/")
-  choose_file(tab, "Once upon a time")
+  choose_file(tab, each("Once upon a time", "", "[]"))
+  expect tab.texts(css(".toast"))[0]
+    .starts_with("Choose a canon file, which is the .json file that “Download the canon” saves.")
   expect tab.has_text(css(".toast"), "That file couldn’t be read as a canon.")
   expect tab.is_visible("16 characters and 58 facts")
 }
