@@ -78,12 +78,10 @@ view Finder() {
 
 view CloseFamily(person: PersonId, everyone: List<PersonId>) {
   live family = close_family(desk.evidence.family, person)
+  live title = "{desk.canon.name(person)}’s close family"
 
-  <Tree
-    label="{desk.canon.name(person)}’s close family"
-    people={everyone.filter(other => @family.has(other))}
-    key={person}
-  />
+  <h2 class="whose">{@title}</h2>
+  <Tree label={@title} people={everyone.filter(other => @family.has(other))} key={person}/>
 }
 
 view Tree(label: Str, people: List<PersonId>) {

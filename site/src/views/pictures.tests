@@ -17,6 +17,13 @@ test "a character who is found is shown with their close family" {
   expect tab.count(css(".line")) == 9
 }
 
+test "a close family says whose it is, even when nobody is chosen" {
+  tab = open_tab("/?show=family")
+  expect tab.texts(css("h2.whose")) == ["Aldric’s close family"]
+  tab.click("Maud")
+  expect tab.texts(css("h2.whose")) == ["Maud’s close family"]
+}
+
 test "a line of ten generations fits in its frame" {
   tab = open_world(List.filled_by(9, i => parent(i + 1, i + 2)), "/")
   (frame, tree) = (tab.bounding_box(css(".window")), tab.bounding_box(css(".tree")))
