@@ -5,12 +5,24 @@ pub data Date { id: FactId, year: Int }
 pub data Lifeline { key person: PersonId, birth: Date? = none, death: Date? = none }
 pub data Throne { key realm: Text, reigns: List<(FactId, Reign)> }
 
-pub data Timeline { first: Int, last: Int, step: Int, thrones: List<Throne>, lives: List<Lifeline> }
+// `zoom` is how many times as wide as its frame the axis is drawn.
+pub data Timeline {
+  first: Int,
+  last: Int,
+  zoom: Int,
+  step: Int,
+  thrones: List<Throne>,
+  lives: List<Lifeline>,
+}
 
-const most_ticks = 8
+const ticks_in_frame = 8
+const most_ticks = 1024
+
+// A browser can't lay out anything much wider than this many frames.
+const most_zoom = 16_384
 
 // Gives none if no statement has a date. The statements mustn't contradict each other.
-pub fn timeline_of(statements: Map<FactId, Statement>) -> Timeline? {
+pub fn timeline_of(statements: Map<FactId, Statement>, zoom: Int = 1) -> Timeline? {
   var lives = Map<PersonId, Lifeline>(), thrones = Map<Text, Throne>(), years = List<Int>()
   for id, statement in statements {
     year = statement.born_by() else continue
@@ -41,18 +53,19 @@ pub fn timeline_of(statements: Map<FactId, Statement>) -> Timeline? {
   Timeline {
     first: earliest - margin,
     last: latest + margin,
-    step: tick_step(latest - earliest + 2 * margin),
+    zoom,
+    step: tick_step(latest - earliest + 2 * margin, min(ticks_in_frame * zoom, most_ticks)),
     thrones: thrones.values(),
     lives: lives.values().sorted_by(life => life.birth?.year else life.death?.year else 0),
   }
 }
 
 // The least round number that doesn't crowd the axis.
-fn tick_step(years: Int) -> Int {
+fn tick_step(years: Int, ticks: Int) -> Int {
   var power = 1
   loop {
     for step in [power, 2 * power, 5 * power] {
-      if years <= step * most_ticks { return step }
+      if years <= step * ticks { return step }
     }
 
     power *= 10
@@ -66,6 +79,23 @@ pub fn Timeline.ticks(self) -> List<Int> {
 }
 
 // How far along the axis a year is, from 0 to 100. A reign that's still going on runs to the end.
-pub fn Timeline.percent(self, year: Int) -> F64 {
-  F64((min(year, @last) - @first) * 10_000 / (@last - @first)) / 100.0
+pub fn Timeline.percent(self, year: Int) -> F64 { @percent_within(year, 0, 1) }
+
+// The same, for the point that's `part` of `parts` into the year.
+fn Timeline.percent_within(self, year: Int, part: Int, parts: Int) -> F64 {
+  along = (min(year, @last) - @first) * parts + part
+  F64(along * 10_000 * @zoom / ((@last - @first) * parts)) / F64(100 * @zoom)
 }
+
+// Where a reign's bar begins and ends. Those that begin in the same year share it, so that one
+// which also ended in that year has room for its label.
+pub fn Timeline.bar(self, throne: Throne, reign: Reign) -> (F64, F64) {
+  sharing = throne.reigns.map(((_, other)) => other).filter(other => other.from == reign.from)
+  place = sharing.find(reign) else panic("the reign is on this throne")
+  start = @percent_within(reign.from, place, sharing.size)
+  if reign.until != reign.from { return (start, @percent(reign.end())) }
+  (start, @percent_within(reign.from, place + 1, sharing.size))
+}
+
+// It zooms in until one year fills the frame.
+pub fn Timeline.can_zoom_in(self) -> Bool { @zoom < min(@last - @first, most_zoom) }

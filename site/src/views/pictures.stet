@@ -8,7 +8,7 @@ import ../editing
 import ../rules/facts { PersonId }
 import ../rules/kin { close_family }
 import ./family_tree { CharacterCard, FamilyTree }
-import ./timeline { TimelineChart }
+import ./timeline { ZoomableTimeline }
 
 // With more characters than this, the whole tree is too small to read without zooming.
 const readable_tree = 40
@@ -106,11 +106,11 @@ view Tree(label: Str, people: List<PersonId>) {
 }
 
 view WholeTimeline() {
-  <TimelineChart canon={desk.canon} statements={desk.evidence.sound} statuses={desk.statuses}>
+  <ZoomableTimeline canon={desk.canon} statements={desk.evidence.sound} statuses={desk.statuses}>
     view name(person) {
       <button class="plain" on.click={editing.select(person)}>{desk.canon.name(person)}</button>
     }
-  </TimelineChart>
+  </ZoomableTimeline>
   if not desk.evidence.contradictions.is_empty() {
     <p class="muted"><small>"Dates that are contradicted are left off the timeline."</small></p>
   }

@@ -1,5 +1,5 @@
 import test_tabs { css, open_tab }
-import ../rules/helpers { parent }
+import ../rules/helpers { canon_of, parent, reigned }
 import ../rules/invent { invent }
 import ../rules/notebook { Notebook }
 import ../steps { open_with, open_world }
@@ -28,6 +28,22 @@ test "a line of ten generations fits in its frame" {
   tab = open_world(List.filled_by(9, i => parent(i + 1, i + 2)), "/")
   (frame, tree) = (tab.bounding_box(css(".window")), tab.bounding_box(css(".tree")))
   expect tree.height <= frame.height
+}
+
+test "the timeline zooms in on its middle until the shortest reigns can be read" {
+  set_time_limit(120s)
+  names: List<Text> = ["Ann", "Bartholomew the Brief", "Cassandra", "Dun"]
+  reigns = [reigned(1, 0, 200), reigned(2, 200, 200), reigned(3, 200, 201), reigned(4, 201, 401)]
+  tab = open_with(Notebook(canon_of(reigns, names: names)), "/?show=timeline")
+  tab.resize(each(1280, 360), 800)
+  labels = names[1..3].map(name => css(".reign span", text: name))
+  expect labels.all(label => tab.overflows_horizontally(label))
+  while not tab.is_disabled("Zoom in") { tab.click("Zoom in") }
+  expect not labels.any(label => tab.overflows_horizontally(label))
+  expect labels.all(label => tab.bounding_box(label).overlaps(tab.bounding_box(css("#years"))))
+  expect not tab.overflows_horizontally(css("html"))
+  tab.click("Show all")
+  expect not tab.overflows_horizontally(css("#years"))
 }
 
 test "a loop in the tree is drawn as contradicted" {

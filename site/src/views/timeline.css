@@ -1,4 +1,4 @@
-.timeline { --titles: 6.5rem; position: relative; display: grid; padding-top: 1.6rem; font-size: 0.85rem }
+.timeline { --titles: 6.5rem; position: relative; display: grid; width: calc(var(--titles) + (100% - var(--titles)) * var(--zoom)); padding-top: 1.6rem; font-size: 0.85rem }
 .axis { position: absolute; inset: 0 0 0 var(--titles) }
 .axis span, .axis i { position: absolute; inset-block: 0 }
 .axis span { translate: -50%; font-size: 0.75rem; color: var(--muted-foreground) }
@@ -16,7 +16,7 @@
 .reign {
   inset-block: 0.25rem;
   min-width: 4px;
-  overflow: hidden;
+  overflow: clip;
   border-inline: 1px solid var(--card);
   border-bottom: 3px solid var(--tone);
   border-radius: 5px 5px 0 0;
@@ -24,9 +24,9 @@
   font-size: 0.75rem;
   line-height: 1.6rem;
   text-align: center;
-  text-overflow: ellipsis;
   white-space: nowrap;
 }
+.reign span { position: sticky; inset-inline: var(--titles) 0; display: inline-block; max-width: 100%; overflow: hidden; text-overflow: ellipsis; vertical-align: top }
 .reign.unseen { border-bottom-color: var(--gold) }
 
 .years { top: calc(50% - 3px); height: 6px; background: var(--rule) }
@@ -40,6 +40,10 @@ small { font-size: 0.75rem; color: var(--foreground); white-space: nowrap }
 .alone::before { content: ""; width: min(3.5rem, 6vw); height: 6px }
 .birth.alone::before { left: 0; background: linear-gradient(to right, var(--rule), transparent) }
 .death.alone::before { right: 0; background: linear-gradient(to left, var(--rule), transparent) }
+
+.zooming { position: relative; height: 2.75rem }
+.zoomed { max-height: 60vh; overflow: auto }
+.zoomed .title { position: sticky; left: 0; z-index: 1; height: 100%; align-content: center; background: var(--card) }
 
 @media (max-width: 40rem) {
   .timeline { --titles: 4.5rem }

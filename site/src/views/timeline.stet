@@ -1,9 +1,61 @@
 // Draws reigns and lives along one axis. Each date is a dot in the color of its status.
+import browser
+import extra/zoomable/buttons
 import ../layout/timeline { Date, Lifeline, Throne, Timeline, timeline_of }
 import ../rules/canon { Canon }
 import ../rules/facts { FactId, PersonId, Statement }
 import ../rules/status { Status }
 import ../rules/wording { sentence }
+
+// Zooming stretches the years and leaves the letters as they are, so that labels gain room.
+pub view ZoomableTimeline(
+  canon: Canon,
+  statements: Map<FactId, Statement>,
+  statuses: Map<FactId, Status>,
+  name: view(PersonId),
+) {
+  var zoom = 1
+
+  live laid_out = timeline_of(statements, zoom: @zoom)
+
+  // The year that's in the middle of the frame stays there.
+  action zoom_by(factor: F64) {
+    queue if running
+
+    frame = document.element("div#years")
+    half = F64(document.element("div#years .axis").client_width) / F64(2 * @zoom)
+    middle = (frame.scroll_left + half) / F64(@zoom)
+    @zoom = max(1, (F64(@zoom) * factor).to_int() else panic("a zoom is small"))
+    await next_draw()
+    frame.scroll_left = middle * F64(@zoom) - half
+  }
+
+  if @laid_out is some(timeline) {
+    <div class="zooming">
+      <buttons.Buttons
+        can_zoom_in={timeline.can_zoom_in()}
+        can_zoom_out={@zoom > 1}
+        on.zoom={zoom_by(value)}
+      />
+    </div>
+  }
+  <div
+    id="years"
+    class="years-frame"
+    class.zoomed={@zoom > 1}
+    role="group"
+    aria-label="Years"
+    tabindex={if @zoom > 1 { 0 }}
+  >
+    <TimelineChart
+      canon={canon}
+      statements={statements}
+      statuses={statuses}
+      name={name}
+      zoom={@zoom}
+    />
+  </div>
+}
 
 // `name` draws the name at the start of a life's row. `marked` is a year to draw a line through.
 pub view TimelineChart(
@@ -12,11 +64,12 @@ pub view TimelineChart(
   statuses: Map<FactId, Status>,
   name: view(PersonId),
   marked: Int? = none,
+  zoom: Int = 1,
 ) {
-  live laid_out = timeline_of(statements)
+  live laid_out = timeline_of(statements, zoom: zoom)
 
   if @laid_out is some(timeline) {
-    <div class="timeline">
+    <div class="timeline" style.--zoom={zoom}>
       <div class="axis" aria-hidden="true">
         for year in timeline.ticks() {
           <span style.left="{timeline.percent(year)}%">"{year}"</span>
@@ -44,13 +97,14 @@ pub view TimelineChart(
 view Reigns(canon: Canon, timeline: Timeline, throne: Throne, statuses: Map<FactId, Status>) {
   <div class="track">
     for (id, reign) in throne.reigns key id {
+      (start, end) = timeline.bar(throne, reign)
       <span
         class="reign {statuses[id].name}"
-        style.left="{timeline.percent(reign.from)}%"
-        style.right="{100.0 - timeline.percent(reign.end())}%"
+        style.left="{start}%"
+        style.right="{100.0 - end}%"
         data-tip={sentence(canon, :reigned(reign))}
       >
-        {canon.name(reign.ruler)}
+        <span>{canon.name(reign.ruler)}</span>
       </span>
     }
   </div>
