@@ -55,7 +55,7 @@ fn are_known(characters: Map<PersonId, Character>, statement: Statement) -> Bool
 pub fn tidy(name: Str) -> Text { unicode.trim(name).words().list().join(" ") }
 
 // Names that differ only in their capitals or their kinds of space have the same key.
-fn name_key(name: Str) -> Text { unicode.name_key(unicode.words(name).join(" ")) }
+pub fn name_key(name: Str) -> Text { unicode.name_key(unicode.words(name).join(" ")) }
 
 pub fn is_same_name(a: Str, b: Str) -> Bool { name_key(a) == name_key(b) }
 

@@ -44,6 +44,17 @@ pub fn Family.descent(self, elder: PersonId, heir: PersonId) -> List<Link>? {
   lines.get(elder)
 }
 
+// Someone and all of their descendants.
+pub fn Family.line_of(self, founder: PersonId) -> Set<PersonId> {
+  var line = Set.of([founder]), next = 0
+  while next < line.size {
+    for link in @to_children(line.key_at(next)) { line.add(link.child) }
+    next += 1
+  }
+
+  line
+}
+
 // The same family without the links that would make someone their own ancestor.
 pub fn Family.without_loops(self) -> Family {
   Family(@links.filter(link => @descent(link.child, link.parent) is none))

@@ -2,6 +2,7 @@
 import ./canon { Canon, Character }
 import ./evidence { Evidence }
 import ./facts { Fact, FactId, PersonId, Reign, Statement, Year }
+import ./focus { Focus, topics_in }
 import ./problems { Problem, pose, problems_using }
 import ./questions { Kind, Question }
 
@@ -33,6 +34,22 @@ pub fn canon_of(statements: [Statement], names: [Text] = []) -> Canon {
   }
 
   canon
+}
+
+// The same, with these sources for its first facts.
+pub fn cited(statements: [Statement], sources: [Text], names: [Text] = []) -> Canon {
+  var canon = canon_of(statements, names: names)
+  for i, id in canon.facts.keys() {
+    source = sources.get(i) else break
+    canon.replace_fact(id, Fact { ..canon.facts[id], source })
+  }
+
+  canon
+}
+
+// The books, realms and lines that have these names.
+pub fn picks_of(canon: Canon, names: [Text]) -> Focus {
+  topics_in(canon).filter((_, name) => names.has(name))
 }
 
 // Few people and few years, so that generated facts often meet.
