@@ -1,8 +1,9 @@
 // Brings a notebook into line with another edition of the canon. It's done by ordinary edits, so
 // progress is kept on every fact that the two editions share.
-import ./canon { Canon, is_same_name }
+import ./canon { Canon, Origin, is_same_name }
 import ./drafts { kind_of }
 import ./facts { Fact, FactId, PersonId, Reign, Statement }
+import ./focus { Focus, Topic }
 import ./notebook { Notebook, edits_add_up, is_unchanged, resets_just_what_changed, same_progress }
 import ./wording { sentence }
 
@@ -43,10 +44,12 @@ spec fn is_fair_to_progress(before: Notebook, after: Notebook) -> Bool {
 
 pub fn adopt(edit notebook: Notebook, edition: Canon) -> Changes {
   claim if succeeds { is_fair_to_progress(old notebook, notebook) }
+  claim if succeeds and result.kept == 0 { notebook.focus.is_empty() }
 
   notebook.retitle(edition.title)
   var origins = copy notebook.canon.origins
   people = adopt_characters(edit notebook, edition)
+  notebook.set_focus(follow_lines(notebook.focus, origins, edition, people))
   incoming =
     edition.facts.map((_, fact) => Fact { ..fact, statement: recast(fact.statement, people) })
   changes = adopt_facts(edit notebook, incoming)
@@ -123,6 +126,22 @@ fn shared_characters(canon: Canon, edition: Canon) -> Map<PersonId, PersonId> {
   }
 
   people
+}
+
+// An edition may give a renamed character's old name to another. Progress then stays with the name,
+// but a line goes to whoever has its character's origin.
+fn follow_lines(
+  focus: Focus,
+  origins: Map<Origin, PersonId>,
+  edition: Canon,
+  people: Map<PersonId, PersonId>,
+) -> Focus {
+  Map.of(focus.keys(), topic => {
+    :line(person) = topic else return (topic, focus[topic])
+    bearers = edition.origins.filter((origin, _) => origins.get(origin) == person).values()
+    heirs = bearers.map(id => people[id])
+    (Topic.line(if heirs.has(person) { person } else { heirs.first() else person }), focus[topic])
+  })
 }
 
 fn adopt_facts(edit notebook: Notebook, incoming: [Fact]) -> Changes {

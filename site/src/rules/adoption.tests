@@ -3,11 +3,12 @@ import random
 import ./canon { Character }
 import ./canon_file { read_canon, write_canon }
 import ./facts { Year }
+import ./focus { scope_of }
 import ./notebook { read_notebook }
 import ./evidence { Evidence }
 import ./problems { problems_using }
 import ./helpers {
-  Sketch, born, canon_of, died, fact_at, parent, problem_in, reigned, sketched, start,
+  Sketch, born, canon_of, died, fact_at, parent, picks_of, problem_in, reigned, sketched, start,
 }
 
 fn sentences(canon: Canon) -> Set<Text> {
@@ -293,4 +294,58 @@ test "a character from a save that has no origins is followed through a renaming
   var notebook = read_notebook(json.encode(Notebook(earlier))) else panic("it's read")
   theirs = renamed(notebook.canon, [("Ann", "Anne")])
   expect receive(edit notebook, theirs) == Changes { kept: 3 }
+}
+
+// No renaming touches the last fact, so a file always keeps one.
+const kin =
+  canon_of([born(1, 10), parent(1, 2), born(3, 5), born(4, 7)], names: ["Ann", "Bor", "Cai"])
+
+fn focused_on_ann() -> Notebook {
+  var notebook = all_known(kin)
+  notebook.set_focus(picks_of(kin, ["Ann"]))
+  notebook
+}
+
+fn focused_sentences(notebook: Notebook) -> Set<Text> {
+  scope = scope_of(Evidence(notebook.canon), notebook.focus)
+  facts = notebook.canon.facts.filter((id, _) => scope.has(id))
+  Set.of(facts.map((_, fact) => sentence(notebook.canon, fact.statement)))
+}
+
+test "a line follows a colleague's renaming, even if another takes the old name" {
+  var notebook = focused_on_ann(), edition = kin
+  edition.change_character(PersonId(1), Character { name: "Anna" })
+  match each("nobody", "a newcomer", "Cai") {
+    "a newcomer" => _ = edition.add_character(Character { name: "Ann" })
+    "Cai" => edition.change_character(PersonId(3), Character { name: "Ann" })
+    else => {}
+  }
+
+  for _ in 0..2 {
+    _ = adopt(edit notebook, read_canon(write_canon(edition)))
+    expect focused_sentences(notebook) == Set.of(["Anna was born in 10.", "Anna is Bor’s parent."])
+  }
+}
+
+test "a removed character's line is kept under their last name, and fills if they return" {
+  var notebook = focused_on_ann(), edition = kin
+  notebook.change_character(PersonId(1), Character { name: "Anna" })
+  before = copy notebook.canon
+  edition.remove_character(PersonId(1))
+  _ = adopt(edit notebook, edition)
+  expect notebook.focus.values() == ["Anna"] and focused_sentences(notebook).is_empty()
+  _ = adopt(edit notebook, before)
+  expect focused_sentences(notebook).size == 2
+}
+
+test "starting over clears the focus, though it's with the same world" {
+  var notebook = focused_on_ann()
+  start_over(edit notebook, kin)
+  expect notebook.focus.is_empty()
+}
+
+test "a file that keeps no fact clears the focus, and what it revises is still revised" {
+  var notebook = focused_on_ann()
+  _ = adopt(edit notebook, canon_of([born(1, 11)], names: ["Ann"]))
+  expect notebook.focus.is_empty() and notebook.facts.values() == [:revised(2)]
 }

@@ -5,6 +5,7 @@ import ./canon { Canon, Character, Origin, Refusal }
 import ./deduce { deduce }
 import ./facts { Fact, FactId, PersonId, Statement }
 import ./family { Family, links_in }
+import ./focus { Focus }
 import ./memory { Memory, Standing, after_right_answer, is_mending, standing }
 import ./problems { Problem }
 import ./questions { Ask, Finding, Question, recall_of }
@@ -19,6 +20,8 @@ pub type Notebook {
   pub readonly reopened: Map<Ask, Question> = Map(),
   // No edit touches this. Its keys and answers are in the form that `Finding.as_learned` gives.
   pub readonly shown: Map<Ask, Shown> = Map(),
+  // What the drill is aimed at. With no picks, that's the whole world.
+  pub readonly focus: Focus = Map(),
 }
 
 pub Notebook is Json
@@ -259,6 +262,14 @@ pub fn Notebook.retitle(edit self, title: Str) {
   @canon.retitle(title)
 }
 
+pub fn Notebook.set_focus(edit self, focus: Focus) {
+  // No progress changes, and so no review that's owed is lost.
+  claim same_progress(old self, self) and identical(@canon, old @canon)
+  claim identical(@focus, focus)
+
+  @focus = focus
+}
+
 pub fn Notebook.add_character(edit self, character: Character) -> PersonId {
   claim same_progress(old self, self)
 
@@ -296,13 +307,19 @@ pub fn Notebook.remove_character(edit self, person: PersonId) {
   claim resets_just_what_changed(old self, self)
   claim identical(@shown, old @shown)
 
+  if @focus.has(:line(person)) and @canon.characters.get(person) is some(character) {
+    @focus[:line(person)] = character.name
+  }
+
   @strike_all(@canon.facts_about(person))
   @canon.remove_character(person)
 }
 
-// A new world's answers don't revise the last one's, even if the two share some names.
+// A new world's answers don't revise the last one's, even if the two share some names, and
+// it has no focus.
 pub fn Notebook.forget_last_world(edit self) {
   @shown = Map()
+  @focus = Map()
   @canon.forget_removed()
 }
 

@@ -1,5 +1,5 @@
 import ./canon { Refusal }
-import ./helpers { born, canon_of, died, fact_at, problem_in, reigned, start }
+import ./helpers { born, canon_of, died, fact_at, picks_of, problem_in, reigned, start }
 
 const world = canon_of([born(1, 15), died(1, 60), reigned(2, 10, 30), born(3, 20)])
 
@@ -83,6 +83,15 @@ test "a notebook that was saved with no list of reopened questions is still read
   saved = json.encode(studied())
   earlier = saved.replace(`,"reopened":[]`, "")
   expect earlier != saved and json.try_decode<Notebook>(earlier) == studied()
+}
+
+test "a focus is saved, and a notebook from before there were any has none" {
+  var focused = studied()
+  focused.set_focus(picks_of(world, ["Orn", "P1"]))
+  expect focused.focus.size == 2 and read_notebook(json.encode(focused)) == focused
+
+  (earlier, some(_)) = json.encode(focused).cut_text(`,"focus":`) else panic("it's saved last")
+  expect read_notebook(earlier + "}") == studied()
 }
 
 test "a saved notebook isn't read if it would reuse an id, or names an unknown character" {
