@@ -3,6 +3,7 @@ import random
 import ./attempt { Attempt, Reply }
 import ./evidence { Evidence }
 import ./facts { FactId }
+import ./focus { scope_of }
 import ./notebook { Notebook }
 import ./problems { Problem, problems_using, rests_on }
 import ./questions { Answer }
@@ -22,7 +23,8 @@ pub type Round {
 
 pub fn Round.new(evidence: Evidence, notebook: Notebook, now: Moment, seed: Int) -> Round {
   claim result.finished.is_empty() and result.has_chosen_well(evidence, notebook)
-  claim result.current is not none or evidence.sound.is_empty()
+  claim result.current is not none or has_nothing_to_ask(evidence, notebook)
+  claim result.keeps_to_focus(evidence, notebook)
 
   var round = Round { rng: random.new(seed) }
   round.go_on(evidence, notebook, now)
@@ -42,7 +44,8 @@ pub fn Round.go_on(edit self, evidence: Evidence, notebook: Notebook, now: Momen
 
   claim @has_chosen_well(evidence, notebook)
   claim @reuses_what_was_forgotten(evidence, notebook)
-  claim @current is not none or not @finished.is_empty() or evidence.sound.is_empty()
+  claim @keeps_to_focus(evidence, notebook)
+  claim @current is not none or not @finished.is_empty() or has_nothing_to_ask(evidence, notebook)
   claim @finished
     == old @finished + match old @current {
       some(attempt) if not attempt.replies.is_empty() => [attempt]
@@ -67,11 +70,14 @@ pub fn Round.go_on(edit self, evidence: Evidence, notebook: Notebook, now: Momen
     now,
     asked: @asked_in(notebook),
     traced: @forgotten_in(notebook),
+    scope: scope_of(evidence, notebook.focus),
   }
 
   prove every problem: Problem { situation.is_fresh(problem) != @has_asked(problem, notebook) }
   prove every id, _ in evidence.sound {
-    if @has_more_on(id, evidence, notebook) { not situation.fresh_problems(id).is_empty() }
+    if situation.scope.has(id) and @has_more_on(id, evidence, notebook) {
+      not situation.fresh_problems(id).is_empty()
+    }
   }
 
   prove every id: FactId {
@@ -93,19 +99,40 @@ fn Round.asked_in(self, notebook: Notebook) -> List<Problem> {
   asked.filter(problem => notebook.is_current(problem))
 }
 
+// With no focus, every fact is in it.
+spec fn is_in_focus(id: FactId, evidence: Evidence, notebook: Notebook) -> Bool {
+  scope_of(evidence, notebook.focus).has(id)
+}
+
+spec fn uses_focus(problem: Problem, evidence: Evidence, notebook: Notebook) -> Bool {
+  notebook.focus.is_empty()
+    or any id in problem.question.facts { is_in_focus(id, evidence, notebook) }
+}
+
+spec fn has_nothing_to_ask(evidence: Evidence, notebook: Notebook) -> Bool {
+  every id, _ in evidence.sound { not is_in_focus(id, evidence, notebook) }
+}
+
+spec fn Round.keeps_to_focus(self, evidence: Evidence, notebook: Notebook) -> Bool {
+  @current is not some(attempt) or uses_focus(attempt.card.problem, evidence, notebook)
+}
+
 // What a round owes its player whenever it moves on.
 spec fn Round.has_chosen_well(self, evidence: Evidence, notebook: Notebook) -> Bool {
   match @current {
-    // It only ends when it's full, or has asked all that there is to ask.
-    none => @finished.size >= round_length
-      or every id, _ in evidence.sound { not @has_more_on(id, evidence, notebook) }
+    // It only ends when it's full, or has asked all that there is to ask on the focus.
+    none => @finished.size >= round_length or every id, _ in evidence.sound {
+      not (is_in_focus(id, evidence, notebook) and @has_more_on(id, evidence, notebook))
+    }
     // Otherwise it asks something new, which needs a weak or revised fact if any question left
-    // does.
+    // needs one in the focus.
     some(attempt) => @finished.size < round_length
       and attempt.replies.is_empty()
       and not @has_asked(attempt.card.problem, notebook)
       and every id, _ in evidence.sound {
-        if is_shaky(notebook, id) and @can_mend(id, evidence, notebook) {
+        if is_in_focus(id, evidence, notebook)
+            and is_shaky(notebook, id)
+            and @can_mend(id, evidence, notebook) {
           any used in attempt.card.problem.question.facts {
             is_shaky(notebook, used) and attempt.card.problem.needs(used, evidence.family)
           }
@@ -114,8 +141,8 @@ spec fn Round.has_chosen_well(self, evidence: Evidence, notebook: Notebook) -> B
   }
 }
 
-// While a fact that a miss was traced to is still weak, and a question that needs it is left,
-// such a fact is next.
+// While a fact that a miss was traced to is still weak, and a question that needs it and uses the
+// focus is left, such a fact is next.
 spec fn Round.reuses_what_was_forgotten(self, evidence: Evidence, notebook: Notebook) -> Bool {
   forgotten = @forgotten_in(notebook)
   @current is not some(attempt) or every id in forgotten {
@@ -135,7 +162,9 @@ spec fn Round.has_more_on(self, id: FactId, evidence: Evidence, notebook: Notebo
 
 spec fn Round.can_mend(self, id: FactId, evidence: Evidence, notebook: Notebook) -> Bool {
   any problem in problems_using(evidence, id) {
-    problem.needs(id, evidence.family) and not @has_asked(problem, notebook)
+    problem.needs(id, evidence.family)
+      and uses_focus(problem, evidence, notebook)
+      and not @has_asked(problem, notebook)
   }
 }
 

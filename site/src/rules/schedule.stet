@@ -2,6 +2,7 @@
 import random { Rng }
 import ./evidence { Evidence }
 import ./facts { FactId }
+import ./focus { Scope }
 import ./memory { Standing, standing }
 import ./notebook { Notebook }
 import ./problems { Problem, problems_asking, problems_using, rests_on }
@@ -14,27 +15,37 @@ pub type Reason = weak | revised | missed | due | unseen | practice
 pub data Pick { problem: Problem, reason: Reason }
 
 // `asked` is what this round has asked, and `traced` has the facts that it has found to be weak.
+// Every question has to use a fact in `scope`.
 pub data Situation {
   evidence: read Evidence,
   notebook: read Notebook,
   now: Moment,
   asked: List<Problem> = [],
   traced: List<FactId> = [],
+  scope: Scope = :whole,
 }
 
 pub fn Situation.is_fresh(self, problem: Problem) -> Bool {
   not @asked.any(other => other.finding.ask == problem.finding.ask)
 }
 
+fn Situation.is_open(self, problem: Problem) -> Bool {
+  @is_fresh(problem) and @scope.meets(problem.question.facts)
+}
+
 pub fn Situation.fresh_problems(self, id: FactId) -> List<Problem> {
   claim every problem in result { problem.question.facts.has(id) and @may_ask(problem) }
-  claim if @asked.is_empty() and @evidence.sound.has(id) { not result.is_empty() }
+  claim if @asked.is_empty() and @is_drilled(id) { not result.is_empty() }
 
-  problems_using(@evidence, id).filter(problem => @is_fresh(problem))
+  problems_using(@evidence, id).filter(problem => @is_open(problem))
 }
 
 pub spec fn Situation.may_ask(self, problem: Problem) -> Bool {
-  rests_on(problem, @evidence) and @is_fresh(problem)
+  rests_on(problem, @evidence) and @is_fresh(problem) and @scope.meets(problem.question.facts)
+}
+
+spec fn Situation.is_drilled(self, id: FactId) -> Bool {
+  @evidence.sound.has(id) and @scope.has(id)
 }
 
 // Only a question that needs a weak or revised fact is asked for that fact's sake.
@@ -54,33 +65,43 @@ spec fn Situation.serves(self, problem: Problem, id: FactId, reason: Reason) -> 
 
 spec fn Situation.is_spent(self, id: FactId, reason: Reason) -> Bool {
   if reason is :weak | :revised { return not @can_mend(id) }
-  @fresh_problems(id).is_empty() and not (@asked.is_empty() and @evidence.sound.has(id))
+  @fresh_problems(id).is_empty() and not (@asked.is_empty() and @is_drilled(id))
 }
 
 pub spec fn Situation.can_mend(self, id: FactId) -> Bool {
   any problem in @fresh_problems(id) { problem.needs(id, @evidence.family) }
 }
 
+fn Situation.drilled_facts(self) -> List<FactId> {
+  claim every id: FactId { result.has(id) == @is_drilled(id) }
+
+  @evidence.sound.keys().filter(id => @scope.has(id))
+}
+
 fn Situation.facts_that_are(self, wanted: Standing) -> List<FactId> {
-  @evidence.sound.keys().filter(id => @notebook.standing(id, @now) == wanted)
+  @drilled_facts().filter(id => @notebook.standing(id, @now) == wanted)
 }
 
 pub fn Situation.pick(self, edit rng: Rng) -> Pick? {
   claim if result is some(pick) { @may_ask(pick.problem) }
 
-  // While a question that hasn't been asked needs a weak or revised fact, such a one comes first.
+  // While a question that hasn't been asked needs a weak or revised fact of the focus, such a one
+  // comes first.
   claim every id, _ in @evidence.sound {
-    if @notebook.needs_mending(id) and @can_mend(id) {
+    if @scope.has(id) and @notebook.needs_mending(id) and @can_mend(id) {
       result is some(pick) and any used in pick.problem.question.facts {
         @notebook.needs_mending(used) and pick.problem.needs(used, @evidence.family)
       }
     }
   }
 
-  // A question is only said to reuse a weak fact if it needs one.
+  // A question is only said to reuse a weak fact if it needs one, which is in the focus unless this
+  // round has traced a miss to it.
   claim if result is some(pick) and pick.reason == :weak {
     any used in pick.problem.question.facts {
-      @notebook.standing(used, @now) == :weak and pick.problem.needs(used, @evidence.family)
+      @notebook.standing(used, @now) == :weak
+        and pick.problem.needs(used, @evidence.family)
+        and (@scope.has(used) or @traced.has(used))
     }
   }
 
@@ -91,9 +112,21 @@ pub fn Situation.pick(self, edit rng: Rng) -> Pick? {
     }
   }
 
-  // It only gives up once every question has been asked.
-  claim result is not none or every id, _ in @evidence.sound { @fresh_problems(id).is_empty() }
-  claim result is not none or not @asked.is_empty() or @evidence.sound.is_empty()
+  // No question is chosen as due, or as new ground, for the sake of a fact outside the focus.
+  claim if result is some(pick) and pick.reason is :due | :unseen {
+    any used in pick.problem.question.facts {
+      @scope.has(used)
+        and @notebook.standing(used, @now) == if pick.reason == :due { :due } else { :unseen }
+    }
+  }
+
+  // It only gives up once every question on the focus has been asked.
+  claim result is not none
+    or every id, _ in @evidence.sound { not @scope.has(id) or @fresh_problems(id).is_empty() }
+
+  claim result is not none
+    or not @asked.is_empty()
+    or every id, _ in @evidence.sound { not @scope.has(id) }
 
   // An answer that replaces one that was shown is called a revision, whatever it was chosen for.
   claim if result is some(pick) and @is_revision(pick.problem) { pick.reason == :revised }
@@ -110,7 +143,7 @@ pub fn Situation.pick(self, edit rng: Rng) -> Pick? {
     else @pick_on(@facts_that_are(:unseen), :unseen, edit rng)
     else @pick_on(@facts_that_are(:held), :practice, edit rng)
     // Any question that's left is on weak or revised links, and needs none of them.
-    else @pick_on(@evidence.sound.keys(), :practice, edit rng)
+    else @pick_on(@drilled_facts(), :practice, edit rng)
     else return none
   if @is_revision(chosen.problem) { Pick { ..chosen, reason: :revised } } else { chosen }
 }
@@ -180,7 +213,7 @@ fn Situation.pick_reopened(self) -> Pick? {
   claim if result is some(pick) { @may_ask(pick.problem) and pick.reason == :revised }
 
   for ask, _ in @notebook.reopened {
-    problem = problems_asking(@evidence, ask).first_where(it => @is_fresh(it)) else continue
+    problem = problems_asking(@evidence, ask).first_where(it => @is_open(it)) else continue
     return Pick { problem, reason: :revised }
   }
 
@@ -193,7 +226,7 @@ fn Situation.pick_changed(self) -> Pick? {
 
   for ask in @asks_in_doubt().flat_map(it => it.wordings()) {
     problems = problems_asking(@evidence, ask)
-    problem = problems.first_where(it => @is_fresh(it) and @is_revision(it)) else continue
+    problem = problems.first_where(it => @is_open(it) and @is_revision(it)) else continue
     return Pick { problem, reason: :revised }
   }
 
@@ -219,7 +252,7 @@ fn Situation.pick_again(self, wanted: Standing, reason: Reason) -> Pick? {
   claim if result is some(pick) { @may_ask(pick.problem) and pick.reason == reason }
 
   for question, memory in @notebook.questions {
-    if standing(memory, @now) != wanted { continue }
+    if standing(memory, @now) != wanted or not @scope.meets(question.facts) { continue }
     problems = @fresh_problems(question.facts.first() else continue)
     problem = problems.first_where(it => it.question == question) else continue
     return Pick { problem, reason }
