@@ -7,6 +7,7 @@ import ./rules/canon { Canon, Refusal }
 import ./rules/drafts { CharacterDraft, FactDraft }
 import ./rules/evidence { Evidence }
 import ./rules/facts { FactId, PersonId }
+import ./rules/focus { Focus, scope_of }
 import ./rules/notebook { Notebook, read_notebook }
 import ./rules/sample { sample_canon }
 import ./rules/status { statuses_of }
@@ -27,6 +28,10 @@ pub live unreadable_areas = StorageArea.all.filter(area => {
 pub live canon = @notebook.canon
 pub live evidence = Evidence(@canon)
 pub live statuses = statuses_of(@evidence, @notebook, @now)
+
+pub live focus = @notebook.focus
+pub live scope = scope_of(@evidence, @focus)
+pub live is_focus_barren = not @scope.meets(@evidence.sound.keys())
 
 // Facts come due while the page is left open.
 task keep_time {
@@ -62,6 +67,8 @@ pub fn strike(id: FactId) { @store.change(it => it.strike(id)) }
 pub fn remove_character(person: PersonId) { @store.change(it => it.remove_character(person)) }
 
 pub fn retitle(title: Str) { @store.change(it => it.retitle(title)) }
+
+pub fn set_focus(picks: Focus) { @store.change(it => it.set_focus(picks)) }
 
 pub fn adopt(edition: Canon) { @store.change(it => _ = adoption.adopt(edit it, edition)) }
 

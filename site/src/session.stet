@@ -8,9 +8,23 @@ pub var round: Round? = none
 // The canon can be edited in the middle of a question, here or in another tab.
 pub live is_stale = @round?.current is some(attempt) and not attempt.still_stands(desk.evidence)
 
-// Starts a round, unless one is under way.
+live topics = Set.of(desk.focus.keys())
+
+// A change of focus ends the round, whether it's made here, in another tab or by a file.
+task follow_focus {
+  restart on @topics
+
+  abandon()
+}
+
+// Starts a round, unless one is under way. If edits have left the focus nothing to ask, a question
+// that was waiting for its answer is dropped.
 pub fn begin() {
-  if @round?.current is not none { return }
+  if @round?.current is some(attempt)
+      and not (desk.is_focus_barren and attempt.replies.is_empty()) {
+    return
+  }
+
   @round = Round(desk.evidence, desk.notebook, Clock.now(), Random.below(Int.max_value()))
 }
 

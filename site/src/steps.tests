@@ -28,7 +28,7 @@ pub data Turn { tag: Text, question: Text, answer: Text }
 
 // Answers the question that's showing from the saved canon, and goes on.
 pub fn answer_rightly(tab: BrowserTab) -> Turn {
-  canon = json.decode<Notebook>(tab.stored(:unsent, "notebook") else "").canon
+  canon = saved(tab).canon
   (tag, question) = (tab.texts(css(".tally .tag")).join(""), heading(tab))
   findings = all_problems(Evidence(canon)).map(problem => problem.finding)
   asked = findings.filter(it => prompt(canon, it.ask) == question)
@@ -45,4 +45,14 @@ pub fn play_round(tab: BrowserTab) -> List<Turn> {
   var turns = List<Turn>()
   while tab.count(css(".choice")) > 0 { turns.push(answer_rightly(tab)) }
   turns
+}
+
+// Adds the first suggestion for this name to the focus.
+pub fn focus_on(tab: BrowserTab, name: Str) {
+  tab.type("Focus", name)
+  tab.press("enter")
+}
+
+pub fn saved(tab: BrowserTab) -> Notebook {
+  json.decode<Notebook>(tab.stored(:unsent, "notebook") else "")
 }

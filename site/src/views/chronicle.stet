@@ -4,6 +4,7 @@ import ../desk
 import ../editing
 import ../rules/drafts { CharacterDraft }
 import ./dossier { Dossier }
+import ./focus_bar { FocusBar }
 import ./frame { Frame }
 import ./meter { Meter }
 import ./pictures { Picture, Pictures }
@@ -26,6 +27,7 @@ view Chronicle(edit show: Picture? = none) at "/" in Frame {
       <WorldMenu/>
     </div>
   </header>
+  <FocusBar/>
   <div class="spread">
     <Pictures chosen={edit @show}/>
     if editing.selected is some(person) {

@@ -8,6 +8,7 @@ import ../rules/round { Round, round_length }
 import ../rules/schedule { Reason }
 import ../rules/wording { label, prompt }
 import ../session
+import ./focus_bar { FocusBar }
 import ./frame { Frame }
 import ./summary { Summary }
 import ./verdict { Verdict }
@@ -33,21 +34,27 @@ table tag(reason: Reason) -> (Str, Literal) {
 view Drill() at "/drill" in Frame {
   var listener = shortcuts.Listener()
 
-  task begin { session.begin() }
+  task begin {
+    restart on session.round is none, desk.is_focus_barren
+
+    session.begin()
+  }
 
   <div
     class="drill"
     on.keydown={
-      if not event.repeat and @listener.press(event, keys) is some(number) { choose(number) }
+      if event.repeat or event.in_text_field { return }
+      if @listener.press(event, keys) is some(number) { choose(number) }
     }
   >
     <title>"Drill · {desk.canon.title}"</title>
+    <FocusBar/>
     if session.round is some(round) {
       if round.current is some(attempt) {
         <Tally round={round} attempt={attempt}/>
         <Stage attempt={attempt} key={round.finished.size}/>
       } else if round.finished.is_empty() {
-        <NothingToAsk/>
+        if desk.focus.is_empty() { <NothingToAsk/> } else { <NothingInFocus/> }
       } else {
         <Summary round={round}/>
       }
@@ -152,5 +159,13 @@ view NothingToAsk() {
     <h1>"There’s nothing to ask yet"</h1>
     <p>"Questions come from births, deaths, parents and reigns that nothing contradicts."</p>
     <a class="button primary" href="/">"Go to the chronicle"</a>
+  </div>
+}
+
+view NothingInFocus() {
+  <div class="sheet empty">
+    <h1>"There’s nothing to ask in this focus"</h1>
+    <p>"It has no fact that isn’t contradicted. Add a pick, or clear the focus."</p>
+    <button class="primary" on.click={desk.set_focus(Map())}>"Drill the whole world"</button>
   </div>
 }
