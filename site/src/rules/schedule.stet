@@ -224,7 +224,7 @@ fn Situation.pick_reopened(self) -> Pick? {
 fn Situation.pick_changed(self) -> Pick? {
   claim if result is some(pick) { @may_ask(pick.problem) and pick.reason == :revised }
 
-  for ask in @asks_in_doubt().flat_map(it => it.wordings()) {
+  for ask in asks_in_doubt(@evidence, @notebook).flat_map(it => it.wordings()) {
     problems = problems_asking(@evidence, ask)
     problem = problems.first_where(it => @is_open(it) and @is_revision(it)) else continue
     return Pick { problem, reason: :revised }
@@ -233,13 +233,22 @@ fn Situation.pick_changed(self) -> Pick? {
   none
 }
 
+// The questions whose changed answers wait, since no chain that gives one has a fact of the focus.
+pub fn changed_outside(evidence: Evidence, notebook: Notebook, scope: Scope) -> List<Ask> {
+  asks_in_doubt(evidence, notebook).filter(ask => {
+    problems = ask.wordings().flat_map(it => problems_asking(evidence, it))
+    changed = problems.filter(it => notebook.is_revision(it.finding, evidence.family))
+    not changed.is_empty() and not changed.any(it => scope.meets(it.question.facts))
+  })
+}
+
 // Searching for every question that was ever answered would be slow. While an answer's own facts
 // still give it, any other would contradict them, unless it's a closer kinship.
-fn Situation.asks_in_doubt(self) -> List<Ask> {
-  upheld = Set.of(@notebook.questions.filter_map((question, _) => @notebook.finding_of(question)))
-  @notebook.shown.filter_map((ask, shown) => {
+fn asks_in_doubt(evidence: Evidence, notebook: Notebook) -> List<Ask> {
+  upheld = Set.of(notebook.questions.filter_map((question, _) => notebook.finding_of(question)))
+  notebook.shown.filter_map((ask, shown) => {
     is_upheld = shown.current.all(answer => match ask {
-      :relation(_, _) => joint_answers(@evidence.canon, @evidence.family, ask).has(answer)
+      :relation(_, _) => joint_answers(evidence.canon, evidence.family, ask).has(answer)
       else => upheld.has(Finding { ask, answer })
     })
 

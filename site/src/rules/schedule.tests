@@ -239,6 +239,32 @@ fn state(edit notebook: Notebook, statement: Statement) {
   _ = notebook.add_fact(Fact { statement })
 }
 
+test "a changed answer is asked if its chain has a fact of the focus, and otherwise waits" {
+  var notebook = recalled([born(1, 240), reigned(2, 230, 245), reigned(3, 245, 260), born(4, 9)])
+  notebook.record(problem_in(notebook.canon, :ruler, [0, 1]), true, start)
+  if each(true, false) {
+    notebook.revise(fact_at(0), Fact { statement: born(1, 250) })
+  } else {
+    notebook.strike(fact_at(0))
+    state(edit notebook, born(1, 250))
+  }
+
+  // The reign that used to give the answer, the one that gives it now, and a fact that's in
+  // neither.
+  cases: List<(Int, Text?, Int)> = [(1, none, 2), (2, "P3", 1), (3, none, 2)]
+  (position, asked, waiting) = cases[each(0..3)]
+  (evidence, scope) = (Evidence(notebook.canon), Scope.only(Set.of([fact_at(position)])))
+  var rng = random.new(1)
+  pick = Situation { evidence, notebook, now: start, scope }.pick(edit rng) else panic("it's sound")
+  revision = if pick.reason == :revised {
+    some(lesson_of(evidence.canon, pick.problem).answer)
+  } else {
+    none
+  }
+
+  expect revision == asked and changed_outside(evidence, notebook, scope).size == waiting
+}
+
 test "a second parent or reign is no revision, but each that takes another's place is" {
   var notebook = recalled([parent(1, 3), reigned(1, 10, 20)])
   for statement in [parent(2, 3), reigned(1, 30, 40)] { state(edit notebook, statement) }

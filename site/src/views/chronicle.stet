@@ -28,6 +28,8 @@ view Chronicle(edit show: Picture? = none) at "/" in Frame {
     </div>
   </header>
   <FocusBar/>
+  // Here it stays in sight while a character is open.
+  if not desk.focus.is_empty() { <Meter/> }
   <div class="spread">
     <Pictures chosen={edit @show}/>
     if editing.selected is some(person) {
@@ -45,7 +47,7 @@ view Invitation() {
       "The drill works out questions from these facts. When you miss one, it finds the fact that you’ve forgotten, and brings it back in other questions."
     </p>
     <a class="button primary" href="/drill"><Icon name={icons.swords}/>"Start the drill"</a>
-    <Meter/>
+    if desk.focus.is_empty() { <Meter/> }
     if not desk.evidence.contradictions.is_empty() {
       count = desk.evidence.contradictions.size
       <div class="note contradicted">
