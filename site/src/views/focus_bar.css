@@ -4,3 +4,4 @@
 .focus > :global(.multi-select) { flex: 1 1 18rem; width: auto; min-width: 0; max-width: 42rem }
 .size { color: var(--muted-foreground) }
 .pick { overflow-wrap: anywhere }
+.narrowing { width: fit-content }

@@ -51,6 +51,15 @@ pub view FocusBar() {
   </div>
 }
 
+// A switch that narrows a list or a picture to the focus, if there is one.
+pub view Narrowing(edit is_narrowed: Bool) {
+  if not desk.focus.is_empty() {
+    <label class="narrowing">
+      <input type="checkbox" role="switch" checked={edit @is_narrowed}/>"Only the focus"
+    </label>
+  }
+}
+
 view Named(option: Option, shows_kind: Bool = false) {
   live topic = topic_of(option)
   live size = covered_by(desk.evidence, @topic).size

@@ -7,8 +7,10 @@ import ../editing
 import ../rules/contradictions { Contradiction }
 import ../rules/drafts { FactDraft, kind_of }
 import ../rules/facts { FactId }
+import ../rules/focus { Scope }
 import ../rules/wording { complaint, sentence }
 import ./fact_row { FactButtons, FactRow }
+import ./focus_bar { Narrowing }
 import ./frame { Frame }
 
 // One mistake can clash with many facts, so the rest wait until these are settled.
@@ -27,7 +29,11 @@ const columns: List<data_table.Column> = [
 ]
 
 view Ledger() at "/facts" in Frame {
-  live entries = desk.canon.facts.map((id, fact) => Entry {
+  var is_narrowed = false
+
+  live scope: Scope = if @is_narrowed { desk.scope } else { :whole }
+  live contradictions = desk.evidence.contradictions.filter(found => @scope.meets(found.facts))
+  live entries = desk.canon.facts.filter((id, _) => @scope.has(id)).map((id, fact) => Entry {
     id: Int(id),
     fact: sentence(desk.canon, fact.statement),
     kind: kind_of(fact.statement).label,
@@ -48,11 +54,14 @@ view Ledger() at "/facts" in Frame {
       <Icon name={icons.plus}/>"Add a fact"
     </button>
   </header>
-  if not desk.evidence.contradictions.is_empty() {
-    <Contradictions found={desk.evidence.contradictions}/>
+  <Narrowing is_narrowed={edit @is_narrowed}/>
+  if not @contradictions.is_empty() {
+    <Contradictions found={@contradictions}/>
   }
   <div class="sheet entries">
-    if @entries.is_empty() {
+    if @entries.is_empty() and @scope is :only(_) {
+      <p class="empty">"The focus has no facts."</p>
+    } else if @entries.is_empty() {
       <p class="empty">"There are no facts yet. Add a birth, a death, a parent or a reign."</p>
     } else {
       <DataTable table={@table} label="Facts">

@@ -3,7 +3,7 @@ import ../rules/evidence { Evidence }
 import ../rules/facts { Fact }
 import ../rules/helpers { add_large_loop, all_problems, born, canon_of, died, parent, reigned }
 import ../rules/notebook { Notebook }
-import ../steps { open_with, open_world, tally }
+import ../steps { focus_on, open_with, open_world, tally }
 
 with test_tabs
 
@@ -33,6 +33,21 @@ test "the sample's contradiction is shown with its sources, and is settled by st
   expect tab.count(css(".case")) == 0
   tab.click("Chronicle")
   expect tab.texts(css(".person[aria-label=Wren] .detail")) == ["born 251"]
+}
+
+test "the facts can be narrowed to the focus, with just the contradictions that touch it" {
+  (book, size, contradictions) = each(("Book 3", 11, 0), ("Book 1", 17, 1))
+  tab = open_tab("/facts")
+  expect not tab.is_visible("Only the focus")
+  tab.click("Chronicle")
+  focus_on(tab, book)
+  tab.click("Facts")
+  whole = tab.texts(css("tbody .sentence"))
+  tab.click("Only the focus")
+  sources = tab.texts(css("tbody td")).chunks(6).list().map(row => row[3])
+  expect sources == List.filled(size, Text(book)) and tab.count(css(".case")) == contradictions
+  tab.click("Only the focus")
+  expect tab.texts(css("tbody .sentence")) == whole and whole.size > size
 }
 
 test "a world's first fact brings its characters, and gives the drill a question" {

@@ -8,6 +8,7 @@ import ../editing
 import ../rules/facts { PersonId }
 import ../rules/kin { close_family }
 import ./family_tree { CharacterCard, FamilyTree }
+import ./focus_bar { Narrowing }
 import ./timeline { ZoomableTimeline }
 
 // With more characters than this, the whole tree is too small to read without zooming.
@@ -106,7 +107,12 @@ view Tree(label: Str, people: List<PersonId>) {
 }
 
 view WholeTimeline() {
-  <ZoomableTimeline canon={desk.canon} statements={desk.evidence.sound} statuses={desk.statuses}>
+  var is_narrowed = false
+
+  live statements = desk.evidence.sound.filter((id, _) => not @is_narrowed or desk.scope.has(id))
+
+  <Narrowing is_narrowed={edit @is_narrowed}/>
+  <ZoomableTimeline canon={desk.canon} statements={@statements} statuses={desk.statuses}>
     view name(person) {
       <button class="plain" on.click={editing.select(person)}>{desk.canon.name(person)}</button>
     }

@@ -2,7 +2,7 @@ import test_tabs { css, open_tab }
 import ../rules/helpers { canon_of, parent, reigned }
 import ../rules/invent { invent }
 import ../rules/notebook { Notebook }
-import ../steps { open_with, open_world }
+import ../steps { focus_on, open_with, open_world }
 
 with test_tabs
 
@@ -44,6 +44,17 @@ test "the timeline zooms in on its middle until the shortest reigns can be read"
   expect not tab.overflows_horizontally(css("html"))
   tab.click("Show all")
   expect not tab.overflows_horizontally(css("#years"))
+}
+
+test "the timeline can be narrowed to the focus, until that's cleared" {
+  tab = open_tab("/?show=timeline")
+  focus_on(tab, "Highfell")
+  expect tab.count(css(".life")) == 15
+  tab.click("Only the focus")
+  expect tab.texts(css(".reign")) == ["Senna", "Bram", "Hale"]
+  expect tab.texts(css(".life small")) == ["247", "312", "273", "340", "305"]
+  tab.click("Clear the focus")
+  expect tab.count(css(".life")) == 15
 }
 
 test "a loop in the tree is drawn as contradicted" {
