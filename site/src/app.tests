@@ -1,4 +1,5 @@
 import test_tabs { css, open_tab }
+import ./steps { focus_on }
 
 with test_tabs
 
@@ -31,6 +32,16 @@ test "every screen fits a phone" {
   tab = open_tab(each("/", "/?show=timeline", "/drill", "/facts", "/nowhere"))
   tab.resize(360, 740)
   expect not tab.overflows_horizontally(css("html"))
+}
+
+test "every screen fits a phone under a focus" {
+  tab = open_tab("/")
+  for name in ["The Roll of Crowns", "The Ferryman", "Corvin"] { focus_on(tab, name) }
+  tab.resize(360, 740)
+  for address in ["/?show=timeline", "/drill", "/facts"] {
+    tab.visit(address)
+    expect not tab.overflows_horizontally(css("html"))
+  }
 }
 
 test "no run of clicks and keys breaks the page" {

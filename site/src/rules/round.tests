@@ -97,6 +97,15 @@ test "every question on Book 3 has one of its facts, and they all come up" {
   expect book.all(id => chains.any(chain => chain.has(id)))
 }
 
+test "no question on Book 1 uses the birth that another book contradicts" {
+  var notebook = aimed_at(sample_canon(), "Book 1")
+  wren = notebook.canon.find_character("Wren") else panic("Wren is a Heron")
+  for seed in 0..5 {
+    chains = play(edit notebook, [], seed).finished.map(it => it.card.problem.chain)
+    expect chains.size == 10 and not chains.any(chain => chain.has(:born(wren, 251)))
+  }
+}
+
 test "an outside fact that a miss is traced to comes back in that round, and not in the next" {
   world = [born(1, 240), born(4, 242), reigned(2, 230, 245), reigned(3, 245, 260)]
   canon = cited(world, ["Book 1", "Book 1", "Book 2", "Book 2"])

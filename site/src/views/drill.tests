@@ -1,7 +1,10 @@
 import test_tabs { BrowserTab, css, open_tab, role, wait }
-import ../steps { heading, open_with, open_world, tally }
-import ../rules/helpers { born, canon_of, died, parent, problem_in, reigned }
+import ../steps { focus_on, heading, open_with, open_world, tally }
+import ../rules/evidence { Evidence }
+import ../rules/helpers { all_problems, born, canon_of, died, parent, problem_in, reigned }
 import ../rules/notebook { Notebook }
+import ../rules/sample { sample_canon }
+import ../rules/wording { prompt }
 
 with test_tabs
 
@@ -183,6 +186,20 @@ test "a round of the sample has ten different questions" {
   }
 
   expect asked.size == 10 and heading(tab) == "0 of 10 right"
+}
+
+test "a question on Highfell offers all three of its rulers, with or without a focus" {
+  var notebook = Notebook(sample_canon())
+  question = "Who ruled Highfell when Edric died?"
+  problems = all_problems(Evidence(notebook.canon))
+  problem = problems.first_where(it => prompt(notebook.canon, it.finding.ask) == question)
+  notebook.record(copy (problem else panic("it can be asked")), false, Clock.now())
+  tab = open_with(notebook, "/drill")
+  if each(true, false) { focus_on(tab, "Highfell") }
+  expect heading(tab) == question
+  expect ["Senna", "Bram", "Hale"].all(name => tab.texts(css(".choice")).has(name))
+  tab.click("Senna")
+  expect tab.is_visible("That’s right.")
 }
 
 test "a canon of nothing but contradictions has nothing to ask" {
