@@ -46,9 +46,30 @@ pub fn Family.descent(self, elder: PersonId, heir: PersonId) -> List<Link>? {
 
 // Someone and all of their descendants.
 pub fn Family.line_of(self, founder: PersonId) -> Set<PersonId> {
+  claim result.has(founder)
+  claim every person in result {
+    every link in @to_children(person) { result.has(link.child) }
+  }
+
   var line = Set.of([founder]), next = 0
   while next < line.size {
-    for link in @to_children(line.key_at(next)) { line.add(link.child) }
+    // The children of those who have been passed are in the line.
+    invariant 0 <= next <= line.size and line.has(founder)
+    invariant every at in 0..next {
+      every link in @to_children(line.key_at(at)) { line.has(link.child) }
+    }
+
+    spec before = line
+    links = @to_children(line.key_at(next))
+    for at, link in links {
+      invariant line.size >= before.size
+      invariant every i in 0..before.size { line.key_at(i) == before.key_at(i) }
+      invariant every person in before { line.has(person) }
+      invariant every done in links[..at] { line.has(done.child) }
+
+      line.add(link.child)
+    }
+
     next += 1
   }
 

@@ -3,7 +3,7 @@
 import json { Json }
 import ./canon { Canon, name_key, tidy }
 import ./evidence { Evidence }
-import ./facts { Fact, FactId, PersonId }
+import ./facts { Fact, FactId, PersonId, Statement }
 
 // What can be picked. A book or a realm goes by the key of its name.
 pub type Topic = book(Text) | realm(Text) | line(PersonId)
@@ -28,47 +28,67 @@ pub fn scope_of(evidence: Evidence, focus: Focus) -> Scope {
   }
 
   if focus.is_empty() { return :whole }
-  :only(Set.of(focus.keys().flat_map(topic => covered_by(evidence, topic).keys())))
+  covered = focus.keys().map(topic => covered_by(evidence, topic))
+  :only(Set.of(evidence.canon.facts.keys().filter(id => covered.any(facts => facts.has(id)))))
 }
 
 pub spec fn covers(evidence: Evidence, topic: Topic, fact: Fact) -> Bool {
-  match (topic, fact.statement) {
-    (:book(key), _) => name_key(fact.source.cut(',').0) == key
-    (:realm(key), :reigned(reign)) => name_key(reign.realm) == key
-    (:realm(key), :born(person, _) | :died(person, _)) => any _, other in evidence.canon.facts {
-      other.statement is :reigned(reign) and reign.ruler == person and name_key(reign.realm) == key
-    }
-    (:realm(_), :parent(_, _)) => false
-    (:line(founder), statement) => evidence.family.line_of(founder).has(statement.subject())
+  match topic {
+    :book(key) => name_key(fact.source.cut(',').0) == key
+    :realm(key) => is_of_realm(evidence.canon, key, fact.statement)
+    :line(founder) => evidence.family.line_of(founder).has(fact.statement.subject())
+  }
+}
+
+spec fn is_of_realm(canon: Canon, key: Str, statement: Statement) -> Bool {
+  match statement {
+    :reigned(reign) => name_key(reign.realm) == key
+    :born(person, _) | :died(person, _) => has_ruled(canon, key, person)
+    :parent(_, _) => false
+  }
+}
+
+spec fn has_ruled(canon: Canon, key: Str, person: PersonId) -> Bool {
+  any _, fact in canon.facts {
+    fact.statement is :reigned(reign) and reign.ruler == person and name_key(reign.realm) == key
   }
 }
 
 pub fn covered_by(evidence: Evidence, topic: Topic) -> Map<FactId, Fact> {
-  claim every id: FactId {
-    result.has(id) == (evidence.canon.facts.get(id) is some(fact) and covers(evidence, topic, fact))
-  }
+  claim every id, fact in evidence.canon.facts { result.has(id) == covers(evidence, topic, fact) }
 
-  // Keys are slow to work out, so that's done once for each spelling.
   canon = evidence.canon
   match topic {
     :book(key) => {
-      spellings = books_in(canon).filter(book => name_key(book) == key)
+      spellings = spellings_of(key, books_in(canon))
       canon.facts.filter((_, fact) => spellings.has(book_of(fact)))
     }
-    :realm(key) => {
-      spellings = realms_in(canon).filter(realm => name_key(realm) == key)
-      rulers = Set.of(canon.reigns().filter(it => spellings.has(it.realm)).map(it => it.ruler))
-      canon.facts.filter((_, fact) => match fact.statement {
-        :reigned(reign) => spellings.has(reign.realm)
-        :born(person, _) | :died(person, _) => rulers.has(person)
-        :parent(_, _) => false
-      })
-    }
+    :realm(key) => facts_of_realm(canon, key)
     :line(founder) => {
       line = evidence.family.line_of(founder)
       canon.facts.filter((_, fact) => line.has(fact.statement.subject()))
     }
   }
+}
+
+fn facts_of_realm(canon: Canon, key: Str) -> Map<FactId, Fact> {
+  claim every id, fact in canon.facts { result.has(id) == is_of_realm(canon, key, fact.statement) }
+
+  spellings = spellings_of(key, realms_in(canon))
+  rulers = Set.of(canon.reigns().filter(it => spellings.has(it.realm)).map(it => it.ruler))
+  prove every person: PersonId { rulers.has(person) == has_ruled(canon, key, person) }
+  canon.facts.filter((_, fact) => match fact.statement {
+    :reigned(reign) => spellings.has(reign.realm)
+    :born(person, _) | :died(person, _) => rulers.has(person)
+    :parent(_, _) => false
+  })
+}
+
+// Keys are slow to work out, so that's done for each spelling, and not for each fact.
+fn spellings_of(key: Str, names: Set<Text>) -> Set<Text> {
+  claim every name in names { result.has(name) == (name_key(name) == key) }
+
+  names.filter(name => name_key(name) == key)
 }
 
 // All that can be picked, by name. A book or a realm is spelled as it was first entered.
@@ -87,4 +107,10 @@ fn book_of(fact: Fact) -> Text { fact.source.cut(',').0 }
 
 fn books_in(canon: Canon) -> Set<Text> { Set.of(canon.facts.map((_, fact) => book_of(fact))) }
 
-fn realms_in(canon: Canon) -> Set<Text> { Set.of(canon.reigns().map(reign => reign.realm)) }
+fn realms_in(canon: Canon) -> Set<Text> {
+  claim every _, fact in canon.facts {
+    fact.statement is not :reigned(reign) or result.has(reign.realm)
+  }
+
+  Set.of(canon.reigns().map(reign => reign.realm))
+}

@@ -28,6 +28,7 @@ view Chronicle(edit show: Picture? = none) at "/" in Frame {
     </div>
   </header>
   <FocusBar/>
+
   // Here it stays in sight while a character is open.
   if not desk.focus.is_empty() { <Meter/> }
   <div class="spread">
