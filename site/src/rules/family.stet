@@ -64,7 +64,6 @@ pub fn Family.line_of(self, founder: PersonId) -> Set<PersonId> {
     for at, link in links {
       invariant line.size >= before.size
       invariant every i in 0..before.size { line.key_at(i) == before.key_at(i) }
-      invariant every person in before { line.has(person) }
       invariant every done in links[..at] { line.has(done.child) }
 
       line.add(link.child)

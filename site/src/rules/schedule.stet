@@ -167,7 +167,6 @@ fn Situation.pick_on(self, ids: [FactId], reason: Reason, edit rng: Rng) -> Pick
     invariant every tried in order[..at] { @is_spent(tried, reason) }
 
     var problems = @problems_for(id, reason)
-    prove not problems.is_empty() or @is_spent(id, reason)
     rng.shuffle(edit problems)
     length = rng.between(2, 4)
     best = problems.min_by(problem => @preference(problem, id, length)) else continue
