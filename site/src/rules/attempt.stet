@@ -3,6 +3,7 @@ import random { Rng }
 import ./cards { Card, deal, is_fair }
 import ./evidence { Evidence }
 import ./facts { FactId }
+import ./notebook { Notebook }
 import ./problems { Problem, pose, rests_on }
 import ./questions { Answer, Question, recall_of }
 import ./schedule { Pick, Reason }
@@ -25,7 +26,7 @@ pub type Attempt {
     reply.card == if i == 0 { @card } else { @probes[i - 1] }
   }
 
-pub fn Attempt.new(evidence: Evidence, pick: Pick, edit rng: Rng) -> Attempt {
+pub fn Attempt.new(evidence: Evidence, notebook: Notebook, pick: Pick, edit rng: Rng) -> Attempt {
   proved require rests_on(pick.problem, evidence)
   spec question = pick.problem.question
   claim result.card.problem == pick.problem and result.replies.is_empty()
@@ -38,11 +39,11 @@ pub fn Attempt.new(evidence: Evidence, pick: Pick, edit rng: Rng) -> Attempt {
   if pick.problem.question.kind != :recall {
     for id in probing_order(pick.problem.question) {
       bare = pose(evidence, recall_of(id)) else panic("a sound fact can always be recalled")
-      probes.push(deal(evidence, bare, edit rng))
+      probes.push(deal(evidence, notebook, bare, edit rng))
     }
   }
 
-  Attempt { reason: pick.reason, card: deal(evidence, pick.problem, edit rng), probes }
+  Attempt { reason: pick.reason, card: deal(evidence, notebook, pick.problem, edit rng), probes }
 }
 
 // Each branch of a family is asked from the bottom up, so no probe names the answer to a later one

@@ -10,7 +10,7 @@ fn attempt_on(kind: Kind, positions: [Int]) -> Attempt {
   evidence = Evidence(cousins)
   question = problem_in(cousins, kind, positions).question
   problem = pose(evidence, question) else panic("it has just been posed")
-  Attempt(evidence, Pick { problem, reason: :unseen }, edit rng)
+  Attempt(evidence, Notebook(cousins), Pick { problem, reason: :unseen }, edit rng)
 }
 
 fn Attempt.forgotten(self) -> List<FactId> { @slips().flat_map(slip => slip.question.facts) }

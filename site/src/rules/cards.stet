@@ -6,12 +6,18 @@ import ./decoys { decoys }
 import ./evidence { Evidence }
 import ./facts { Statement }
 import ./kin { routes_from }
+import ./notebook { Notebook }
 import ./problems { Problem, problems_using, rests_on }
-import ./questions { Answer, Ask }
+import ./questions { Answer, Ask, Finding }
 
 const max_choices = 4
 
-pub type Card { pub readonly problem: Problem, pub readonly choices: List<Answer> }
+pub type Card {
+  pub readonly problem: Problem,
+  pub readonly choices: List<Answer>,
+  // What the answer was before a revision. It's among the choices unless it could be defended.
+  pub readonly old_answer: Answer?,
+}
   claim @choices.count(choice => choice == @problem.finding.answer) == 1
 
 // The card doesn't offer, as a wrong answer, a parent or a reign that the canon gives.
@@ -33,17 +39,23 @@ spec fn states(statement: Statement, ask: Ask, answer: Answer) -> Bool {
   }
 }
 
-pub fn deal(evidence: Evidence, problem: Problem, edit rng: Rng) -> Card {
+pub fn deal(evidence: Evidence, notebook: Notebook, problem: Problem, edit rng: Rng) -> Card {
   claim result.problem == problem and is_fair(result, evidence.canon)
 
   truth = problem.finding.answer
-  defensible = defensible_answers(evidence, problem.finding.ask)
-  tempting = decoys(evidence.canon, problem.finding, edit rng)
+  defensible = defensible_answers(evidence, problem.finding)
+  replaced = notebook.old_answers(problem.finding, evidence.family).filter(answer => {
+    answer is not :person(person) or evidence.canon.characters.has(person)
+  })
+
+  lure = replaced.last_where(it => not defensible.has(it))
+  var tempting = decoys(evidence.canon, problem.finding, edit rng).filter(decoy => lure != decoy)
+  if lure is some(first) { tempting.insert(0, first) }
   wrong = tempting.filter(decoy => decoy != truth and not defensible.has(decoy))
 
   var choices = wrong.first_items(max_choices - 1) + [truth]
   choices.sort_by(choice => place(evidence.canon, choice))
-  Card { problem, choices }
+  Card { problem, choices, old_answer: lure else replaced.last() }
 }
 
 // Choices are in their natural order, which says nothing about which is right.
@@ -60,14 +72,14 @@ fn place(canon: Canon, answer: Answer) -> (Int, Int, Text) {
 
 // Most questions have one true answer, but these may have several. Contradicted facts count here,
 // since they may turn out true.
-fn defensible_answers(evidence: Evidence, ask: Ask) -> List<Answer> {
+fn defensible_answers(evidence: Evidence, finding: Finding) -> List<Answer> {
   claim every _, fact in evidence.canon.facts {
     every answer: Answer {
-      if states(fact.statement, ask, answer) { result.has(answer) }
+      if states(fact.statement, finding.ask, answer) { result.has(answer) }
     }
   }
 
-  match ask {
+  match finding.ask {
     :parent_of(child) => evidence.family.to_parents(child).map(link => Answer.person(link.parent))
     :reign_of(ruler, realm) => {
       reigns = evidence.canon.reigns().filter(it => it.ruler == ruler and it.realm == realm)
@@ -77,6 +89,8 @@ fn defensible_answers(evidence: Evidence, ask: Ask) -> List<Answer> {
       routes = routes_from(evidence.family, a).filter(route => route.end() == b)
       routes.map(route => Answer.kin(route.kinship().as_named()))
     }
+    // Years alone leave an age uncertain by one.
+    _ if finding.answer is :age(age) => [:age(age - 1), :age(age + 1)]
     else => []
   }
 }
@@ -89,7 +103,7 @@ pub fn Card.still_stands(self, evidence: Evidence) -> Bool {
     rests_on(@problem, evidence) and is_fair(self, evidence.canon)
   }
 
-  defensible = defensible_answers(evidence, @problem.finding.ask)
+  defensible = defensible_answers(evidence, @problem.finding)
   problems_using(evidence, @problem.question.facts[0]).has(@problem) and @choices.all(choice => {
     is_gone = choice is :person(person) and not evidence.canon.characters.has(person)
     @is_right(choice) or not (is_gone or defensible.has(choice))

@@ -1,16 +1,18 @@
+import json
 import random
 import ./canon { Character }
-import ./facts { Fact, PersonId }
+import ./facts { Fact, PersonId, Statement, Year }
 import ./helpers {
-  Sketch, all_problems, born, canon_of, died, fact_at, parent, problem_in, reigned, sketched,
+  Sketch, all_problems, born, canon_of, died, fact_at, parent, problem_in, reigned, sketched, start,
 }
+import ./notebook { read_notebook }
 import ./questions { Kind, Kinship, recall_of }
 import ./sample { sample_canon }
 import ./wording { label }
 
 fn card_in(canon: Canon, kind: Kind, positions: [Int], seed: Int = 1) -> Card {
   var rng = random.new(seed)
-  deal(Evidence(canon), problem_in(canon, kind, positions), edit rng)
+  deal(Evidence(canon), Notebook(canon), problem_in(canon, kind, positions), edit rng)
 }
 
 test "a child's other parent is never a wrong answer" {
@@ -42,7 +44,7 @@ test "a question on a throne offers those who have held it before anyone else" {
     }
 
     reigns = evidence.canon.reigns().filter(it => it.realm == realm and it.ruler != named)
-    choices = deal(evidence, problem, edit rng).choices
+    choices = deal(evidence, Notebook(evidence.canon), problem, edit rng).choices
     expect reigns.count(it => choices.has(:person(it.ruler))) == min(4, reigns.size)
     expect choices.size == 4 and not choices.has(:person(named))
   }
@@ -52,7 +54,7 @@ test "no two choices on a card read the same" {
   evidence = Evidence(sample_canon())
   var rng = random.new(each(0..3))
   for problem in evidence.sound.keys().flat_map(id => problems_using(evidence, id)) {
-    choices = deal(evidence, problem, edit rng).choices
+    choices = deal(evidence, Notebook(evidence.canon), problem, edit rng).choices
     labels = Set.of(choices.map(choice => label(evidence.canon, problem.finding.ask, choice)))
     expect labels.size == choices.size
   }
@@ -78,7 +80,7 @@ test "a world of two people still offers a choice" {
   link = canon.add_fact(Fact { statement: :parent(mother, son) })
   evidence = Evidence(canon)
   problem = problems_using(evidence, link).first_where(it => it.question == recall_of(link))
-  card = deal(evidence, problem else panic("a link can be recalled"), edit rng)
+  card = deal(evidence, Notebook(canon), problem else panic("a link can be recalled"), edit rng)
   expect card.choices == [:person(mother), :unrecorded]
 }
 
@@ -104,7 +106,7 @@ test "no wrong choice is the answer to the same question by another chain" (
   problems = evidence.sound.keys().flat_map(id => problems_using(evidence, id))
   var rng = random.new(seed)
   for problem in problems {
-    card = deal(evidence, problem, edit rng)
+    card = deal(evidence, Notebook(evidence.canon), problem, edit rng)
     expect card.choices.size >= 2 and Set.of(card.choices).size == card.choices.size
     expect card.still_stands(evidence)
     for other in problems {
@@ -115,4 +117,91 @@ test "no wrong choice is the answer to the same question by another chain" (
       expect not card.choices.has(other.finding.answer)
     }
   }
+}
+
+// Every question on this world has been answered.
+fn all_shown(world: [Statement]) -> Notebook {
+  var notebook = Notebook(canon_of(world))
+  for problem in all_problems(Evidence(notebook.canon)) { notebook.record(problem, true, start) }
+  notebook
+}
+
+fn Notebook.restate(edit self, position: Int, statement: Statement) {
+  @revise(fact_at(position), Fact { statement })
+}
+
+fn Notebook.card(self, kind: Kind, positions: [Int], seed: Int = 1) -> Card {
+  var rng = random.new(seed)
+  deal(Evidence(@canon), self, problem_in(@canon, kind, positions), edit rng)
+}
+
+fn Card.offers_old(self, answer: Answer) -> Bool { @old_answer == answer and @choices.has(answer) }
+
+test "the answer that was shown is offered until the new one has been answered" {
+  var notebook = all_shown([born(1, 212)])
+  for year in [190, 205] { notebook.restate(0, born(1, year)) }
+  card = notebook.card(:recall, [0], seed: each(0..20))
+  years = card.choices.filter_map(choice => if choice is :year(year) { year } else { none })
+  expect card.offers_old(:year(212)) and Set.of(years).size == 4 and years == years.sorted()
+
+  notebook.record(card.problem, each(true, false), start)
+  expect notebook.card(:recall, [0]) == card_in(notebook.canon, :recall, [0])
+}
+
+test "an answer that's the same after a revision, or was never shown, is dealt as before" {
+  var notebook = all_shown([born(1, 15), reigned(2, 10, 30)])
+  notebook.restate(0, born(1, 16))
+  _ = notebook.add_fact(Fact { statement: died(1, 60) })
+  expect notebook.card(:ruler, [0, 1]) == card_in(notebook.canon, :ruler, [0, 1])
+  expect notebook.card(:age, [0, 2]) == card_in(notebook.canon, :age, [0, 2])
+}
+
+test "an old ruler goes ahead of the realm's own" {
+  others = List.filled_by(5, i => reigned(3 + i, Year(30 + 10 * i), Year(40 + 10 * i)))
+  var notebook = all_shown([born(1, 15), reigned(2, 10, 30)] + others)
+  notebook.restate(1, reigned(9, 10, 30))
+  card = notebook.card(:ruler, [0, 1], seed: each(0..20))
+  expect card.offers_old(:person(PersonId(2))) and card.choices.size == 4
+}
+
+test "a parent who's still a parent is no old answer, and each who isn't is one once" {
+  var notebook = all_shown([parent(1, 3), parent(2, 3)])
+  notebook.restate(0, parent(4, 3))
+  expect notebook.card(:recall, [0]).offers_old(:person(PersonId(1)))
+  expect notebook.card(:recall, [1]).old_answer is none
+
+  notebook.restate(1, parent(5, 3))
+  for (position, replaced) in [(0, 2), (1, 1)] {
+    card = notebook.card(:recall, [position])
+    expect card.offers_old(:person(PersonId(replaced)))
+    notebook.record(card.problem, true, start)
+    expect notebook.card(:recall, [position]).old_answer is none
+  }
+}
+
+test "an old kinship that still holds is told, but isn't offered as wrong" {
+  var notebook = all_shown([parent(1, 2), parent(1, 3), parent(2, 4), parent(3, 5), parent(6, 4)])
+  _ = notebook.add_fact(Fact { statement: parent(6, 5) })
+  card = notebook.card(:kinship(1), [5, 4], seed: each(0..10))
+  cousin = Answer.kin(Kinship { up: 2, down: 2 })
+  expect card.old_answer == cousin and not card.choices.has(cousin) and card.choices.size == 4
+}
+
+test "an old age is told, but only offered if it's over a year from the new one" {
+  var notebook = all_shown([born(1, 212), died(1, 271)])
+  (year, is_offered) = each((210, true), (211, false), (213, false), (214, true))
+  notebook.restate(0, born(1, Year(year)))
+  card = notebook.card(:age, [0, 1], seed: each(0..10))
+  expect card.old_answer == :age(59) and card.choices.has(:age(59)) == is_offered
+  expect card.choices.size == 4
+}
+
+test "an answer that an earlier save didn't record isn't made up" {
+  var notebook = all_shown([parent(1, 3)])
+  notebook.restate(0, parent(2, 3))
+  (earlier, some(_)) = json.encode(notebook).cut_text(`,"shown":`) else panic("it's saved last")
+  notebook = read_notebook(earlier + "}") else panic("an earlier save is read")
+  card = notebook.card(:recall, [0])
+  expect notebook.is_revision(card.problem.finding, Evidence(notebook.canon).family)
+  expect card == card_in(notebook.canon, :recall, [0])
 }

@@ -8,7 +8,7 @@ import ./family { Family, links_in }
 import ./focus { Focus }
 import ./memory { Memory, Standing, after_right_answer, is_mending, standing }
 import ./problems { Problem }
-import ./questions { Ask, Finding, Question, recall_of }
+import ./questions { Answer, Ask, Finding, Question, recall_of }
 import ./shown { Shown, joint_answers }
 
 pub type Notebook {
@@ -65,6 +65,14 @@ pub fn Notebook.finding_of(self, question: Question) -> Finding? {
 pub fn Notebook.is_revision(self, finding: Finding, family: Family) -> Bool {
   Finding { ask, answer } = finding.as_learned()
   @shown.get(ask) is some(shown) and shown.is_revised_by(answer, joint_answers(@canon, family, ask))
+}
+
+// The answers that this one takes the place of, with the latest last. An earlier save's stand-in
+// for one that it didn't record is left out, since nobody was shown that.
+pub fn Notebook.old_answers(self, finding: Finding, family: Family) -> List<Answer> {
+  Finding { ask, answer } = finding.as_learned()
+  shown = @shown.get(ask) else return []
+  shown.replaced_by(answer, joint_answers(@canon, family, ask)).filter(it => it != :unrecorded)
 }
 
 pub fn Notebook.standing(self, id: FactId, now: Moment) -> Standing {

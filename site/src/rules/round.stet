@@ -85,7 +85,7 @@ pub fn Round.go_on(edit self, evidence: Evidence, notebook: Notebook, now: Momen
   }
 
   pick = situation.pick(edit @rng) else return
-  @current = Attempt(evidence, pick, edit @rng)
+  @current = Attempt(evidence, notebook, pick, edit @rng)
 }
 
 // A question may be asked again if the canon has since changed its facts.

@@ -32,9 +32,14 @@ pub fn joint_answers(canon: Canon, family: Family, ask: Ask) -> List<Answer> {
   }
 }
 
-// Whether `answer` would take the place of one that was shown.
+// The answers that were shown, and whose place `answer` would take. The latest comes last.
+pub fn Shown.replaced_by(self, answer: Answer, joint: [Answer]) -> List<Answer> {
+  if @current.has(answer) { return [] }
+  (@lapsed + @current).filter(it => it != answer and not joint.has(it))
+}
+
 pub fn Shown.is_revised_by(self, answer: Answer, joint: [Answer]) -> Bool {
-  not @current.has(answer) and (@lapsed + @current).any(it => it != answer and not joint.has(it))
+  not @replaced_by(answer, joint).is_empty()
 }
 
 pub fn Shown.after(self, answer: Answer, joint: [Answer]) -> Shown {
