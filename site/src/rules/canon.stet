@@ -32,6 +32,8 @@ pub type Canon {
   // The characters who have been removed, by the keys of their names. One who's entered again gets
   // their id back, so a question about them is still the same question.
   removed: Map<Text, PersonId> = Map(),
+  // What each was called when they were removed, since they may be a question's old answer.
+  last_names: Map<PersonId, Text> = Map(),
   next_id: Int = 1,
 }
   // A fact's id is never used twice, so a new fact can't inherit an old one's progress.
@@ -66,7 +68,15 @@ pub fn Canon.retitle(edit self, title: Str) {
   @title = tidy(title)
 }
 
-pub fn Canon.name(self, person: PersonId) -> Str { @characters[person].name }
+pub fn Canon.name(self, person: PersonId) -> Str {
+  if @characters.get(person) is some(character) { character.name } else { @last_names[person] }
+}
+
+// A removed character still goes by their last name, unless it would now mean someone else.
+pub fn Canon.can_name(self, person: PersonId) -> Bool {
+  @characters.has(person)
+    or (@last_names.get(person) is some(name) and @find_character(name) is none)
+}
 
 pub fn Canon.statement(self, id: FactId) -> Statement? { @facts.get(id)?.statement }
 
@@ -159,13 +169,20 @@ pub fn Canon.change_character(edit self, id: PersonId, character: Character) {
 
 // The facts that mention the character go too.
 pub fn Canon.remove_character(edit self, person: PersonId) {
-  if @characters.get(person) is some(character) { @removed[name_key(character.name)] = person }
+  if @characters.get(person) is some(character) {
+    @removed[name_key(character.name)] = person
+    @last_names[person] = character.name
+  }
+
   @facts.retain((_, fact) => not fact.statement.mentions(person))
   @characters.retain((id, _) => id != person)
   @origins.retain((_, id) => id != person)
 }
 
-pub fn Canon.forget_removed(edit self) { @removed = Map() }
+pub fn Canon.forget_removed(edit self) {
+  @removed = Map()
+  @last_names = Map()
+}
 
 fn Canon.admit(self, statement: Statement, owner: FactId?) {
   if not are_known(@characters, statement) { fail Refusal.unknown_character }

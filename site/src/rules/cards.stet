@@ -45,7 +45,7 @@ pub fn deal(evidence: Evidence, notebook: Notebook, problem: Problem, edit rng: 
   truth = problem.finding.answer
   defensible = defensible_answers(evidence, problem.finding)
   replaced = notebook.old_answers(problem.finding, evidence.family).filter(answer => {
-    answer is not :person(person) or evidence.canon.characters.has(person)
+    answer is not :person(person) or evidence.canon.can_name(person)
   })
 
   lure = replaced.last_where(it => not defensible.has(it))
@@ -105,7 +105,9 @@ pub fn Card.still_stands(self, evidence: Evidence) -> Bool {
 
   defensible = defensible_answers(evidence, @problem.finding)
   problems_using(evidence, @problem.question.facts[0]).has(@problem) and @choices.all(choice => {
-    is_gone = choice is :person(person) and not evidence.canon.characters.has(person)
+    is_gone = choice is :person(person)
+      and not evidence.canon.characters.has(person)
+      and not (@old_answer == choice and evidence.canon.can_name(person))
     @is_right(choice) or not (is_gone or defensible.has(choice))
   })
 }

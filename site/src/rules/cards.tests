@@ -1,5 +1,6 @@
 import json
 import random
+import ./adoption { adopt }
 import ./canon { Character }
 import ./facts { Fact, PersonId, Statement, Year }
 import ./helpers {
@@ -204,4 +205,41 @@ test "an answer that an earlier save didn't record isn't made up" {
   card = notebook.card(:recall, [0])
   expect notebook.is_revision(card.problem.finding, Evidence(notebook.canon).family)
   expect card == card_in(notebook.canon, :recall, [0])
+}
+
+// P1 was shown as P3's parent, and has been removed in favor of P2.
+fn without_first_parent() -> Notebook {
+  var notebook = all_shown([parent(1, 3), born(3, 9)])
+  notebook.restate(0, parent(2, 3))
+  notebook.remove_character(PersonId(1))
+  notebook
+}
+
+test "a character who's removed, by hand or by a file, is still offered as the old answer" {
+  var notebook = all_shown([parent(1, 3), born(3, 9)])
+  if each(true, false) {
+    notebook = without_first_parent()
+  } else {
+    _ = adopt(edit notebook, without_first_parent().canon)
+  }
+
+  notebook = read_notebook(json.encode(notebook)) else panic("it has just been saved")
+  card = notebook.card(:recall, [0])
+  expect card.offers_old(:person(PersonId(1))) and card.still_stands(Evidence(notebook.canon))
+  expect card.choices.map(it => label(notebook.canon, card.problem.finding.ask, it)).has("P1")
+}
+
+test "a removed character is no old answer once another has their name" {
+  var notebook = without_first_parent()
+  dealt = notebook.card(:recall, [0])
+  notebook.change_character(PersonId(each(2, 4)), Character { name: "p1" })
+  expect notebook.card(:recall, [0]) == card_in(notebook.canon, :recall, [0])
+  expect not dealt.still_stands(Evidence(notebook.canon))
+}
+
+test "a save that kept no removed character's name is read, and doesn't offer them" {
+  saved = json.encode(without_first_parent())
+  earlier = saved.replace(`"last_names":[[1,"P1"]],`, "")
+  notebook = read_notebook(earlier) else panic("an earlier save is read")
+  expect earlier != saved and notebook.card(:recall, [0]) == card_in(notebook.canon, :recall, [0])
 }
