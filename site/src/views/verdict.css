@@ -18,3 +18,4 @@ h2 { margin: 0.5rem 0 0; font: 600 0.75rem var(--font-sans); letter-spacing: 0.0
 .chain .therefore::before { border-radius: 2px; background: var(--gold); rotate: 45deg }
 .mark { font-size: 0.85rem; color: var(--muted-foreground) }
 .slipped .sentence, .slipped .mark { font-weight: 600; color: var(--tone) }
+.chain .old-answer { flex-basis: 100%; margin: 0; font-size: 0.85rem }

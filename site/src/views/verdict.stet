@@ -2,6 +2,7 @@
 import icons { Icon }
 import ../desk
 import ../rules/attempt { Attempt, Reply }
+import ../rules/cards { Card }
 import ../rules/facts { FactId }
 import ../rules/family { links_in }
 import ../rules/problems { Problem }
@@ -25,6 +26,7 @@ pub view Verdict(attempt: Attempt) {
           <span class="answer">{@answer}</span>
         </p>
         <p class="diagnosis">{diagnosis(attempt)}</p>
+        <OldAnswer card={attempt.card}/>
       </div>
       <button class="primary" autofocus aria-describedby="result" on.click={session.go_on()}>
         "Next"
@@ -33,7 +35,9 @@ pub view Verdict(attempt: Attempt) {
     </div>
     <h2>"From the canon"</h2>
     <ol class="chain">
-      for id in @problem.question.facts key id { <ChainLink id={id} probe={attempt.reply_on(id)}/> }
+      for id in @problem.question.facts key id {
+        <ChainLink id={id} probe={attempt.reply_on(id)} is_bare={attempt.probes.is_empty()}/>
+      }
       if reasoning(desk.canon, @problem) is some(words) { <li class="therefore">{words}</li> }
     </ol>
     <Diagram problem={@problem}/>
@@ -55,10 +59,20 @@ fn diagnosis(attempt: Attempt) -> Text {
 
 fn what_was_said(reply: Reply) -> Text {
   choice = reply.choice else return "You didn’t know."
-  "You said “{label(desk.canon, reply.card.problem.finding.ask, choice)}”."
+  words = label(desk.canon, reply.card.problem.finding.ask, choice)
+  if reply.card.old_answer == choice { return "You picked the old answer, “{words}”." }
+  "You said “{words}”."
 }
 
-view ChainLink(id: FactId, probe: Reply?) {
+view OldAnswer(card: Card) {
+  if card.old_answer is some(answer) {
+    words = label(desk.canon, card.problem.finding.ask, answer)
+    <p class="old-answer">"Before the revision, the answer was “{words}”."</p>
+  }
+}
+
+// A bare fact is the question itself, whose old answer has already been given.
+view ChainLink(id: FactId, probe: Reply?, is_bare: Bool) {
   live fact = desk.canon.facts[id]
 
   <li class={desk.statuses[id].name} class.slipped={probe?.is_right() == false}>
@@ -70,6 +84,7 @@ view ChainLink(id: FactId, probe: Reply?) {
       <span class="mark">
         if reply.is_right() { "You had this." } else { {what_was_said(reply)} }
       </span>
+      if not is_bare { <OldAnswer card={reply.card}/> }
     }
   </li>
 }

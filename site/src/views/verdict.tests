@@ -1,0 +1,213 @@
+import test_tabs { BrowserTab, css, open_tab }
+import ../rules/canon { Canon }
+import ../rules/canon_file { write_canon }
+import ../rules/evidence { Evidence }
+import ../rules/helpers { all_problems, born, cited, died, problem_in }
+import ../rules/notebook { Notebook }
+import ../rules/sample { sample_canon }
+import ../rules/wording { prompt }
+import ../steps { answer_rightly, focus_on, heading, open_with, saved, tally }
+
+with test_tabs
+
+const aldrics_birth = "In what year was Aldric born?"
+const aldrics_age = "To what age did Aldric live?"
+
+// Each of these questions has been answered rightly.
+fn open_after(questions: [Text], canon: Canon = sample_canon()) -> BrowserTab {
+  var notebook = Notebook(canon)
+  problems = all_problems(Evidence(canon))
+  for question in questions {
+    problem = problems.first_where(it => prompt(canon, it.finding.ask) == question)
+    notebook.record(problem else panic("it can be asked"), true, Clock.now())
+  }
+
+  open_with(notebook, "/facts")
+}
+
+fn revise(tab: BrowserTab, words: Str, field: Str, text: Str) {
+  tab.visit("/facts")
+  tab.type(css("input[type=search]"), words)
+  tab.click("Revise: {words}")
+  tab.type(field, text)
+  tab.click("Save")
+}
+
+// Answers rightly until the drill asks this.
+fn drill_until(tab: BrowserTab, question: Str) {
+  tab.visit("/drill")
+  while heading(tab) != question { _ = answer_rightly(tab) }
+}
+
+fn offers(tab: BrowserTab, wanted: [Text]) -> Bool {
+  choices = tab.texts(css(".choice"))
+  choices.size == 4 and wanted.all(it => choices.has(it))
+}
+
+fn result_of(tab: BrowserTab) -> List<Text> { tab.texts(css("#result p")) }
+
+fn old_answers(tab: BrowserTab) -> List<Text> { tab.texts(css(".old-answer")) }
+
+fn was(words: Str) -> Text { "Before the revision, the answer was “{words}”." }
+
+test "a revised year is asked beside the old one, which the verdict gives once" {
+  tab = open_after([aldrics_birth])
+  revise(tab, "Aldric was born in 212.", "Year", "205")
+  drill_until(tab, aldrics_birth)
+  years = tab.texts(css(".choice"))
+  expect offers(tab, ["205", "212"]) and years == years.sorted()
+  tab.click("205")
+  expect result_of(tab) == ["205", "That’s right.", was("212")]
+  expect old_answers(tab).size == 1
+
+  // Missing a question on his birth has it asked again, as a probe.
+  tab.click("Next")
+  while tab.count(css(".choice")) > 0 { tab.press("0") }
+  expect tab.texts(css(".slipped .sentence")).has("Aldric was born in 205.")
+  expect old_answers(tab) == []
+}
+
+test "picking the old age is a miss, which blames no fact that's known" {
+  tab = open_after([aldrics_age])
+  revise(tab, "Aldric was born in 212.", "Year", "205")
+  drill_until(tab, aldrics_age)
+  expect offers(tab, ["About 59", "About 66"])
+  for choice in ["About 59", "205", "271"] { tab.click(choice) }
+  expect result_of(tab) == [
+    "The answer is About 66",
+    "You picked the old answer, “About 59”. You know every fact here, so the slip was in the "
+      + "reasoning. This question will come back.",
+    was("About 59"),
+  ]
+  tab.visit("/")
+  expect tally(tab) == ["Known 2", "Contradicted 2", "Not yet asked 54"]
+}
+
+test "a ruler whom a file replaces is the old answer after a reload, and one who stays isn't" {
+  question = "Who ruled Saltmere when Tamsin was born?"
+  tab = open_after([question])
+  year = each(311, 299)
+  tab.visit("/")
+  edition = write_canon(sample_canon()).replace("301", "{year}")
+  tab.add_file("canon.json", "application/json", edition.bytes)
+  tab.click("Share")
+  tab.type(css("input[type=file]"), "canon.json")
+  tab.click("Adopt it")
+  tab.reload()
+  drill_until(tab, question)
+  expect year == 299 or offers(tab, ["Maud", "Isaut"])
+  for _ in 0..3 { tab.press("0") }
+  expect tab.texts(css(".answer")) == [if year == 311 { "Isaut" } else { "Maud" }]
+  expect old_answers(tab) == if year == 311 { [was("Maud")] } else { [] }
+}
+
+test "after two revisions, the old answer is the one that was shown" {
+  question = "When did Bram rule Highfell?"
+  tab = open_after([question])
+  revise(tab, "Bram ruled Highfell from 312 to 340.", "Until", "338")
+  revise(tab, "Bram ruled Highfell from 312 to 338.", "Until", "335")
+  drill_until(tab, question)
+  expect offers(tab, ["312 to 335", "312 to 340"])
+  tab.click("312 to 335")
+  expect old_answers(tab) == [was("312 to 340")]
+}
+
+test "a revised link offers the old parent and the old kinship" {
+  (parent, kinship) = ("Which of these is a parent of Hale?", "What is Hale to Bram?")
+  tab = open_after([parent, kinship])
+  revise(tab, "Bram is Hale’s father.", "Their parent", "Odile")
+  for (question, right, before) in [(parent, "Odile", "Bram"), (kinship, "Nephew", "Son")] {
+    drill_until(tab, question)
+    expect offers(tab, [right, before])
+    tab.click(right)
+    expect result_of(tab) == [right, "That’s right.", was(before)]
+  }
+}
+
+// Ann's birth, which is outside the focus, has been revised from 240, and her age has been missed.
+fn open_at_probe() -> BrowserTab {
+  canon = cited([died(1, 300), born(1, 240)], ["Book 1", "Book 2"], names: ["Ann"])
+  tab = open_after(["In what year was Ann born?"], canon: canon)
+  tab.visit("/")
+  focus_on(tab, "Book 1")
+  revise(tab, "Ann was born in 240.", "Year", "231")
+  drill_until(tab, "To what age did Ann live?")
+  tab.press("0")
+  expect heading(tab) == "In what year was Ann born?" and offers(tab, ["231", "240"])
+  tab
+}
+
+test "a probe's old answer is given beside its fact, whatever the reply" {
+  (reply, mark, status) = each(
+    ("240", "You picked the old answer, “240”.", "weak slipped"),
+    ("231", "You had this.", "revised"),
+    ("I don’t know", "You didn’t know.", "weak slipped"),
+  )
+  tab = open_at_probe()
+  for choice in [reply, "300"] { tab.click(choice) }
+  expect tab.texts(css(".chain li:first-child :is(.sentence, .mark, .old-answer)"))
+    == ["Ann was born in 231.", mark, was("240")]
+  expect tab.attribute(css(".chain li:first-child"), "class") == status
+  expect old_answers(tab).size == 1
+}
+
+test "a revision of what was never shown gives no old answer" {
+  tab = open_tab("/facts")
+  revise(tab, "Aldric was born in 212.", "Year", "205")
+  drill_until(tab, aldrics_birth)
+  for _ in 0..3 {
+    while tab.count(css(".choice")) > 0 { tab.press("0") }
+    expect old_answers(tab) == []
+    tab.click("Next")
+  }
+}
+
+test "until the verdict, the old answer is drawn as any other choice is" {
+  tab = open_at_probe()
+  for choice in tab.texts(css(".choice")) {
+    expect tab.attribute(choice, "class") == "choice" and tab.attribute(choice, "title") is none
+  }
+
+  for reply in ["240", "300"] {
+    expect not ["old answer", "Before the revision"].any(it => tab.has_text(css("main"), it))
+    tab.click(reply)
+  }
+
+  expect ["old answer", "Before the revision"].all(it => tab.has_text(css("main"), it))
+}
+
+test "picking the old answer saves just what another miss does" {
+  tab = open_at_probe()
+  before = saved(tab)
+  tab.click("240")
+  var missed = copy before
+  missed.record(problem_in(before.canon, :recall, [1]), false, Clock.now())
+  expect saved(tab) == missed and missed != before
+}
+
+test "two tabs that were dealt one change both give its old answer, and then neither does" {
+  tab = open_after([aldrics_birth])
+  revise(tab, "Aldric was born in 212.", "Year", "205")
+  drill_until(tab, aldrics_birth)
+  other = open_tab("/drill")
+  for each_tab in [tab, other] { each_tab.click("212") }
+  for each_tab in [tab, other] {
+    expect old_answers(each_tab) == [was("212")]
+    each_tab.click("Next")
+    while each_tab.count(css(".choice")) > 0 { each_tab.press("0") }
+    expect each_tab.texts(css(".slipped .sentence")).has("Aldric was born in 205.")
+    expect old_answers(each_tab) == []
+  }
+}
+
+test "a parent who has been removed is offered and told by name" {
+  question = "Which of these is a parent of Hale?"
+  tab = open_after([question])
+  revise(tab, "Bram is Hale’s father.", "Their parent", "Odile")
+  tab.visit("/")
+  for step in ["Bram", "More for Bram", "Remove from the canon", "Remove"] { tab.click(step) }
+  drill_until(tab, question)
+  expect offers(tab, ["Odile", "Bram"])
+  tab.click("Bram")
+  expect old_answers(tab) == [was("Bram")]
+}
