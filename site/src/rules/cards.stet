@@ -2,7 +2,7 @@
 // from the canon, as a child's other parent could.
 import random { Rng }
 import ./canon { Canon }
-import ./decoys { decoys }
+import ./decoys { decoys, decoys_with }
 import ./evidence { Evidence }
 import ./facts { Statement }
 import ./kin { routes_from }
@@ -49,8 +49,11 @@ pub fn deal(evidence: Evidence, notebook: Notebook, problem: Problem, edit rng: 
   })
 
   lure = replaced.last_where(it => not defensible.has(it))
-  var tempting = decoys(evidence.canon, problem.finding, edit rng).filter(decoy => lure != decoy)
-  if lure is some(first) { tempting.insert(0, first) }
+  tempting = match lure {
+    some(answer) => decoys_with(answer, evidence.canon, problem.finding, edit rng)
+    none => decoys(evidence.canon, problem.finding, edit rng)
+  }
+
   wrong = tempting.filter(decoy => decoy != truth and not defensible.has(decoy))
 
   var choices = wrong.first_items(max_choices - 1) + [truth]

@@ -243,3 +243,41 @@ test "a save that kept no removed character's name is read, and doesn't offer th
   notebook = read_notebook(earlier) else panic("an earlier save is read")
   expect earlier != saved and notebook.card(:recall, [0]) == card_in(notebook.canon, :recall, [0])
 }
+
+test "an old year or age isn't the odd one out, and may be in any place" {
+  (kind, chain) = each((Kind.recall, [0].list()), (Kind.age, [0, 1].list()))
+  var places = Set<Int?>()
+  for year in 200..=224 {
+    if (year - 212).abs() <= 1 { continue }
+    var notebook = all_shown([born(1, 212), died(1, 224)])
+    notebook.restate(0, born(1, Year(year)))
+    for seed in 0..10 {
+      card = notebook.card(kind, chain, seed: seed)
+      [a, b, c, d] = card.choices.map(choice => place(notebook.canon, choice).0) else {
+        panic("there are four choices")
+      }
+
+      expect a >= 0 and b - a == d - c and b - a > 1 and c - b > 1
+      places.add(card.choices.find_where(choice => card.old_answer == choice))
+    }
+  }
+
+  expect places == Set.of([0, 1, 2, 3].map(it => some(it)))
+}
+
+test "an old reign isn't the odd one out, and no reign on offer runs backward" {
+  spans: List<(Year, Year?)> = [
+    (312, 340), (312, 335), (339, 340), (250, 250), (312, none), (316, none),
+  ]
+  (before, after) = (spans[each(0..6)], spans[each(0..6)])
+  if before == after { return }
+  var notebook = all_shown([reigned(1, before.0, before.1)])
+  notebook.restate(0, reigned(1, after.0, after.1))
+  for seed in 0..10 {
+    card = notebook.card(:recall, [0], seed: seed)
+    expect card.offers_old(:span(before.0, before.1.map(year => Int(year))))
+    ends = card.choices.filter_map(it => if it is :span(_, until) { some(until) } else { none })
+    expect Set.of(card.choices).size == 4 and ends.all(end => ends.count(it => it == end) >= 2)
+    expect not card.choices.any(it => it is :span(from, some(until)) and until < from)
+  }
+}

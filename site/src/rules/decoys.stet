@@ -20,6 +20,40 @@ pub fn decoys(canon: Canon, finding: Finding, edit rng: Rng) -> List<Answer> {
   }
 }
 
+// The same, but with the old answer first. A number or a span would stand out among the usual ones,
+// so it and the right answer are each given a neighbor, and any of the four could be the old one.
+pub fn decoys_with(old_answer: Answer, canon: Canon, finding: Finding, edit rng: Rng) -> List<Answer> {
+  others = match (finding.answer, old_answer) {
+    (:year(a), :year(b)) => neighbors(a, b, rng.between(2, 6), edit rng).map(it => Answer.year(it))
+    (:age(a), :age(b)) => neighbors(a, b, rng.between(4, 8), edit rng).map(it => Answer.age(it))
+    (:span(a, a_end), :span(b, b_end)) => neighboring_spans(a, a_end, b, b_end, edit rng)
+    else => decoys(canon, finding, edit rng)
+  }
+
+  [old_answer] + others.filter(it => it != old_answer)
+}
+
+// Both numbers, moved alike. Neither lands within one of the other, or crosses below zero.
+fn neighbors(a: Int, b: Int, step: Int, edit rng: Rng) -> List<Int> {
+  distance = if ((a - b).abs() - step).abs() <= 1 { step + 3 } else { step }
+  has_room = not 0 <= a < distance and not 0 <= b < distance
+  shift = if has_room and rng.chance(0.5) { -distance } else { distance }
+  [a + shift, b + shift]
+}
+
+// Both spans, with their ends moved alike if they share one, and otherwise their starts.
+fn neighboring_spans(a: Int, a_end: Int?, b: Int, b_end: Int?, edit rng: Rng) -> List<Answer> {
+  step = rng.between(2, 6)
+  if a_end is none and b_end is none {
+    return neighbors(a, b, step, edit rng).map(it => Answer.span(it, none))
+  }
+
+  has_room = [(a, a_end), (b, b_end)].all(((from, until)) => until is not some(end) or end - from > 12)
+  inward = if has_room and rng.chance(0.5) { step } else { -step }
+  if a_end == b_end and a_end is some(end) { return [:span(a, end - inward), :span(b, end - inward)] }
+  [:span(a + inward, a_end), :span(b + inward, b_end)]
+}
+
 // Four evenly spaced numbers, of which any may be the true one. They don't cross below zero.
 fn ladder(truth: Int, step: Int, edit rng: Rng) -> List<Int> {
   rungs_below = rng.between(0, if truth < 0 { 3 } else { min(3, truth / step) })
