@@ -2,10 +2,13 @@ import json
 import random
 import ./adoption { adopt, start_over }
 import ./canon { Canon, Character }
+import ./cards { Card, deal }
 import ./drafts { FactDraft, draft_of }
 import ./facts { Fact, Reign, Statement, Year }
+import ./family { Family, links_in }
 import ./helpers { all_problems, born, canon_of, died, fact_at, parent, problem_in, reigned, start }
 import ./invent { invent }
+import ./kin { routes_between }
 import ./notebook { read_notebook }
 import ./questions { Ask }
 import ./sample { sample_canon }
@@ -216,6 +219,63 @@ test "however the canon is changed, an answer that replaces one that was shown i
 
   // Nothing else is called a revision, apart from the facts that a file changes.
   expect is_by_file or reviewed.all(question => wrong.any(it => it.question == question))
+}
+
+test "however the canon is changed, the old answer is the one that was shown, and is offered" {
+  set_time_limit(120s)
+  seed = each(0..120)
+  var first = invent(seed, size: 7)
+  for id, character in copy first.characters {
+    first.change_character(id, Character { ..character, pronouns: :they })
+  }
+
+  var rng = random.new(seed), notebook = Notebook(first), shown = List<Lesson>()
+  for _ in 0..5 {
+    evidence = Evidence(notebook.canon)
+    problems = all_problems(evidence)
+    given = problems.map(problem => lesson_of(evidence.canon, problem))
+    for problem in problems {
+      if rng.chance(0.6) { continue }
+      card = deal(evidence, notebook, problem, edit rng)
+      expect_old_answer(evidence.canon, card, shown, given)
+      notebook.record(problem, rng.chance(0.7), start)
+      shown.push(lesson_of(evidence.canon, problem))
+    }
+
+    var edited = json.decode<Notebook>(json.encode(notebook))
+    add_or_strike(edit edited, first, edit rng)
+    id = edited.canon.facts.keys()[rng.below(edited.canon.facts.size)]
+    edited.revise(id, Fact {
+      statement: retold(edited, edited.canon.facts[id].statement, edit rng),
+    }) catch _ {}
+
+    if seed % 2 == 0 { _ = adopt(edit notebook, edited.canon) } else { notebook = edited }
+  }
+}
+
+// Judges a card by words alone: those that were `shown`, and those that the canon has `given` now.
+fn expect_old_answer(canon: Canon, card: Card, shown: [Lesson], given: [Lesson]) {
+  (ask, now) = (card.problem.finding.ask, lesson_of(canon, card.problem))
+  earlier = shown.filter(it => it.question == now.question).map(it => it.answer)
+  right = given.filter(it => it.question == now.question).map(it => it.answer)
+  choices = card.choices.map(choice => label(canon, ask, choice))
+  told = card.old_answer.map(answer => label(canon, ask, answer))
+  expect Set.of(choices).size == choices.size <= 4 and choices.count(it => right.has(it)) == 1
+  if told is some(words) {
+    expect earlier.has(words) and not right.has(words) and earlier.last() != now.answer
+    expect choices.has(words) or match (card.old_answer, card.problem.finding.answer) {
+      (some(:age(before)), :age(age)) => (before - age).abs() == 1
+      (some(:kin(kinship)), _) => ask is :relation(a, b)
+        and routes_between(Family(links_in(canon)), a, b)
+          .any(it => it.kinship().as_named() == kinship)
+      else => false
+    }
+  }
+
+  // With one answer at a time, it's simply the last that was shown, if that's another.
+  if ask is not :parent_of(_) | :reign_of(_, _) | :relation(_, _) {
+    expect told == if earlier.last() == now.answer { none } else { earlier.last() }
+  }
 }
 
 // The answers that come up as revisions, which are then on record.
