@@ -74,3 +74,20 @@ test "a world of 300 opens on one family, and can be drilled" {
 
   expect tab.is_visible("Question 4 of 10")
 }
+
+test "wherever a zoomed timeline is scrolled to, no year is above the names" {
+  set_time_limit(120s)
+  tab = open_tab("/?show=timeline")
+  tab.resize(each(1280, 360), 800)
+  for _ in 0..3 { tab.click("Zoom in") }
+  (frame, name) = (tab.bounding_box(css("#years")), tab.bounding_boxes(css("#years .title"))[0])
+  for distance in [0, -400] + List.filled(16, 11) + [9000, -9000] {
+    tab.scroll_by(css("#years"), F64(distance), 0)
+    years = tab.bounding_boxes(css(".axis span")).filter(year => year.overlaps(frame))
+    edge = name.x + name.width
+    expect years.all(year => year.x >= edge)
+
+    // No year that has room is missing.
+    expect years[0].x - edge <= years[1].x - years[0].x + 1.0
+  }
+}

@@ -45,6 +45,10 @@ small { font-size: 0.75rem; color: var(--foreground); white-space: nowrap }
 .zoomed { max-height: 60vh; overflow: auto }
 .zoomed .title { position: sticky; left: 0; z-index: 1; height: 100%; align-content: center; background: var(--card) }
 
+/* A year that reaches the names leaves the frame at once, since half of one reads as another. */
+.zoomed .axis { container-type: inline-size }
+.zoomed .axis span { --overlap: calc(var(--scrolled) + 50% - var(--along) * 1cqw); translate: calc(-50% - clamp(0px, var(--overlap) * 1e6, 100vw)) }
+
 @media (max-width: 40rem) {
   .timeline { --titles: 4.5rem }
   .title { font-size: 0.9rem }

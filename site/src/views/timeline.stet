@@ -15,6 +15,7 @@ pub view ZoomableTimeline(
   name: view(PersonId),
 ) {
   var zoom = 1
+  var scrolled = 0.0
 
   live laid_out = timeline_of(statements, zoom: @zoom)
 
@@ -46,6 +47,7 @@ pub view ZoomableTimeline(
     role="group"
     aria-label="Years"
     tabindex={if @zoom > 1 { 0 }}
+    on.scroll={@scrolled = document.element("div#years").scroll_left}
   >
     <TimelineChart
       canon={canon}
@@ -53,11 +55,13 @@ pub view ZoomableTimeline(
       statuses={statuses}
       name={name}
       zoom={@zoom}
+      scrolled={@scrolled}
     />
   </div>
 }
 
 // `name` draws the name at the start of a life's row. `marked` is a year to draw a line through.
+// `scrolled` is how many pixels of the axis have passed behind the names.
 pub view TimelineChart(
   canon: Canon,
   statements: Map<FactId, Statement>,
@@ -65,14 +69,16 @@ pub view TimelineChart(
   name: view(PersonId),
   marked: Int? = none,
   zoom: Int = 1,
+  scrolled: F64 = 0.0,
 ) {
   live laid_out = timeline_of(statements, zoom: zoom)
 
   if @laid_out is some(timeline) {
     <div class="timeline" style.--zoom={zoom}>
-      <div class="axis" aria-hidden="true">
+      <div class="axis" aria-hidden="true" style.--scrolled="{scrolled}px">
         for year in timeline.ticks() {
-          <span style.left="{timeline.percent(year)}%">"{year}"</span>
+          along = timeline.percent(year)
+          <span style.left="{along}%" style.--along={along}>"{year}"</span>
         }
         if marked is some(year) { <i style.left="{timeline.percent(year)}%"></i> }
       </div>
