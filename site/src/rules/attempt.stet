@@ -1,6 +1,6 @@
 // One question from start to finish. After a miss, each supporting fact is asked by itself.
 import random { Rng }
-import ./cards { Card, deal, is_fair }
+import ./cards { Card, deal, is_fair, is_honest, tempts }
 import ./evidence { Evidence }
 import ./facts { FactId }
 import ./notebook { Notebook }
@@ -31,6 +31,7 @@ pub fn Attempt.new(evidence: Evidence, notebook: Notebook, pick: Pick, edit rng:
   spec question = pick.problem.question
   claim result.card.problem == pick.problem and result.replies.is_empty()
   claim every probe in result.probes { rests_on(probe.problem, evidence) }
+  claim result.gives_old_answers(evidence, notebook)
   claim question.kind == :recall or every id in question.facts {
     any probe in result.probes { probe.problem.question == recall_of(id) }
   }
@@ -44,6 +45,12 @@ pub fn Attempt.new(evidence: Evidence, notebook: Notebook, pick: Pick, edit rng:
   }
 
   Attempt { reason: pick.reason, card: deal(evidence, notebook, pick.problem, edit rng), probes }
+}
+
+pub spec fn Attempt.gives_old_answers(self, evidence: Evidence, notebook: Notebook) -> Bool {
+  every card in [@card] + @probes {
+    is_honest(card, notebook) and tempts(card, evidence, notebook)
+  }
 }
 
 // Each branch of a family is asked from the bottom up, so no probe names the answer to a later one

@@ -144,7 +144,7 @@ pub fn Canon.add_character(edit self, character: Character) -> PersonId {
 }
 
 fn Canon.add_origin(edit self, person: PersonId) {
-  key = name_key(@name(person))
+  key = name_key(@characters[person].name)
   var number = 1
   while @origins.has(Origin("{key}#{number}")) { number += 1 }
   @origins[Origin("{key}#{number}")] = person

@@ -19,6 +19,7 @@ pub type Card {
   pub readonly old_answer: Answer?,
 }
   claim @choices.count(choice => choice == @problem.finding.answer) == 1
+  claim @choices.size <= max_choices
 
 // The card doesn't offer, as a wrong answer, a parent or a reign that the canon gives.
 pub spec fn is_fair(card: Card, canon: Canon) -> Bool {
@@ -39,8 +40,29 @@ spec fn states(statement: Statement, ask: Ask, answer: Answer) -> Bool {
   }
 }
 
+// Whatever the card calls the old answer was shown for its question, and isn't the answer now.
+pub spec fn is_honest(card: Card, notebook: Notebook) -> Bool {
+  now = card.problem.finding.as_learned()
+  card.old_answer is not some(answer)
+    or (notebook.has_shown(now.ask, answer) and answer != now.answer and answer != :unrecorded)
+}
+
+// If the answer replaces any that can be named, the card has one. It offers one unless they could
+// all be defended.
+pub spec fn tempts(card: Card, evidence: Evidence, notebook: Notebook) -> Bool {
+  replaced = notebook.old_answers(card.problem.finding, evidence.family)
+  (card.old_answer is not some(told) or replaced.has(told)) and every answer in replaced {
+    if answer is not :person(person) or evidence.canon.can_name(person) {
+      card.old_answer is some(told)
+        and (card.choices.has(told)
+          or defensible_answers(evidence, card.problem.finding).has(answer))
+    }
+  }
+}
+
 pub fn deal(evidence: Evidence, notebook: Notebook, problem: Problem, edit rng: Rng) -> Card {
   claim result.problem == problem and is_fair(result, evidence.canon)
+  claim is_honest(result, notebook) and tempts(result, evidence, notebook)
 
   truth = problem.finding.answer
   defensible = defensible_answers(evidence, problem.finding)

@@ -22,7 +22,12 @@ pub fn decoys(canon: Canon, finding: Finding, edit rng: Rng) -> List<Answer> {
 
 // The same, but with the old answer first. A number or a span would stand out among the usual ones,
 // so it and the right answer are each given a neighbor, and any of the four could be the old one.
-pub fn decoys_with(old_answer: Answer, canon: Canon, finding: Finding, edit rng: Rng) -> List<Answer> {
+pub fn decoys_with(
+  old_answer: Answer,
+  canon: Canon,
+  finding: Finding,
+  edit rng: Rng,
+) -> List<Answer> {
   others = match (finding.answer, old_answer) {
     (:year(a), :year(b)) => neighbors(a, b, rng.between(2, 6), edit rng).map(it => Answer.year(it))
     (:age(a), :age(b)) => neighbors(a, b, rng.between(4, 8), edit rng).map(it => Answer.age(it))
@@ -48,9 +53,13 @@ fn neighboring_spans(a: Int, a_end: Int?, b: Int, b_end: Int?, edit rng: Rng) ->
     return neighbors(a, b, step, edit rng).map(it => Answer.span(it, none))
   }
 
-  has_room = [(a, a_end), (b, b_end)].all(((from, until)) => until is not some(end) or end - from > 12)
+  has_room =
+    [(a, a_end), (b, b_end)].all(((from, until)) => until is not some(end) or end - from > 12)
   inward = if has_room and rng.chance(0.5) { step } else { -step }
-  if a_end == b_end and a_end is some(end) { return [:span(a, end - inward), :span(b, end - inward)] }
+  if a_end == b_end and a_end is some(end) {
+    return [:span(a, end - inward), :span(b, end - inward)]
+  }
+
   [:span(a + inward, a_end), :span(b + inward, b_end)]
 }
 

@@ -67,6 +67,10 @@ pub fn Notebook.is_revision(self, finding: Finding, family: Family) -> Bool {
   @shown.get(ask) is some(shown) and shown.is_revised_by(answer, joint_answers(@canon, family, ask))
 }
 
+pub spec fn Notebook.has_shown(self, ask: Ask, answer: Answer) -> Bool {
+  @shown.get(ask) is some(shown) and shown.has(answer)
+}
+
 // The answers that this one takes the place of, with the latest last. An earlier save's stand-in
 // for one that it didn't record is left out, since nobody was shown that.
 pub fn Notebook.old_answers(self, finding: Finding, family: Family) -> List<Answer> {
@@ -391,6 +395,17 @@ pub fn Notebook.record(edit self, problem: Problem, is_right: Bool, now: Moment)
 
   claim every ask: Ask {
     ask == learned.ask or @shown.get(ask) == (old @shown).get(ask)
+  }
+
+  // No other answer goes on record, and this one has no old answer from now on.
+  claim every answer: Answer {
+    if @has_shown(learned.ask, answer) {
+      answer == learned.answer or (old self).has_shown(learned.ask, answer)
+    }
+  }
+
+  claim every family: Family {
+    if counts { @old_answers(problem.finding, family).is_empty() }
   }
 
   if not @is_current(problem) { return }

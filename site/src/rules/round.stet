@@ -25,6 +25,7 @@ pub fn Round.new(evidence: Evidence, notebook: Notebook, now: Moment, seed: Int)
   claim result.finished.is_empty() and result.has_chosen_well(evidence, notebook)
   claim result.current is not none or has_nothing_to_ask(evidence, notebook)
   claim result.keeps_to_focus(evidence, notebook)
+  claim result.current is not some(attempt) or attempt.gives_old_answers(evidence, notebook)
 
   var round = Round { rng: random.new(seed) }
   round.go_on(evidence, notebook, now)
@@ -45,6 +46,7 @@ pub fn Round.go_on(edit self, evidence: Evidence, notebook: Notebook, now: Momen
   claim @has_chosen_well(evidence, notebook)
   claim @reuses_what_was_forgotten(evidence, notebook)
   claim @keeps_to_focus(evidence, notebook)
+  claim @current is not some(attempt) or attempt.gives_old_answers(evidence, notebook)
   claim @current is not none or not @finished.is_empty() or has_nothing_to_ask(evidence, notebook)
   claim @finished
     == old @finished + match old @current {

@@ -42,7 +42,11 @@ pub fn Shown.is_revised_by(self, answer: Answer, joint: [Answer]) -> Bool {
   not @replaced_by(answer, joint).is_empty()
 }
 
+pub spec fn Shown.has(self, answer: Answer) -> Bool { @current.has(answer) or @lapsed.has(answer) }
+
 pub fn Shown.after(self, answer: Answer, joint: [Answer]) -> Shown {
+  claim every other: Answer { other == answer or @has(other) or not result.has(other) }
+
   // Any other answer is now a revision, unless the canon gives the two side by side.
   claim every later: Answer {
     every later_joint: List<Answer> {
