@@ -1,5 +1,8 @@
+import random
+import ../rules/facts { FactId }
 import ../rules/family { links_in }
 import ../rules/helpers { canon_of, parent }
+import ./tracing { Point, points_on, touches }
 
 type Member = Int where 1 <= it <= 10
 
@@ -24,5 +27,64 @@ test "everyone has a card of their own, below their parents" (pairs: List<(Membe
 
   for link in Family(links_in(canon)).without_loops().links {
     expect tree.spots[link.parent].y < tree.spots[link.child].y
+  }
+}
+
+fn expect_true_lines(people: [PersonId], links: [Link]) {
+  tree = lay_out(people, links)
+  for link in Family(links).without_loops().links {
+    points = points_on(tree.line(link, links))
+    touched = tree.spots.filter((_, spot) => touches(points, spot)).keys()
+    expect touched.sorted() == [link.parent, link.child].sorted()
+    expect points.all(it => 0.0 < it.x < F64(tree.width) and 0.0 < it.y < F64(tree.height))
+  }
+}
+
+test "whatever the links, a line outside a loop touches just its own two cards" (
+  pairs: List<(Member, Member)>,
+) {
+  canon = canon_of(pairs.first_items(14).map(((elder, child)) => parent(elder, child)))
+  expect_true_lines(canon.characters.keys(), links_in(canon))
+}
+
+// People marry in, marry their relatives and marry again, and nobody is their own ancestor.
+fn tangled_family(seed: Int, size: Int) -> (List<PersonId>, List<Link>) {
+  var rng = random.new(seed), links = List<Link>()
+  for child in 1..size {
+    parents = List.filled_by(rng.below(3), _ => rng.between(max(0, child - 12), child - 1))
+    for elder in Set.of(parents) {
+      links.push(Link { id: FactId(links.size), parent: PersonId(elder), child: PersonId(child) })
+    }
+  }
+
+  var people = List.filled_by(size, i => PersonId(i))
+  rng.shuffle(edit people)
+  (people, links)
+}
+
+test "in a tangled family, each line touches just its own two cards" {
+  set_time_limit(120s)
+  seed = each(0..60)
+  (people, links) = tangled_family(seed, 8 + seed / 2)
+  expect_true_lines(people, links)
+}
+
+// The squares, two pixels wide, that a line passes through.
+fn squares_under(points: [Point]) -> Set<(Int, Int)> {
+  Set.of(points.filter_map(it => (try (it.x / 2.0).to_int(), try (it.y / 2.0).to_int())))
+}
+
+test "lines with nobody in common may cross, but never run together" {
+  set_time_limit(120s)
+  seed = each(0..60)
+  (people, links) = tangled_family(seed, 8 + seed / 2)
+  tree = lay_out(people, links)
+  traced = links.map(link => squares_under(points_on(tree.line(link, links))))
+  for i, a in links {
+    for j, b in links[..i] {
+      if [a.parent, a.child].any(it => it == b.parent or it == b.child) { continue }
+      shared = traced[i].keys().count(square => traced[j].has(square))
+      expect 2 * shared < card_width / 2
+    }
   }
 }
