@@ -1,27 +1,46 @@
 // Lays out a family tree: a row for each generation, with partners side by side over their
-// children.
-import ../rules/facts { PersonId }
+// children. A line only moves sideways between rows, and passes a row in a lane of its own, so it
+// meets no cards but its own two.
+import ../rules/facts { FactId, PersonId }
 import ../rules/family { Family, Link }
 
 pub const card_width = 112
 pub const card_height = 64
 
 const column_pitch = 128
-const row_pitch = 116
+const lane_pitch = 24
+const least_gap = 64
 const margin = 20
+
+// A line leaves its parent straight down, and comes straight down past the crowns to its child.
+const below_cards = 6
+const above_cards = 14
 
 // The middle of a card's top edge.
 pub data Spot { x: Int, y: Int }
 
-pub data Tree { spots: Map<PersonId, Spot>, width: Int, height: Int }
+// Where a line runs straight down, past the rows between its parent's and its child's.
+data Lane { x: Int, top: Int, bottom: Int }
+
+pub type Tree {
+  pub readonly spots: Map<PersonId, Spot>,
+  lanes: Map<FactId, Lane>,
+  pub readonly width: Int,
+  pub readonly height: Int,
+}
 
 // Each child hangs under one parent. A partner who has no parents in the tree stands beside them.
-data Household { members: List<PersonId>, children: List<PersonId> = [] }
+// `below` has the links to those children, and any others that need a lane.
+data Household { members: List<PersonId>, below: List<Link> = [] }
 
+type Occupant = card(PersonId) | lane(Link)
+
+// `placed` has the middle of each card and lane.
 type Planter {
+  family: Family,
   rows: Map<PersonId, Int>,
   households: Map<PersonId, Household>,
-  placed: List<(PersonId, Int)> = [],
+  placed: List<(Occupant, Int)> = [],
   first_free: Map<Int, Int> = Map(),
 }
 
@@ -29,20 +48,29 @@ type Planter {
 pub fn lay_out(people: [PersonId], links: [Link]) -> Tree {
   family = Family(links).without_loops()
   rows = generations(people, family)
-  var planter = Planter { rows, households: households(people, family, rows) }
+  var planter = Planter { family, rows, households: households(people, family, rows) }
   for head in planter.households.keys() {
     if family.to_parents(head).is_empty() { _ = planter.plant(head) }
   }
 
-  spots = Map.of(planter.placed, ((person, x)) => {
-    (person, Spot { x: margin + card_width / 2 + x, y: margin + rows[person] * row_pitch })
-  })
+  tops = planter.row_tops()
+  left = margin - (column_pitch - card_width) / 2
+  var spots = Map<PersonId, Spot>(), lanes = Map<FactId, Lane>()
+  for (occupant, x) in planter.placed {
+    (first, last) = planter.rows_of(occupant)
+    match occupant {
+      :card(person) => spots[person] = Spot { x: left + x, y: tops[first] }
+      :lane(link) => {
+        lanes[link.id] = Lane { x: left + x, top: tops[first], bottom: tops[last] + card_height }
+      }
+    }
+  }
 
-  width = (spots.map((_, spot) => spot.x).max() else 0) + card_width / 2 + margin
   Tree {
     spots,
-    width,
-    height: (spots.map((_, spot) => spot.y).max() else 0) + card_height + margin,
+    lanes,
+    width: (planter.first_free.values().max() else 0) + 2 * left,
+    height: (tops.max() else 0) + card_height + margin,
   }
 }
 
@@ -69,14 +97,15 @@ fn households(
 ) -> Map<PersonId, Household> {
   var found = Map.of(people, person => (person, Household { members: [person] }))
   for child in people {
-    if main_parent(family, child) is some(parent) { found[parent].children.push(child) }
+    for link in family.to_parents(child) {
+      if main_parent(family, child) == link.parent or needs_lane(rows, link) {
+        found[link.parent].below.push(link)
+      }
+    }
   }
 
   for person in people {
-    if not family.to_parents(person).is_empty() or not found[person].children.is_empty() {
-      continue
-    }
-
+    if not family.to_parents(person).is_empty() or not found[person].below.is_empty() { continue }
     partners = family.to_children(person).filter_map(link => main_parent(family, link.child))
     partner = partners.first_where(other => rows[other] == rows[person]) else continue
     edit members = found[partner].members
@@ -93,14 +122,18 @@ fn main_parent(family: Family, child: PersonId) -> PersonId? {
   links.min_by(link => (family.to_parents(link.parent).is_empty(), link.parent))?.parent
 }
 
+fn needs_lane(rows: Map<PersonId, Int>, link: Link) -> Bool {
+  rows[link.child] > rows[link.parent] + 1
+}
+
 // Places a household and all below it, as far left as they fit. Returns where its head stands.
 fn Planter.plant(edit self, head: PersonId) -> Int {
-  Household { members, children } = copy @households[head]
+  Household { members, below } = copy @households[head]
   first_descendant = @placed.size
   var xs = List<Int>()
-  for child in children { xs.push(@plant(child)) }
+  for link in below { xs.push(@plant_link(link)) }
 
-  free = @first_free.get(@rows[head]) else 0
+  free = @leftmost(:card(head))
   centered = match (xs.min(), xs.max()) {
     (some(low), some(high)) => (low + high - (members.size - 1) * column_pitch) / 2
     else => free
@@ -108,36 +141,113 @@ fn Planter.plant(edit self, head: PersonId) -> Int {
 
   if centered < free { @shift(first_descendant, free - centered) }
   left = max(centered, free)
-  for i, member in members { @placed.push((member, left + i * column_pitch)) }
-  @first_free[@rows[head]] = left + members.size * column_pitch
+  for i, member in members { @place(:card(member), left + i * column_pitch) }
   left + (members.find(head) else 0) * column_pitch
+}
+
+// Places the link's child, if they hang from it, and any lane. Returns where its line first leads.
+fn Planter.plant_link(edit self, link: Link) -> Int {
+  child = if main_parent(@family, link.child) == link.parent { @plant(link.child) } else { 0 }
+  if not needs_lane(@rows, link) { return child }
+  x = max(child, @leftmost(:lane(link)))
+  @place(:lane(link), x)
+  x
+}
+
+// The first and last row that it takes room in.
+fn Planter.rows_of(self, occupant: Occupant) -> (Int, Int) {
+  match occupant {
+    :card(person) => (@rows[person], @rows[person])
+    :lane(link) => (@rows[link.parent] + 1, @rows[link.child] - 1)
+  }
+}
+
+fn Occupant.half_pitch(self) -> Int {
+  (if self is :card(_) { column_pitch } else { lane_pitch }) / 2
+}
+
+fn Planter.leftmost(self, occupant: Occupant) -> Int {
+  (first, last) = @rows_of(occupant)
+  var free = 0
+  for row in first..=last { free = max(free, @first_free.get(row) else 0) }
+  free + occupant.half_pitch()
+}
+
+fn Planter.place(edit self, occupant: Occupant, x: Int) {
+  @placed.push((occupant, x))
+  @reserve(occupant, x)
+}
+
+fn Planter.reserve(edit self, occupant: Occupant, x: Int) {
+  (first, last) = @rows_of(occupant)
+  for row in first..=last {
+    edit free = @first_free.get_or_insert(row, 0)
+    free = max(free, x + occupant.half_pitch())
+  }
 }
 
 fn Planter.shift(edit self, from: Int, distance: Int) {
   for i in from..@placed.size {
     @placed[i].1 += distance
-    (person, x) = @placed[i]
-    edit free = @first_free[@rows[person]]
-    free = max(free, x + column_pitch)
+    (occupant, x) = copy @placed[i]
+    @reserve(occupant, x)
   }
 }
 
-// An SVG path for a link. Two parents' lines meet halfway, and go on to the child together.
-pub fn Tree.line(self, link: Link, links: [Link]) -> Text {
-  (from, to) = (@spots[link.parent], @spots[link.child])
-  beside = links.filter(other => other.child == link.child and @spots[other.parent].y == from.y)
-  middle = beside.sum(other => @spots[other.parent].x) / beside.size
-  top = from.y + card_height
-  if beside.size == 1 { return "M{from.x} {top} {curve(from.x, top, to.x, to.y)}" }
+// A line from a distant parent would lie almost flat, and be lost among those that it crosses. So
+// the gap above a child deepens with the distance between their lines.
+fn Planter.row_tops(self) -> List<Int> {
+  xs = Map.of(@placed, it => it)
+  var gaps = List.filled(@rows.values().max() else 0, least_gap)
+  for child, row in @rows {
+    sources = @family.to_parents(child).map(link => xs.get(:lane(link)) else xs[:card(link.parent)])
+    (some(low), some(high)) = (sources.min(), sources.max()) else continue
+    gaps[row - 1] = max(gaps[row - 1], (high - low) / 4)
+  }
 
-  // They keep a little apart, so that each can show its own color.
-  aside = if from.x < middle { -2 } else { 2 }
-  (x, y) = (middle + aside, top + 18)
-  drop = if to.x < middle { aside } else { -aside }
-  "M{from.x} {top} {curve(from.x, top, x, y)} {curve(x, y, to.x + aside, to.y, drop: drop)}"
+  var tops: List<Int> = [margin]
+  for row, gap in gaps { tops.push(tops[row] + card_height + gap) }
+  tops
 }
 
+// Where a link's line sets out on its last stretch, to the child.
+fn Tree.last_turn(self, link: Link) -> (Int, Int) {
+  if @lanes.get(link.id) is some(lane) { return (lane.x, lane.bottom + below_cards) }
+  (@spots[link.parent].x, @spots[link.parent].y + card_height + below_cards)
+}
+
+// An SVG path for a link. If two parents stand side by side, their lines meet halfway, and go on to
+// the child together.
+pub fn Tree.line(self, link: Link, links: [Link]) -> Text {
+  (from, to) = (@spots[link.parent], @spots[link.child])
+  top = from.y + card_height + below_cards
+  var path = "M{from.x} {from.y + card_height} L{from.x} {top}"
+  (x, y) = @last_turn(link)
+  if @lanes.get(link.id) is some(lane) {
+    path.add(" {curve(from.x, top, x, lane.top - above_cards)} L{x} {y}")
+  }
+
+  // A child's lines keep a little apart, so that each can show its own color.
+  arriving = links.filter(other => other.child == link.child)
+  sources = arriving.map(other => @last_turn(other).0).sorted()
+  side = 2 * sources.count(other => other < x) - (sources.size - 1)
+  bottom = to.y - above_cards
+  is_couple = sources.size == 2
+    and sources[1] - sources[0] == column_pitch
+    and arriving.all(other => @spots[other.parent].y == from.y and not @lanes.has(other.id))
+  if not is_couple {
+    end = to.x + side * 8 / max(1, sources.size - 1)
+    return "{path} {curve(x, y, end, bottom)} L{end} {to.y}"
+  }
+
+  (middle, aside) = (sources.sum() / 2, 2 * side)
+  drop = if to.x < middle { aside } else { -aside }
+  "{path} {curve(x, y, middle + aside, y + 16)} "
+    + "{curve(middle + aside, y + 16, to.x + aside, bottom, drop: drop)} L{to.x + aside} {to.y}"
+}
+
+// It stays between its ends, across and down.
 fn curve(x1: Int, y1: Int, x2: Int, y2: Int, drop: Int = 0) -> Text {
-  bend = (y2 - y1).abs() * 3 / 4
+  bend = min((y2 - y1).abs() * 3 / 4, 24)
   "C{x1} {y1 + bend + drop} {x2} {y2 - bend + drop} {x2} {y2}"
 }

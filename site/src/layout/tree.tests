@@ -11,7 +11,7 @@ test "a couple stands side by side, centered over their children" {
   tree = lay_out([1, 2, 3, 4, 5].map(n => PersonId(n)), links_in(canon))
   xs = [1, 2, 3, 4, 5].map(n => tree.spots[PersonId(n)].x)
   expect xs == [140, 268, 76, 204, 332]
-  expect (tree.width, tree.height) == (408, 220)
+  expect (tree.width, tree.height) == (408, 232)
 }
 
 test "everyone has a card of their own, below their parents" (pairs: List<(Member, Member)>) {
