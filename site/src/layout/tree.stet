@@ -76,7 +76,12 @@ pub fn lay_out(people: [PersonId], links: [Link]) -> Tree {
 
 // Children are below their parents, and parents are as close above their children as they can be.
 fn generations(people: [PersonId], family: Family) -> Map<PersonId, Int> {
-  var rows = Map.of(people, person => (person, 0))
+  var rows = Map<PersonId, Int>()
+  for person in people {
+    if rows.has(person) { continue }
+    for relative, row in rows_around(person, family) { rows[relative] = row }
+  }
+
   var has_moved = true
   while has_moved {
     has_moved = false
@@ -88,6 +93,20 @@ fn generations(people: [PersonId], family: Family) -> Map<PersonId, Int> {
   }
 
   rows
+}
+
+// A first guess for everyone who's connected to this person, which puts partners in the same row.
+fn rows_around(person: PersonId, family: Family) -> Map<PersonId, Int> {
+  var rows = Map.of_pairs([(person, 0)]), next = 0
+  while next < rows.size {
+    (reached, row) = (rows.key_at(next), rows.value_at(next))
+    for link in family.to_parents(reached) { _ = rows.get_or_insert(link.parent, row - 1) }
+    for link in family.to_children(reached) { _ = rows.get_or_insert(link.child, row + 1) }
+    next += 1
+  }
+
+  top = rows.values().min() else 0
+  Map.of(rows.keys(), relative => (relative, rows[relative] - top))
 }
 
 fn households(
@@ -104,16 +123,28 @@ fn households(
     }
   }
 
+  var heads = Map.of(people, person => (person, person))
   for person in people {
-    if not family.to_parents(person).is_empty() or not found[person].below.is_empty() { continue }
+    if not family.to_parents(person).is_empty() { continue }
     partners = family.to_children(person).filter_map(link => main_parent(family, link.child))
-    partner = partners.first_where(other => rows[other] == rows[person]) else continue
-    edit members = found[partner].members
-    members.insert(if members.size % 2 == 0 { 0 } else { members.size }, person)
-    found.retain((head, _) => head != person)
+    partner =
+      partners.first_where(it => heads[it] != person and rows[it] == rows[person]) else continue
+    (head, joining) = (heads[partner], copy found[person])
+    for member in joining.members { heads[member] = head }
+    found[head].take_in(joining, partner)
+    found.retain((other, _) => other != person)
   }
 
   found
+}
+
+// They join at whichever end is nearer to the partner.
+fn Household.take_in(edit self, joining: Household, partner: PersonId) {
+  self = if 2 * (@members.find(partner) else 0) + 1 < @members.size {
+    Household { members: joining.members.reversed() + @members, below: joining.below + @below }
+  } else {
+    Household { members: @members + joining.members, below: @below + joining.below }
+  }
 }
 
 // The parent who was born into the family, rather than married into it.

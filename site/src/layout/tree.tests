@@ -14,6 +14,13 @@ test "a couple stands side by side, centered over their children" {
   expect (tree.width, tree.height) == (408, 232)
 }
 
+test "someone who married in stays beside their partner, though they have another family" {
+  canon = canon_of([parent(1, 2), parent(2, 4), parent(3, 4), parent(3, 5), parent(6, 5)])
+  people = each([1, 2, 3, 4, 5, 6], [6, 5, 4, 3, 2, 1]).map(n => PersonId(n))
+  tree = lay_out(people, links_in(canon))
+  expect [2, 3, 6].map(n => tree.spots[PersonId(n)]) == [76, 204, 332].map(x => Spot { x, y: 148 })
+}
+
 test "everyone has a card of their own, below their parents" (pairs: List<(Member, Member)>) {
   canon = canon_of(pairs.first_items(14).map(((elder, child)) => parent(elder, child)))
   tree = lay_out(canon.characters.keys(), links_in(canon))
