@@ -12,6 +12,9 @@ const lane_pitch = 24
 const least_gap = 64
 const margin = 20
 
+// A gap between rows is a pixel deep for each of these that a line goes across.
+const flattest_slope = 5
+
 // A line leaves its parent straight down, and comes straight down past the crowns to its child.
 const below_cards = 6
 const above_cards = 14
@@ -225,15 +228,16 @@ fn Planter.shift(edit self, from: Int, distance: Int) {
   }
 }
 
-// A line from a distant parent would lie almost flat, and be lost among those that it crosses. So
-// the gap above a child deepens with the distance between their lines.
+// Lines that lay almost flat would run together, so a gap deepens with its longest line.
 fn Planter.row_tops(self) -> List<Int> {
   xs = Map.of(@placed, it => it)
   var gaps = List.filled(@rows.values().max() else 0, least_gap)
-  for child, row in @rows {
-    sources = @family.to_parents(child).map(link => xs.get(:lane(link)) else xs[:card(link.parent)])
-    (some(low), some(high)) = (sources.min(), sources.max()) else continue
-    gaps[row - 1] = max(gaps[row - 1], (high - low) / 4)
+  for link in @family.links {
+    (from, to) = (xs[:card(link.parent)], xs[:card(link.child)])
+    turn = xs.get(:lane(link)) else from
+    for (row, across) in [(@rows[link.parent], turn - from), (@rows[link.child] - 1, to - turn)] {
+      gaps[row] = max(gaps[row], across.abs() / flattest_slope)
+    }
   }
 
   var tops: List<Int> = [margin]

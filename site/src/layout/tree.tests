@@ -81,15 +81,17 @@ fn squares_under(points: [Point]) -> Set<(Int, Int)> {
   Set.of(points.filter_map(it => (try (it.x / 2.0).to_int(), try (it.y / 2.0).to_int())))
 }
 
-test "lines with nobody in common may cross, but never run together" {
+test "the lines of separate families may cross, but never run together" {
   set_time_limit(120s)
-  seed = each(0..60)
-  (people, links) = tangled_family(seed, 8 + seed / 2)
+  seed = each(0..200)
+  (people, links) = tangled_family(seed, 8 + seed % 50)
+  family = Family(links)
   tree = lay_out(people, links)
   traced = links.map(link => squares_under(points_on(tree.line(link, links))))
   for i, a in links {
     for j, b in links[..i] {
-      if [a.parent, a.child].any(it => it == b.parent or it == b.child) { continue }
+      parents = family.to_parents(a.child).map(link => link.parent)
+      if family.to_parents(b.child).any(link => parents.has(link.parent)) { continue }
       shared = traced[i].keys().count(square => traced[j].has(square))
       expect 2 * shared < card_width / 2
     }
