@@ -1,6 +1,8 @@
 // Reads back the names on cards and timeline rows, and measures where they're drawn.
+import random { Rng }
 import test_tabs { BoundingBox, BrowserTab, becomes_true, css, role }
 import ../rules/canon { Canon, Character }
+import ../rules/facts { Year }
 import ../rules/helpers { born, canon_of, parent, problem_in, reigned }
 import ../rules/notebook { Notebook }
 import ../rules/questions { Kind }
@@ -37,7 +39,7 @@ fn expect_in_rows(tab: BrowserTab, names: [Text]) {
 }
 
 // Looks at the tree, and then at the timeline before and after zooming.
-fn expect_whole(canon: Canon, names: [Text], width: Int) {
+fn expect_whole(canon: Canon, names: [Text], width: Int) -> BrowserTab {
   tab = open_with(Notebook(canon), "/")
   tab.resize(width, 800)
   expect_on_cards(tab, names)
@@ -46,6 +48,7 @@ fn expect_whole(canon: Canon, names: [Text], width: Int) {
   for _ in 0..3 { tab.click("Zoom in") }
   expect_in_rows(tab, names)
   expect not tab.overflows_horizontally(css("html"))
+  tab
 }
 
 fn herons_with(renamings: [(Text, Text)]) -> Canon {
@@ -67,7 +70,44 @@ test "bynames and numbers are whole on their cards and in their rows" {
     ("Perrin", aegons[1]),
     ("Hale", aegons[2]),
   ]
-  expect_whole(herons_with(renamings), renamings.map(it => it.1), each(1280, 390))
+  _ = expect_whole(herons_with(renamings), renamings.map(it => it.1), each(1280, 390))
+}
+
+// Narrow, wide and mixed letters, with few spaces or many. Some are several code points each.
+const alphabets: List<Text> = [
+  "a,e,r,n,d,o,l,T,g,y, ",
+  "W,M,m,w",
+  "W,M, ",
+  "i,l,I,-",
+  "A,E,G,O,N,R, ",
+  "Ж,ш,а,ю,Д, ",
+  "龍,王,之",
+  "e\u{301},O\u{308},Æ,ß",
+  "👑,🐉,👩‍👧",
+  "@,%,&,0,8,_",
+]
+
+fn drawn_name(alphabet: Str, length: Int, edit rng: Rng) -> Text {
+  letters = alphabet.split(',').list()
+  var name = ""
+  for i in 0..length {
+    letter = letters[rng.below(letters.size)]
+    is_stray = letter == " " and (i == 0 or i == length - 1 or name.ends_with(" "))
+    name.add(if is_stray { letters[0] } else { letter })
+  }
+
+  name
+}
+
+test "any name of up to 24 characters is whole on its card and in its row" {
+  set_time_limit(120s)
+  (length, width) = each((24, 1280), (24, 390), (17, 390), (12, 1280), (9, 390), (6, 390))
+  var rng = random.new(length + width)
+  names = alphabets.map(alphabet => drawn_name(alphabet, length, edit rng))
+  realm = drawn_name(alphabets[0], length, edit rng)
+  dates = List.filled_by(10, i => born(i + 1, Year(10 * i))) + [reigned(1, 20, 70, realm: realm)]
+  tab = expect_whole(canon_of(dates, names: names), names, width)
+  expect_in_rows(tab, [realm])
 }
 
 // Having missed it before puts this question first.
