@@ -5,7 +5,7 @@ import ../rules/facts { FactId, PersonId }
 import ../rules/family { Family, Link }
 
 pub const card_width = 112
-pub const card_height = 64
+pub const card_height = 72
 
 const column_pitch = 128
 const lane_pitch = 24

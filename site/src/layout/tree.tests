@@ -11,14 +11,14 @@ test "a couple stands side by side, centered over their children" {
   tree = lay_out([1, 2, 3, 4, 5].map(n => PersonId(n)), links_in(canon))
   xs = [1, 2, 3, 4, 5].map(n => tree.spots[PersonId(n)].x)
   expect xs == [140, 268, 76, 204, 332]
-  expect (tree.width, tree.height) == (408, 232)
+  expect (tree.width, tree.height) == (408, 248)
 }
 
 test "someone who married in stays beside their partner, though they have another family" {
   canon = canon_of([parent(1, 2), parent(2, 4), parent(3, 4), parent(3, 5), parent(6, 5)])
   people = each([1, 2, 3, 4, 5, 6], [6, 5, 4, 3, 2, 1]).map(n => PersonId(n))
   tree = lay_out(people, links_in(canon))
-  expect [2, 3, 6].map(n => tree.spots[PersonId(n)]) == [76, 204, 332].map(x => Spot { x, y: 148 })
+  expect [2, 3, 6].map(n => tree.spots[PersonId(n)]) == [76, 204, 332].map(x => Spot { x, y: 156 })
 }
 
 test "everyone has a card of their own, below their parents" (pairs: List<(Member, Member)>) {

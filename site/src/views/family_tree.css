@@ -6,8 +6,7 @@
 
 rect { fill: var(--card); stroke: var(--rule); stroke-width: 1.25 }
 text { text-anchor: middle; fill: var(--foreground) }
-.name { font: 600 16px var(--font-heading) }
-.name.long { font-size: 12px }
+.name { font-family: var(--font-heading); font-weight: 600 }
 .detail { font-size: 12px; fill: var(--muted-foreground); font-variant-numeric: tabular-nums }
 .dot { fill: var(--tone) }
 .dot.unseen { fill: none; stroke: var(--tone) }

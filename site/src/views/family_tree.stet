@@ -1,12 +1,12 @@
 // Draws a family tree. Each line is one fact, and so is each dot, in the color of its status.
+import ../layout/lettering { is_shortened, lettering_of }
 import ../layout/tree { Spot, card_height, card_width, lay_out }
 import ../rules/canon { Canon }
 import ../rules/facts { FactId, PersonId, Statement }
 import ../rules/family { Link }
 import ../rules/status { Status }
 
-const large_letters_on_a_card = 11
-const letters_on_a_card = 16
+const line_height = 14
 const dots_on_a_card = 7
 
 pub view FamilyTree(
@@ -37,21 +37,31 @@ pub view FamilyTree(
 }
 
 pub view Plaque(name: Str, detail: Str? = none, is_marked: Bool = false) {
-  <rect
-    class.marked={is_marked}
-    x={-card_width / 2}
-    width={card_width}
-    height={card_height}
-    rx="9"
-  />
-  <text
-    class="name"
-    class.long={name.char_count() > large_letters_on_a_card}
-    y={if detail is none { 37 } else { 27 }}
-  >
-    {shortened(name)}
-  </text>
-  if detail is some(words) { <text class="detail" y="44">{words}</text> }
+  live lettering = lettering_of(name)
+  live middle = if detail is none { card_height / 2 } else { 22 }
+
+  <g data-tip={tip_for(name)}>
+    <rect
+      class.marked={is_marked}
+      x={-card_width / 2}
+      width={card_width}
+      height={card_height}
+      rx="9"
+    />
+    <text class="name" font-size={@lettering.size}>
+      for i, line in @lettering.lines key i {
+        <tspan
+          x="0"
+          y={@middle + 6 + (2 * i + 1 - @lettering.lines.size) * line_height / 2}
+          textLength={line.length}
+          lengthAdjust="spacingAndGlyphs"
+        >
+          {line.text}
+        </tspan>
+      }
+    </text>
+    if detail is some(words) { <text class="detail" y="51">{words}</text> }
+  </g>
 }
 
 // A card that opens its character.
@@ -74,7 +84,7 @@ pub view CharacterCard(
     role="button"
     tabindex="0"
     aria-label={canon.name(person)}
-    data-tip={if canon.name(person).char_count() > letters_on_a_card { canon.name(person) }}
+    data-tip={tip_for(canon.name(person))}
     aria-pressed={is_selected}
     on.click={on.select()}
     on.keydown.enter={on.select()}
@@ -85,19 +95,13 @@ pub view CharacterCard(
       <path class="crown" d="M-50 5 l-2 -14 l6 5 l4 -8 l4 8 l6 -5 l-2 14 z"/>
     }
     for i, status in @dots key i {
-      <circle class="dot {status.name}" cx={i * 11 - (@dots.size - 1) * 11 / 2} cy="54" r="3.5"/>
+      <circle class="dot {status.name}" cx={i * 11 - (@dots.size - 1) * 11 / 2} cy="61" r="3.5"/>
     }
   </g>
 }
 
-fn shortened(name: Str) -> Text {
-  if name.char_count() <= letters_on_a_card { return name }
-  var start = ""
-  for letter in name.chars {
-    if start.char_count() < letters_on_a_card - 1 { start.push_char(letter) }
-  }
-
-  "{start.trim()}…"
+fn tip_for(name: Str) -> Text? {
+  if is_shortened(name) { name } else { none }
 }
 
 // A year that the canon gives in two ways is shown as a question mark.

@@ -136,8 +136,19 @@ test "a name of over 24 characters keeps its end on its card, and is whole in a 
   tab = open_with(Notebook(herons_with([("Nyx", name)])), "/")
   card = ".person[aria-label='{name}']"
   expect tab.texts(css("{card} .name")) == ["Nyx Stormbo… of Heron IV"]
+
+  // Scrolling to the card would dismiss its tooltip.
+  tab.resize(1280, 1000)
   tab.hover(css(card))
   expect becomes_true(2s, () => tab.texts(role(:tooltip)) == [name])
   tab.click("Timeline")
   expect_in_rows(tab, [name])
+}
+
+test "a verdict's card has that tooltip too" {
+  name = "Nyx Stormborn of the House of Heron IV"
+  tab = open_verdict(canon_of([parent(1, 2)], names: [name]), :kinship(1), [0])
+  tab.resize(1280, 1000)
+  tab.hover(css(".tree .name", text: "Nyx Stormbo… of Heron IV"))
+  expect becomes_true(2s, () => tab.texts(role(:tooltip)) == [name])
 }

@@ -5,12 +5,13 @@
 .axis span::after { content: ""; position: absolute; inset: 1.3rem auto 0 50%; border-left: 1px solid var(--rule); opacity: 0.5 }
 .axis i { top: 1.3rem; z-index: 1; border-left: 1.5px dashed var(--primary-text); translate: -50% }
 
-.lane { display: grid; grid-template-columns: var(--titles) 1fr; align-items: center; height: 1.85rem }
-.throne { height: 2.3rem }
+.lane { display: grid; grid-template-columns: var(--titles) 1fr; align-items: center }
 .throne + .life { margin-top: 0.5rem }
-.title { overflow: hidden; padding: 0.2rem; font: 600 1rem var(--font-heading); text-overflow: ellipsis; white-space: nowrap }
+/* A name wraps, and its row grows to hold it. */
+.title { min-width: 0; padding: 0.35rem 0.2rem; font: 600 1rem/1.1 var(--font-heading); overflow-wrap: anywhere }
 .throne .title { font-style: italic; color: light-dark(#7d5a08, var(--gold)) }
-.track { position: relative; height: 100% }
+.track { position: relative; height: 1.85rem }
+.throne .track { height: 2.3rem }
 .track > * { position: absolute }
 
 .reign {
@@ -43,7 +44,7 @@ small { font-size: 0.75rem; color: var(--foreground); white-space: nowrap }
 
 .zooming { position: relative; height: 2.75rem }
 .zoomed { max-height: 60vh; overflow: auto }
-.zoomed .title { position: sticky; left: 0; z-index: 1; height: 100%; align-content: center; background: var(--card) }
+.zoomed .title { position: sticky; left: 0; z-index: 1; align-self: stretch; align-content: center; background: var(--card) }
 
 /* A year that reaches the names leaves the frame at once, since half of one reads as another. */
 .zoomed .axis { container-type: inline-size }
@@ -51,5 +52,5 @@ small { font-size: 0.75rem; color: var(--foreground); white-space: nowrap }
 
 @media (max-width: 40rem) {
   .timeline { --titles: 4.5rem }
-  .title { font-size: 0.9rem }
+  .title { padding-inline: 0.1rem; font-size: 0.85rem }
 }

@@ -115,7 +115,7 @@ view Diagram(problem: Problem) {
         statuses={desk.statuses}
         marked={year_in_question(problem)}
       >
-        view name(person) { {desk.canon.name(person)} }
+        view name(person) { <span>{desk.canon.name(person)}</span> }
       </TimelineChart>
     }
   }
