@@ -2,11 +2,11 @@ import test_tabs { BrowserTab, css, open_tab }
 import ../rules/canon { Canon }
 import ../rules/canon_file { write_canon }
 import ../rules/evidence { Evidence }
-import ../rules/helpers { all_problems, born, cited, died, problem_in }
+import ../rules/helpers { all_problems, born, canon_of, cited, died, problem_in }
 import ../rules/notebook { Notebook }
 import ../rules/sample { sample_canon }
 import ../rules/wording { prompt }
-import ../steps { answer_rightly, focus_on, heading, open_with, saved, tally }
+import ../steps { answer_rightly, focus_on, heading, open_with, play_round, saved, tally }
 
 with test_tabs
 
@@ -210,4 +210,55 @@ test "a parent who has been removed is offered and told by name" {
   expect offers(tab, ["Odile", "Bram"])
   tab.click("Bram")
   expect old_answers(tab) == [was("Bram")]
+}
+
+const who_first = "Who was born first, Bor or Ann?"
+const was_bor_alive = "Was Bor alive when Ann was born?"
+
+// Both of those were shown while Ann was born in 240.
+fn open_with_ann_born_in(year: Str) -> BrowserTab {
+  canon = canon_of([born(1, 240), born(2, 245), died(2, 300)], names: ["Ann", "Bor"])
+  tab = open_after([who_first, was_bor_alive], canon: canon)
+  revise(tab, "Ann was born in 240.", "Year", year)
+  tab
+}
+
+fn tag_of(tab: BrowserTab) -> Text { tab.texts(css(".tally .tag")).join("") }
+
+// The question that's showing is a revision, which offers and then tells its old answer.
+fn expect_revision(tab: BrowserTab, right: Str, before: Str) {
+  expect tag_of(tab) == "The canon was revised" and tab.texts(css(".choice")).has(before)
+  tab.click(right)
+  expect result_of(tab) == [right, "That’s right.", was(before)]
+}
+
+test "an answer that a large revision changes is asked, with its old answer" {
+  tab = open_with_ann_born_in("260")
+  (question, right, before) =
+    each((who_first, "Bor", "Ann"), (was_bor_alive, "Yes", "No, not yet born"))
+  drill_until(tab, question)
+  expect_revision(tab, right, before)
+}
+
+test "an answer that a large revision leaves as it was isn't asked" {
+  asked = play_round(open_with_ann_born_in("220")).map(turn => turn.question)
+  expect asked.has("In what year was Ann born?")
+  expect not asked.has(who_first) and not asked.has(was_bor_alive)
+}
+
+test "a miss on a changed answer comes back until it's right, however far apart its years are" {
+  tab = open_with_ann_born_in("260")
+  drill_until(tab, who_first)
+  tab.press("0")
+  while tab.count(css(".choice")) > 0 {
+    tab.click(if heading(tab).contains("Ann") { "260" } else { "245" })
+  }
+
+  is_revised_again = each(false, true)
+  if is_revised_again { revise(tab, "Ann was born in 260.", "Year", "270") }
+  drill_until(tab, who_first)
+  expect tag_of(tab) == if is_revised_again { "The canon was revised" } else { "Missed before" }
+  tab.click("Bor")
+  expect result_of(tab) == ["Bor", "That’s right."]
+  expect play_round(tab).all(turn => turn.question != who_first)
 }
