@@ -3,6 +3,7 @@ import random
 import ./adoption { adopt, start_over }
 import ./canon { Canon, Character }
 import ./cards { Card, deal }
+import ./deduce { deduce }
 import ./drafts { FactDraft, draft_of }
 import ./facts { Fact, Reign, Statement, Year }
 import ./family { Family, links_in }
@@ -126,6 +127,62 @@ test "whatever was answered from a revised fact is reviewed, if the drill still 
   }
 
   expect owed.filter(ask => not reviewed.has(ask)) == []
+}
+
+// What any one, two or three sound dates give, without the search.
+fn findings_from_dates(evidence: Evidence) -> List<Finding> {
+  dates = evidence.sound.values()
+  ones = dates.map(date => [date].list())
+  twos = ones.flat_map(chain => dates.map(date => chain + [date]))
+  chains = ones + twos + twos.flat_map(chain => dates.map(date => chain + [date]))
+  kinds: List<Kind> = [:recall, :age, :elder, :alive]
+  kinds.flat_map(kind => chains.filter_map(chain => deduce(kind, chain)?.as_learned()))
+}
+
+test "every changed answer is asked at any distance, and no other comparison beyond 12 years" {
+  set_time_limit(120s)
+  seed = each(0..150)
+  var rng = random.new(seed), dates = List<Statement>()
+  for person in 1..=4 {
+    dates.extend([
+      born(person, Year(rng.between(240, 255))),
+      died(person, Year(rng.between(250, 275))),
+    ])
+  }
+
+  var notebook = Notebook(canon_of(dates))
+  shown = picks(notebook, seed).map(pick => pick.problem)
+  for problem in shown { notebook.record(problem, true, start) }
+  var edited = copy notebook
+  for position in Set.of([rng.below(8), rng.below(8)]) {
+    (person, year) = (position / 2 + 1, Year(rng.between(190, 330)))
+    statement = if position % 2 == 0 { born(person, year) } else { died(person, year) }
+    if rng.chance(0.5) {
+      edited.revise(fact_at(position), Fact { statement })
+    } else {
+      edited.strike(fact_at(position))
+      state(edit edited, statement)
+    }
+  }
+
+  if seed % 3 == 0 { _ = adopt(edit notebook, edited.canon) } else { notebook = edited }
+  evidence = Evidence(notebook.canon)
+  before = Map.of(shown.map(it => it.finding.as_learned()), it => (it.ask, it.answer))
+  changed =
+    findings_from_dates(evidence).filter(it => (before.get(it.ask) else it.answer) != it.answer)
+  expect Set.of(changed_outside(evidence, notebook, :only(Set())))
+    == Set.of(changed.map(it => it.ask))
+
+  made = picks(notebook, seed)
+  reviewed = made.filter(it => it.reason == :revised).map(it => it.problem.finding.as_learned())
+  expect changed.filter(it => not reviewed.has(it)) == []
+  for problem in made.map(pick => pick.problem) {
+    expect deal(evidence, notebook, problem, edit rng).still_stands(evidence)
+    if problem.question.kind is not :elder | :alive { continue }
+    years = problem.chain.filter_map(date => date.born_by()).map(year => Int(year)).reversed()
+    expect years[1..].any(it => (it - years[0]).abs() <= 12)
+      or changed.has(problem.finding.as_learned())
+  }
 }
 
 // A problem as an editor knows it, which is by its words. A child may have two parents, and a ruler
