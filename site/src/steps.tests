@@ -5,6 +5,7 @@ import ./rules/evidence { Evidence }
 import ./rules/facts { Statement }
 import ./rules/helpers { all_problems, canon_of }
 import ./rules/notebook { Notebook }
+import ./rules/problems { problems_asking }
 import ./rules/wording { label, prompt }
 
 pub fn open_with(notebook: Notebook, address: Str) -> BrowserTab {
@@ -28,9 +29,12 @@ pub data Turn { tag: Text, question: Text, answer: Text }
 
 // Answers the question that's showing from the saved canon, and goes on.
 pub fn answer_rightly(tab: BrowserTab) -> Turn {
-  canon = saved(tab).canon
+  notebook = saved(tab)
+  (canon, evidence) = (notebook.canon, Evidence(notebook.canon))
   (tag, question) = (tab.texts(css(".tally .tag")).join(""), heading(tab))
-  findings = all_problems(Evidence(canon)).map(problem => problem.finding)
+  compared = notebook.shown.keys().flat_map(ask => ask.wordings()).filter(ask => ask is :elder_of(_, _) | :alive_at(_, _))
+  distant = compared.flat_map(ask => problems_asking(evidence, ask, :any_distance))
+  findings = (all_problems(evidence) + distant).map(problem => problem.finding)
   asked = findings.filter(it => prompt(canon, it.ask) == question)
   right = asked.map(it => label(canon, it.ask, it.answer))
   answer = tab.texts(css(".choice")).first_where(it => right.has(it)) else panic("one is right")

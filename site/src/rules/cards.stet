@@ -7,7 +7,7 @@ import ./evidence { Evidence }
 import ./facts { Statement }
 import ./kin { routes_from }
 import ./notebook { Notebook }
-import ./problems { Problem, problems_using, rests_on }
+import ./problems { Problem, problem_for, rests_on }
 import ./questions { Answer, Ask, Finding }
 
 const max_choices = 4
@@ -129,7 +129,7 @@ pub fn Card.still_stands(self, evidence: Evidence) -> Bool {
   }
 
   defensible = defensible_answers(evidence, @problem.finding)
-  problems_using(evidence, @problem.question.facts[0]).has(@problem) and @choices.all(choice => {
+  problem_for(evidence, @problem.question, :any_distance) == @problem and @choices.all(choice => {
     is_gone = choice is :person(person)
       and not evidence.canon.characters.has(person)
       and not (@old_answer == choice and evidence.canon.can_name(person))

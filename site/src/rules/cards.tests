@@ -7,6 +7,7 @@ import ./helpers {
   Sketch, all_problems, born, canon_of, died, fact_at, parent, problem_in, reigned, sketched, start,
 }
 import ./notebook { read_notebook }
+import ./problems { problems_using }
 import ./questions { Kind, Kinship, recall_of }
 import ./sample { sample_canon }
 import ./wording { label }

@@ -22,6 +22,9 @@ pub type Notebook {
   pub readonly shown: Map<Ask, Shown> = Map(),
   // What the drill is aimed at. With no picks, that's the whole world.
   pub readonly focus: Focus = Map(),
+  // The questions whose changed answers were missed, and haven't been given rightly since. They
+  // come back however far apart their years are.
+  pub readonly missed_changes: Set<Ask> = Set(),
 }
 
 pub Notebook is Json
@@ -97,6 +100,7 @@ pub spec fn same_progress(before: Notebook, after: Notebook) -> Bool {
     and identical(after.questions, before.questions)
     and identical(after.reopened, before.reopened)
     and identical(after.shown, before.shown)
+    and identical(after.missed_changes, before.missed_changes)
 }
 
 // Nothing has changed for any other fact, or for any question that doesn't rest on this one.
@@ -331,6 +335,7 @@ pub fn Notebook.remove_character(edit self, person: PersonId) {
 // it has no focus.
 pub fn Notebook.forget_last_world(edit self) {
   @shown = Map()
+  @missed_changes = Set()
   @focus = Map()
   @canon.forget_removed()
 }
@@ -411,6 +416,12 @@ pub fn Notebook.record(edit self, problem: Problem, is_right: Bool, now: Moment)
   if not @is_current(problem) { return }
   family = Family(links_in(@canon))
   finding = problem.finding.as_learned()
+  if is_right {
+    _ = @missed_changes.swap_remove(finding.ask)
+  } else if @is_revision(finding, family) {
+    @missed_changes.add(finding.ask)
+  }
+
   joint = joint_answers(@canon, family, finding.ask)
   @shown[finding.ask] = (@shown.get(finding.ask) else Shown {}).after(finding.answer, joint)
   @reopened.retain((ask, _) => ask != problem.finding.ask)

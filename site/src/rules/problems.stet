@@ -7,7 +7,10 @@ import ./family { Family }
 import ./kin { Route, routes_between, routes_through }
 import ./questions { Ask, Finding, Kind, Question, dated_event, recall_of }
 
-// Two dates are only worth comparing if they're close enough to confuse.
+// How far apart two dates may be, to be compared. That's only worth asking if they're close enough
+// to confuse, unless a revision has changed the answer.
+pub type Reach = near | any_distance
+
 const near_years = 12
 
 // A question, with the statements that it rests on and the answer that they give.
@@ -60,11 +63,16 @@ pub fn problems_using(evidence: Evidence, id: FactId) -> List<Problem> {
     any problem in result { problem.question == recall_of(id) }
   }
 
-  problems_among(evidence, evidence.sound, id)
+  problems_among(evidence, evidence.sound, id, :near)
 }
 
 // The same, but a date is only tried with the facts in `among`.
-fn problems_among(evidence: Evidence, among: Map<FactId, Statement>, id: FactId) -> List<Problem> {
+fn problems_among(
+  evidence: Evidence,
+  among: Map<FactId, Statement>,
+  id: FactId,
+  reach: Reach,
+) -> List<Problem> {
   claim every problem in result {
     problem.question.facts.has(id) and rests_on(problem, evidence)
   }
@@ -74,7 +82,7 @@ fn problems_among(evidence: Evidence, among: Map<FactId, Statement>, id: FactId)
   }
 
   var problems = List<Problem>()
-  for at, question in proposals(evidence, among, id) {
+  for at, question in proposals(evidence, among, id, reach) {
     invariant at == 0 or any problem in problems { problem.question == recall_of(id) }
 
     problem = pose(evidence, question) else continue
@@ -84,13 +92,24 @@ fn problems_among(evidence: Evidence, among: Map<FactId, Statement>, id: FactId)
   problems
 }
 
+// The question's problem, if the search still gives it.
+pub fn problem_for(evidence: Evidence, question: Question, reach: Reach) -> Problem? {
+  claim if result is some(problem) { problem.question == question and rests_on(problem, evidence) }
+
+  among = evidence.sound.filter((id, _) => question.facts.has(id))
+  problems = problems_among(evidence, among, try question.facts.first(), reach)
+  problems.first_where(problem => problem.question == question)
+}
+
 // The problems that ask this, whichever chains answer it now.
-pub fn problems_asking(evidence: Evidence, ask: Ask) -> List<Problem> {
+pub fn problems_asking(evidence: Evidence, ask: Ask, reach: Reach) -> List<Problem> {
   claim every problem in result { problem.finding.ask == ask and rests_on(problem, evidence) }
 
   among = evidence.sound.filter((_, statement) => bears_on(statement, ask))
   leads = among.filter((_, statement) => is_lead(statement, ask)).keys()
-  leads.flat_map(id => problems_among(evidence, among, id)).filter(it => it.finding.ask == ask)
+  leads
+    .flat_map(id => problems_among(evidence, among, id, reach))
+    .filter(it => it.finding.ask == ask)
 }
 
 // Whether the statement is a lead for `ask`, or a date that could be put with one.
@@ -126,14 +145,19 @@ fn is_lead(statement: Statement, ask: Ask) -> Bool {
   }
 }
 
-fn proposals(evidence: Evidence, among: Map<FactId, Statement>, id: FactId) -> List<Question> {
+fn proposals(
+  evidence: Evidence,
+  among: Map<FactId, Statement>,
+  id: FactId,
+  reach: Reach,
+) -> List<Question> {
   claim if evidence.sound.has(id) { result.first() == recall_of(id) } else { result.is_empty() }
 
   statement = evidence.sound.get(id) else return []
   derived = if statement is :parent(_, child) {
     routes_through(evidence.family, id, child).map(kinship_question)
   } else {
-    date_questions(among, id, statement)
+    date_questions(among, id, statement, reach)
   }
 
   [recall_of(id)] + derived
@@ -152,12 +176,13 @@ fn date_questions(
   sound: Map<FactId, Statement>,
   id: FactId,
   statement: Statement,
+  reach: Reach,
 ) -> List<Question> {
   var questions = List<Question>()
   for other_id, other in sound {
     if other_id == id or other is :parent(_, _) { continue }
     var kinds: List<Kind> = [:ruler, :age, :successor]
-    if are_near(statement, other) {
+    if reach.spans(statement, other) {
       kinds.push(:alive)
       is_first = goes_first(Int(id), Int(other_id))
       questions.push(Question {
@@ -172,11 +197,11 @@ fn date_questions(
     }
   }
 
-  questions + lifetime_questions(sound, id)
+  questions + lifetime_questions(sound, id, reach)
 }
 
-// Asks whether someone was alive for an event that's near one end of their life.
-fn lifetime_questions(sound: Map<FactId, Statement>, id: FactId) -> List<Question> {
+// Asks whether someone was alive for an event that's within reach of one end of their life.
+fn lifetime_questions(sound: Map<FactId, Statement>, id: FactId, reach: Reach) -> List<Question> {
   var births = Map<PersonId, FactId>()
   for birth, statement in sound {
     if statement is :born(person, _) { births[person] = birth }
@@ -188,7 +213,7 @@ fn lifetime_questions(sound: Map<FactId, Statement>, id: FactId) -> List<Questio
     birth = births.get(person) else continue
     events: List<FactId> = if id == birth or id == death { sound.keys() } else { [id] }
     for event in events {
-      if are_near(sound[event], sound[birth]) or are_near(sound[event], statement) {
+      if reach.spans(sound[event], sound[birth]) or reach.spans(sound[event], statement) {
         questions.push(Question { kind: :alive, facts: [birth, death, event] })
       }
     }
@@ -197,9 +222,9 @@ fn lifetime_questions(sound: Map<FactId, Statement>, id: FactId) -> List<Questio
   questions
 }
 
-fn are_near(a: Statement, b: Statement) -> Bool {
+fn Reach.spans(self, a: Statement, b: Statement) -> Bool {
   (some((_, first)), some((_, second))) = (dated_event(a), dated_event(b)) else return false
-  (Int(first) - second).abs() <= near_years
+  self == :any_distance or (Int(first) - second).abs() <= near_years
 }
 
 // "When she took the throne" is unclear of someone who took it twice, and "who took it next" is

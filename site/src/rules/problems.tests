@@ -70,7 +70,10 @@ test "in a year of three rulers, nobody is called the successor" {
 test "a question is found from what it asks" (sketches: List<Sketch>) {
   evidence = Evidence(canon_of(sketches.first_items(10).map(sketched)))
   for problem in evidence.sound.keys().flat_map(id => problems_using(evidence, id)) {
-    expect problems_asking(evidence, problem.finding.ask).has(problem)
+    for reach in Reach.all {
+      expect problems_asking(evidence, problem.finding.ask, reach).has(problem)
+      expect problem_for(evidence, problem.question, reach) == problem
+    }
   }
 }
 

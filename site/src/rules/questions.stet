@@ -52,13 +52,18 @@ Answer is Json
 
 pub data Finding { ask: Ask, answer: Answer }
 
-// Findings that an editor couldn't tell apart are equal in this form. Which of two people is named
-// first goes by the ids of their births, so it can change when one is entered again.
+// Findings that an editor couldn't tell apart are equal in this form.
 pub fn Finding.as_learned(self) -> Finding {
   Finding {
-    ask: if @ask is :elder_of(a, b) and b < a { :elder_of(b, a) } else { @ask },
+    ask: @ask.as_learned(),
     answer: if @answer is :kin(kinship) { :kin(kinship.as_named()) } else { @answer },
   }
+}
+
+// Which of two people is named first goes by the ids of their births, so it can change when one is
+// entered again.
+pub fn Ask.as_learned(self) -> Ask {
+  if self is :elder_of(a, b) and b < a { :elder_of(b, a) } else { self }
 }
 
 pub fn Ask.wordings(self) -> List<Ask> {

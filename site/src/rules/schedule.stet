@@ -5,7 +5,7 @@ import ./facts { FactId }
 import ./focus { Scope }
 import ./memory { Standing, standing }
 import ./notebook { Notebook }
-import ./problems { Problem, problems_asking, problems_using, rests_on }
+import ./problems { Problem, Reach, problem_for, problems_asking, problems_using, rests_on }
 import ./questions { Ask, Finding, Kind }
 import ./shown { joint_answers }
 
@@ -212,11 +212,16 @@ fn Situation.pick_reopened(self) -> Pick? {
   claim if result is some(pick) { @may_ask(pick.problem) and pick.reason == :revised }
 
   for ask, _ in @notebook.reopened {
-    problem = problems_asking(@evidence, ask).first_where(it => @is_open(it)) else continue
+    problem =
+      problems_asking(@evidence, ask, @reach_for(ask)).first_where(it => @is_open(it)) else continue
     return Pick { problem, reason: :revised }
   }
 
   none
+}
+
+fn Situation.reach_for(self, ask: Ask) -> Reach {
+  if @notebook.missed_changes.has(ask.as_learned()) { :any_distance } else { :near }
 }
 
 // A question that now has another answer in place of the one that was shown.
@@ -224,7 +229,7 @@ fn Situation.pick_changed(self) -> Pick? {
   claim if result is some(pick) { @may_ask(pick.problem) and pick.reason == :revised }
 
   for ask in asks_in_doubt(@evidence, @notebook).flat_map(it => it.wordings()) {
-    problems = problems_asking(@evidence, ask)
+    problems = problems_asking(@evidence, ask, :any_distance)
     problem = problems.first_where(it => @is_open(it) and @is_revision(it)) else continue
     return Pick { problem, reason: :revised }
   }
@@ -235,7 +240,7 @@ fn Situation.pick_changed(self) -> Pick? {
 // The questions whose changed answers wait, since no chain that gives one has a fact of the focus.
 pub fn changed_outside(evidence: Evidence, notebook: Notebook, scope: Scope) -> List<Ask> {
   asks_in_doubt(evidence, notebook).filter(ask => {
-    problems = ask.wordings().flat_map(it => problems_asking(evidence, it))
+    problems = ask.wordings().flat_map(it => problems_asking(evidence, it, :any_distance))
     changed = problems.filter(it => notebook.is_revision(it.finding, evidence.family))
     not changed.is_empty() and not changed.any(it => scope.meets(it.question.facts))
   })
@@ -261,9 +266,9 @@ fn Situation.pick_again(self, wanted: Standing, reason: Reason) -> Pick? {
 
   for question, memory in @notebook.questions {
     if standing(memory, @now) != wanted or not @scope.meets(question.facts) { continue }
-    problems = @fresh_problems(question.facts.first() else continue)
-    problem = problems.first_where(it => it.question == question) else continue
-    return Pick { problem, reason }
+    finding = @notebook.finding_of(question) else continue
+    problem = problem_for(@evidence, question, @reach_for(finding.ask)) else continue
+    if @is_open(problem) { return Pick { problem, reason } }
   }
 
   none
