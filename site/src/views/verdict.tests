@@ -1,8 +1,10 @@
+import json
 import test_tabs { BrowserTab, css, open_tab }
 import ../rules/canon { Canon }
 import ../rules/canon_file { write_canon }
 import ../rules/evidence { Evidence }
-import ../rules/helpers { all_problems, born, canon_of, cited, died, problem_in }
+import ../rules/facts { Fact, Statement }
+import ../rules/helpers { all_problems, born, canon_of, cited, died, parent, problem_in, reigned }
 import ../rules/notebook { Notebook }
 import ../rules/sample { sample_canon }
 import ../rules/wording { prompt }
@@ -113,10 +115,10 @@ test "after two revisions, the old answer is the one that was shown" {
 }
 
 test "a revised link offers the old parent and the old kinship" {
-  (parent, kinship) = ("Which of these is a parent of Hale?", "What is Hale to Bram?")
-  tab = open_after([parent, kinship])
+  (link, kinship) = ("Which of these is a parent of Hale?", "What is Hale to Bram?")
+  tab = open_after([link, kinship])
   revise(tab, "Bram is Hale’s father.", "Their parent", "Odile")
-  for (question, right, before) in [(parent, "Odile", "Bram"), (kinship, "Nephew", "Son")] {
+  for (question, right, before) in [(link, "Odile", "Bram"), (kinship, "Nephew", "Son")] {
     drill_until(tab, question)
     expect offers(tab, [right, before])
     tab.click(right)
@@ -261,4 +263,70 @@ test "a miss on a changed answer comes back until it's right, however far apart 
   tab.click("Bor")
   expect result_of(tab) == ["Bor", "That’s right."]
   expect play_round(tab).all(turn => turn.question != who_first)
+}
+
+// Only the first of the canon's facts has been shown.
+fn open_after_first(canon: Canon) -> BrowserTab {
+  var notebook = Notebook(canon)
+  notebook.record(problem_in(canon, :recall, [0]), true, Clock.now())
+  open_with(notebook, "/facts")
+}
+
+fn add(tab: BrowserTab, statement: Statement) {
+  var notebook = saved(tab)
+  _ = notebook.add_fact(Fact { statement })
+  tab.store(:unsent, "notebook", json.encode(notebook))
+}
+
+fn strike(tab: BrowserTab, words: Str) {
+  tab.visit("/facts")
+  tab.click(css("tbody [aria-label='Strike: {words}']"))
+  tab.click("Strike it")
+}
+
+// Answers rightly, in as many rounds as it takes, until this is among the choices of the question.
+fn drill_until_offered(tab: BrowserTab, question: Str, choice: Text) {
+  for _ in 0..5 {
+    tab.visit("/drill")
+    while tab.count(css(".choice")) > 0 {
+      if heading(tab) == question and tab.texts(css(".choice")).has(choice) { return }
+      _ = answer_rightly(tab)
+    }
+  }
+
+  panic("it was never asked")
+}
+
+fn expect_no_revision(tab: BrowserTab, right: Str) {
+  expect tag_of(tab) != "The canon was revised"
+  tab.click(right)
+  expect result_of(tab) == [right, "That’s right."]
+}
+
+test "the old answer goes to the reign that replaced it, and not to the one beside it" {
+  question = "When did Bram rule Orn?"
+  tab = open_after_first(canon_of([reigned(1, 300, 310), reigned(1, 320, 330)], names: ["Bram"]))
+  add(tab, reigned(1, 300, 312))
+  strike(tab, "Bram ruled Orn from 300 to 310.")
+  drill_until_offered(tab, question, "300 to 312")
+  expect_revision(tab, "300 to 312", "300 to 310")
+  drill_until_offered(tab, question, "320 to 330")
+  expect_no_revision(tab, "320 to 330")
+}
+
+test "a struck parent is the old answer to a later one, though the other is asked between" {
+  question = "Which of these is a parent of Edric?"
+  names: List<Text> = ["Maud", "Tancred", "Edric", "Senna"]
+  tab = open_after_first(canon_of([parent(1, 3), parent(2, 3)], names: names))
+  if each(true, false) {
+    strike(tab, "Maud is Edric’s parent.")
+  } else {
+    revise(tab, "Maud is Edric’s parent.", "Child", "P5")
+  }
+
+  drill_until_offered(tab, question, "Tancred")
+  expect_no_revision(tab, "Tancred")
+  add(tab, parent(4, 3))
+  drill_until_offered(tab, question, "Senna")
+  expect_revision(tab, "Senna", "Maud")
 }
