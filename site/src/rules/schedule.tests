@@ -11,7 +11,7 @@ import ./helpers { all_problems, born, canon_of, died, fact_at, parent, problem_
 import ./invent { invent }
 import ./kin { routes_between }
 import ./notebook { read_notebook }
-import ./questions { Ask }
+import ./questions { Answer, Ask }
 import ./sample { sample_canon }
 import ./wording { label, prompt, sentence }
 
@@ -396,6 +396,59 @@ test "a second parent or reign is no revision, but each that takes another's pla
   expect review(edit notebook) == ["P4"]
   expect review(edit notebook) == ["P5"]
   expect review(edit notebook) == []
+}
+
+// One of five parents of P9, or of five reigns of P1.
+fn one_of_five(is_reign: Bool, number: Int) -> Statement {
+  if is_reign {
+    reigned(1, Year(20 * number), Year(20 * number + 5))
+  } else {
+    parent(number + 1, 9)
+  }
+}
+
+test "a parent or reign replaces just those that were shown before the canon gave it" {
+  set_time_limit(120s)
+  seed = each(0..400)
+  var rng = random.new(seed), notebook = Notebook(canon_of([]))
+
+  // Each answer that hasn't yet been told as the old one, with the canon as it was when shown.
+  var untold = Map<Answer, List<Statement>>(), ever_shown = Set<Answer>()
+  for _ in 0..16 {
+    fact = Fact { statement: one_of_five(seed % 2 == 0, rng.below(5)) }
+    ids = notebook.canon.facts.keys()
+    if notebook.canon.find_fact(fact.statement) is some(id) {
+      notebook.strike(id)
+    } else if ids.size >= 2 + seed % 3 or (ids.size > 0 and rng.chance(0.2)) {
+      notebook.revise(ids[rng.below(ids.size)], fact)
+    } else {
+      _ = notebook.add_fact(fact)
+    }
+
+    notebook = read_notebook(json.encode(notebook)) else panic("it has just been saved")
+    evidence = Evidence(notebook.canon)
+    stated = evidence.canon.facts.map((_, it) => it.statement)
+    given = stated.filter_map(it => deduce(:recall, [it])?.answer)
+    for problem in all_problems(evidence).filter(it => it.question.kind == :recall) {
+      answer = problem.finding.answer
+      replaced = untold.filter((it, then) => not given.has(it) and not then.has(problem.chain[0]))
+      told = deal(evidence, notebook, problem, edit rng).old_answer
+      expect told is not some(before) or replaced.has(before)
+      expect told is not none or replaced.is_empty() or ever_shown.has(answer)
+
+      // With a focus on just this fact, it's a revision if it has an old answer or was revised.
+      scope = Scope.only(Set.of(problem.question.facts))
+      asked = all_problems(evidence).filter(it => it.question.kind != :recall)
+      pick = Situation { evidence, notebook, now: start, asked, scope }.pick(edit rng)
+      is_revised = notebook.standing(problem.question.facts[0], start) == :revised
+      expect (pick?.reason == :revised) == (told is not none or is_revised)
+      if rng.chance(0.6) { continue }
+      notebook.record(problem, true, start)
+      untold.retain((it, _) => told != it)
+      untold[answer] = stated
+      ever_shown.add(answer)
+    }
+  }
 }
 
 test "an answer that changes back is a revision only if the other was shown" {

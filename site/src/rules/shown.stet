@@ -58,6 +58,16 @@ pub fn Shown.after(self, answer: Answer, joint: [Answer]) -> Shown {
     }
   }
 
+  // A parent or a reign that the canon gives beside this one will never take its place.
+  claim answer is :kin(_) or every other in joint {
+    every later_joint: List<Answer> { not result.replaced_by(other, later_joint).has(answer) }
+  }
+
+  // An old answer stays owed until one that takes its place is shown.
+  claim every other: Answer {
+    if @has(other) { result.has(other) or @replaced_by(answer, joint).has(other) }
+  }
+
   others = (@lapsed + @current).filter(it => it != answer)
   var lapsed = others.filter(it => not joint.has(it))
   if not @current.has(answer) { _ = lapsed.pop() }
