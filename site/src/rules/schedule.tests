@@ -115,7 +115,14 @@ test "whatever was answered from a revised fact is reviewed, if the drill still 
   evidence = Evidence(notebook.canon)
   offered = Set.of(all_problems(evidence).map(problem => problem.finding.ask))
   reset = answered.filter(problem => not notebook.is_current(problem))
-  owed = reset.map(problem => problem.finding.ask).filter(ask => offered.has(ask))
+
+  // An untouched parent or reign doesn't stand in for one that has been revised and contradicted.
+  askable = reset.filter(problem => {
+    problem.finding.ask is not :parent_of(_) | :reign_of(_, _)
+      or evidence.sound.has(problem.question.facts[0])
+  })
+
+  owed = askable.map(problem => problem.finding.ask).filter(ask => offered.has(ask))
 
   // Each is picked in a round of its own, so the review only ends once they're all on record.
   var reviewed = List<Ask>()
@@ -205,6 +212,10 @@ fn lesson_of(canon: Canon, problem: Problem) -> Lesson {
   }
 }
 
+fn sentences_of(canon: Canon) -> List<Text> {
+  canon.facts.map((_, fact) => sentence(canon, fact.statement))
+}
+
 // Changes the canon in some way that revises no fact. What's refused is left out.
 fn add_or_strike(edit notebook: Notebook, first: Canon, edit rng: Rng) {
   id = first.facts.keys()[rng.below(first.facts.size)]
@@ -248,11 +259,13 @@ test "however the canon is changed, an answer that replaces one that was shown i
   }
 
   var rng = random.new(seed), notebook = Notebook(first), shown = List<Lesson>()
+  var stated_when_shown = Map<Lesson, List<Text>>()
   for _ in 0..rng.between(1, 6) {
     for problem in all_problems(Evidence(notebook.canon)) {
       if rng.chance(0.8) { continue }
       notebook.record(problem, rng.chance(0.7), start)
       shown.push(lesson_of(notebook.canon, problem))
+      stated_when_shown[lesson_of(notebook.canon, problem)] = sentences_of(notebook.canon)
     }
 
     var edited = json.decode<Notebook>(json.encode(notebook))
@@ -262,12 +275,15 @@ test "however the canon is changed, an answer that replaces one that was shown i
 
   evidence = Evidence(notebook.canon)
   given = all_problems(evidence).map(problem => lesson_of(evidence.canon, problem))
-  stated = evidence.canon.facts.map((_, fact) => sentence(evidence.canon, fact.statement))
+  stated = sentences_of(evidence.canon)
   wrong = shown.filter(it => not given.has(it) and not stated.any(words => it.fact == words))
   owed = wrong.filter(lesson => {
     others = given.filter(it => it.question == lesson.question)
     shown.last_where(it => it.question == lesson.question) == lesson
-      and others.any(it => it.fact is none or not shown.has(it))
+      and others.any(
+        it => it.fact is not some(words)
+          or not (shown.has(it) or stated_when_shown[lesson].has(words))
+      )
   })
 
   revisions = picks(notebook, seed).filter(pick => pick.reason == :revised)
@@ -449,6 +465,19 @@ test "a parent or reign replaces just those that were shown before the canon gav
       ever_shown.add(answer)
     }
   }
+}
+
+test "in an earlier save, a parent who stood beside the one that was shown may replace them" {
+  var notebook = Notebook(canon_of([parent(1, 3), parent(2, 3)]))
+  notebook.record(problem_in(notebook.canon, :recall, [0]), true, start)
+  saved = json.encode(notebook)
+  (start_of_record, some(rest)) = saved.cut_text(`,"beside":`) else panic("it's saved")
+  (_, some(end)) = rest.cut_text(`,"focus":`) else panic("the focus follows")
+  earlier = start_of_record + `}]],"focus":` + end
+  (text, revisions): (Text, List<Text>) = each((saved, []), (earlier, ["P2"]))
+  notebook = read_notebook(text) else panic("both are read")
+  notebook.strike(fact_at(0))
+  expect review(edit notebook) == revisions
 }
 
 test "an answer that changes back is a revision only if the other was shown" {

@@ -9,7 +9,13 @@ import ./questions { Answer, Ask }
 
 // `current` has those that were true when the question was last answered. There are several if,
 // say, a child has two parents. `lapsed` has those that weren't, and that nothing has yet replaced.
-pub data Shown { current: List<Answer> = [], lapsed: List<Answer> = [] }
+pub data Shown {
+  current: List<Answer> = [],
+  lapsed: List<Answer> = [],
+  // The other parents or reigns that the canon gave when each answer was last shown. Earlier saves
+  // don't have these.
+  beside: Map<Answer, List<Answer>> = Map(),
+}
 
 Shown is Json
 
@@ -35,7 +41,8 @@ pub fn joint_answers(canon: Canon, family: Family, ask: Ask) -> List<Answer> {
 // The answers that were shown, and whose place `answer` would take. The latest comes last.
 pub fn Shown.replaced_by(self, answer: Answer, joint: [Answer]) -> List<Answer> {
   if @current.has(answer) { return [] }
-  (@lapsed + @current).filter(it => it != answer and not joint.has(it))
+  gone = (@lapsed + @current).filter(it => it != answer and not joint.has(it))
+  gone.filter(it => not (@beside.get(it) is some(others) and others.has(answer)))
 }
 
 pub fn Shown.is_revised_by(self, answer: Answer, joint: [Answer]) -> Bool {
@@ -68,8 +75,14 @@ pub fn Shown.after(self, answer: Answer, joint: [Answer]) -> Shown {
     if @has(other) { result.has(other) or @replaced_by(answer, joint).has(other) }
   }
 
-  others = (@lapsed + @current).filter(it => it != answer)
-  var lapsed = others.filter(it => not joint.has(it))
-  if not @current.has(answer) { _ = lapsed.pop() }
-  Shown { current: others.filter(it => joint.has(it)) + [answer], lapsed }
+  replaced = @replaced_by(answer, joint).last()
+  others = (@lapsed + @current).filter(it => it != answer and replaced != it)
+  var beside = @beside.filter((it, _) => others.has(it))
+  companions = joint.filter(it => it != answer)
+  if answer is not :kin(_) and not companions.is_empty() { beside[answer] = companions }
+  Shown {
+    current: others.filter(it => joint.has(it)) + [answer],
+    lapsed: others.filter(it => not joint.has(it)),
+    beside,
+  }
 }
