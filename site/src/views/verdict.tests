@@ -1,5 +1,5 @@
 import json
-import test_tabs { BrowserTab, css, open_tab }
+import test_tabs { BrowserTab, css, open_tab, role }
 import ../rules/canon { Canon }
 import ../rules/canon_file { write_canon }
 import ../rules/evidence { Evidence }
@@ -329,4 +329,34 @@ test "a struck parent is the old answer to a later one, though the other is aske
   add(tab, parent(4, 3))
   drill_until_offered(tab, question, "Senna")
   expect_revision(tab, "Senna", "Maud")
+}
+
+const ann = canon_of([born(1, 240), died(1, 300)], names: ["Ann"])
+const anns_age = "To what age did Ann live?"
+
+// Misses Ann's age, and goes to Facts at the first probe.
+fn leave_during_probes(tab: BrowserTab) {
+  drill_until(tab, anns_age)
+  tab.click("I don’t know")
+  expect tab.is_visible("Fact 1 of 2")
+  tab.click(role(:link, "Facts"))
+}
+
+test "an answer that I left before seeing isn't the old one, and the last that I saw still is" {
+  tab = open_after([anns_age], canon: ann)
+  revise(tab, "Ann was born in 240.", "Year", "231")
+  leave_during_probes(tab)
+  is_revised_again = each(true, false)
+  if is_revised_again { revise(tab, "Ann was born in 231.", "Year", "220") }
+  drill_until(tab, anns_age)
+  expect_revision(tab, if is_revised_again { "About 80" } else { "About 69" }, "About 60")
+}
+
+test "a question whose verdict I never saw has no old answer" {
+  tab = open_after([], canon: ann)
+  leave_during_probes(tab)
+  revise(tab, "Ann was born in 240.", "Year", "220")
+  drill_until(tab, anns_age)
+  tab.click("About 80")
+  expect result_of(tab) == ["About 80", "That’s right."]
 }
