@@ -1,10 +1,13 @@
 import json
+import random
 import test_tabs { BrowserTab, css, open_tab, role }
 import ../rules/canon { Canon }
 import ../rules/canon_file { write_canon }
 import ../rules/evidence { Evidence }
-import ../rules/facts { Fact, Statement }
-import ../rules/helpers { all_problems, born, canon_of, cited, died, parent, problem_in, reigned }
+import ../rules/facts { Fact, Statement, Year }
+import ../rules/helpers {
+  all_problems, born, canon_of, cited, died, fact_at, parent, problem_in, reigned,
+}
 import ../rules/notebook { Notebook }
 import ../rules/sample { sample_canon }
 import ../rules/wording { prompt }
@@ -359,4 +362,49 @@ test "a question whose verdict I never saw has no old answer" {
   drill_until(tab, anns_age)
   tab.click("About 80")
   expect result_of(tab) == ["About 80", "That’s right."]
+}
+
+// Another tab revises the fact at this position.
+fn restate(tab: BrowserTab, position: Int, statement: Statement) {
+  var notebook = saved(tab)
+  notebook.revise(fact_at(position), Fact { statement })
+  tab.store(:unsent, "notebook", json.encode(notebook))
+}
+
+// Each question of a verdict on Ann, with its answer and any old answer, as the page gives them.
+fn read_verdict(tab: BrowserTab) -> List<(Text, Text, List<Text>)> {
+  var given =
+    [(heading(tab), tab.texts(css(".answer"))[0], tab.texts(css("#result .old-answer")))].list()
+  if tab.count(css(".mark")) < 2 { return given }
+  for i, question in ["In what year was Ann born?", "In what year did Ann die?"] {
+    link = ".chain li:nth-child({i + 1})"
+    year = tab.texts(css("{link} .sentence"))[0].cut_last(' ').1 else panic("it ends in a year")
+    given.push((question, year.replace(".", ""), tab.texts(css("{link} .old-answer"))))
+  }
+
+  given
+}
+
+test "whenever I leave or the canon is revised, the old answer is the last that a verdict gave" {
+  set_time_limit(120s)
+  var rng = random.new(each(0..12)), last_seen = Map<Text, Text>()
+  tab = open_with(Notebook(ann), "/drill")
+  for _ in 0..40 {
+    if tab.count(css(".verdict")) > 0 {
+      for (question, answer, told) in read_verdict(tab) {
+        before = last_seen.get(question) else answer
+        expect told == if before == answer { [] } else { [was(before)].list() }
+        last_seen[question] = answer
+      }
+
+      if rng.chance(0.7) { tab.click("Next") } else { tab.reload() }
+    } else if tab.count(css(".choice")) == 0 or rng.chance(0.15) {
+      tab.reload()
+    } else if rng.chance(0.2) {
+      (position, shift) = (rng.below(2), 5 * rng.below(3))
+      restate(tab, position, [born(1, Year(240 - shift)), died(1, Year(300 + shift))][position])
+    } else {
+      tab.press("{rng.below(5)}")
+    }
+  }
 }
