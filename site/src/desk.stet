@@ -2,7 +2,7 @@
 import page { StorageArea }
 import storage
 import ./rules/adoption
-import ./rules/attempt { Reply }
+import ./rules/attempt { Attempt }
 import ./rules/canon { Canon, Refusal }
 import ./rules/drafts { CharacterDraft, FactDraft }
 import ./rules/evidence { Evidence }
@@ -41,10 +41,10 @@ task keep_time {
   }
 }
 
-pub fn record(reply: Reply) {
+pub fn record(attempt: Attempt) {
   moment = Clock.now()
   @now = moment
-  @store.change(it => it.record(reply.card.problem, reply.is_right(), moment))
+  @store.change(it => attempt.record_in(edit it, moment))
 }
 
 // `start` is what the form showed when it was opened.

@@ -1,5 +1,5 @@
 import test_tabs { BrowserTab, css, open_tab, role }
-import ./rules/helpers { born, canon_of, died, parent, problem_in, reigned }
+import ./rules/helpers { born, canon_of, died, parent, problem_in, reigned, study }
 import ./rules/notebook { Notebook }
 import ./steps { heading, open_with, open_world, tally }
 
@@ -11,9 +11,9 @@ fn dossier(tab: BrowserTab) -> List<Text> { tab.texts(css(".dossier .sentence"))
 fn open_studied() -> BrowserTab {
   world = canon_of([born(1, 15), died(1, 60), reigned(2, 10, 30), born(3, 29)])
   var notebook = Notebook(world)
-  notebook.record(problem_in(world, :age, [0, 1]), true, Clock.now())
-  notebook.record(problem_in(world, :ruler, [0, 2]), true, Clock.now())
-  notebook.record(problem_in(world, :ruler, [3, 2]), true, Clock.now())
+  study(edit notebook, problem_in(world, :age, [0, 1]), true, Clock.now())
+  study(edit notebook, problem_in(world, :ruler, [0, 2]), true, Clock.now())
+  study(edit notebook, problem_in(world, :ruler, [3, 2]), true, Clock.now())
   open_with(notebook, "/")
 }
 
@@ -112,7 +112,7 @@ test "a revision resets what rests on the fact, and the drill asks that first" {
 test "a question whose answer a revision changes is reviewed, though another chain now gives it" {
   world = canon_of([born(1, 15), reigned(2, 10, 30), reigned(3, 30, 50), died(1, 80), died(4, 36)])
   var notebook = Notebook(world)
-  notebook.record(problem_in(world, :ruler, [0, 1]), true, Clock.now())
+  study(edit notebook, problem_in(world, :ruler, [0, 1]), true, Clock.now())
   tab = open_with(notebook, "/facts")
   tab.click("Revise: P1 was born in 15.")
   tab.type("Year", "35")

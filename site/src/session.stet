@@ -30,7 +30,8 @@ pub fn begin() {
 
 pub fn reply(choice: Answer?) {
   if @is_stale { return }
-  if edit @round is some(playing) and playing.reply(choice) is some(given) { desk.record(given) }
+  is_taken = if edit @round is some(playing) { playing.reply(choice) is not none } else { false }
+  if is_taken and @round?.current is some(attempt) { desk.record(attempt) }
 }
 
 pub fn go_on() {

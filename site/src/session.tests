@@ -1,6 +1,6 @@
 import test_tabs { BrowserTab, css }
 import ./rules/canon { Canon }
-import ./rules/helpers { born, canon_of, died, parent, problem_in, reigned }
+import ./rules/helpers { born, canon_of, died, parent, problem_in, reigned, study }
 import ./rules/notebook { Notebook }
 import ./steps { Turn, answer_rightly, heading, open_with, play_round }
 
@@ -49,9 +49,9 @@ fn revisions(turns: [Turn]) -> List<Text> {
 
 test "cousins whom a new fact makes siblings are asked about as a revision" {
   var notebook = Notebook(cousins)
-  notebook.record(problem_in(cousins, :kinship(2), [4, 1, 0, 2]), true, Clock.now())
-  notebook.record(problem_in(cousins, :kinship(0), [1, 4]), true, Clock.now())
-  notebook.record(problem_in(cousins, :recall, [3]), true, Clock.now())
+  study(edit notebook, problem_in(cousins, :kinship(2), [4, 1, 0, 2]), true, Clock.now())
+  study(edit notebook, problem_in(cousins, :kinship(0), [1, 4]), true, Clock.now())
+  study(edit notebook, problem_in(cousins, :recall, [3]), true, Clock.now())
   tab = open_with(notebook, "/")
   add_parent(tab, "Fay", "Eve")
   expect statuses(tab) == ["Known", "Known", "Known", "Known", "Known", "Not yet asked"]
@@ -85,8 +85,8 @@ test "a contradiction that's settled for the old year revises nothing" {
 test "a probe whose answer has changed is called a revision" {
   world = canon_of([born(1, 240), died(1, 303)], names: names)
   var notebook = Notebook(world)
-  notebook.record(problem_in(world, :recall, [0]), true, Clock.now())
-  notebook.record(problem_in(world, :recall, [1]), false, Clock.now())
+  study(edit notebook, problem_in(world, :recall, [0]), true, Clock.now())
+  study(edit notebook, problem_in(world, :recall, [1]), false, Clock.now())
   tab = open_with(notebook, "/")
   strike(tab, "Ann was born in 240.")
   add_birth(tab, "Ann", "250")
@@ -102,7 +102,7 @@ const fathered = [parent(2, 3), parent(2, 4), parent(2, 5)].list()
 fn with_weak_father(world: Canon) -> Notebook {
   var notebook = Notebook(world)
   for i in 0..world.facts.size {
-    notebook.record(problem_in(world, :recall, [i]), i > 0, Clock.now())
+    study(edit notebook, problem_in(world, :recall, [i]), i > 0, Clock.now())
   }
 
   notebook
@@ -112,7 +112,7 @@ test "a weak father isn't reused or mended by what the mother would answer" {
   world = canon_of(fathered + [parent(1, 3), parent(1, 4), parent(1, 5)], names: names)
   var notebook = with_weak_father(world)
   for links in [[1, 0], [0, 2]] {
-    notebook.record(problem_in(world, :kinship(1), links), true, Clock.now())
+    study(edit notebook, problem_in(world, :kinship(1), links), true, Clock.now())
   }
 
   tab = open_with(notebook, "/")

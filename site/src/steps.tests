@@ -32,7 +32,9 @@ pub fn answer_rightly(tab: BrowserTab) -> Turn {
   notebook = saved(tab)
   (canon, evidence) = (notebook.canon, Evidence(notebook.canon))
   (tag, question) = (tab.texts(css(".tally .tag")).join(""), heading(tab))
-  compared = notebook.shown.keys().flat_map(ask => ask.wordings()).filter(ask => ask is :elder_of(_, _) | :alive_at(_, _))
+  compared = notebook.shown.keys()
+    .flat_map(ask => ask.wordings())
+    .filter(ask => ask is :elder_of(_, _) | :alive_at(_, _))
   distant = compared.flat_map(ask => problems_asking(evidence, ask, :any_distance))
   findings = (all_problems(evidence) + distant).map(problem => problem.finding)
   asked = findings.filter(it => prompt(canon, it.ask) == question)

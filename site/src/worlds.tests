@@ -4,7 +4,7 @@ import test_tabs { BrowserTab, css, open_blank_tab, open_tab, role }
 import ./rules/canon { Character, Pronouns }
 import ./rules/facts { Fact, PersonId, Year }
 import ./rules/sample { sample_canon }
-import ./rules/helpers { born, canon_of, died, fact_at, parent, problem_in, reigned }
+import ./rules/helpers { born, canon_of, died, fact_at, parent, problem_in, reigned, study }
 import ./steps { heading, open_with, tally }
 import ./rules/notebook { Notebook }
 import ./rules/wording { sentence }
@@ -58,7 +58,7 @@ test "an invented dynasty starts with no progress, and with a round of its own" 
 test "a colleague's revision comes up for review, and the rest stays known" {
   world = canon_of([born(1, 15), died(1, 60)])
   var notebook = Notebook(world)
-  notebook.record(problem_in(world, :age, [0, 1]), true, Clock.now())
+  study(edit notebook, problem_in(world, :age, [0, 1]), true, Clock.now())
   tab = open_with(notebook, "/")
   tab.click("Share")
   tab.click("Download the canon")
@@ -181,7 +181,7 @@ fn open_both() -> (BrowserTab, BrowserTab) {
   for number in 4..=10 { world.remove_character(PersonId(number)) }
   var notebook = Notebook(world)
   for i in 0..5 {
-    notebook.record(problem_in(world, :recall, [i]), true, Clock.now())
+    study(edit notebook, problem_in(world, :recall, [i]), true, Clock.now())
   }
 
   theirs = open_tab("/", browser: "colleague")
@@ -281,7 +281,7 @@ test "a save that can't be read is owned up to" {
 test "what an earlier version of the page saved is carried on from" {
   world = canon_of([born(1, 15), died(1, 60)])
   var notebook = Notebook(world)
-  notebook.record(problem_in(world, :recall, [0]), true, Clock.now())
+  study(edit notebook, problem_in(world, :recall, [0]), true, Clock.now())
   tab = open_blank_tab()
   tab.store(:local, "notebook", json.encode(notebook))
   tab.visit("/")

@@ -24,10 +24,11 @@ pub fn lettering_of(name: Str) -> Lettering {
   whole = fit([letters], one_line_size)
   if whole.size >= two_line_size or letters.size < 2 { return whole }
 
-  cuts = List.filled_by(letters.size - 1, i => i + 1)
+  cuts = List
+    .filled_by(letters.size - 1, i => i + 1)
     .sorted_by(at => max(width(letters[..at]), width(letters[at..])))
-  by_words = cuts.first_where(at => letters[at - 1] is " " | "-").map(at => wrap(letters, at))
-    else whole
+  by_words =
+    cuts.first_where(at => letters[at - 1] is " " | "-").map(at => wrap(letters, at)) else whole
   if by_words.size >= least_size { by_words } else { wrap(letters, cuts[0]) }
 }
 

@@ -9,6 +9,7 @@ import ./evidence { Evidence }
 import ./problems { problems_using }
 import ./helpers {
   Sketch, born, canon_of, died, fact_at, parent, picks_of, problem_in, reigned, sketched, start,
+  study,
 }
 
 fn sentences(canon: Canon) -> Set<Text> {
@@ -18,7 +19,7 @@ fn sentences(canon: Canon) -> Set<Text> {
 fn all_known(canon: Canon) -> Notebook {
   var notebook = Notebook(canon)
   for i in 0..canon.facts.size {
-    notebook.record(problem_in(canon, :recall, [i]), true, start)
+    study(edit notebook, problem_in(canon, :recall, [i]), true, start)
   }
 
   notebook
@@ -43,7 +44,7 @@ test "of a ruler's two reigns, the one in the same realm is revised" {
   in_vale = problem_in(world, :ruler, [2, 1])
   var notebook = Notebook(world)
   for problem in [problem_in(world, :ruler, [2, 0]), in_vale] {
-    notebook.record(problem, true, start)
+    study(edit notebook, problem, true, start)
   }
 
   changes = adopt(edit notebook, canon_of([reigned(1, 12, 31, realm: "Vale"), born(2, 15)]))
@@ -131,7 +132,7 @@ fn studied(canon: Canon) -> Notebook {
   evidence = Evidence(canon)
   var notebook = Notebook(canon)
   for i, problem in evidence.sound.keys().flat_map(id => problems_using(evidence, id)) {
-    notebook.record(problem, i % 3 != 0, start)
+    study(edit notebook, problem, i % 3 != 0, start)
   }
 
   notebook

@@ -5,7 +5,7 @@ import ./evidence { Evidence }
 import ./facts { FactId }
 import ./notebook { Notebook }
 import ./problems { Problem, pose, rests_on }
-import ./questions { Answer, Question, recall_of }
+import ./questions { Answer, Ask, Finding, Question, recall_of }
 import ./schedule { Pick, Reason }
 
 // The choice is none for "I don't know".
@@ -84,6 +84,37 @@ pub fn Attempt.reply(edit self, choice: Answer?) -> Reply? {
   reply = Reply { card: try @waiting(), choice }
   @replies.push(reply)
   reply
+}
+
+// Saves the latest reply. If that's the last, the verdict follows, and gives the answer to the
+// question and to each probe that was put.
+pub fn Attempt.record_in(self, edit notebook: Notebook, now: Moment) {
+  spec has_verdict = @waiting() is none and (old notebook).is_current(@card.problem)
+  claim has_verdict or identical(notebook.shown, old notebook.shown)
+  claim if has_verdict {
+    asked = @card.problem.finding.as_learned()
+    notebook.has_shown(asked.ask, asked.answer)
+  }
+
+  claim @shows_just_what_was_put(old notebook, notebook)
+
+  latest = @replies.last() else return
+  notebook.record(latest.card.problem, latest.is_right(), now)
+  if @waiting() is not none or not notebook.is_current(@card.problem) { return }
+  for reply in @replies[1..] { notebook.show(reply.card.problem) }
+  notebook.show(@card.problem)
+}
+
+spec fn Attempt.shows_just_what_was_put(self, before: Notebook, after: Notebook) -> Bool {
+  every ask: Ask {
+    every answer: Answer {
+      if after.has_shown(ask, answer) and not before.has_shown(ask, answer) {
+        any reply in @replies {
+          reply.card.problem.finding.as_learned() == Finding { ask, answer }
+        }
+      }
+    }
+  }
 }
 
 pub fn Attempt.is_right(self) -> Bool {

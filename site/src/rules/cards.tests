@@ -5,6 +5,7 @@ import ./canon { Character }
 import ./facts { Fact, PersonId, Statement, Year }
 import ./helpers {
   Sketch, all_problems, born, canon_of, died, fact_at, parent, problem_in, reigned, sketched, start,
+  study,
 }
 import ./notebook { read_notebook }
 import ./problems { problems_using }
@@ -124,7 +125,10 @@ test "no wrong choice is the answer to the same question by another chain" (
 // Every question on this world has been answered.
 fn all_shown(world: [Statement]) -> Notebook {
   var notebook = Notebook(canon_of(world))
-  for problem in all_problems(Evidence(notebook.canon)) { notebook.record(problem, true, start) }
+  for problem in all_problems(Evidence(notebook.canon)) {
+    study(edit notebook, problem, true, start)
+  }
+
   notebook
 }
 
@@ -146,7 +150,7 @@ test "the answer that was shown is offered until the new one has been answered" 
   years = card.choices.filter_map(choice => if choice is :year(year) { year } else { none })
   expect card.offers_old(:year(212)) and Set.of(years).size == 4 and years == years.sorted()
 
-  notebook.record(card.problem, each(true, false), start)
+  study(edit notebook, card.problem, each(true, false), start)
   expect notebook.card(:recall, [0]) == card_in(notebook.canon, :recall, [0])
 }
 
@@ -176,7 +180,7 @@ test "a parent who's still a parent is no old answer, and each who isn't is one 
   for (position, replaced) in [(0, 2), (1, 1)] {
     card = notebook.card(:recall, [position])
     expect card.offers_old(:person(PersonId(replaced)))
-    notebook.record(card.problem, true, start)
+    study(edit notebook, card.problem, true, start)
     expect notebook.card(:recall, [position]).old_answer is none
   }
 }

@@ -3,6 +3,7 @@ import ./canon { Canon, Character }
 import ./evidence { Evidence }
 import ./facts { Fact, FactId, PersonId, Reign, Statement, Year }
 import ./focus { Focus, topics_in }
+import ./notebook { Notebook }
 import ./problems { Problem, pose, problems_using }
 import ./questions { Kind, Question }
 
@@ -84,6 +85,12 @@ pub const start = Moment.checked_from_ms(1_800_000_000_000) else panic("that's i
 pub fn problem_in(canon: Canon, kind: Kind, positions: [Int]) -> Problem {
   question = Question { kind, facts: positions.map(fact_at) }
   pose(Evidence(canon), question) else panic("those facts give no question")
+}
+
+// A reply that's followed by its verdict.
+pub fn study(edit notebook: Notebook, problem: Problem, is_right: Bool, now: Moment) {
+  notebook.record(problem, is_right, now)
+  notebook.show(problem)
 }
 
 pub fn all_problems(evidence: Evidence) -> List<Problem> {

@@ -31,9 +31,17 @@ pub Notebook is Json
 
 pub fn Notebook.new(canon: Canon) -> Notebook { Notebook { canon } }
 
+// A save may have replies and no answer that was shown, which isn't the same as having no record.
+data ShownInSave { shown: Map<Ask, Shown>? = none }
+
+ShownInSave is Json
+
 pub fn read_notebook(text: Str) -> Notebook? {
   var notebook = try json.try_decode<Notebook>(text)
-  if notebook.shown.is_empty() { notebook.shown = notebook.shown_by_progress() }
+  if notebook.shown.is_empty() and json.try_decode<ShownInSave>(text)?.shown is none {
+    notebook.shown = notebook.shown_by_progress()
+  }
+
   notebook.canon.add_missing_origins()
   notebook
 }
@@ -391,8 +399,46 @@ pub fn Notebook.record(edit self, problem: Problem, is_right: Bool, now: Moment)
     @reopened.has(ask) != (counts and ask == problem.finding.ask)
   }
 
-  // Its answer has now been shown, whether or not it was the one given, and no other question's
-  // has.
+  // A reply shows no answer. Only a verdict does.
+  claim identical(@shown, old @shown)
+
+  if not @is_current(problem) { return }
+  family = Family(links_in(@canon))
+  finding = problem.finding.as_learned()
+  if is_right {
+    _ = @missed_changes.swap_remove(finding.ask)
+  } else if @is_revision(finding, family) {
+    @missed_changes.add(finding.ask)
+  }
+
+  @reopened.retain((ask, _) => ask != problem.finding.ask)
+  question = problem.question
+  if is_right {
+    @questions[question] = after_right_answer(@questions.get(question), now)
+    credited = question.facts.filter(id => not @needs_mending(id) or problem.needs(id, family))
+    for at, id in credited {
+      invariant every other: FactId {
+        if credited[..at].has(other) {
+          is_mending((old @facts).get(other), @facts.get(other))
+        } else {
+          @facts.get(other) == (old @facts).get(other)
+        }
+      }
+
+      @facts[id] = after_right_answer(@facts.get(id), now)
+    }
+  } else {
+    @questions[question] = :weak(1)
+    if question.kind == :recall { @facts[question.facts[0]] = :weak(2) }
+  }
+}
+
+// Notes that a verdict has given this problem's answer.
+pub fn Notebook.show(edit self, problem: Problem) {
+  spec counts = (old self).is_current(problem)
+  claim identical(self, Notebook { ..old self, shown: @shown })
+
+  // Its answer is now on record, and no other question's has changed.
   spec learned = problem.finding.as_learned()
   claim if counts {
     @shown.get(learned.ask) is some(shown) and shown.current.has(learned.answer)
@@ -414,34 +460,7 @@ pub fn Notebook.record(edit self, problem: Problem, is_right: Bool, now: Moment)
   }
 
   if not @is_current(problem) { return }
-  family = Family(links_in(@canon))
-  finding = problem.finding.as_learned()
-  if is_right {
-    _ = @missed_changes.swap_remove(finding.ask)
-  } else if @is_revision(finding, family) {
-    @missed_changes.add(finding.ask)
-  }
-
-  joint = joint_answers(@canon, family, finding.ask)
-  @shown[finding.ask] = (@shown.get(finding.ask) else Shown {}).after(finding.answer, joint)
-  @reopened.retain((ask, _) => ask != problem.finding.ask)
-  question = problem.question
-  if is_right {
-    @questions[question] = after_right_answer(@questions.get(question), now)
-    credited = question.facts.filter(id => not @needs_mending(id) or problem.needs(id, family))
-    for at, id in credited {
-      invariant every other: FactId {
-        if credited[..at].has(other) {
-          is_mending((old @facts).get(other), @facts.get(other))
-        } else {
-          @facts.get(other) == (old @facts).get(other)
-        }
-      }
-
-      @facts[id] = after_right_answer(@facts.get(id), now)
-    }
-  } else {
-    @questions[question] = :weak(1)
-    if question.kind == :recall { @facts[question.facts[0]] = :weak(2) }
-  }
+  Finding { ask, answer } = problem.finding.as_learned()
+  joint = joint_answers(@canon, Family(links_in(@canon)), ask)
+  @shown[ask] = (@shown.get(ask) else Shown {}).after(answer, joint)
 }

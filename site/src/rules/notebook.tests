@@ -1,13 +1,13 @@
 import ./canon { Refusal }
-import ./helpers { born, canon_of, died, fact_at, picks_of, problem_in, reigned, start }
+import ./helpers { born, canon_of, died, fact_at, picks_of, problem_in, reigned, start, study }
 
 const world = canon_of([born(1, 15), died(1, 60), reigned(2, 10, 30), born(3, 20)])
 
 fn studied() -> Notebook {
   var notebook = Notebook(world)
-  notebook.record(problem_in(world, :age, [0, 1]), true, start)
-  notebook.record(problem_in(world, :ruler, [0, 2]), true, start)
-  notebook.record(problem_in(world, :ruler, [3, 2]), true, start)
+  study(edit notebook, problem_in(world, :age, [0, 1]), true, start)
+  study(edit notebook, problem_in(world, :ruler, [0, 2]), true, start)
+  study(edit notebook, problem_in(world, :ruler, [3, 2]), true, start)
   notebook
 }
 
@@ -44,11 +44,11 @@ test "removing a character forgets only what rested on their facts" {
 
 test "a weak fact takes two right answers to mend" {
   var notebook = studied()
-  notebook.record(problem_in(world, :recall, [0]), false, start)
+  study(edit notebook, problem_in(world, :recall, [0]), false, start)
   expect notebook.fact_standings() == [:weak, :held, :held, :held]
-  notebook.record(problem_in(world, :age, [0, 1]), true, start)
+  study(edit notebook, problem_in(world, :age, [0, 1]), true, start)
   expect notebook.standing(fact_at(0), start) == :weak
-  notebook.record(problem_in(world, :ruler, [0, 2]), true, start)
+  study(edit notebook, problem_in(world, :ruler, [0, 2]), true, start)
   expect notebook.standing(fact_at(0), start) == :held
 }
 
@@ -56,7 +56,7 @@ test "each review that's on time puts the next one further off" {
   var notebook = Notebook(world)
   var now = start
   for days in [1, 3, 7, 21, 60, 180, 180] {
-    notebook.record(problem_in(world, :recall, [0]), true, now)
+    study(edit notebook, problem_in(world, :recall, [0]), true, now)
     now = now + 24h * days
     expect notebook.standing(fact_at(0), now - 1s) == :held
     expect notebook.standing(fact_at(0), now) == :due
@@ -67,7 +67,7 @@ test "an answer about a fact that has since been revised doesn't count" {
   var notebook = studied()
   notebook.revise(fact_at(0), Fact { statement: born(1, 16) })
   before = copy notebook
-  notebook.record(problem_in(world, :recall, [0]), each(true, false), start)
+  study(edit notebook, problem_in(world, :recall, [0]), each(true, false), start)
   expect notebook == before
 }
 

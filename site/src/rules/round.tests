@@ -4,7 +4,7 @@ import ./questions { recall_of }
 import ./sample { sample_canon }
 import ./helpers {
   Sketch, all_problems, born, canon_of, cited, died, fact_at, parent, picks_of, problem_in, reigned,
-  sketched, start,
+  sketched, start, study,
 }
 import ./canon { Canon }
 
@@ -15,8 +15,8 @@ fn play(edit notebook: Notebook, forgotten: [FactId], seed: Int) -> Round {
   while round.current is some(attempt) {
     if attempt.waiting() is some(card) {
       is_known = not card.problem.question.facts.any(id => forgotten.has(id))
-      reply = round.reply(if is_known { card.problem.finding.answer } else { none })
-      notebook.record(card.problem, reply?.is_right() else false, start)
+      _ = round.reply(if is_known { card.problem.finding.answer } else { none })
+      (round.current else panic("it's still open")).record_in(edit notebook, start)
     } else {
       round.go_on(evidence, notebook, start)
     }
@@ -51,7 +51,7 @@ test "a weak or revised fact comes before all that's new" {
   evidence = Evidence(notebook.canon)
   id = evidence.sound.keys()[each(0, 20, 40)]
   if each(true, false) {
-    notebook.record(pose(evidence, recall_of(id)) else panic("it's sound"), false, start)
+    study(edit notebook, pose(evidence, recall_of(id)) else panic("it's sound"), false, start)
   } else {
     statement = evidence.sound[id]
     notebook.strike(id)
@@ -110,7 +110,7 @@ test "an outside fact that a miss is traced to comes back in that round, and not
   world = [born(1, 240), born(4, 242), reigned(2, 230, 245), reigned(3, 245, 260)]
   canon = cited(world, ["Book 1", "Book 1", "Book 2", "Book 2"])
   var notebook = aimed_at(canon, "Book 1")
-  notebook.record(problem_in(canon, :ruler, [0, 2]), false, start)
+  study(edit notebook, problem_in(canon, :ruler, [0, 2]), false, start)
   seed = each(0..10)
   first = play(edit notebook, [fact_at(2)], seed).finished
   expect first[1].reason == :weak and first[1].card.problem == problem_in(canon, :ruler, [1, 2])

@@ -7,7 +7,9 @@ import ./deduce { deduce }
 import ./drafts { FactDraft, draft_of }
 import ./facts { Fact, Reign, Statement, Year }
 import ./family { Family, links_in }
-import ./helpers { all_problems, born, canon_of, died, fact_at, parent, problem_in, reigned, start }
+import ./helpers {
+  all_problems, born, canon_of, died, fact_at, parent, problem_in, reigned, start, study,
+}
 import ./invent { invent }
 import ./kin { routes_between }
 import ./notebook { read_notebook }
@@ -24,7 +26,7 @@ fn picks(take notebook: Notebook, seed: Int, now: Moment = start) -> List<Pick> 
   loop {
     asked = made.map(pick => pick.problem)
     pick = Situation { evidence, notebook, now, asked }.pick(edit rng) else return made
-    notebook.record(pick.problem, true, now)
+    study(edit notebook, pick.problem, true, now)
     made.push(pick)
   }
 }
@@ -32,7 +34,7 @@ fn picks(take notebook: Notebook, seed: Int, now: Moment = start) -> List<Pick> 
 fn all_held() -> Notebook {
   var notebook = Notebook(world)
   for position in 0..5 {
-    notebook.record(problem_in(world, :recall, [position]), true, start)
+    study(edit notebook, problem_in(world, :recall, [position]), true, start)
   }
 
   notebook
@@ -62,7 +64,7 @@ test "kinship takes turns with dates" {
 
 test "a weak fact is reused in two different questions, and not asked bare" {
   var notebook = all_held()
-  notebook.record(problem_in(world, :recall, [0]), false, start)
+  study(edit notebook, problem_in(world, :recall, [0]), false, start)
   made = picks(notebook, each(0..10))
   expect made[..2].all(pick => pick.reason == :weak and pick.problem.question.facts.has(fact_at(0)))
   expect made[..2].all(pick => pick.problem.question.kind != :recall)
@@ -73,7 +75,7 @@ test "a weak fact is reused in two different questions, and not asked bare" {
 test "a revised fact is asked bare, and then come the questions that it reset" {
   var notebook = all_held()
   reset = [problem_in(world, :age, [0, 1]), problem_in(world, :ruler, [0, 2])]
-  for problem in reset { notebook.record(problem, true, start) }
+  for problem in reset { study(edit notebook, problem, true, start) }
   notebook.revise(fact_at(0), Fact { statement: born(1, 16) })
   made = picks(notebook, each(0..10))
   expect made[..4].map(pick => pick.reason) == [:revised, :revised, :revised, :practice]
@@ -105,7 +107,7 @@ test "whatever was answered from a revised fact is reviewed, if the drill still 
   var rng = random.new(seed), notebook = Notebook(invent(seed, size: 7))
   before = copy notebook.canon
   answered = all_problems(Evidence(before))
-  for problem in answered { notebook.record(problem, true, start) }
+  for problem in answered { study(edit notebook, problem, true, start) }
   for _ in 0..rng.between(1, 3) {
     id = before.facts.keys()[rng.below(before.facts.size)]
     statement = retold(notebook, notebook.canon.facts[id].statement, edit rng)
@@ -129,7 +131,7 @@ test "whatever was answered from a revised fact is reviewed, if the drill still 
   while Situation { evidence, notebook, now: start }.pick(edit rng) is some(pick)
       and pick.reason == :revised {
     reviewed.push(pick.problem.finding.ask)
-    notebook.record(pick.problem, true, start)
+    study(edit notebook, pick.problem, true, start)
     expect reviewed.size <= answered.size
   }
 
@@ -159,7 +161,7 @@ test "every changed answer is asked at any distance, and no other comparison bey
 
   var notebook = Notebook(canon_of(dates))
   shown = picks(notebook, seed).map(pick => pick.problem)
-  for problem in shown { notebook.record(problem, true, start) }
+  for problem in shown { study(edit notebook, problem, true, start) }
   var edited = copy notebook
   for position in Set.of([rng.below(8), rng.below(8)]) {
     (person, year) = (position / 2 + 1, Year(rng.between(190, 330)))
@@ -263,7 +265,7 @@ test "however the canon is changed, an answer that replaces one that was shown i
   for _ in 0..rng.between(1, 6) {
     for problem in all_problems(Evidence(notebook.canon)) {
       if rng.chance(0.8) { continue }
-      notebook.record(problem, rng.chance(0.7), start)
+      study(edit notebook, problem, rng.chance(0.7), start)
       shown.push(lesson_of(notebook.canon, problem))
       stated_when_shown[lesson_of(notebook.canon, problem)] = sentences_of(notebook.canon)
     }
@@ -311,7 +313,7 @@ test "however the canon is changed, the old answer is the one that was shown, an
       if rng.chance(0.6) { continue }
       card = deal(evidence, notebook, problem, edit rng)
       expect_old_answer(evidence.canon, card, shown, given)
-      notebook.record(problem, rng.chance(0.7), start)
+      study(edit notebook, problem, rng.chance(0.7), start)
       shown.push(lesson_of(evidence.canon, problem))
     }
 
@@ -354,7 +356,7 @@ fn expect_old_answer(canon: Canon, card: Card, shown: [Lesson], given: [Lesson])
 // The answers that come up as revisions, which are then on record.
 fn review(edit notebook: Notebook) -> List<Text> {
   revisions = picks(notebook, 1).filter(pick => pick.reason == :revised)
-  for pick in revisions { notebook.record(pick.problem, true, start) }
+  for pick in revisions { study(edit notebook, pick.problem, true, start) }
   revisions.map(pick => lesson_of(notebook.canon, pick.problem).answer)
 }
 
@@ -362,7 +364,7 @@ fn review(edit notebook: Notebook) -> List<Text> {
 fn recalled(statements: [Statement]) -> Notebook {
   var notebook = Notebook(canon_of(statements))
   for i in 0..statements.size {
-    notebook.record(problem_in(canon_of(statements), :recall, [i]), true, start)
+    study(edit notebook, problem_in(canon_of(statements), :recall, [i]), true, start)
   }
 
   notebook
@@ -374,7 +376,7 @@ fn state(edit notebook: Notebook, statement: Statement) {
 
 test "a changed answer is asked if its chain has a fact of the focus, and otherwise waits" {
   var notebook = recalled([born(1, 240), reigned(2, 230, 245), reigned(3, 245, 260), born(4, 9)])
-  notebook.record(problem_in(notebook.canon, :ruler, [0, 1]), true, start)
+  study(edit notebook, problem_in(notebook.canon, :ruler, [0, 1]), true, start)
   if each(true, false) {
     notebook.revise(fact_at(0), Fact { statement: born(1, 250) })
   } else {
@@ -406,7 +408,7 @@ test "a second parent or reign is no revision, but each that takes another's pla
   notebook = recalled([parent(1, 3), parent(2, 3)])
   notebook.strike(fact_at(1))
   expect review(edit notebook) == []
-  notebook.record(problem_in(notebook.canon, :recall, [0]), true, start)
+  study(edit notebook, problem_in(notebook.canon, :recall, [0]), true, start)
   notebook.strike(fact_at(0))
   for statement in [parent(4, 3), parent(5, 3)] { state(edit notebook, statement) }
   expect review(edit notebook) == ["P4"]
@@ -459,7 +461,7 @@ test "a parent or reign replaces just those that were shown before the canon gav
       is_revised = notebook.standing(problem.question.facts[0], start) == :revised
       expect (pick?.reason == :revised) == (told is not none or is_revised)
       if rng.chance(0.6) { continue }
-      notebook.record(problem, true, start)
+      study(edit notebook, problem, true, start)
       untold.retain((it, _) => told != it)
       untold[answer] = stated
       ever_shown.add(answer)
@@ -469,7 +471,7 @@ test "a parent or reign replaces just those that were shown before the canon gav
 
 test "in an earlier save, a parent who stood beside the one that was shown may replace them" {
   var notebook = Notebook(canon_of([parent(1, 3), parent(2, 3)]))
-  notebook.record(problem_in(notebook.canon, :recall, [0]), true, start)
+  study(edit notebook, problem_in(notebook.canon, :recall, [0]), true, start)
   saved = json.encode(notebook)
   (start_of_record, some(rest)) = saved.cut_text(`,"beside":`) else panic("it's saved")
   (_, some(end)) = rest.cut_text(`,"focus":`) else panic("the focus follows")
@@ -492,8 +494,8 @@ test "an answer that changes back is a revision only if the other was shown" {
 
 test "a changed answer is called a revision even when it's chosen for a weak fact" {
   var notebook = recalled([born(1, 15), died(1, 60)])
-  notebook.record(problem_in(notebook.canon, :age, [0, 1]), false, start)
-  notebook.record(problem_in(notebook.canon, :recall, [0]), false, start)
+  study(edit notebook, problem_in(notebook.canon, :age, [0, 1]), false, start)
+  study(edit notebook, problem_in(notebook.canon, :recall, [0]), false, start)
   notebook.strike(fact_at(1))
   state(edit notebook, died(1, 70))
   expect review(edit notebook) == ["About 55", "70"]
@@ -519,7 +521,12 @@ fn from_earlier_save(notebook: Notebook) -> Notebook {
 
 test "progress from an earlier save is reviewed, whether its answer changed before or after" {
   var notebook = recalled([parent(1, 2), parent(1, 3), parent(2, 4), parent(3, 5), parent(6, 4)])
-  notebook.record(problem_in(notebook.canon, :kinship(2), [3, 1, 0, 2]), each(true, false), start)
+  study(
+    edit notebook,
+    problem_in(notebook.canon, :kinship(2), [3, 1, 0, 2]),
+    each(true, false),
+    start,
+  )
   is_changed_before = each(true, false)
   if is_changed_before { state(edit notebook, parent(6, 5)) }
   notebook = from_earlier_save(notebook)
@@ -565,7 +572,7 @@ test "a weak or revised link is chosen for, and mended by, just the answers that
   position = rng.below(notebook.canon.facts.size)
   (id, canon) = (fact_at(position), copy notebook.canon)
   if rng.chance(0.5) {
-    notebook.record(problem_in(canon, :recall, [position]), false, start)
+    study(edit notebook, problem_in(canon, :recall, [position]), false, start)
   } else {
     for fact in [Fact { statement: parent(10, 9) }, canon.facts[id]] { notebook.revise(id, fact) }
   }
@@ -576,7 +583,7 @@ test "a weak or revised link is chosen for, and mended by, just the answers that
   needless = all_problems(Evidence(without)).map(problem => lesson_of(canon, problem))
   for problem in problems_using(Evidence(canon), id) {
     var after = copy notebook
-    after.record(problem, true, start)
+    study(edit after, problem, true, start)
     expect (after.facts[id] == notebook.facts[id]) == needless.has(lesson_of(canon, problem))
   }
 
@@ -593,7 +600,7 @@ test "siblings whose links are all weak are still asked about, as practice" {
   canon = canon_of([parent(1, 3), parent(1, 4), parent(2, 3), parent(2, 4)])
   var notebook = Notebook(canon)
   for i in 0..4 {
-    notebook.record(problem_in(canon, :recall, [i]), false, start)
+    study(edit notebook, problem_in(canon, :recall, [i]), false, start)
   }
 
   evidence = Evidence(canon)

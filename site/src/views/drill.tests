@@ -1,7 +1,7 @@
 import test_tabs { BrowserTab, css, open_tab, role, wait }
 import ../steps { focus_on, heading, open_with, open_world, tally }
 import ../rules/evidence { Evidence }
-import ../rules/helpers { all_problems, born, canon_of, died, parent, problem_in, reigned }
+import ../rules/helpers { all_problems, born, canon_of, died, parent, problem_in, reigned, study }
 import ../rules/notebook { Notebook }
 import ../rules/sample { sample_canon }
 import ../rules/wording { prompt }
@@ -14,7 +14,7 @@ const who_ruled = "Who ruled Orn when P1 was born?"
 // Having missed it before puts this question first.
 fn open_at_who_ruled() -> BrowserTab {
   var notebook = Notebook(world)
-  notebook.record(problem_in(world, :ruler, [0, 1]), false, Clock.now())
+  study(edit notebook, problem_in(world, :ruler, [0, 1]), false, Clock.now())
   tab = open_with(notebook, "/drill")
   expect heading(tab) == who_ruled
   tab
@@ -143,7 +143,7 @@ test "two tabs that drill at once both keep their answers" {
 test "a kinship is drawn from its own chain" {
   family = canon_of([parent(1, 2), parent(1, 4), parent(4, 6), parent(7, 6)])
   var notebook = Notebook(family)
-  notebook.record(problem_in(family, :kinship(1), [0, 1, 2]), false, Clock.now())
+  study(edit notebook, problem_in(family, :kinship(1), [0, 1, 2]), false, Clock.now())
   tab = open_with(notebook, "/drill")
   expect heading(tab) == "What is P2 to P6?"
   tab.click("Parent’s sibling")
@@ -193,7 +193,7 @@ test "a question on Highfell offers all three of its rulers, with or without a f
   question = "Who ruled Highfell when Edric died?"
   problems = all_problems(Evidence(notebook.canon))
   problem = problems.first_where(it => prompt(notebook.canon, it.finding.ask) == question)
-  notebook.record(copy (problem else panic("it can be asked")), false, Clock.now())
+  study(edit notebook, copy (problem else panic("it can be asked")), false, Clock.now())
   tab = open_with(notebook, "/drill")
   if each(true, false) { focus_on(tab, "Highfell") }
   expect heading(tab) == question

@@ -1,5 +1,5 @@
 import test_tabs { BrowserTab, css, open_tab, role }
-import ../rules/helpers { born, cited, problem_in }
+import ../rules/helpers { born, cited, problem_in, study }
 import ../rules/notebook { Notebook }
 import ../steps { answer_rightly, focus_on, heading, open_with, saved }
 
@@ -47,7 +47,7 @@ test "facts join and leave a book by their sources, and an empty pick stays list
   births = List.filled_by(4, i => born(i + 1, 5))
   world = cited(births, ["Book 1, ch. 3", "book 1", "Book 12"])
   var notebook = Notebook(world)
-  notebook.record(problem_in(world, :recall, [2]), true, Clock.now())
+  study(edit notebook, problem_in(world, :recall, [2]), true, Clock.now())
   tab = open_with(notebook, "/")
   tab.type("Focus", "book")
   expect tab.texts(role(:option)) == ["Book 1 · book, 2 facts", "Book 12 · book, 1 fact"]

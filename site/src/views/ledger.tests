@@ -1,7 +1,9 @@
 import test_tabs { css, open_tab, role }
 import ../rules/evidence { Evidence }
 import ../rules/facts { Fact }
-import ../rules/helpers { add_large_loop, all_problems, born, canon_of, died, parent, reigned }
+import ../rules/helpers {
+  add_large_loop, all_problems, born, canon_of, died, parent, reigned, study,
+}
 import ../rules/notebook { Notebook }
 import ../steps { focus_on, open_with, open_world, tally }
 
@@ -69,7 +71,7 @@ test "a large loop doesn't leave another family's clashing births in the drill" 
   for statement in [born(1, 100), born(3, 101)] { _ = canon.add_fact(Fact { statement }) }
   var notebook = Notebook(canon)
   for problem in all_problems(Evidence(canon)) {
-    if problem.question.kind == :elder { notebook.record(problem, true, Clock.now()) }
+    if problem.question.kind == :elder { study(edit notebook, problem, true, Clock.now()) }
   }
 
   for statement in [parent(1, 2), parent(2, 3), parent(3, 4), parent(4, 1)] {

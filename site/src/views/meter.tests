@@ -2,7 +2,7 @@ import json
 import test_tabs { BrowserTab, css, open_tab, role, wait }
 import ../rules/evidence { Evidence }
 import ../rules/facts { Fact }
-import ../rules/helpers { all_problems, born, cited, fact_at, parent, problem_in, reigned }
+import ../rules/helpers { all_problems, born, cited, fact_at, parent, problem_in, reigned, study }
 import ../rules/notebook { Notebook }
 import ../rules/problems { pose }
 import ../rules/questions { recall_of }
@@ -28,7 +28,7 @@ test "what waits outside is counted by kind, apart from what's inside or contrad
   world = cited(List.filled_by(8, i => born(i + 1, 5)), ["Book 1", "Book 1"])
   var notebook = Notebook(world)
   for i in 0..8 {
-    notebook.record(problem_in(world, :recall, [i]), i % 2 == 0, Clock.now())
+    study(edit notebook, problem_in(world, :recall, [i]), i % 2 == 0, Clock.now())
   }
 
   notebook.revise(fact_at(0), Fact { statement: born(1, 6), source: "Book 1" })
@@ -51,7 +51,7 @@ test "an outside fact that a miss is traced to is reused with the focus, and the
   facts = [born(1, 240), born(4, 242), reigned(2, 230, 245), reigned(3, 245, 260)]
   world = cited(facts, ["Book 1", "Book 1", "Book 2", "Book 2"], names: names)
   var notebook = Notebook(world)
-  notebook.record(problem_in(world, :ruler, [0, 2]), false, Clock.now())
+  study(edit notebook, problem_in(world, :ruler, [0, 2]), false, Clock.now())
   tab = open_with(notebook, "/drill")
   focus_on(tab, "Book 1")
   expect heading(tab) == "Who ruled Orn when Ann was born?"
@@ -78,7 +78,7 @@ test "a changed answer waits while its chain is outside, and is asked once that'
   links = [parent(1, 2), parent(1, 3), parent(2, 4), parent(3, 5), parent(6, 4)]
   world = cited(links, List.filled(4, "Book 1") + ["Book 2"], names: names)
   var notebook = Notebook(world)
-  for problem in all_problems(Evidence(world)) { notebook.record(problem, true, Clock.now()) }
+  for problem in all_problems(Evidence(world)) { study(edit notebook, problem, true, Clock.now()) }
   tab = open_with(notebook, "/")
   cousins = "What is Eve to Dun?"
   focus_on(tab, "Book 1")
@@ -103,7 +103,7 @@ test "a changed answer waits while its chain is outside, and is asked once that'
 test "an earlier save has no focus, and its weak fact waits outside a new one" {
   var notebook = Notebook(sample_canon())
   aldrics_birth = pose(Evidence(notebook.canon), recall_of(notebook.canon.facts.key_at(0)))
-  notebook.record(aldrics_birth else panic("it's sound"), false, Clock.now())
+  study(edit notebook, aldrics_birth else panic("it's sound"), false, Clock.now())
   (earlier, some(_)) = json.encode(notebook).cut_text(`,"focus":`) else panic("it's saved last")
   tab = open_tab("/")
   tab.store(:unsent, "notebook", earlier + "}")

@@ -3,7 +3,7 @@ import random { Rng }
 import test_tabs { BoundingBox, BrowserTab, becomes_true, css, role }
 import ../rules/canon { Canon, Character }
 import ../rules/facts { Year }
-import ../rules/helpers { born, canon_of, parent, problem_in, reigned }
+import ../rules/helpers { born, canon_of, parent, problem_in, reigned, study }
 import ../rules/notebook { Notebook }
 import ../rules/questions { Kind }
 import ../rules/sample { sample_canon }
@@ -113,7 +113,7 @@ test "any name of up to 24 characters is whole on its card and in its row" {
 // Having missed it before puts this question first.
 fn open_verdict(canon: Canon, kind: Kind, positions: [Int]) -> BrowserTab {
   var notebook = Notebook(canon)
-  notebook.record(problem_in(canon, kind, positions), false, Clock.now())
+  study(edit notebook, problem_in(canon, kind, positions), false, Clock.now())
   tab = open_with(notebook, "/drill")
   while tab.count(css(".choice")) > 0 { tab.press("0") }
   tab.resize(each(1280, 390), 800)

@@ -6,7 +6,7 @@ import ../rules/canon_file { write_canon }
 import ../rules/evidence { Evidence }
 import ../rules/facts { Fact, Statement, Year }
 import ../rules/helpers {
-  all_problems, born, canon_of, cited, died, fact_at, parent, problem_in, reigned,
+  all_problems, born, canon_of, cited, died, fact_at, parent, problem_in, reigned, study,
 }
 import ../rules/notebook { Notebook }
 import ../rules/sample { sample_canon }
@@ -24,7 +24,7 @@ fn open_after(questions: [Text], canon: Canon = sample_canon()) -> BrowserTab {
   problems = all_problems(Evidence(canon))
   for question in questions {
     problem = problems.first_where(it => prompt(canon, it.finding.ask) == question)
-    notebook.record(problem else panic("it can be asked"), true, Clock.now())
+    study(edit notebook, problem else panic("it can be asked"), true, Clock.now())
   }
 
   open_with(notebook, "/facts")
@@ -271,7 +271,7 @@ test "a miss on a changed answer comes back until it's right, however far apart 
 // Only the first of the canon's facts has been shown.
 fn open_after_first(canon: Canon) -> BrowserTab {
   var notebook = Notebook(canon)
-  notebook.record(problem_in(canon, :recall, [0]), true, Clock.now())
+  study(edit notebook, problem_in(canon, :recall, [0]), true, Clock.now())
   open_with(notebook, "/facts")
 }
 
