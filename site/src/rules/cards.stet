@@ -80,6 +80,7 @@ pub fn deal(evidence: Evidence, notebook: Notebook, problem: Problem, edit rng: 
 
   var choices = wrong.first_items(max_choices - 1) + [truth]
   choices.sort_by(choice => place(evidence.canon, choice))
+  prove lure is not some(answer) or choices.has(answer)
   Card { problem, choices, old_answer: lure else replaced.last() }
 }
 

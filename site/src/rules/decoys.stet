@@ -28,6 +28,8 @@ pub fn decoys_with(
   finding: Finding,
   edit rng: Rng,
 ) -> List<Answer> {
+  claim result.first() == old_answer
+
   others = match (finding.answer, old_answer) {
     (:year(a), :year(b)) => neighbors(a, b, rng.between(2, 6), edit rng).map(it => Answer.year(it))
     (:age(a), :age(b)) => neighbors(a, b, rng.between(4, 8), edit rng).map(it => Answer.age(it))

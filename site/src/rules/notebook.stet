@@ -85,6 +85,11 @@ pub spec fn Notebook.has_shown(self, ask: Ask, answer: Answer) -> Bool {
 // The answers that this one takes the place of, with the latest last. An earlier save's stand-in
 // for one that it didn't record is left out, since nobody was shown that.
 pub fn Notebook.old_answers(self, finding: Finding, family: Family) -> List<Answer> {
+  spec now = finding.as_learned()
+  claim every before in result {
+    @has_shown(now.ask, before) and before != now.answer and before != :unrecorded
+  }
+
   Finding { ask, answer } = finding.as_learned()
   shown = @shown.get(ask) else return []
   shown.replaced_by(answer, joint_answers(@canon, family, ask)).filter(it => it != :unrecorded)
