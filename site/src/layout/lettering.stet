@@ -22,14 +22,11 @@ pub fn is_shortened(name: Str) -> Bool { unicode.grapheme_count(name) > most_let
 pub fn lettering_of(name: Str) -> Lettering {
   letters = shown_letters(name)
   whole = fit([letters], one_line_size)
-  if whole.size >= two_line_size or letters.size < 2 { return whole }
+  if whole.size >= two_line_size { return whole }
 
-  cuts = List
-    .filled_by(letters.size - 1, i => i + 1)
-    .sorted_by(at => max(width(letters[..at]), width(letters[at..])))
-  by_words =
-    cuts.first_where(at => letters[at - 1] is " " | "-").map(at => wrap(letters, at)) else whole
-  if by_words.size >= least_size { by_words } else { wrap(letters, cuts[0]) }
+  cuts = List.filled_by(letters.size - 1, i => i + 1)
+  by_words = wrap(letters, cuts.filter(at => letters[at - 1] is " " | "-")) else whole
+  if by_words.size >= least_size { by_words } else { wrap(letters, cuts) else whole }
 }
 
 // A long name loses its middle, since a number or a byname at its end tells it from others.
@@ -41,7 +38,9 @@ fn shown_letters(name: Str) -> List<Text> {
   letters[..half - 1].list() + ["…"] + letters[letters.size - half..].list()
 }
 
-fn wrap(letters: [Text], at: Int) -> Lettering {
+// Two lines, parted at whichever cut leaves them most even.
+fn wrap(letters: [Text], cuts: [Int]) -> Lettering? {
+  at = try cuts.min_by(cut => max(width(letters[..cut]), width(letters[cut..])))
   fit([letters[..at].list(), letters[at..].list()], two_line_size)
 }
 
