@@ -56,8 +56,9 @@ pub fn lay_out(people: [PersonId], links: [Link]) -> Tree {
     if family.to_parents(head).is_empty() { _ = planter.plant(head) }
   }
 
-  tops = planter.row_tops()
   left = margin - (column_pitch - card_width) / 2
+  width = (planter.first_free.values().max() else 0) + 2 * left
+  tops = planter.row_tops(width)
   var spots = Map<PersonId, Spot>(), lanes = Map<FactId, Lane>()
   for (occupant, x) in planter.placed {
     (first, last) = planter.rows_of(occupant)
@@ -69,12 +70,7 @@ pub fn lay_out(people: [PersonId], links: [Link]) -> Tree {
     }
   }
 
-  Tree {
-    spots,
-    lanes,
-    width: (planter.first_free.values().max() else 0) + 2 * left,
-    height: (tops.max() else 0) + card_height + margin,
-  }
+  Tree { spots, lanes, width, height: (tops.max() else 0) + card_height + margin }
 }
 
 // Children are below their parents, and parents are as close above their children as they can be.
@@ -228,15 +224,17 @@ fn Planter.shift(edit self, from: Int, distance: Int) {
   }
 }
 
-// Lines that lay almost flat would run together, so a gap deepens with its longest line.
-fn Planter.row_tops(self) -> List<Int> {
+// Lines that lay almost flat would run together, so a gap deepens with its longest line. But a
+// large tree isn't made much taller than it's wide, or it would shrink to nothing in its frame.
+fn Planter.row_tops(self, width: Int) -> List<Int> {
   xs = Map.of(@placed, it => it)
   var gaps = List.filled(@rows.values().max() else 0, least_gap)
+  deepest = max(6 * least_gap, width / max(1, gaps.size))
   for link in @family.links {
     (from, to) = (xs[:card(link.parent)], xs[:card(link.child)])
     turn = xs.get(:lane(link)) else from
     for (row, across) in [(@rows[link.parent], turn - from), (@rows[link.child] - 1, to - turn)] {
-      gaps[row] = max(gaps[row], across.abs() / flattest_slope)
+      gaps[row] = max(gaps[row], min(across.abs() / flattest_slope, deepest))
     }
   }
 

@@ -76,6 +76,18 @@ test "in a tangled family, each line touches just its own two cards" {
   expect_true_lines(people, links)
 }
 
+test "a wide family that intermarries isn't stretched into a thread" {
+  var rng = random.new(1), links = List<Link>()
+  for child in 50..500 {
+    for elder in Set.of(List.filled_by(2, _ => child / 50 * 50 - 1 - rng.below(50))) {
+      links.push(Link { id: FactId(links.size), parent: PersonId(elder), child: PersonId(child) })
+    }
+  }
+
+  tree = lay_out(List.filled_by(500, i => PersonId(i)), links)
+  expect tree.height < tree.width * 5 / 4
+}
+
 // The squares, two pixels wide, that a line passes through.
 fn squares_under(points: [Point]) -> Set<(Int, Int)> {
   Set.of(points.filter_map(it => (try (it.x / 2.0).to_int(), try (it.y / 2.0).to_int())))
