@@ -1,5 +1,7 @@
 # Reviews
 
+These say what each review found at the time. README.md lists the bugs that remain, under "Known limits". The others are mended, as is the large revision that went unreviewed, and the owner has settled the other rules as they stand.
+
 ## 2027-01-09, at d4f2bcb
 
 I read all the code, and drove the built page in Chromium. These went as they should:
