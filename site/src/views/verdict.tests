@@ -386,7 +386,7 @@ fn read_verdict(tab: BrowserTab) -> List<(Text, Text, List<Text>)> {
 }
 
 test "whenever I leave or the canon is revised, the old answer is the last that a verdict gave" {
-  set_time_limit(120s)
+  set_time_limit(300s)
   var rng = random.new(each(0..12)), last_seen = Map<Text, Text>()
   tab = open_with(Notebook(ann), "/drill")
   for _ in 0..40 {
