@@ -253,3 +253,26 @@ test "whichever two fields are changed in two tabs, the first change to be saved
   shown = other.texts(css(".dossier .fact")).join(" ")
   expect shown.contains(if field == "Pronoun" { "mother" } else { value })
 }
+
+test "a card gives the dates that there are, and a new fact opens on a birth until there's one" {
+  facts = [died(1, 300), born(2, 240), died(2, 290), died(2, 295)]
+  tab = open_with(Notebook(canon_of(facts, names: ["Ann", "Bor", "Cai"])), "/")
+  (name, dates, kind) =
+    each(("Ann", "died 300", "Birth"), ("Bor", "240 – ?", "Death"), ("Cai", "", "Birth"))
+  expect tab.texts(css(".person[aria-label={name}] .detail")).join("") == dates
+  tab.click(name)
+  expect tab.is_visible("The canon says nothing about {name} yet.") == (name == "Cai")
+  tab.click("Add a fact")
+  expect tab.texts(css("dialog [aria-pressed=true]")) == [kind]
+}
+
+test "a reign with no realm is refused, and doesn't add its new ruler" {
+  tab = open_tab("/facts")
+  for control in ["Add a fact", "Reign"] { tab.click(control) }
+  tab.type("Ruler", "Quill")
+  tab.type("From", "400")
+  tab.click("Save")
+  expect tab.texts(css("dialog .alert")) == ["Name the realm that was ruled."]
+  for control in ["Cancel", "Chronicle"] { tab.click(control) }
+  expect tab.is_visible("16 characters and 58 facts")
+}

@@ -42,6 +42,17 @@ test "a blank world is started only once it's confirmed, and can be named" {
   expect heading(tab) == "There’s nothing to ask yet"
 }
 
+test "a blank world is empty, and the Herons replace it without asking" {
+  tab = open_tab("/")
+  for control in ["World", "Start a blank world"] { tab.click(control) }
+  expect tab.is_visible("Replace this world?")
+  tab.click("Replace it")
+  expect tab.has_text(css("main"), "Nobody lives here yet.")
+  for control in ["World", "Start with the Herons"] { tab.click(control) }
+  expect not tab.is_visible("Replace this world?") and tab.is_visible("16 characters and 58 facts")
+  expect tally(tab) == ["Contradicted 2", "Not yet asked 56"]
+}
+
 test "an invented dynasty starts with no progress, and with a round of its own" {
   tab = open_tab("/drill")
   tab.click("I don’t know")

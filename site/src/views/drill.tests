@@ -205,3 +205,13 @@ test "a question on Highfell offers all three of its rulers, with or without a f
 test "a canon of nothing but contradictions has nothing to ask" {
   expect heading(open_world([born(1, 10), born(1, 11)], "/drill")) == "There’s nothing to ask yet"
 }
+
+test "of two who were born in one year, neither was first" {
+  tab = open_with(Notebook(canon_of([born(1, 240), born(2, 240)], names: ["Ann", "Bor"])), "/drill")
+  same_year = "They were born in the same year"
+  expect heading(tab) == "Who was born first, Bor or Ann?"
+  expect tab.texts(css(".choice")) == ["Ann", "Bor", same_year]
+  tab.click(same_year)
+  expect tab.texts(css("#result p")) == [same_year, "That’s right."]
+  expect tab.texts(css(".chain li")).last() == "Both were born in 240."
+}

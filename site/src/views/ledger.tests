@@ -1,6 +1,6 @@
 import test_tabs { css, open_tab, role }
 import ../rules/evidence { Evidence }
-import ../rules/facts { Fact }
+import ../rules/facts { Fact, Year }
 import ../rules/helpers {
   add_large_loop, all_problems, born, canon_of, died, parent, reigned, study,
 }
@@ -94,4 +94,15 @@ test "a large loop doesn't leave another family's clashing births in the drill" 
   // With both lines between them cut, the births are back, with their progress.
   notebook.strike_all([parent(2, 3), parent(4, 1)].filter_map(it => notebook.canon.find_fact(it)))
   expect tally(open_with(notebook, "/"))[0] == "Known 2"
+}
+
+test "twelve contradictions are shown at most, and the rest are counted" {
+  births = List.filled_by(6, i => born(1, Year(240 + i)))
+  tab = open_with(Notebook(canon_of(births, names: ["Ann"])), "/facts")
+  expect tab.is_visible("15 contradictions") and tab.count(css(".case")) == 12
+  expect tab.is_visible("The other 3 will show as these are settled.")
+  tab.click(css("tbody [aria-label='Strike: Ann was born in 245.']"))
+  tab.click("Strike it")
+  expect tab.is_visible("10 contradictions") and tab.count(css(".case")) == 10
+  expect not tab.has_text(css("main"), "will show as these are settled")
 }

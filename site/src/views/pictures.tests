@@ -1,4 +1,5 @@
-import test_tabs { css, open_tab }
+import test_tabs { BrowserTab, css, open_tab, role }
+import ../rules/canon { Canon, Character }
 import ../rules/helpers { canon_of, parent, reigned }
 import ../rules/invent { invent }
 import ../rules/notebook { Notebook }
@@ -60,6 +61,26 @@ test "the timeline can be narrowed to the focus, until that's cleared" {
 test "a loop in the tree is drawn as contradicted" {
   tab = open_world([parent(1, 2), parent(2, 1), parent(3, 3), parent(4, 5)], "/")
   expect tab.count(css(".line.contradicted")) == 3 and tab.count(css(".line")) == 4
+}
+
+// The characters are C1, C2 and so on, and have no facts.
+fn open_cast_of(size: Int) -> BrowserTab {
+  var canon = Canon("Test")
+  for number in 1..=size { _ = canon.add_character(Character { name: "C{number}" }) }
+  open_with(Notebook(canon), "/")
+}
+
+test "a world of up to 40 opens on its whole tree, and a larger one on a close family" {
+  (size, picture) = each((40, "Family tree"), (41, "Close family"))
+  expect open_cast_of(size).texts(css("[role=tab][aria-selected=true]")) == [picture]
+}
+
+test "the focus suggests 40 lines of a larger world, and typing finds the rest" {
+  tab = open_cast_of(41)
+  tab.type("Focus", "C")
+  expect tab.texts(role(:option)) == List.filled_by(40, i => "C{i + 1}’s line · empty")
+  tab.type("Focus", "C41")
+  expect tab.texts(role(:option)) == ["C41’s line · empty"]
 }
 
 test "a world of 300 opens on one family, and can be drilled" {
