@@ -11,19 +11,31 @@ import ./problems { Problem }
 import ./questions { Answer, Ask, Finding, Question, recall_of }
 import ./shown { Shown, joint_answers }
 
+// An edit can leave a question owed in three ways. Each has its own record here, and
+// `Situation.pick_owed` collects them in this order.
+//
+// 1. A fact in its chain was revised. `questions` marks that chain, which is asked again.
+// 2. After that revision, the chain no longer answers what it asked, as when a birth moves into the
+//    next reign. `reopened` keeps what was asked, so that another chain can be found for it.
+// 3. Its answer changed, perhaps with no fact revised, as when one is struck and another entered.
+//    `shown` keeps the answers that verdicts gave, to compare with what the canon gives now.
+//
+// A reply settles the first two, and a verdict the third. A miss then comes back as any other does,
+// but `missed_changes` has to keep it within the search's reach.
 pub type Notebook {
   pub readonly canon: Canon,
   pub readonly facts: Map<FactId, Memory> = Map(),
   pub readonly questions: Map<Question, Memory> = Map(),
-  // What each question asked when a revision reset it, until that's next answered. If the revision
-  // changed the answer, it may now take another chain to give it.
+  // What each reset question asked, with the chain that it had. An entry goes if one of those facts
+  // is struck, so it isn't meant to outlast their ids, and is keyed by the ask as they word it.
   pub readonly reopened: Map<Ask, Question> = Map(),
-  // No edit touches this. Its keys and answers are in the form that `Finding.as_learned` gives.
+  // No edit touches this. It outlasts the ids that decide an ask's wording, so its keys and answers
+  // are in the form that `Finding.as_learned` gives.
   pub readonly shown: Map<Ask, Shown> = Map(),
   // What the drill is aimed at. With no picks, that's the whole world.
   pub readonly focus: Focus = Map(),
-  // The questions whose changed answers were missed, and haven't been given rightly since. They
-  // come back however far apart their years are.
+  // The questions whose changed answers were missed, and haven't been given rightly since. No edit
+  // touches this either, so it's keyed as `shown` is.
   pub readonly missed_changes: Set<Ask> = Set(),
 }
 
@@ -319,10 +331,6 @@ pub fn Notebook.set_origins(edit self, origins: Map<Origin, PersonId>) {
 }
 
 pub fn Notebook.remove_character(edit self, person: PersonId) {
-  claim every id, fact in old @canon.facts {
-    fact.statement.mentions(person) or @facts.get(id) == (old @facts).get(id)
-  }
-
   // The facts that mention them are struck, with the questions on those, and all else is kept.
   claim every id, fact in old @canon.facts {
     if fact.statement.mentions(person) {
@@ -409,14 +417,7 @@ pub fn Notebook.record(edit self, problem: Problem, is_right: Bool, now: Moment)
 
   if not @is_current(problem) { return }
   family = Family(links_in(@canon))
-  finding = problem.finding.as_learned()
-  if is_right {
-    _ = @missed_changes.swap_remove(finding.ask)
-  } else if @is_revision(finding, family) {
-    @missed_changes.add(finding.ask)
-  }
-
-  @reopened.retain((ask, _) => ask != problem.finding.ask)
+  @settle_owed(problem.finding, is_right, family)
   question = problem.question
   if is_right {
     @questions[question] = after_right_answer(@questions.get(question), now)
@@ -435,6 +436,17 @@ pub fn Notebook.record(edit self, problem: Problem, is_right: Bool, now: Moment)
   } else {
     @questions[question] = :weak(1)
     if question.kind == :recall { @facts[question.facts[0]] = :weak(2) }
+  }
+}
+
+// Any reply closes a reopened question. A changed answer that's missed is noted now, since once its
+// verdict is shown it no longer counts as changed.
+fn Notebook.settle_owed(edit self, finding: Finding, is_right: Bool, family: Family) {
+  @reopened.retain((ask, _) => ask != finding.ask)
+  if is_right {
+    _ = @missed_changes.swap_remove(finding.ask.as_learned())
+  } else if @is_revision(finding, family) {
+    @missed_changes.add(finding.ask.as_learned())
   }
 }
 

@@ -135,9 +135,7 @@ pub fn Situation.pick(self, edit rng: Rng) -> Pick? {
   chosen = @pick_on(just_traced, :weak, edit rng)
     else @pick_on(@facts_that_are(:revised), :revised, edit rng)
     else @pick_on(@facts_that_are(:weak), :weak, edit rng)
-    else @pick_again(:revised, :revised)
-    else @pick_reopened()
-    else @pick_changed()
+    else @pick_owed()
     else @pick_again(:weak, :missed)
     else @pick_on(@facts_that_are(:due), :due, edit rng)
     else @pick_on(@facts_that_are(:unseen), :unseen, edit rng)
@@ -207,6 +205,27 @@ fn Situation.preference(self, problem: Problem, id: FactId, length: Int) -> (Int
 
 fn are_alike(a: Kind, b: Kind) -> Bool { a == b or (a is :kinship(_) and b is :kinship(_)) }
 
+// A question that an edit has left owed. The comment on `Notebook` says why there are three ways.
+fn Situation.pick_owed(self) -> Pick? {
+  claim if result is some(pick) { @may_ask(pick.problem) and pick.reason == :revised }
+
+  @pick_again(:revised, :revised) else @pick_reopened() else @pick_changed()
+}
+
+// A question that was reset or missed, if its own chain still gives it.
+fn Situation.pick_again(self, wanted: Standing, reason: Reason) -> Pick? {
+  claim if result is some(pick) { @may_ask(pick.problem) and pick.reason == reason }
+
+  for question, memory in @notebook.questions {
+    if standing(memory, @now) != wanted or not @scope.meets(question.facts) { continue }
+    finding = @notebook.finding_of(question) else continue
+    problem = problem_for(@evidence, question, @reach_for(finding.ask)) else continue
+    if @is_open(problem) { return Pick { problem, reason } }
+  }
+
+  none
+}
+
 // A question that was reset, and that may now take another chain to answer.
 fn Situation.pick_reopened(self) -> Pick? {
   claim if result is some(pick) { @may_ask(pick.problem) and pick.reason == :revised }
@@ -222,6 +241,7 @@ fn Situation.pick_reopened(self) -> Pick? {
   none
 }
 
+// A changed answer that was missed comes back however far apart its years are.
 fn Situation.reach_for(self, ask: Ask) -> Reach {
   if @notebook.missed_changes.has(ask.as_learned()) { :any_distance } else { :near }
 }
@@ -260,18 +280,4 @@ fn asks_in_doubt(evidence: Evidence, notebook: Notebook) -> List<Ask> {
 
     if is_upheld and shown.lapsed.is_empty() { none } else { ask }
   })
-}
-
-// A question that was reset or missed, if the canon still gives it.
-fn Situation.pick_again(self, wanted: Standing, reason: Reason) -> Pick? {
-  claim if result is some(pick) { @may_ask(pick.problem) and pick.reason == reason }
-
-  for question, memory in @notebook.questions {
-    if standing(memory, @now) != wanted or not @scope.meets(question.facts) { continue }
-    finding = @notebook.finding_of(question) else continue
-    problem = problem_for(@evidence, question, @reach_for(finding.ask)) else continue
-    if @is_open(problem) { return Pick { problem, reason } }
-  }
-
-  none
 }

@@ -1,6 +1,6 @@
 // The answers that an editor has been shown to one question. They're kept by what was asked, and
 // not by a chain of facts, so they outlast any edit and can be compared with what the canon says
-// now.
+// now. The comment on `Notebook` says how this fits with its other records.
 import json { Json }
 import ./canon { Canon }
 import ./family { Family }
