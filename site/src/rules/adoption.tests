@@ -4,12 +4,11 @@ import ./canon { Character }
 import ./canon_file { read_canon, write_canon }
 import ./facts { Year }
 import ./focus { scope_of }
-import ./notebook { read_notebook }
 import ./evidence { Evidence }
 import ./problems { problems_using }
 import ./helpers {
-  Sketch, born, canon_of, died, fact_at, parent, picks_of, problem_in, reigned, sketched, start,
-  study,
+  Sketch, born, canon_of, died, opened, parent, picks_of, problem_in, reigned, saved_before,
+  sketched, start, study,
 }
 
 fn sentences(canon: Canon) -> Set<Text> {
@@ -223,7 +222,7 @@ test "however editors rename, add, remove and exchange characters, each stays wh
   for year in 3..33 {
     sent = copy editors[rng.below(3)].canon
     edit notebook = editors[rng.below(3)]
-    notebook = read_notebook(json.encode(studied(notebook.canon))) else panic("it reads back")
+    notebook = opened(json.encode(studied(notebook.canon)))
     before = copy notebook
     years = before.canon.birth_years()
     way = rng.below(8)
@@ -290,9 +289,7 @@ test "an origin that two of a file's characters have is ignored" {
 }
 
 test "a character from a save that has no origins is followed through a renaming" {
-  var earlier = copy pair
-  earlier.set_origins(Map())
-  var notebook = read_notebook(json.encode(Notebook(earlier))) else panic("it's read")
+  var notebook = opened(saved_before(:origins, Notebook(pair)))
   theirs = renamed(notebook.canon, [("Ann", "Anne")])
   expect receive(edit notebook, theirs) == Changes { kept: 3 }
 }

@@ -4,10 +4,9 @@ import ./adoption { adopt }
 import ./canon { Character }
 import ./facts { Fact, PersonId, Statement, Year }
 import ./helpers {
-  Sketch, all_problems, born, canon_of, died, fact_at, parent, problem_in, reigned, sketched, start,
-  study,
+  Sketch, all_problems, born, canon_of, died, fact_at, opened, parent, problem_in, reigned,
+  saved_before, sketched, start, study,
 }
-import ./notebook { read_notebook }
 import ./problems { problems_using }
 import ./questions { Kind, Kinship, recall_of }
 import ./sample { sample_canon }
@@ -205,8 +204,7 @@ test "an old age is told, but only offered if it's over a year from the new one"
 test "an answer that an earlier save didn't record isn't made up" {
   var notebook = all_shown([parent(1, 3)])
   notebook.restate(0, parent(2, 3))
-  (earlier, some(_)) = json.encode(notebook).cut_text(`,"shown":`) else panic("it's saved last")
-  notebook = read_notebook(earlier + "}") else panic("an earlier save is read")
+  notebook = opened(saved_before(:shown, notebook))
   card = notebook.card(:recall, [0])
   expect notebook.is_revision(card.problem.finding, Evidence(notebook.canon).family)
   expect card == card_in(notebook.canon, :recall, [0])
@@ -228,7 +226,7 @@ test "a character who's removed, by hand or by a file, is still offered as the o
     _ = adopt(edit notebook, without_first_parent().canon)
   }
 
-  notebook = read_notebook(json.encode(notebook)) else panic("it has just been saved")
+  notebook = opened(json.encode(notebook))
   card = notebook.card(:recall, [0])
   expect card.offers_old(:person(PersonId(1))) and card.still_stands(Evidence(notebook.canon))
   expect card.choices.map(it => label(notebook.canon, card.problem.finding.ask, it)).has("P1")
@@ -243,10 +241,8 @@ test "a removed character is no old answer once another has their name" {
 }
 
 test "a save that kept no removed character's name is read, and doesn't offer them" {
-  saved = json.encode(without_first_parent())
-  earlier = saved.replace(`"last_names":[[1,"P1"]],`, "")
-  notebook = read_notebook(earlier) else panic("an earlier save is read")
-  expect earlier != saved and notebook.card(:recall, [0]) == card_in(notebook.canon, :recall, [0])
+  notebook = opened(saved_before(:last_names, without_first_parent()))
+  expect notebook.card(:recall, [0]) == card_in(notebook.canon, :recall, [0])
 }
 
 test "an old year or age isn't the odd one out, and may be in any place" {

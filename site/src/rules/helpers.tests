@@ -1,9 +1,10 @@
-// Short ways to write a canon in a test.
+// Short ways to write a canon, a notebook or a save in a test.
+import json
 import ./canon { Canon, Character }
 import ./evidence { Evidence }
 import ./facts { Fact, FactId, PersonId, Reign, Statement, Year }
 import ./focus { Focus, topics_in }
-import ./notebook { Notebook }
+import ./notebook { Notebook, read_notebook }
 import ./problems { Problem, pose, problems_using }
 import ./questions { Kind, Question }
 
@@ -96,6 +97,31 @@ pub fn study(edit notebook: Notebook, problem: Problem, is_right: Bool, now: Mom
 pub fn all_problems(evidence: Evidence) -> List<Problem> {
   evidence.sound.keys().flat_map(id => problems_using(evidence, id))
 }
+
+// The fields that saves have gained, oldest first, as the folder saved/ records them.
+pub type SavedField =
+  | reopened | shown | origins | removed | focus | last_names | missed_changes | beside
+
+// The notebook as the page saved it before it had this field, or any later one.
+pub fn saved_before(field: SavedField, notebook: Notebook) -> Text {
+  whole = json.encode(notebook)
+  var save = json.parse(whole).tree()
+  for later in SavedField.all[Int(field)..] {
+    match later {
+      :origins | :removed | :last_names => _ = save.remove_at(["canon", later.name])
+      :beside => for i in 0..notebook.shown.size {
+        _ = save.remove_at(["shown", "{i}", "1", later.name])
+      }
+      else => _ = save.remove(later.name)
+    }
+  }
+
+  (earlier, key) = (save.json(), json.quote(field.name) + ":")
+  expect whole.contains(key) and not earlier.contains(key)
+  earlier
+}
+
+pub fn opened(save: Str) -> Notebook { read_notebook(save) else panic("the save can be read") }
 
 // Adds 16 generations of two, each pair the parents of the next. A1 was born in 0, and A16 is
 // wrongly their parent. That makes more ways round the loop than the search will try.

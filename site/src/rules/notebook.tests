@@ -1,5 +1,7 @@
 import ./canon { Refusal }
-import ./helpers { born, canon_of, died, fact_at, picks_of, problem_in, reigned, start, study }
+import ./helpers {
+  born, canon_of, died, fact_at, opened, picks_of, problem_in, reigned, saved_before, start, study,
+}
 
 const world = canon_of([born(1, 15), died(1, 60), reigned(2, 10, 30), born(3, 20)])
 
@@ -80,18 +82,14 @@ test "a notebook reads back as it was saved" {
 }
 
 test "a notebook that was saved with no list of reopened questions is still read" {
-  saved = json.encode(studied())
-  earlier = saved.replace(`,"reopened":[]`, "")
-  expect earlier != saved and json.try_decode<Notebook>(earlier) == studied()
+  expect opened(saved_before(:reopened, studied())) == studied()
 }
 
 test "a focus is saved, and a notebook from before there were any has none" {
   var focused = studied()
   focused.set_focus(picks_of(world, ["Orn", "P1"]))
-  expect focused.focus.size == 2 and read_notebook(json.encode(focused)) == focused
-
-  (earlier, some(_)) = json.encode(focused).cut_text(`,"focus":`) else panic("it's saved last")
-  expect read_notebook(earlier + "}") == studied()
+  expect focused.focus.size == 2 and opened(json.encode(focused)) == focused
+  expect opened(saved_before(:focus, focused)) == studied()
 }
 
 test "a saved notebook isn't read if it would reuse an id, or names an unknown character" {

@@ -8,11 +8,11 @@ import ./drafts { FactDraft, draft_of }
 import ./facts { Fact, Reign, Statement, Year }
 import ./family { Family, links_in }
 import ./helpers {
-  all_problems, born, canon_of, died, fact_at, parent, problem_in, reigned, start, study,
+  all_problems, born, canon_of, died, fact_at, opened, parent, problem_in, reigned, saved_before,
+  start, study,
 }
 import ./invent { invent }
 import ./kin { routes_between }
-import ./notebook { read_notebook }
 import ./questions { Answer, Ask }
 import ./sample { sample_canon }
 import ./wording { label, prompt, sentence }
@@ -443,7 +443,7 @@ test "a parent or reign replaces just those that were shown before the canon gav
       _ = notebook.add_fact(fact)
     }
 
-    notebook = read_notebook(json.encode(notebook)) else panic("it has just been saved")
+    notebook = opened(json.encode(notebook))
     evidence = Evidence(notebook.canon)
     stated = evidence.canon.facts.map((_, it) => it.statement)
     given = stated.filter_map(it => deduce(:recall, [it])?.answer)
@@ -472,12 +472,9 @@ test "a parent or reign replaces just those that were shown before the canon gav
 test "in an earlier save, a parent who stood beside the one that was shown may replace them" {
   var notebook = Notebook(canon_of([parent(1, 3), parent(2, 3)]))
   study(edit notebook, problem_in(notebook.canon, :recall, [0]), true, start)
-  saved = json.encode(notebook)
-  (start_of_record, some(rest)) = saved.cut_text(`,"beside":`) else panic("it's saved")
-  (_, some(end)) = rest.cut_text(`,"focus":`) else panic("the focus follows")
-  earlier = start_of_record + `}]],"focus":` + end
-  (text, revisions): (Text, List<Text>) = each((saved, []), (earlier, ["P2"]))
-  notebook = read_notebook(text) else panic("both are read")
+  (save, revisions): (Text, List<Text>) =
+    each((json.encode(notebook), []), (saved_before(:beside, notebook), ["P2"]))
+  notebook = opened(save)
   notebook.strike(fact_at(0))
   expect review(edit notebook) == revisions
 }
@@ -513,12 +510,6 @@ test "a new world has nothing to review, though it has the same names" {
   expect notebook.shown.is_empty() and review(edit notebook) == []
 }
 
-// The notebook as it's read from a save that has no record of the answers that were shown.
-fn from_earlier_save(notebook: Notebook) -> Notebook {
-  (earlier, some(_)) = json.encode(notebook).cut_text(`,"shown":`) else panic("it's saved last")
-  read_notebook(earlier + "}") else panic("an earlier save is read")
-}
-
 test "progress from an earlier save is reviewed, whether its answer changed before or after" {
   var notebook = recalled([parent(1, 2), parent(1, 3), parent(2, 4), parent(3, 5), parent(6, 4)])
   study(
@@ -529,7 +520,7 @@ test "progress from an earlier save is reviewed, whether its answer changed befo
   )
   is_changed_before = each(true, false)
   if is_changed_before { state(edit notebook, parent(6, 5)) }
-  notebook = from_earlier_save(notebook)
+  notebook = opened(saved_before(:shown, notebook))
   if not is_changed_before {
     expect review(edit notebook) == []
     state(edit notebook, parent(6, 5))
@@ -538,7 +529,7 @@ test "progress from an earlier save is reviewed, whether its answer changed befo
   expect review(edit notebook) == ["Sibling"]
 
   // Such a save now has progress on both kinships.
-  notebook = from_earlier_save(notebook)
+  notebook = opened(saved_before(:shown, notebook))
   expect review(edit notebook) == []
   notebook.strike(fact_at(5))
   expect review(edit notebook) == ["First cousin"]
@@ -547,7 +538,7 @@ test "progress from an earlier save is reviewed, whether its answer changed befo
 test "a question that an earlier save had reset is still reviewed once its fact is replaced" {
   var notebook = recalled([born(1, 240)])
   notebook.revise(fact_at(0), Fact { statement: born(1, 250) })
-  notebook = from_earlier_save(notebook)
+  notebook = opened(saved_before(:shown, notebook))
   notebook.strike(fact_at(0))
   state(edit notebook, born(1, 250))
   expect review(edit notebook) == ["250"]

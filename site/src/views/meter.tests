@@ -1,8 +1,9 @@
-import json
 import test_tabs { BrowserTab, css, open_tab, role, wait }
 import ../rules/evidence { Evidence }
 import ../rules/facts { Fact }
-import ../rules/helpers { all_problems, born, cited, fact_at, parent, problem_in, reigned, study }
+import ../rules/helpers {
+  all_problems, born, cited, fact_at, parent, problem_in, reigned, saved_before, study,
+}
 import ../rules/notebook { Notebook }
 import ../rules/problems { pose }
 import ../rules/questions { recall_of }
@@ -104,9 +105,8 @@ test "an earlier save has no focus, and its weak fact waits outside a new one" {
   var notebook = Notebook(sample_canon())
   aldrics_birth = pose(Evidence(notebook.canon), recall_of(notebook.canon.facts.key_at(0)))
   study(edit notebook, aldrics_birth else panic("it's sound"), false, Clock.now())
-  (earlier, some(_)) = json.encode(notebook).cut_text(`,"focus":`) else panic("it's saved last")
   tab = open_tab("/")
-  tab.store(:unsent, "notebook", earlier + "}")
+  tab.store(:unsent, "notebook", saved_before(:focus, notebook))
   tab.reload()
   expect tally(tab) == ["Weak 1", "Contradicted 2", "Not yet asked 55"] and waiting(tab) == []
   focus_on(tab, "Book 3")
