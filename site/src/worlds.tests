@@ -4,7 +4,9 @@ import test_tabs { BrowserTab, css, open_blank_tab, open_tab, role }
 import ./rules/canon { Character, Pronouns }
 import ./rules/facts { Fact, PersonId, Year }
 import ./rules/sample { sample_canon }
-import ./rules/helpers { born, canon_of, died, fact_at, parent, problem_in, reigned, study }
+import ./rules/helpers {
+  all_known, born, canon_of, died, fact_at, parent, problem_in, reigned, study,
+}
 import ./steps { heading, open_with, tally }
 import ./rules/notebook { Notebook }
 import ./rules/wording { sentence }
@@ -190,15 +192,10 @@ fn open_both() -> (BrowserTab, BrowserTab) {
   facts = [born(1, 240), died(1, 303), parent(1, 2), reigned(1, 271, 303), born(3, 250)]
   var world = canon_of(facts, names: ["Maud", "Cai", "Bor"])
   for number in 4..=10 { world.remove_character(PersonId(number)) }
-  var notebook = Notebook(world)
-  for i in 0..5 {
-    study(edit notebook, problem_in(world, :recall, [i]), true, Clock.now())
-  }
-
   theirs = open_tab("/", browser: "colleague")
   choose_file(theirs, by_hand)
   theirs.click("Adopt it")
-  (open_with(notebook, "/"), theirs)
+  (open_with(all_known(world, now: Clock.now()), "/"), theirs)
 }
 
 fn rename(tab: BrowserTab, name: Str, new_name: Str) {

@@ -5,23 +5,9 @@ import ./canon_file { read_canon, write_canon }
 import ./facts { Year }
 import ./focus { scope_of }
 import ./evidence { Evidence }
-import ./problems { problems_using }
 import ./helpers {
-  Sketch, born, canon_of, died, opened, parent, picks_of, problem_in, reigned, saved_before,
-  sketched, start, study,
-}
-
-fn sentences(canon: Canon) -> Set<Text> {
-  Set.of(canon.facts.map((_, fact) => sentence(canon, fact.statement)))
-}
-
-fn all_known(canon: Canon) -> Notebook {
-  var notebook = Notebook(canon)
-  for i in 0..canon.facts.size {
-    study(edit notebook, problem_in(canon, :recall, [i]), true, start)
-  }
-
-  notebook
+  Sketch, all_known, all_problems, born, canon_of, died, opened, parent, picks_of, problem_in,
+  reigned, saved_before, sentences, sketched, start, study,
 }
 
 test "a new edition keeps progress on the facts that it leaves alone" {
@@ -108,7 +94,7 @@ test "starting over keeps no progress, and reuses no id" {
   var notebook = all_known(world)
   start_over(edit notebook, world)
   expect notebook.facts.is_empty() and notebook.questions.is_empty()
-  expect sentences(notebook.canon) == sentences(world)
+  expect sentences(notebook.canon).sorted() == sentences(world).sorted()
   expect notebook.canon.facts.all((id, _) => not world.facts.has(id))
 }
 
@@ -121,18 +107,17 @@ test "after any edition is adopted, the canon says just what it does" (
   edition.remove_character(PersonId(5))
   var notebook = Notebook(before)
   changes = adopt(edit notebook, edition)
-  expect sentences(notebook.canon) == sentences(edition) and notebook.canon.characters.size == 9
-  expect changes.kept == sentences(before).keys().count(words => sentences(edition).has(words))
+  expect sentences(notebook.canon).sorted() == sentences(edition).sorted()
+    and notebook.canon.characters.size == 9
+  expect changes.kept == sentences(before).count(words => sentences(edition).has(words))
   expect changes.kept + changes.revised.size + changes.struck.size == before.facts.size
 }
 
 // Every question that the canon gives has been answered, and every third one wrongly.
-fn studied(canon: Canon) -> Notebook {
+fn partly_missed(canon: Canon) -> Notebook {
   evidence = Evidence(canon)
   var notebook = Notebook(canon)
-  for i, problem in evidence.sound.keys().flat_map(id => problems_using(evidence, id)) {
-    study(edit notebook, problem, i % 3 != 0, start)
-  }
+  for i, problem in all_problems(evidence) { study(edit notebook, problem, i % 3 != 0, start) }
 
   notebook
 }
@@ -157,7 +142,7 @@ test "any edition resets the progress on what it changes, and on nothing else" (
   added: List<Sketch>,
   loses_someone: Bool,
 ) {
-  before = studied(canon_of((dropped.first_items(3) + shared.first_items(5)).map(sketched)))
+  before = partly_missed(canon_of((dropped.first_items(3) + shared.first_items(5)).map(sketched)))
   var edition = edition_of((shared.first_items(5) + added.first_items(3)).map(sketched))
   if loses_someone {
     edition.remove_character(edition.find_character("P5") else panic("all ten are there"))
@@ -165,7 +150,7 @@ test "any edition resets the progress on what it changes, and on nothing else" (
 
   var after = copy before
   changes = adopt(edit after, edition)
-  expect sentences(after.canon) == sentences(edition)
+  expect sentences(after.canon).sorted() == sentences(edition).sorted()
   expect after.canon.facts.all((_, fact) => fact.source == "Book II")
 
   kept = before.canon.facts.filter((_, fact) => {
@@ -222,7 +207,7 @@ test "however editors rename, add, remove and exchange characters, each stays wh
   for year in 3..33 {
     sent = copy editors[rng.below(3)].canon
     edit notebook = editors[rng.below(3)]
-    notebook = opened(json.encode(studied(notebook.canon)))
+    notebook = opened(json.encode(partly_missed(notebook.canon)))
     before = copy notebook
     years = before.canon.birth_years()
     way = rng.below(8)

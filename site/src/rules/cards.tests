@@ -2,36 +2,31 @@ import json
 import random
 import ./adoption { adopt }
 import ./canon { Character }
-import ./facts { Fact, PersonId, Statement, Year }
+import ./facts { Fact, PersonId, Year }
 import ./helpers {
-  Sketch, all_problems, born, canon_of, died, fact_at, opened, parent, problem_in, reigned,
-  saved_before, sketched, start, study,
+  Sketch, all_problems, all_shown, born, canon_of, card_in, died, fact_at, opened, parent, reigned,
+  restate, saved_before, sketched, start, state, study,
 }
 import ./problems { problems_using }
 import ./questions { Kind, Kinship, recall_of }
 import ./sample { sample_canon }
 import ./wording { label }
 
-fn card_in(canon: Canon, kind: Kind, positions: [Int], seed: Int = 1) -> Card {
-  var rng = random.new(seed)
-  deal(Evidence(canon), Notebook(canon), problem_in(canon, kind, positions), edit rng)
-}
-
 test "a child's other parent is never a wrong answer" {
-  card = card_in(canon_of([parent(1, 3), parent(2, 3)]), :recall, [0], seed: each(0..30))
+  card = card_in(Notebook(canon_of([parent(1, 3), parent(2, 3)])), :recall, [0], seed: each(0..30))
   expect card.choices.size == 4 and card.choices.has(:person(PersonId(1)))
   expect not card.choices.has(:person(PersonId(2))) and not card.choices.has(:person(PersonId(3)))
 }
 
 test "siblings who are also cousins aren't marked wrong for saying so" {
   world = [parent(6, 4), parent(6, 5), parent(1, 2), parent(1, 3), parent(2, 4), parent(3, 5)]
-  card = card_in(canon_of(world), :kinship(1), [0, 1], seed: each(0..30))
+  card = card_in(Notebook(canon_of(world)), :kinship(1), [0, 1], seed: each(0..30))
   expect card.choices.size == 4 and not card.choices.has(:kin(Kinship { up: 2, down: 2 }))
 }
 
 test "a ruler's other reign is never a wrong answer" {
-  card =
-    card_in(canon_of([reigned(1, 20, 20), reigned(1, 16, 20)]), :recall, [0], seed: each(0..30))
+  notebook = Notebook(canon_of([reigned(1, 20, 20), reigned(1, 16, 20)]))
+  card = card_in(notebook, :recall, [0], seed: each(0..30))
   expect not card.choices.has(:span(16, 20))
 }
 
@@ -55,7 +50,7 @@ test "a question on a throne offers those who have held it before anyone else" {
 test "no two choices on a card read the same" {
   evidence = Evidence(sample_canon())
   var rng = random.new(each(0..3))
-  for problem in evidence.sound.keys().flat_map(id => problems_using(evidence, id)) {
+  for problem in all_problems(evidence) {
     choices = deal(evidence, Notebook(evidence.canon), problem, edit rng).choices
     labels = Set.of(choices.map(choice => label(evidence.canon, problem.finding.ask, choice)))
     expect labels.size == choices.size
@@ -63,15 +58,16 @@ test "no two choices on a card read the same" {
 }
 
 test "the right year may be in any place" {
+  notebook = Notebook(canon_of([born(1, 300)]))
   places = Set.of(List.filled_by(40, seed => {
-    card_in(canon_of([born(1, 300)]), :recall, [0], seed: seed).choices.find(:year(300)) else -1
+    card_in(notebook, :recall, [0], seed: seed).choices.find(:year(300)) else -1
   }))
 
   expect places == Set.of([0, 1, 2, 3])
 }
 
 test "no age on offer is negative, or within a year of the right one" {
-  card = card_in(canon_of([born(1, 10), died(1, 15)]), :age, [0, 1], seed: each(0..30))
+  card = card_in(Notebook(canon_of([born(1, 10), died(1, 15)])), :age, [0, 1], seed: each(0..30))
   expect card.choices.all(choice => choice is :age(age) and age >= 0 and (age - 5).abs() != 1)
 }
 
@@ -88,7 +84,7 @@ test "a world of two people still offers a choice" {
 
 test "a card stands until an edit touches its facts or its choices" {
   canon = canon_of([parent(1, 3), born(4, 10)])
-  card = card_in(canon, :recall, [0])
+  card = card_in(Notebook(canon), :recall, [0])
   decoy = card.choices.first_where(choice => not card.is_right(choice))
   some(:person(other)) = decoy else panic("the decoys are people")
   var unrelated = canon, struck = canon, now_true = canon, gone = canon
@@ -105,7 +101,7 @@ test "no wrong choice is the answer to the same question by another chain" (
   seed: u8,
 ) {
   evidence = Evidence(canon_of(sketches.first_items(10).map(sketched)))
-  problems = evidence.sound.keys().flat_map(id => problems_using(evidence, id))
+  problems = all_problems(evidence)
   var rng = random.new(seed)
   for problem in problems {
     card = deal(evidence, Notebook(evidence.canon), problem, edit rng)
@@ -121,105 +117,87 @@ test "no wrong choice is the answer to the same question by another chain" (
   }
 }
 
-// Every question on this world has been answered.
-fn all_shown(world: [Statement]) -> Notebook {
-  var notebook = Notebook(canon_of(world))
-  for problem in all_problems(Evidence(notebook.canon)) {
-    study(edit notebook, problem, true, start)
-  }
-
-  notebook
-}
-
-fn Notebook.restate(edit self, position: Int, statement: Statement) {
-  @revise(fact_at(position), Fact { statement })
-}
-
-fn Notebook.card(self, kind: Kind, positions: [Int], seed: Int = 1) -> Card {
-  var rng = random.new(seed)
-  deal(Evidence(@canon), self, problem_in(@canon, kind, positions), edit rng)
-}
-
 fn Card.offers_old(self, answer: Answer) -> Bool { @old_answer == answer and @choices.has(answer) }
 
 test "the answer that was shown is offered until the new one has been answered" {
-  var notebook = all_shown([born(1, 212)])
-  for year in [190, 205] { notebook.restate(0, born(1, year)) }
-  card = notebook.card(:recall, [0], seed: each(0..20))
+  var notebook = all_shown(canon_of([born(1, 212)]))
+  for year in [190, 205] { restate(edit notebook, 0, born(1, year)) }
+  card = card_in(notebook, :recall, [0], seed: each(0..20))
   years = card.choices.filter_map(choice => if choice is :year(year) { year } else { none })
   expect card.offers_old(:year(212)) and Set.of(years).size == 4 and years == years.sorted()
 
   study(edit notebook, card.problem, each(true, false), start)
-  expect notebook.card(:recall, [0]) == card_in(notebook.canon, :recall, [0])
+  expect card_in(notebook, :recall, [0]) == card_in(Notebook(notebook.canon), :recall, [0])
 }
 
 test "an answer that's the same after a revision, or was never shown, is dealt as before" {
-  var notebook = all_shown([born(1, 15), reigned(2, 10, 30)])
-  notebook.restate(0, born(1, 16))
-  _ = notebook.add_fact(Fact { statement: died(1, 60) })
-  expect notebook.card(:ruler, [0, 1]) == card_in(notebook.canon, :ruler, [0, 1])
-  expect notebook.card(:age, [0, 2]) == card_in(notebook.canon, :age, [0, 2])
+  var notebook = all_shown(canon_of([born(1, 15), reigned(2, 10, 30)]))
+  restate(edit notebook, 0, born(1, 16))
+  state(edit notebook, died(1, 60))
+  expect card_in(notebook, :ruler, [0, 1]) == card_in(Notebook(notebook.canon), :ruler, [0, 1])
+  expect card_in(notebook, :age, [0, 2]) == card_in(Notebook(notebook.canon), :age, [0, 2])
 }
 
 test "an old ruler goes ahead of the realm's own" {
   others = List.filled_by(5, i => reigned(3 + i, Year(30 + 10 * i), Year(40 + 10 * i)))
-  var notebook = all_shown([born(1, 15), reigned(2, 10, 30)] + others)
-  notebook.restate(1, reigned(9, 10, 30))
-  card = notebook.card(:ruler, [0, 1], seed: each(0..20))
+  var notebook = all_shown(canon_of([born(1, 15), reigned(2, 10, 30)] + others))
+  restate(edit notebook, 1, reigned(9, 10, 30))
+  card = card_in(notebook, :ruler, [0, 1], seed: each(0..20))
   expect card.offers_old(:person(PersonId(2))) and card.choices.size == 4
 }
 
 test "a parent who's still a parent is no old answer, and each who isn't is one once" {
-  var notebook = all_shown([parent(1, 3), parent(2, 3)])
-  notebook.restate(0, parent(4, 3))
-  expect notebook.card(:recall, [0]).offers_old(:person(PersonId(1)))
-  expect notebook.card(:recall, [1]).old_answer is none
+  var notebook = all_shown(canon_of([parent(1, 3), parent(2, 3)]))
+  restate(edit notebook, 0, parent(4, 3))
+  expect card_in(notebook, :recall, [0]).offers_old(:person(PersonId(1)))
+  expect card_in(notebook, :recall, [1]).old_answer is none
 
-  notebook.restate(1, parent(5, 3))
+  restate(edit notebook, 1, parent(5, 3))
   for (position, replaced) in [(0, 2), (1, 1)] {
-    card = notebook.card(:recall, [position])
+    card = card_in(notebook, :recall, [position])
     expect card.offers_old(:person(PersonId(replaced)))
     study(edit notebook, card.problem, true, start)
-    expect notebook.card(:recall, [position]).old_answer is none
+    expect card_in(notebook, :recall, [position]).old_answer is none
   }
 }
 
 test "an old kinship that still holds is told, but isn't offered as wrong" {
-  var notebook = all_shown([parent(1, 2), parent(1, 3), parent(2, 4), parent(3, 5), parent(6, 4)])
-  _ = notebook.add_fact(Fact { statement: parent(6, 5) })
-  card = notebook.card(:kinship(1), [5, 4], seed: each(0..10))
+  var notebook =
+    all_shown(canon_of([parent(1, 2), parent(1, 3), parent(2, 4), parent(3, 5), parent(6, 4)]))
+  state(edit notebook, parent(6, 5))
+  card = card_in(notebook, :kinship(1), [5, 4], seed: each(0..10))
   cousin = Answer.kin(Kinship { up: 2, down: 2 })
   expect card.old_answer == cousin and not card.choices.has(cousin) and card.choices.size == 4
 }
 
 test "an old age is told, but only offered if it's over a year from the new one" {
-  var notebook = all_shown([born(1, 212), died(1, 271)])
+  var notebook = all_shown(canon_of([born(1, 212), died(1, 271)]))
   (year, is_offered) = each((210, true), (211, false), (213, false), (214, true))
-  notebook.restate(0, born(1, Year(year)))
-  card = notebook.card(:age, [0, 1], seed: each(0..10))
+  restate(edit notebook, 0, born(1, Year(year)))
+  card = card_in(notebook, :age, [0, 1], seed: each(0..10))
   expect card.old_answer == :age(59) and card.choices.has(:age(59)) == is_offered
   expect card.choices.size == 4
 }
 
 test "an answer that an earlier save didn't record isn't made up" {
-  var notebook = all_shown([parent(1, 3)])
-  notebook.restate(0, parent(2, 3))
+  var notebook = all_shown(canon_of([parent(1, 3)]))
+  restate(edit notebook, 0, parent(2, 3))
   notebook = opened(saved_before(:shown, notebook))
-  card = notebook.card(:recall, [0])
+  card = card_in(notebook, :recall, [0])
   expect notebook.is_revision(card.problem.finding, Evidence(notebook.canon).family)
-  expect card == card_in(notebook.canon, :recall, [0])
+  expect card == card_in(Notebook(notebook.canon), :recall, [0])
 }
 
 // P1 was shown as P3's parent, and has been removed in favor of P2.
 fn without_first_parent() -> Notebook {
-  var notebook = all_shown([parent(1, 3), born(3, 9)])
-  notebook.restate(0, parent(2, 3))
+  var notebook = all_shown(canon_of([parent(1, 3), born(3, 9)]))
+  restate(edit notebook, 0, parent(2, 3))
   notebook.remove_character(PersonId(1))
   notebook
 }
 
 test "a character who's removed, by hand or by a file, is still offered as the old answer" {
-  var notebook = all_shown([parent(1, 3), born(3, 9)])
+  var notebook = all_shown(canon_of([parent(1, 3), born(3, 9)]))
   if each(true, false) {
     notebook = without_first_parent()
   } else {
@@ -227,22 +205,22 @@ test "a character who's removed, by hand or by a file, is still offered as the o
   }
 
   notebook = opened(json.encode(notebook))
-  card = notebook.card(:recall, [0])
+  card = card_in(notebook, :recall, [0])
   expect card.offers_old(:person(PersonId(1))) and card.still_stands(Evidence(notebook.canon))
   expect card.choices.map(it => label(notebook.canon, card.problem.finding.ask, it)).has("P1")
 }
 
 test "a removed character is no old answer once another has their name" {
   var notebook = without_first_parent()
-  dealt = notebook.card(:recall, [0])
+  dealt = card_in(notebook, :recall, [0])
   notebook.change_character(PersonId(each(2, 4)), Character { name: "p1" })
-  expect notebook.card(:recall, [0]) == card_in(notebook.canon, :recall, [0])
+  expect card_in(notebook, :recall, [0]) == card_in(Notebook(notebook.canon), :recall, [0])
   expect not dealt.still_stands(Evidence(notebook.canon))
 }
 
 test "a save that kept no removed character's name is read, and doesn't offer them" {
   notebook = opened(saved_before(:last_names, without_first_parent()))
-  expect notebook.card(:recall, [0]) == card_in(notebook.canon, :recall, [0])
+  expect card_in(notebook, :recall, [0]) == card_in(Notebook(notebook.canon), :recall, [0])
 }
 
 test "an old year or age isn't the odd one out, and may be in any place" {
@@ -250,10 +228,10 @@ test "an old year or age isn't the odd one out, and may be in any place" {
   var places = Set<Int?>()
   for year in 200..=224 {
     if (year - 212).abs() <= 1 { continue }
-    var notebook = all_shown([born(1, 212), died(1, 224)])
-    notebook.restate(0, born(1, Year(year)))
+    var notebook = all_shown(canon_of([born(1, 212), died(1, 224)]))
+    restate(edit notebook, 0, born(1, Year(year)))
     for seed in 0..10 {
-      card = notebook.card(kind, chain, seed: seed)
+      card = card_in(notebook, kind, chain, seed: seed)
       [a, b, c, d] = card.choices.map(choice => place(notebook.canon, choice).0) else {
         panic("there are four choices")
       }
@@ -272,10 +250,10 @@ test "an old reign isn't the odd one out, and no reign on offer runs backward" {
   ]
   (before, after) = (spans[each(0..6)], spans[each(0..6)])
   if before == after { return }
-  var notebook = all_shown([reigned(1, before.0, before.1)])
-  notebook.restate(0, reigned(1, after.0, after.1))
+  var notebook = all_shown(canon_of([reigned(1, before.0, before.1)]))
+  restate(edit notebook, 0, reigned(1, after.0, after.1))
   for seed in 0..10 {
-    card = notebook.card(:recall, [0], seed: seed)
+    card = card_in(notebook, :recall, [0], seed: seed)
     expect card.offers_old(:span(before.0, before.1.map(year => Int(year))))
     ends = card.choices.filter_map(it => if it is :span(_, until) { some(until) } else { none })
     expect Set.of(card.choices).size == 4 and ends.all(end => ends.count(it => it == end) >= 2)

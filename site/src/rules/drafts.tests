@@ -1,9 +1,4 @@
-import ./helpers { Sketch, born, canon_of, fact_at, parent, reigned, sketched }
-import ./wording { sentence }
-
-fn sentences(notebook: Notebook) -> List<Text> {
-  notebook.canon.facts.map((_, fact) => sentence(notebook.canon, fact.statement))
-}
+import ./helpers { Sketch, born, canon_of, fact_at, parent, reigned, sentences, sketched }
 
 test "a new character comes with their years and parents, and an unknown parent is added" {
   var notebook = Notebook(canon_of([]))
@@ -15,7 +10,7 @@ test "a new character comes with their years and parents, and an unknown parent 
   }
 
   _ = draft.save(edit notebook)
-  expect sentences(notebook)
+  expect sentences(notebook.canon)
     == ["Maud II was born in -4.", "P1 is Maud II’s parent.", "Ysolde is Maud II’s parent."]
   expect notebook.canon.characters.size == 12
 }
@@ -32,7 +27,7 @@ test "a realm keeps one spelling, so that its reigns are compared" {
   draft = FactDraft { kind: :reign, person: "P2", realm: " ORN ", year: "15" }
   expect draft.preview(notebook.canon)?.2.map(found => found.flaw) == some([:shared_throne])
   _ = draft.save(edit notebook)
-  expect sentences(notebook)[1] == "P2 has ruled Orn since 15."
+  expect sentences(notebook.canon)[1] == "P2 has ruled Orn since 15."
 }
 
 test "a name or a realm that's pasted with another kind of space is the same one" {

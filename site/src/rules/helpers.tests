@@ -1,12 +1,15 @@
 // Short ways to write a canon, a notebook or a save in a test.
 import json
+import random
 import ./canon { Canon, Character }
+import ./cards { Card, deal }
 import ./evidence { Evidence }
 import ./facts { Fact, FactId, PersonId, Reign, Statement, Year }
 import ./focus { Focus, topics_in }
 import ./notebook { Notebook, read_notebook }
 import ./problems { Problem, pose, problems_using }
 import ./questions { Kind, Question }
+import ./wording { sentence }
 
 pub fn born(person: Int, year: Year) -> Statement { :born(PersonId(person), year) }
 
@@ -96,6 +99,39 @@ pub fn study(edit notebook: Notebook, problem: Problem, is_right: Bool, now: Mom
 
 pub fn all_problems(evidence: Evidence) -> List<Problem> {
   evidence.sound.keys().flat_map(id => problems_using(evidence, id))
+}
+
+// Each fact has been asked bare, and answered rightly.
+pub fn all_known(canon: Canon, now: Moment = start) -> Notebook {
+  var notebook = Notebook(canon)
+  for i in 0..canon.facts.size { study(edit notebook, problem_in(canon, :recall, [i]), true, now) }
+  notebook
+}
+
+// Every question that the canon gives has been answered rightly.
+pub fn all_shown(canon: Canon, now: Moment = start) -> Notebook {
+  var notebook = Notebook(canon)
+  for problem in all_problems(Evidence(canon)) { study(edit notebook, problem, true, now) }
+  notebook
+}
+
+// The card for the problem that rests on the statements at these positions.
+pub fn card_in(notebook: Notebook, kind: Kind, positions: [Int], seed: Int = 1) -> Card {
+  var rng = random.new(seed)
+  deal(Evidence(notebook.canon), notebook, problem_in(notebook.canon, kind, positions), edit rng)
+}
+
+pub fn state(edit notebook: Notebook, statement: Statement) {
+  _ = notebook.add_fact(Fact { statement })
+}
+
+pub fn restate(edit notebook: Notebook, position: Int, statement: Statement) {
+  notebook.revise(fact_at(position), Fact { statement })
+}
+
+// The facts in words, in the canon's order.
+pub fn sentences(canon: Canon) -> List<Text> {
+  canon.facts.map((_, fact) => sentence(canon, fact.statement))
 }
 
 // The fields that saves have gained, oldest first, as the folder saved/ records them.

@@ -1,5 +1,4 @@
-import ./helpers { Sketch, born, canon_of, died, fact_at, parent, reigned, sketched }
-import ./questions { Answer, Ask, Kinship }
+import ./helpers { Sketch, all_problems, born, canon_of, died, fact_at, parent, reigned, sketched }
 
 fn findings(statements: [Statement], position: Int) -> List<Finding> {
   problems_using(Evidence(canon_of(statements)), fact_at(position)).map(problem => problem.finding)
@@ -69,7 +68,7 @@ test "in a year of three rulers, nobody is called the successor" {
 
 test "a question is found from what it asks" (sketches: List<Sketch>) {
   evidence = Evidence(canon_of(sketches.first_items(10).map(sketched)))
-  for problem in evidence.sound.keys().flat_map(id => problems_using(evidence, id)) {
+  for problem in all_problems(evidence) {
     for reach in Reach.all {
       expect problems_asking(evidence, problem.finding.ask, reach).has(problem)
       expect problem_for(evidence, problem.question, reach) == problem

@@ -1,5 +1,5 @@
 import ./evidence { Evidence }
-import ./problems { problems_using }
+import ./helpers { all_problems }
 import ./sample { sample_canon }
 import ./wording { label, prompt }
 
@@ -7,7 +7,7 @@ import ./wording { label, prompt }
 fn answer_key() -> Map<Text, (Text, Text)> {
   evidence = Evidence(sample_canon())
   canon = evidence.canon
-  problems = evidence.sound.keys().flat_map(id => problems_using(evidence, id))
+  problems = all_problems(evidence)
   Map.of(problems, problem => {
     (ask, answer) = (problem.finding.ask, problem.finding.answer)
     (prompt(canon, ask), (label(canon, ask, answer), reasoning(canon, problem) else ""))

@@ -8,8 +8,8 @@ import ./drafts { FactDraft, draft_of }
 import ./facts { Fact, Reign, Statement, Year }
 import ./family { Family, links_in }
 import ./helpers {
-  all_problems, born, canon_of, died, fact_at, opened, parent, problem_in, reigned, saved_before,
-  start, study,
+  all_known, all_problems, born, canon_of, died, fact_at, opened, parent, problem_in, reigned,
+  restate, saved_before, sentences, start, state, study,
 }
 import ./invent { invent }
 import ./kin { routes_between }
@@ -19,8 +19,8 @@ import ./wording { label, prompt, sentence }
 
 const world = canon_of([born(1, 15), died(1, 60), reigned(2, 10, 30), born(3, 20), parent(4, 5)])
 
-// Answers every pick rightly, until the questions run out.
-fn picks(take notebook: Notebook, seed: Int, now: Moment = start) -> List<Pick> {
+// Answers every pick rightly, until the questions run out, and returns those picks.
+fn answer_all(take notebook: Notebook, seed: Int, now: Moment = start) -> List<Pick> {
   evidence = Evidence(notebook.canon)
   var rng = random.new(seed), made = List<Pick>()
   loop {
@@ -31,19 +31,10 @@ fn picks(take notebook: Notebook, seed: Int, now: Moment = start) -> List<Pick> 
   }
 }
 
-fn all_held() -> Notebook {
-  var notebook = Notebook(world)
-  for position in 0..5 {
-    study(edit notebook, problem_in(world, :recall, [position]), true, start)
-  }
-
-  notebook
-}
-
-test "an empty canon has nothing to ask" { expect picks(Notebook(canon_of([])), 1) == [] }
+test "an empty canon has nothing to ask" { expect answer_all(Notebook(canon_of([])), 1) == [] }
 
 test "every fact is met before any is merely practised" {
-  made = picks(Notebook(world), each(0..10))
+  made = answer_all(Notebook(world), each(0..10))
   first_meetings = made.filter(pick => pick.reason == :unseen)
   expect made.starts_with(first_meetings)
   expect Set.of(first_meetings.flat_map(pick => pick.problem.question.facts)).size == 5
@@ -63,9 +54,9 @@ test "kinship takes turns with dates" {
 }
 
 test "a weak fact is reused in two different questions, and not asked bare" {
-  var notebook = all_held()
+  var notebook = all_known(world)
   study(edit notebook, problem_in(world, :recall, [0]), false, start)
-  made = picks(notebook, each(0..10))
+  made = answer_all(notebook, each(0..10))
   expect made[..2].all(pick => pick.reason == :weak and pick.problem.question.facts.has(fact_at(0)))
   expect made[..2].all(pick => pick.problem.question.kind != :recall)
   expect made[0].problem.question.kind != made[1].problem.question.kind
@@ -73,11 +64,11 @@ test "a weak fact is reused in two different questions, and not asked bare" {
 }
 
 test "a revised fact is asked bare, and then come the questions that it reset" {
-  var notebook = all_held()
+  var notebook = all_known(world)
   reset = [problem_in(world, :age, [0, 1]), problem_in(world, :ruler, [0, 2])]
   for problem in reset { study(edit notebook, problem, true, start) }
-  notebook.revise(fact_at(0), Fact { statement: born(1, 16) })
-  made = picks(notebook, each(0..10))
+  restate(edit notebook, 0, born(1, 16))
+  made = answer_all(notebook, each(0..10))
   expect made[..4].map(pick => pick.reason) == [:revised, :revised, :revised, :practice]
   expect made[0].problem.finding.answer == :year(16)
   expect Set.of(made[1..3].map(pick => pick.problem.question))
@@ -85,8 +76,8 @@ test "a revised fact is asked bare, and then come the questions that it reset" {
 }
 
 test "facts come due the next day" {
-  expect picks(all_held(), 1, now: start + 23h)[0].reason == :practice
-  expect picks(all_held(), 1, now: start + 24h)[0].reason == :due
+  expect answer_all(all_known(world), 1, now: start + 23h)[0].reason == :practice
+  expect answer_all(all_known(world), 1, now: start + 24h)[0].reason == :due
 }
 
 // The same kind of statement, with another year, parent or end.
@@ -160,7 +151,7 @@ test "every changed answer is asked at any distance, and no other comparison bey
   }
 
   var notebook = Notebook(canon_of(dates))
-  shown = picks(notebook, seed).map(pick => pick.problem)
+  shown = answer_all(notebook, seed).map(pick => pick.problem)
   for problem in shown { study(edit notebook, problem, true, start) }
   var edited = copy notebook
   for position in Set.of([rng.below(8), rng.below(8)]) {
@@ -182,7 +173,7 @@ test "every changed answer is asked at any distance, and no other comparison bey
   expect Set.of(changed_outside(evidence, notebook, :only(Set())))
     == Set.of(changed.map(it => it.ask))
 
-  made = picks(notebook, seed)
+  made = answer_all(notebook, seed)
   reviewed = made.filter(it => it.reason == :revised).map(it => it.problem.finding.as_learned())
   expect changed.filter(it => not reviewed.has(it)) == []
   for problem in made.map(pick => pick.problem) {
@@ -212,10 +203,6 @@ fn lesson_of(canon: Canon, problem: Problem) -> Lesson {
       none
     },
   }
-}
-
-fn sentences_of(canon: Canon) -> List<Text> {
-  canon.facts.map((_, fact) => sentence(canon, fact.statement))
 }
 
 // Changes the canon in some way that revises no fact. What's refused is left out.
@@ -267,7 +254,7 @@ test "however the canon is changed, an answer that replaces one that was shown i
       if rng.chance(0.8) { continue }
       study(edit notebook, problem, rng.chance(0.7), start)
       shown.push(lesson_of(notebook.canon, problem))
-      stated_when_shown[lesson_of(notebook.canon, problem)] = sentences_of(notebook.canon)
+      stated_when_shown[lesson_of(notebook.canon, problem)] = sentences(notebook.canon)
     }
 
     var edited = json.decode<Notebook>(json.encode(notebook))
@@ -277,7 +264,7 @@ test "however the canon is changed, an answer that replaces one that was shown i
 
   evidence = Evidence(notebook.canon)
   given = all_problems(evidence).map(problem => lesson_of(evidence.canon, problem))
-  stated = sentences_of(evidence.canon)
+  stated = sentences(evidence.canon)
   wrong = shown.filter(it => not given.has(it) and not stated.any(words => it.fact == words))
   owed = wrong.filter(lesson => {
     others = given.filter(it => it.question == lesson.question)
@@ -288,7 +275,7 @@ test "however the canon is changed, an answer that replaces one that was shown i
       )
   })
 
-  revisions = picks(notebook, seed).filter(pick => pick.reason == :revised)
+  revisions = answer_all(notebook, seed).filter(pick => pick.reason == :revised)
   reviewed = revisions.map(pick => lesson_of(evidence.canon, pick.problem).question)
   expect owed.filter(lesson => not reviewed.has(lesson.question)) == []
 
@@ -355,30 +342,17 @@ fn expect_old_answer(canon: Canon, card: Card, shown: [Lesson], given: [Lesson])
 
 // The answers that come up as revisions, which are then on record.
 fn review(edit notebook: Notebook) -> List<Text> {
-  revisions = picks(notebook, 1).filter(pick => pick.reason == :revised)
+  revisions = answer_all(notebook, 1).filter(pick => pick.reason == :revised)
   for pick in revisions { study(edit notebook, pick.problem, true, start) }
   revisions.map(pick => lesson_of(notebook.canon, pick.problem).answer)
 }
 
-// Each of these has been asked bare.
-fn recalled(statements: [Statement]) -> Notebook {
-  var notebook = Notebook(canon_of(statements))
-  for i in 0..statements.size {
-    study(edit notebook, problem_in(canon_of(statements), :recall, [i]), true, start)
-  }
-
-  notebook
-}
-
-fn state(edit notebook: Notebook, statement: Statement) {
-  _ = notebook.add_fact(Fact { statement })
-}
-
 test "a changed answer is asked if its chain has a fact of the focus, and otherwise waits" {
-  var notebook = recalled([born(1, 240), reigned(2, 230, 245), reigned(3, 245, 260), born(4, 9)])
+  var notebook =
+    all_known(canon_of([born(1, 240), reigned(2, 230, 245), reigned(3, 245, 260), born(4, 9)]))
   study(edit notebook, problem_in(notebook.canon, :ruler, [0, 1]), true, start)
   if each(true, false) {
-    notebook.revise(fact_at(0), Fact { statement: born(1, 250) })
+    restate(edit notebook, 0, born(1, 250))
   } else {
     notebook.strike(fact_at(0))
     state(edit notebook, born(1, 250))
@@ -401,11 +375,11 @@ test "a changed answer is asked if its chain has a fact of the focus, and otherw
 }
 
 test "a second parent or reign is no revision, but each that takes another's place is" {
-  var notebook = recalled([parent(1, 3), reigned(1, 10, 20)])
+  var notebook = all_known(canon_of([parent(1, 3), reigned(1, 10, 20)]))
   for statement in [parent(2, 3), reigned(1, 30, 40)] { state(edit notebook, statement) }
   expect review(edit notebook) == []
 
-  notebook = recalled([parent(1, 3), parent(2, 3)])
+  notebook = all_known(canon_of([parent(1, 3), parent(2, 3)]))
   notebook.strike(fact_at(1))
   expect review(edit notebook) == []
   study(edit notebook, problem_in(notebook.canon, :recall, [0]), true, start)
@@ -480,7 +454,7 @@ test "in an earlier save, a parent who stood beside the one that was shown may r
 }
 
 test "an answer that changes back is a revision only if the other was shown" {
-  var notebook = recalled([born(1, 240)])
+  var notebook = all_known(canon_of([born(1, 240)]))
   steps: List<(Year, List<Text>)> = [(240, []), (250, ["250"]), (240, ["240"])]
   for (year, revisions) in steps {
     notebook.strike_all(notebook.canon.facts.keys())
@@ -490,7 +464,7 @@ test "an answer that changes back is a revision only if the other was shown" {
 }
 
 test "a changed answer is called a revision even when it's chosen for a weak fact" {
-  var notebook = recalled([born(1, 15), died(1, 60)])
+  var notebook = all_known(canon_of([born(1, 15), died(1, 60)]))
   study(edit notebook, problem_in(notebook.canon, :age, [0, 1]), false, start)
   study(edit notebook, problem_in(notebook.canon, :recall, [0]), false, start)
   notebook.strike(fact_at(1))
@@ -499,7 +473,7 @@ test "a changed answer is called a revision even when it's chosen for a weak fac
 }
 
 test "a new world has nothing to review, though it has the same names" {
-  var notebook = recalled([born(1, 240), born(2, 300)])
+  var notebook = all_known(canon_of([born(1, 240), born(2, 300)]))
   if each(true, false) {
     start_over(edit notebook, canon_of([born(1, 250), born(2, 300)]))
   } else {
@@ -511,7 +485,8 @@ test "a new world has nothing to review, though it has the same names" {
 }
 
 test "progress from an earlier save is reviewed, whether its answer changed before or after" {
-  var notebook = recalled([parent(1, 2), parent(1, 3), parent(2, 4), parent(3, 5), parent(6, 4)])
+  var notebook =
+    all_known(canon_of([parent(1, 2), parent(1, 3), parent(2, 4), parent(3, 5), parent(6, 4)]))
   study(
     edit notebook,
     problem_in(notebook.canon, :kinship(2), [3, 1, 0, 2]),
@@ -536,8 +511,8 @@ test "progress from an earlier save is reviewed, whether its answer changed befo
 }
 
 test "a question that an earlier save had reset is still reviewed once its fact is replaced" {
-  var notebook = recalled([born(1, 240)])
-  notebook.revise(fact_at(0), Fact { statement: born(1, 250) })
+  var notebook = all_known(canon_of([born(1, 240)]))
+  restate(edit notebook, 0, born(1, 250))
   notebook = opened(saved_before(:shown, notebook))
   notebook.strike(fact_at(0))
   state(edit notebook, born(1, 250))
@@ -545,7 +520,7 @@ test "a question that an earlier save had reset is still reviewed once its fact 
 }
 
 // A family that intermarries, and has no contradictions.
-fn intermarried(edit rng: Rng) -> Canon {
+fn sound_family(edit rng: Rng) -> Canon {
   var links = List<Statement>()
   for child in 3..=9 {
     for _ in 0..2 {
@@ -559,7 +534,7 @@ fn intermarried(edit rng: Rng) -> Canon {
 test "a weak or revised link is chosen for, and mended by, just the answers that need it" {
   set_time_limit(120s)
   var rng = random.new(each(0..60))
-  var notebook = Notebook(intermarried(edit rng))
+  var notebook = Notebook(sound_family(edit rng))
   position = rng.below(notebook.canon.facts.size)
   (id, canon) = (fact_at(position), copy notebook.canon)
   if rng.chance(0.5) {
@@ -578,7 +553,7 @@ test "a weak or revised link is chosen for, and mended by, just the answers that
     expect (after.facts[id] == notebook.facts[id]) == needless.has(lesson_of(canon, problem))
   }
 
-  made = picks(notebook, rng.below(100))
+  made = answer_all(notebook, rng.below(100))
   for pick in made.filter(it => it.reason is :weak | :revised) {
     expect not needless.has(lesson_of(canon, pick.problem))
   }

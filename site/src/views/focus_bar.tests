@@ -7,7 +7,7 @@ with test_tabs
 
 const nothing_to_ask = "There’s nothing to ask in this focus"
 
-fn picks(tab: BrowserTab) -> List<Text> { tab.texts(css(".chip .pick")) }
+fn chips(tab: BrowserTab) -> List<Text> { tab.texts(css(".chip .pick")) }
 
 fn download(tab: BrowserTab) -> Text {
   tab.click("Share")
@@ -26,21 +26,21 @@ test "a focus has every fact of any pick, and is named on both screens until it'
   }
 
   tab.click(role(:link, second))
-  expect picks(tab) == ["Book 3 · 11 facts", "Highfell · 8 facts", "Corvin’s line · 16 facts"]
+  expect chips(tab) == ["Book 3 · 11 facts", "Highfell · 8 facts", "Corvin’s line · 16 facts"]
   tab.click("Remove: Highfell")
-  expect picks(tab) == ["Book 3 · 11 facts", "Corvin’s line · 16 facts"]
+  expect chips(tab) == ["Book 3 · 11 facts", "Corvin’s line · 16 facts"]
   tab.click("Clear the focus")
   tab.reload()
-  expect picks(tab) == []
+  expect chips(tab) == []
 }
 
 test "a focus with only a contradicted fact asks nothing, and offers the whole world" {
   tab = open_tab("/drill")
   focus_on(tab, "Ferryman")
   tab.reload()
-  expect heading(tab) == nothing_to_ask and picks(tab) == ["The Ferryman’s Tale · 1 fact"]
+  expect heading(tab) == nothing_to_ask and chips(tab) == ["The Ferryman’s Tale · 1 fact"]
   tab.click("Drill the whole world")
-  expect tab.is_visible("Question 1 of 10") and picks(tab) == []
+  expect tab.is_visible("Question 1 of 10") and chips(tab) == []
 }
 
 test "facts join and leave a book by their sources, and an empty pick stays listed" {
@@ -60,7 +60,7 @@ test "facts join and leave a book by their sources, and an empty pick stays list
   }
 
   tab.click("Save")
-  expect picks(tab) == ["Book 12 · 3 facts"]
+  expect chips(tab) == ["Book 12 · 3 facts"]
 
   // A question that's left waiting goes with the focus's last fact.
   tab.click(role(:link, "Drill"))
@@ -73,14 +73,14 @@ test "facts join and leave a book by their sources, and an empty pick stays list
   }
 
   tab.click(role(:link, "Drill"))
-  expect picks(tab) == ["Book 12 · empty"] and heading(tab) == nothing_to_ask
+  expect chips(tab) == ["Book 12 · empty"] and heading(tab) == nothing_to_ask
   expect saved(tab).facts == notebook.facts and saved(tab).questions == notebook.questions
 
   other = open_tab("/facts")
   other.click("Revise: Ann died in 9.")
   other.type("Source", "BOOK 12")
   other.click("Save")
-  expect picks(tab) == ["BOOK 12 · 1 fact"] and tab.is_visible("Question 1 of 10")
+  expect chips(tab) == ["BOOK 12 · 1 fact"] and tab.is_visible("Question 1 of 10")
 }
 
 test "a line follows a renaming and edits, is in no file, and goes with its world" {
@@ -93,9 +93,9 @@ test "a line follows a renaming and edits, is in no file, and goes with its worl
   tab.type("Born in", "330")
   tab.click("Save")
   tab.reload()
-  expect picks(tab) == ["Corwin’s line · 18 facts"]
+  expect chips(tab) == ["Corwin’s line · 18 facts"]
   for control in ["Hale", "Strike: Bram is Hale’s father.", "Strike it"] { tab.click(control) }
-  expect picks(tab) == ["Corwin’s line · 13 facts"]
+  expect chips(tab) == ["Corwin’s line · 13 facts"]
 
   focused = download(tab)
   tab.click("Clear the focus")
@@ -106,9 +106,9 @@ test "a line follows a renaming and edits, is in no file, and goes with its worl
     tab.click(control)
   }
 
-  expect picks(tab) == ["Corwin’s line · empty"]
+  expect chips(tab) == ["Corwin’s line · empty"]
   for control in ["World", "Start a blank world", "Replace it"] { tab.click(control) }
-  expect picks(tab) == []
+  expect chips(tab) == []
 }
 
 test "a change of focus in either tab starts a new round, and changes no progress" {
@@ -120,7 +120,7 @@ test "a change of focus in either tab starts a new round, and changes no progres
     expect tab.is_visible("Question 2 of 10")
     var expected = saved(tab)
     if is_cleared { changer.click("Clear the focus") } else { focus_on(changer, "Highfell") }
-    expect tab.is_visible("Question 1 of 10") and picks(tab).size == if is_cleared { 0 } else { 2 }
+    expect tab.is_visible("Question 1 of 10") and chips(tab).size == if is_cleared { 0 } else { 2 }
     expected.set_focus(saved(tab).focus)
     expect saved(tab) == expected
   }

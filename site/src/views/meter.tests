@@ -2,7 +2,7 @@ import test_tabs { BrowserTab, css, open_tab, role, wait }
 import ../rules/evidence { Evidence }
 import ../rules/facts { Fact }
 import ../rules/helpers {
-  all_problems, born, cited, fact_at, parent, problem_in, reigned, saved_before, study,
+  all_shown, born, cited, fact_at, parent, problem_in, reigned, saved_before, study,
 }
 import ../rules/notebook { Notebook }
 import ../rules/problems { pose }
@@ -78,9 +78,7 @@ test "a changed answer waits while its chain is outside, and is asked once that'
   set_time_limit(120s)
   links = [parent(1, 2), parent(1, 3), parent(2, 4), parent(3, 5), parent(6, 4)]
   world = cited(links, List.filled(4, "Book 1") + ["Book 2"], names: names)
-  var notebook = Notebook(world)
-  for problem in all_problems(Evidence(world)) { study(edit notebook, problem, true, Clock.now()) }
-  tab = open_with(notebook, "/")
+  tab = open_with(all_shown(world, now: Clock.now()), "/")
   cousins = "What is Eve to Dun?"
   focus_on(tab, "Book 1")
   tab.click("Facts")
