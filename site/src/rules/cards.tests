@@ -3,10 +3,13 @@ import random
 import ./adoption { adopt }
 import ./canon { Character }
 import ./facts { Fact, PersonId, Year }
+import ./family { Family, links_in }
 import ./helpers {
   Sketch, all_problems, all_shown, born, canon_of, card_in, died, fact_at, opened, parent, reigned,
   restate, saved_before, sketched, start, state, study,
 }
+import ./kin { routes_between }
+import ./lessons { Lesson, add_or_strike, lesson_of, neutral_dynasty, retold }
 import ./problems { problems_using }
 import ./questions { Kind, Kinship, recall_of }
 import ./sample { sample_canon }
@@ -258,5 +261,58 @@ test "an old reign isn't the odd one out, and no reign on offer runs backward" {
     ends = card.choices.filter_map(it => if it is :span(_, until) { some(until) } else { none })
     expect Set.of(card.choices).size == 4 and ends.all(end => ends.count(it => it == end) >= 2)
     expect not card.choices.any(it => it is :span(from, some(until)) and until < from)
+  }
+}
+
+test "however the canon is changed, the old answer is the one that was shown, and is offered" {
+  set_time_limit(120s)
+  seed = each(0..120)
+  first = neutral_dynasty(seed)
+  var rng = random.new(seed), notebook = Notebook(first), shown = List<Lesson>()
+  for _ in 0..5 {
+    evidence = Evidence(notebook.canon)
+    problems = all_problems(evidence)
+    given = problems.map(problem => lesson_of(evidence.canon, problem))
+    for problem in problems {
+      if rng.chance(0.6) { continue }
+      card = deal(evidence, notebook, problem, edit rng)
+      expect_old_answer(evidence.canon, card, shown, given)
+      study(edit notebook, problem, rng.chance(0.7), start)
+      shown.push(lesson_of(evidence.canon, problem))
+    }
+
+    var edited = json.decode<Notebook>(json.encode(notebook))
+    add_or_strike(edit edited, first, edit rng)
+    id = edited.canon.facts.keys()[rng.below(edited.canon.facts.size)]
+    edited.revise(id, Fact {
+      statement: retold(edited, edited.canon.facts[id].statement, edit rng),
+    }) catch _ {}
+
+    if seed % 2 == 0 { _ = adopt(edit notebook, edited.canon) } else { notebook = edited }
+  }
+}
+
+// Judges a card by words alone: those that were `shown`, and those that the canon has `given` now.
+fn expect_old_answer(canon: Canon, card: Card, shown: [Lesson], given: [Lesson]) {
+  (ask, now) = (card.problem.finding.ask, lesson_of(canon, card.problem))
+  earlier = shown.filter(it => it.question == now.question).map(it => it.answer)
+  right = given.filter(it => it.question == now.question).map(it => it.answer)
+  choices = card.choices.map(choice => label(canon, ask, choice))
+  told = card.old_answer.map(answer => label(canon, ask, answer))
+  expect Set.of(choices).size == choices.size <= 4 and choices.count(it => right.has(it)) == 1
+  if told is some(words) {
+    expect earlier.has(words) and not right.has(words) and earlier.last() != now.answer
+    expect choices.has(words) or match (card.old_answer, card.problem.finding.answer) {
+      (some(:age(before)), :age(age)) => (before - age).abs() == 1
+      (some(:kin(kinship)), _) => ask is :relation(a, b)
+        and routes_between(Family(links_in(canon)), a, b)
+          .any(it => it.kinship().as_named() == kinship)
+      else => false
+    }
+  }
+
+  // With one answer at a time, it's simply the last that was shown, if that's another.
+  if ask is not :parent_of(_) | :reign_of(_, _) | :relation(_, _) {
+    expect told == if earlier.last() == now.answer { none } else { earlier.last() }
   }
 }
