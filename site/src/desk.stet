@@ -8,8 +8,9 @@ import ./rules/drafts { CharacterDraft, FactDraft }
 import ./rules/evidence { Evidence }
 import ./rules/facts { FactId, PersonId }
 import ./rules/focus { Focus, scope_of }
-import ./rules/notebook { Notebook, read_notebook }
+import ./rules/notebook { Notebook }
 import ./rules/sample { sample_canon }
+import ./rules/saves { read_notebook }
 import ./rules/status { statuses_of }
 
 // Only the area :unsent outlasts a crash. Earlier versions of the page saved in :local, and what

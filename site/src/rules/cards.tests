@@ -182,15 +182,6 @@ test "an old age is told, but only offered if it's over a year from the new one"
   expect card.choices.size == 4
 }
 
-test "an answer that an earlier save didn't record isn't made up" {
-  var notebook = all_shown(canon_of([parent(1, 3)]))
-  restate(edit notebook, 0, parent(2, 3))
-  notebook = opened(saved_before(:shown, notebook))
-  card = card_in(notebook, :recall, [0])
-  expect notebook.is_revision(card.problem.finding, Evidence(notebook.canon).family)
-  expect card == card_in(Notebook(notebook.canon), :recall, [0])
-}
-
 // P1 was shown as P3's parent, and has been removed in favor of P2.
 fn without_first_parent() -> Notebook {
   var notebook = all_shown(canon_of([parent(1, 3), born(3, 9)]))

@@ -6,9 +6,10 @@ import ./cards { Card, deal }
 import ./evidence { Evidence }
 import ./facts { Fact, FactId, PersonId, Reign, Statement, Year }
 import ./focus { Focus, topics_in }
-import ./notebook { Notebook, read_notebook }
+import ./notebook { Notebook }
 import ./problems { Problem, pose, problems_using }
 import ./questions { Kind, Question }
+import ./saves { read_notebook }
 import ./wording { sentence }
 
 pub fn born(person: Int, year: Year) -> Statement { :born(PersonId(person), year) }
@@ -112,6 +113,16 @@ pub fn all_known(canon: Canon, now: Moment = start) -> Notebook {
 pub fn all_shown(canon: Canon, now: Moment = start) -> Notebook {
   var notebook = Notebook(canon)
   for problem in all_problems(Evidence(canon)) { study(edit notebook, problem, true, now) }
+  notebook
+}
+
+// Its four facts are known, through two questions on P1's birth and one that doesn't use it.
+pub fn studied() -> Notebook {
+  world = canon_of([born(1, 15), died(1, 60), reigned(2, 10, 30), born(3, 20)])
+  var notebook = Notebook(world)
+  study(edit notebook, problem_in(world, :age, [0, 1]), true, start)
+  study(edit notebook, problem_in(world, :ruler, [0, 2]), true, start)
+  study(edit notebook, problem_in(world, :ruler, [3, 2]), true, start)
   notebook
 }
 

@@ -43,42 +43,6 @@ pub Notebook is Json
 
 pub fn Notebook.new(canon: Canon) -> Notebook { Notebook { canon } }
 
-// A save may have replies and no answer that was shown, which isn't the same as having no record.
-data ShownInSave { shown: Map<Ask, Shown>? = none }
-
-ShownInSave is Json
-
-pub fn read_notebook(text: Str) -> Notebook? {
-  var notebook = try json.try_decode<Notebook>(text)
-  if notebook.shown.is_empty() and json.try_decode<ShownInSave>(text)?.shown is none {
-    notebook.shown = notebook.shown_by_progress()
-  }
-
-  notebook.canon.add_missing_origins()
-  notebook
-}
-
-// Earlier versions of the page didn't save the answers that they showed. A question's facts still
-// give its answer, unless it has been reset. Then :unrecorded stands for it, which any answer
-// revises.
-fn Notebook.shown_by_progress(self) -> Map<Ask, Shown> {
-  family = Family(links_in(@canon))
-  var shown = Map.of(@reopened.keys(), ask => (ask, Shown { lapsed: [:unrecorded] }))
-  for question, memory in @questions {
-    Finding { ask, answer } = @finding_of(question) else continue
-    edit answers = shown.get_or_insert(ask, Shown {})
-    if memory is :revised(_) {
-      if answers.lapsed.is_empty() { answers.lapsed.push(:unrecorded) }
-    } else if ask is :relation(_, _) and not joint_answers(@canon, family, ask).has(answer) {
-      if not answers.lapsed.has(answer) { answers.lapsed.push(answer) }
-    } else if not answers.current.has(answer) {
-      answers.current.push(answer)
-    }
-  }
-
-  shown
-}
-
 // What the question's facts give now, whether or not the drill would ask it.
 pub fn Notebook.finding_of(self, question: Question) -> Finding? {
   deduce(question.kind, question.facts.filter_map(id => @canon.statement(id)))?.as_learned()
@@ -480,4 +444,10 @@ pub fn Notebook.show(edit self, problem: Problem) {
   Finding { ask, answer } = problem.finding.as_learned()
   joint = joint_answers(@canon, Family(links_in(@canon)), ask)
   @shown[ask] = (@shown.get(ask) else Shown {}).after(answer, joint)
+}
+
+// For saves.stet alone. `shown` has the records that an earlier save lacked.
+pub fn Notebook.bring_up_to_date(edit self, shown: Map<Ask, Shown>) {
+  for ask, answers in shown { @shown[ask] = answers }
+  @canon.add_missing_origins()
 }

@@ -1,17 +1,7 @@
 import ./canon { Refusal }
-import ./helpers {
-  born, canon_of, died, fact_at, opened, picks_of, problem_in, reigned, saved_before, start, study,
-}
+import ./helpers { born, fact_at, problem_in, start, studied, study }
 
-const world = canon_of([born(1, 15), died(1, 60), reigned(2, 10, 30), born(3, 20)])
-
-fn studied() -> Notebook {
-  var notebook = Notebook(world)
-  study(edit notebook, problem_in(world, :age, [0, 1]), true, start)
-  study(edit notebook, problem_in(world, :ruler, [0, 2]), true, start)
-  study(edit notebook, problem_in(world, :ruler, [3, 2]), true, start)
-  notebook
-}
+const world = studied().canon
 
 fn Notebook.fact_standings(self, now: Moment = start) -> List<Standing> {
   @canon.facts.map((id, _) => @standing(id, now))
@@ -71,30 +61,4 @@ test "an answer about a fact that has since been revised doesn't count" {
   before = copy notebook
   study(edit notebook, problem_in(world, :recall, [0]), each(true, false), start)
   expect notebook == before
-}
-
-test "a notebook reads back as it was saved" {
-  expect json.try_decode<Notebook>(json.encode(studied())) == studied()
-
-  var revised = studied()
-  revised.revise(fact_at(0), Fact { statement: born(1, 35) })
-  expect revised.reopened.size == 2 and json.try_decode<Notebook>(json.encode(revised)) == revised
-}
-
-test "a notebook that was saved with no list of reopened questions is still read" {
-  expect opened(saved_before(:reopened, studied())) == studied()
-}
-
-test "a focus is saved, and a notebook from before there were any has none" {
-  var focused = studied()
-  focused.set_focus(picks_of(world, ["Orn", "P1"]))
-  expect focused.focus.size == 2 and opened(json.encode(focused)) == focused
-  expect opened(saved_before(:focus, focused)) == studied()
-}
-
-test "a saved notebook isn't read if it would reuse an id, or names an unknown character" {
-  saved = json.encode(studied())
-  damaged =
-    each(saved.replace(`"next_id":15`, `"next_id":14`), saved.replace(`"ruler":2`, `"ruler":99`))
-  expect damaged != saved and json.try_decode<Notebook>(damaged) is none
 }

@@ -1,13 +1,12 @@
-import json
 import random
 import ./canon { Canon }
 import ./facts { Fact, Statement }
 import ./helpers {
-  all_known, all_problems, born, canon_of, died, fact_at, opened, parent, problem_in, reigned,
-  restate, saved_before, start, state, study,
+  all_known, all_problems, born, canon_of, died, fact_at, parent, problem_in, reigned, restate,
+  start, study,
 }
 import ./invent { invent }
-import ./lessons { answer_all, lesson_of, retold, review }
+import ./lessons { answer_all, lesson_of, retold }
 import ./questions { Ask }
 import ./sample { sample_canon }
 
@@ -97,51 +96,6 @@ test "whatever was answered from a revised fact is reviewed, if the drill still 
   }
 
   expect owed.filter(ask => not reviewed.has(ask)) == []
-}
-
-test "in an earlier save, a parent who stood beside the one that was shown may replace them" {
-  var notebook = Notebook(canon_of([parent(1, 3), parent(2, 3)]))
-  study(edit notebook, problem_in(notebook.canon, :recall, [0]), true, start)
-  (save, revisions): (Text, List<Text>) =
-    each((json.encode(notebook), []), (saved_before(:beside, notebook), ["P2"]))
-  notebook = opened(save)
-  notebook.strike(fact_at(0))
-  expect review(edit notebook) == revisions
-}
-
-test "progress from an earlier save is reviewed, whether its answer changed before or after" {
-  var notebook =
-    all_known(canon_of([parent(1, 2), parent(1, 3), parent(2, 4), parent(3, 5), parent(6, 4)]))
-  study(
-    edit notebook,
-    problem_in(notebook.canon, :kinship(2), [3, 1, 0, 2]),
-    each(true, false),
-    start,
-  )
-  is_changed_before = each(true, false)
-  if is_changed_before { state(edit notebook, parent(6, 5)) }
-  notebook = opened(saved_before(:shown, notebook))
-  if not is_changed_before {
-    expect review(edit notebook) == []
-    state(edit notebook, parent(6, 5))
-  }
-
-  expect review(edit notebook) == ["Sibling"]
-
-  // Such a save now has progress on both kinships.
-  notebook = opened(saved_before(:shown, notebook))
-  expect review(edit notebook) == []
-  notebook.strike(fact_at(5))
-  expect review(edit notebook) == ["First cousin"]
-}
-
-test "a question that an earlier save had reset is still reviewed once its fact is replaced" {
-  var notebook = all_known(canon_of([born(1, 240)]))
-  restate(edit notebook, 0, born(1, 250))
-  notebook = opened(saved_before(:shown, notebook))
-  notebook.strike(fact_at(0))
-  state(edit notebook, born(1, 250))
-  expect review(edit notebook) == ["250"]
 }
 
 // A family that intermarries, and has no contradictions.
