@@ -44,7 +44,7 @@ spec fn states(statement: Statement, ask: Ask, answer: Answer) -> Bool {
 pub spec fn is_honest(card: Card, notebook: Notebook) -> Bool {
   now = card.problem.finding.as_learned()
   card.old_answer is not some(answer)
-    or (notebook.has_shown(now.ask, answer) and answer != now.answer and answer != :unrecorded)
+    or (notebook.has_shown(now.ask, answer) and answer != now.answer)
 }
 
 // If the answer replaces any that can be named, the card has one. It offers one unless they could

@@ -7,6 +7,7 @@ import ./questions { Answer, Finding, Kind, Kinship, Life, dated_event }
 // Gives none unless the chain settles the answer.
 pub fn deduce(kind: Kind, chain: [Statement]) -> Finding? {
   claim if result is some(finding) { follows(finding, chain) }
+  claim result?.answer != :unrecorded
   claim if kind == :recall and chain.size == 1 { result is not none }
 
   match (kind, chain) {

@@ -105,7 +105,10 @@ pub fn all_problems(evidence: Evidence) -> List<Problem> {
 // Each fact has been asked bare, and answered rightly.
 pub fn all_known(canon: Canon, now: Moment = start) -> Notebook {
   var notebook = Notebook(canon)
-  for i in 0..canon.facts.size { study(edit notebook, problem_in(canon, :recall, [i]), true, now) }
+  for i in 0..canon.facts.size {
+    study(edit notebook, problem_in(canon, :recall, [i]), true, now)
+  }
+
   notebook
 }
 
@@ -147,7 +150,15 @@ pub fn sentences(canon: Canon) -> List<Text> {
 
 // The fields that saves have gained, oldest first, as the folder saved/ records them.
 pub type SavedField =
-  | reopened | shown | origins | removed | focus | last_names | missed_changes | beside
+  | reopened
+  | shown
+  | origins
+  | removed
+  | focus
+  | last_names
+  | missed_changes
+  | beside
+  | has_unsaved
 
 // The notebook as the page saved it before it had this field, or any later one.
 pub fn saved_before(field: SavedField, notebook: Notebook) -> Text {
@@ -156,7 +167,7 @@ pub fn saved_before(field: SavedField, notebook: Notebook) -> Text {
   for later in SavedField.all[Int(field)..] {
     match later {
       :origins | :removed | :last_names => _ = save.remove_at(["canon", later.name])
-      :beside => for i in 0..notebook.shown.size {
+      :beside | :has_unsaved => for i in 0..notebook.shown.size {
         _ = save.remove_at(["shown", "{i}", "1", later.name])
       }
       else => _ = save.remove(later.name)

@@ -58,17 +58,14 @@ pub spec fn Notebook.has_shown(self, ask: Ask, answer: Answer) -> Bool {
   @shown.get(ask) is some(shown) and shown.has(answer)
 }
 
-// The answers that this one takes the place of, with the latest last. An earlier save's stand-in
-// for one that it didn't record is left out, since nobody was shown that.
+// The answers that this one takes the place of, with the latest last.
 pub fn Notebook.old_answers(self, finding: Finding, family: Family) -> List<Answer> {
   spec now = finding.as_learned()
-  claim every before in result {
-    @has_shown(now.ask, before) and before != now.answer and before != :unrecorded
-  }
+  claim every before in result { @has_shown(now.ask, before) and before != now.answer }
 
   Finding { ask, answer } = finding.as_learned()
   shown = @shown.get(ask) else return []
-  shown.replaced_by(answer, joint_answers(@canon, family, ask)).filter(it => it != :unrecorded)
+  shown.replaced_by(answer, joint_answers(@canon, family, ask))
 }
 
 pub fn Notebook.standing(self, id: FactId, now: Moment) -> Standing {
@@ -446,8 +443,12 @@ pub fn Notebook.show(edit self, problem: Problem) {
   @shown[ask] = (@shown.get(ask) else Shown {}).after(answer, joint)
 }
 
-// For saves.stet alone. `shown` has the records that an earlier save lacked.
+// For saves.stet alone. `shown` has the records that an earlier save lacked, or kept another way.
 pub fn Notebook.bring_up_to_date(edit self, shown: Map<Ask, Shown>) {
+  claim every ask: Ask {
+    @shown.get(ask) == if shown.has(ask) { shown.get(ask) } else { (old @shown).get(ask) }
+  }
+
   for ask, answers in shown { @shown[ask] = answers }
   @canon.add_missing_origins()
 }

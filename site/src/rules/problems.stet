@@ -20,6 +20,7 @@ pub type Problem {
   pub readonly finding: Finding,
 }
   claim follows(@finding, @chain)
+  claim @finding.answer != :unrecorded
 
 // Each link of the chain is a fact that the canon has now, and that nothing contradicts.
 pub spec fn rests_on(problem: Problem, evidence: Evidence) -> Bool {

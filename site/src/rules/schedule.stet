@@ -278,6 +278,6 @@ fn asks_in_doubt(evidence: Evidence, notebook: Notebook) -> List<Ask> {
       else => upheld.has(Finding { ask, answer })
     })
 
-    if is_upheld and shown.lapsed.is_empty() { none } else { ask }
+    if is_upheld and not shown.has_lapsed() { none } else { ask }
   })
 }

@@ -15,9 +15,12 @@ pub data Shown {
   // The other parents or reigns that the canon gave when each answer was last shown. Earlier saves
   // don't have these.
   beside: Map<Answer, List<Answer>> = Map(),
+  // Whether one more has lapsed, before all of these, which an earlier version didn't save. Any
+  // answer may differ from it, so the question is owed, though there's no old answer to give.
+  has_unsaved: Bool = false,
 }
 
-Shown is Json
+Shown is Json { omits_defaults = true }
 
 // The answers to `ask` that the canon gives side by side, so that none of them replaces another.
 // Contradicted facts count here, since they may turn out true.
@@ -46,8 +49,10 @@ pub fn Shown.replaced_by(self, answer: Answer, joint: [Answer]) -> List<Answer> 
 }
 
 pub fn Shown.is_revised_by(self, answer: Answer, joint: [Answer]) -> Bool {
-  not @replaced_by(answer, joint).is_empty()
+  not @replaced_by(answer, joint).is_empty() or (@has_unsaved and not @current.has(answer))
 }
+
+pub fn Shown.has_lapsed(self) -> Bool { @has_unsaved or not @lapsed.is_empty() }
 
 pub spec fn Shown.has(self, answer: Answer) -> Bool { @current.has(answer) or @lapsed.has(answer) }
 
@@ -75,6 +80,9 @@ pub fn Shown.after(self, answer: Answer, joint: [Answer]) -> Shown {
     if @has(other) { result.has(other) or @replaced_by(answer, joint).has(other) }
   }
 
+  // So does an unsaved one, which is never made up.
+  claim result.has_unsaved == @has_unsaved or (@has_unsaved and @is_revised_by(answer, joint))
+
   replaced = @replaced_by(answer, joint).last()
   others = (@lapsed + @current).filter(it => it != answer and replaced != it)
   var beside = @beside.filter((it, _) => others.has(it))
@@ -84,5 +92,7 @@ pub fn Shown.after(self, answer: Answer, joint: [Answer]) -> Shown {
     current: others.filter(it => joint.has(it)) + [answer],
     lapsed: others.filter(it => not joint.has(it)),
     beside,
+    // As the oldest, it's the last to be replaced.
+    has_unsaved: @has_unsaved and (replaced is not none or @current.has(answer)),
   }
 }
