@@ -202,9 +202,14 @@ fn Notebook.reopen(edit self, id: FactId, before: Statement) {
     if not question.facts.has(id) { continue }
     chain =
       question.facts.filter_map(link => if link == id { before } else { @canon.statement(link) })
-    if deduce(question.kind, chain) is some(finding) { @reopened[finding.ask] = question }
+    finding = deduce(question.kind, chain) else continue
+    if can_reopen(finding.ask) { @reopened[finding.ask] = question }
   }
 }
+
+// Another chain would give another parent or reign. That's only owed if it replaces the one that
+// was shown, so those are left to `shown`.
+fn can_reopen(ask: Ask) -> Bool { ask is not :parent_of(_) | :reign_of(_, _) }
 
 pub fn Notebook.add_fact(edit self, fact: Fact) -> FactId {
   claim same_progress(old self, self) and keeps_facts(old self, self)
@@ -450,5 +455,8 @@ pub fn Notebook.bring_up_to_date(edit self, shown: Map<Ask, Shown>) {
   }
 
   for ask, answers in shown { @shown[ask] = answers }
+
+  // Earlier versions reopened every kind of question, and the first gave characters no origins.
+  @reopened.retain((ask, _) => can_reopen(ask))
   @canon.add_missing_origins()
 }

@@ -231,8 +231,6 @@ fn Situation.pick_reopened(self) -> Pick? {
   claim if result is some(pick) { @may_ask(pick.problem) and pick.reason == :revised }
 
   for ask, _ in @notebook.reopened {
-    // Another chain would be another parent or reign, which is only a revision if it replaces one.
-    if ask is :parent_of(_) | :reign_of(_, _) { continue }
     problem =
       problems_asking(@evidence, ask, @reach_for(ask)).first_where(it => @is_open(it)) else continue
     return Pick { problem, reason: :revised }
