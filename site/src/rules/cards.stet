@@ -9,6 +9,7 @@ import ./kin { routes_from }
 import ./notebook { Notebook }
 import ./problems { Problem, problem_for, rests_on }
 import ./questions { Answer, Ask, Finding }
+import ./shown { joint_answers }
 
 const max_choices = 4
 
@@ -96,8 +97,8 @@ fn place(canon: Canon, answer: Answer) -> (Int, Int, Text) {
   }
 }
 
-// Most questions have one true answer, but these may have several. Contradicted facts count here,
-// since they may turn out true.
+// The answers that mustn't be marked wrong. Those are the ones that the canon gives side by side,
+// and a few more for a kinship or an age.
 fn defensible_answers(evidence: Evidence, finding: Finding) -> List<Answer> {
   claim every _, fact in evidence.canon.facts {
     every answer: Answer {
@@ -105,19 +106,15 @@ fn defensible_answers(evidence: Evidence, finding: Finding) -> List<Answer> {
     }
   }
 
-  match finding.ask {
-    :parent_of(child) => evidence.family.to_parents(child).map(link => Answer.person(link.parent))
-    :reign_of(ruler, realm) => {
-      reigns = evidence.canon.reigns().filter(it => it.ruler == ruler and it.realm == realm)
-      reigns.map(reign => Answer.span(reign.from, reign.until.map(year => Int(year))))
-    }
-    :relation(a, b) => {
+  match (finding.ask, finding.answer) {
+    // A kinship that holds beside a closer one is no joint answer, but it's still true.
+    (:relation(a, b), _) => {
       routes = routes_from(evidence.family, a).filter(route => route.end() == b)
       routes.map(route => Answer.kin(route.kinship().as_named()))
     }
     // Years alone leave an age uncertain by one.
-    _ if finding.answer is :age(age) => [:age(age - 1), :age(age + 1)]
-    else => []
+    (:age_at_death(_) | :age_at_crowning(_, _), :age(age)) => [:age(age - 1), :age(age + 1)]
+    else => joint_answers(evidence.canon, evidence.family, finding.ask)
   }
 }
 

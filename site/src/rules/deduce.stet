@@ -2,7 +2,7 @@
 // the chain that's shown is all that the answer rests on.
 import ./facts { PersonId, Statement }
 import ./history { History, holds, is_family_path, is_true }
-import ./questions { Answer, Finding, Kind, Kinship, Life, dated_event }
+import ./questions { Answer, Finding, Kind, Kinship, Life, dated_event, span_of }
 
 // Gives none unless the chain settles the answer.
 pub fn deduce(kind: Kind, chain: [Statement]) -> Finding? {
@@ -36,10 +36,7 @@ fn recall(statement: Statement) -> Finding {
     :born(person, year) => Finding { ask: :year_of(:birth(person)), answer: :year(year) }
     :died(person, year) => Finding { ask: :year_of(:death(person)), answer: :year(year) }
     :parent(parent, child) => Finding { ask: :parent_of(child), answer: :person(parent) }
-    :reigned(reign) => Finding {
-      ask: :reign_of(reign.ruler, reign.realm),
-      answer: :span(reign.from, reign.until.map(year => Int(year))),
-    }
+    :reigned(reign) => Finding { ask: :reign_of(reign.ruler, reign.realm), answer: span_of(reign) }
   }
 }
 

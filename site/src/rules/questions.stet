@@ -1,6 +1,6 @@
 // What can be asked, and what can be answered.
 import json { Json }
-import ./facts { FactId, PersonId, Statement, Year }
+import ./facts { FactId, PersonId, Reign, Statement, Year }
 
 // How a question's facts are put together.
 pub type Kind = recall | kinship(up: Int) | ruler | age | elder | alive | successor
@@ -49,6 +49,9 @@ pub type Answer =
 Kinship is Json
 Life is Json
 Answer is Json
+
+// The answer to when a ruler ruled.
+pub fn span_of(reign: Reign) -> Answer { :span(reign.from, reign.until.map(year => Int(year))) }
 
 pub data Finding { ask: Ask, answer: Answer }
 

@@ -5,7 +5,7 @@ import json { Json }
 import ./canon { Canon }
 import ./family { Family }
 import ./kin { routes_between }
-import ./questions { Answer, Ask }
+import ./questions { Answer, Ask, span_of }
 
 // `current` has those that were true when the question was last answered. There are several if,
 // say, a child has two parents. `lapsed` has those that weren't, and that nothing has yet replaced.
@@ -28,8 +28,7 @@ pub fn joint_answers(canon: Canon, family: Family, ask: Ask) -> List<Answer> {
   match ask {
     :parent_of(child) => family.to_parents(child).map(link => Answer.person(link.parent))
     :reign_of(ruler, realm) => {
-      reigns = canon.reigns().filter(it => it.ruler == ruler and it.realm == realm)
-      reigns.map(reign => Answer.span(reign.from, reign.until.map(year => Int(year))))
+      canon.reigns().filter(it => it.ruler == ruler and it.realm == realm).map(span_of)
     }
     :relation(a, b) => {
       routes = routes_between(family, a, b)
