@@ -25,7 +25,7 @@ const most_zoom = 16_384
 pub fn timeline_of(statements: Map<FactId, Statement>, zoom: Int = 1) -> Timeline? {
   var lives = Map<PersonId, Lifeline>(), thrones = Map<Text, Throne>(), years = List<Int>()
   for id, statement in statements {
-    year = statement.born_by() else continue
+    year = statement.year() else continue
     years.push(year)
     person = statement.subject()
     if statement is :reigned(reign) {

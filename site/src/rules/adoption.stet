@@ -4,7 +4,9 @@ import ./canon { Canon, Origin, is_same_name }
 import ./drafts { kind_of }
 import ./facts { Fact, FactId, PersonId, Reign, Statement }
 import ./focus { Focus, Topic }
-import ./notebook { Notebook, edits_add_up, is_unchanged, resets_just_what_changed, same_progress }
+import ./notebook {
+  Notebook, edits_add_up, is_unchanged, keeps_facts, resets_just_what_changed, same_progress,
+}
 import ./wording { sentence }
 
 // Each change is in words, since a struck fact may name someone who is no longer in the canon.
@@ -14,6 +16,9 @@ pub data Changes {
   added: List<Text> = [],
   struck: List<Text> = [],
 }
+
+// An edition that keeps no fact is a new world to learn, and has no changes to put first.
+fn Changes.is_new_world(self) -> Bool { @kept == 0 }
 
 // A statement that's made both before and after is still the same fact, and so keeps its progress.
 spec fn keeps_what_is_shared(before: Notebook, after: Notebook) -> Bool {
@@ -66,7 +71,7 @@ pub fn adopt(edit notebook: Notebook, edition: Canon) -> Changes {
   // Where the two disagree on whose an origin is, the edition's next version will go by its own.
   for origin, id in edition.origins { origins[origin] = people[id] }
   notebook.set_origins(origins)
-  if changes.kept == 0 { notebook.forget_last_world() }
+  if changes.is_new_world() { notebook.forget_last_world() }
   changes
 }
 
@@ -151,10 +156,9 @@ fn adopt_facts(edit notebook: Notebook, incoming: [Fact]) -> Changes {
   var outdated = notebook.canon.facts.filter((_, fact) => not wanted.has(fact.statement))
   stated = Set.of(notebook.canon.facts.map((_, fact) => fact.statement))
   earlier = earlier_versions(outdated, incoming.filter(fact => not stated.has(fact.statement)))
-
-  // An edition that keeps no fact is a new world to learn, and has no changes to put first.
-  is_new_world = not notebook.canon.facts.any((_, fact) => wanted.has(fact.statement))
-  var changes = Changes {}
+  var changes = Changes { kept: incoming.count(fact => stated.has(fact.statement)) }
+  is_new_world = changes.is_new_world()
+  prove every _, fact in notebook.canon.facts { not (is_new_world and wanted.has(fact.statement)) }
   for fact in incoming {
     invariant resets_just_what_changed(old notebook, notebook)
     invariant is_partway(old notebook, notebook, wanted, outdated)
@@ -165,19 +169,22 @@ fn adopt_facts(edit notebook: Notebook, incoming: [Fact]) -> Changes {
     words = sentence(notebook.canon, fact.statement)
     if notebook.canon.find_fact(fact.statement) is some(id) {
       notebook.revise(id, fact)
-      changes.kept += 1
 
       // Only its source can have changed.
       prove is_unchanged(id, midway, notebook)
       prove every other: FactId { is_unchanged(other, midway, notebook) }
+      prove is_partway(old notebook, notebook, wanted, outdated)
       proof edits_add_up(old notebook, midway, notebook)
     } else if earlier.get(fact.statement) is some(id) and outdated.swap_remove(id) is some(before) {
       notebook.revise(id, fact)
       changes.revised.push((sentence(notebook.canon, before.statement), words))
+      prove every other: FactId { other == id or is_unchanged(other, midway, notebook) }
+      prove is_partway(old notebook, notebook, wanted, outdated)
       proof edits_add_up(old notebook, midway, notebook)
     } else {
-      _ = if is_new_world { notebook.add_fact(fact) } else { notebook.add_for_review(fact) }
+      add_incoming(edit notebook, fact, is_new_world)
       changes.added.push(words)
+      prove is_partway(old notebook, notebook, wanted, outdated)
       proof edits_add_up(old notebook, midway, notebook)
     }
   }
@@ -197,6 +204,15 @@ fn adopt_facts(edit notebook: Notebook, incoming: [Fact]) -> Changes {
   }
 
   Changes { ..changes, struck: outdated.map((_, fact) => sentence(notebook.canon, fact.statement)) }
+}
+
+// A fact that an edition adds comes up for review, unless the whole world is new.
+fn add_incoming(edit notebook: Notebook, fact: Fact, is_new_world: Bool) {
+  claim resets_just_what_changed(old notebook, notebook) and keeps_facts(old notebook, notebook)
+  claim every id, it in notebook.canon.facts { (old notebook).canon.facts.has(id) or it == fact }
+  claim is_new_world or is_all_added_for_review(old notebook, notebook)
+
+  _ = if is_new_world { notebook.add_fact(fact) } else { notebook.add_for_review(fact) }
 }
 
 // Nothing has been struck yet. Only facts that aren't wanted have been revised, and `outdated` has

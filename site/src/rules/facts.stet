@@ -53,11 +53,14 @@ pub fn Statement.people(self) -> List<PersonId> {
   if self is :parent(parent, child) { [parent, child] } else { [@subject()] }
 }
 
-// The latest year in which the subject can have been born, if the statement gives one.
-pub fn Statement.born_by(self) -> Year? {
+// The year of a birth or a death, or the first year of a reign.
+pub fn Statement.year(self) -> Year? {
   match self {
     :born(_, year) | :died(_, year) => year
     :reigned(reign) => reign.from
     :parent(_, _) => none
   }
 }
+
+// The latest year in which the subject can have been born, since nobody dies or rules before that.
+pub fn Statement.born_by(self) -> Year? { @year() }

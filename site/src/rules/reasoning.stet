@@ -28,8 +28,7 @@ pub fn reasoning(canon: Canon, problem: Problem) -> Text? {
   }
 }
 
-// The year of a birth or a death, or the first year of a reign.
-fn year(statement: Statement) -> Int { statement.born_by() else panic("a link has no year") }
+fn year(statement: Statement) -> Int { statement.year() else panic("a link has no year") }
 
 fn relation(canon: Canon, a: PersonId, b: PersonId, kinship: Kinship, chain: [Statement]) -> Text {
   (first, second) = (canon.name(a), canon.name(b))

@@ -192,7 +192,7 @@ test "every changed answer is asked at any distance, and no other comparison bey
   for problem in made.map(pick => pick.problem) {
     expect deal(evidence, notebook, problem, edit rng).still_stands(evidence)
     if problem.question.kind is not :elder | :alive { continue }
-    years = problem.chain.filter_map(date => date.born_by()).map(year => Int(year)).reversed()
+    years = problem.chain.filter_map(date => date.year()).map(year => Int(year)).reversed()
     expect years[1..].any(it => (it - years[0]).abs() <= 12)
       or changed.has(problem.finding.as_learned())
   }

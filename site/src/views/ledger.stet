@@ -37,7 +37,7 @@ view Ledger() at "/facts" in Frame {
     id: Int(id),
     fact: sentence(desk.canon, fact.statement),
     kind: kind_of(fact.statement).label,
-    year: fact.statement.born_by().map(year => Int(year)),
+    year: fact.statement.year().map(year => Int(year)),
     source: fact.source,
     status: desk.statuses[id].label,
   })

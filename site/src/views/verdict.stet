@@ -123,8 +123,8 @@ view Diagram(problem: Problem) {
 
 fn year_in_question(problem: Problem) -> Int? {
   match problem.question.kind {
-    :ruler => Int(try problem.chain[0].born_by())
-    :alive | :age | :successor => Int(try problem.chain.last()?.born_by())
+    :ruler => Int(try problem.chain[0].year())
+    :alive | :age | :successor => Int(try problem.chain.last()?.year())
     else => none
   }
 }
