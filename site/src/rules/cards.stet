@@ -127,6 +127,9 @@ pub fn Card.still_stands(self, evidence: Evidence) -> Bool {
   }
 
   defensible = defensible_answers(evidence, @problem.finding)
+
+  // Reach only decides what's worth asking. A changed answer is dealt at any distance, and mustn't
+  // be withdrawn for that.
   problem_for(evidence, @problem.question, :any_distance) == @problem and @choices.all(choice => {
     is_gone = choice is :person(person)
       and not evidence.canon.characters.has(person)

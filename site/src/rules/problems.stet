@@ -2,7 +2,7 @@
 import ./contradictions { is_blamed }
 import ./deduce { deduce, follows }
 import ./evidence { Evidence }
-import ./facts { FactId, PersonId, Reign, Statement }
+import ./facts { FactId, PersonId, Reign, Statement, Year }
 import ./family { Family }
 import ./kin { Route, routes_between, routes_through }
 import ./questions { Ask, Finding, Kind, Question, dated_event, recall_of }
@@ -12,6 +12,14 @@ import ./questions { Ask, Finding, Kind, Question, dated_event, recall_of }
 pub type Reach = near | any_distance
 
 const near_years = 12
+
+fn Reach.spans(self, a: Year, b: Year) -> Bool {
+  self == :any_distance or (Int(a) - b).abs() <= near_years
+}
+
+// A date is only tried with the facts in `among`, which may be all the sound ones or just a few.
+// Births and deaths are only compared if they're within `reach`. Neither limits a kinship.
+data Search { evidence: read Evidence, among: read Map<FactId, Statement>, reach: Reach }
 
 // A question, with the statements that it rests on and the answer that they give.
 pub type Problem {
@@ -64,33 +72,7 @@ pub fn problems_using(evidence: Evidence, id: FactId) -> List<Problem> {
     any problem in result { problem.question == recall_of(id) }
   }
 
-  problems_among(evidence, evidence.sound, id, :near)
-}
-
-// The same, but a date is only tried with the facts in `among`.
-fn problems_among(
-  evidence: Evidence,
-  among: Map<FactId, Statement>,
-  id: FactId,
-  reach: Reach,
-) -> List<Problem> {
-  claim every problem in result {
-    problem.question.facts.has(id) and rests_on(problem, evidence)
-  }
-
-  claim if evidence.sound.has(id) {
-    any problem in result { problem.question == recall_of(id) }
-  }
-
-  var problems = List<Problem>()
-  for at, question in proposals(evidence, among, id, reach) {
-    invariant at == 0 or any problem in problems { problem.question == recall_of(id) }
-
-    problem = pose(evidence, question) else continue
-    if question.facts.has(id) and is_clear(evidence, problem) { problems.push(problem) }
-  }
-
-  problems
+  Search { evidence, among: evidence.sound, reach: :near }.problems_on(id)
 }
 
 // The question's problem, if the search still gives it.
@@ -98,7 +80,7 @@ pub fn problem_for(evidence: Evidence, question: Question, reach: Reach) -> Prob
   claim if result is some(problem) { problem.question == question and rests_on(problem, evidence) }
 
   among = evidence.sound.filter((id, _) => question.facts.has(id))
-  problems = problems_among(evidence, among, try question.facts.first(), reach)
+  problems = Search { evidence, among, reach }.problems_on(try question.facts.first())
   problems.first_where(problem => problem.question == question)
 }
 
@@ -108,9 +90,8 @@ pub fn problems_asking(evidence: Evidence, ask: Ask, reach: Reach) -> List<Probl
 
   among = evidence.sound.filter((_, statement) => bears_on(statement, ask))
   leads = among.filter((_, statement) => is_lead(statement, ask)).keys()
-  leads
-    .flat_map(id => problems_among(evidence, among, id, reach))
-    .filter(it => it.finding.ask == ask)
+  search = Search { evidence, among, reach }
+  leads.flat_map(id => search.problems_on(id)).filter(it => it.finding.ask == ask)
 }
 
 // Whether the statement is a lead for `ask`, or a date that could be put with one.
@@ -146,19 +127,35 @@ fn is_lead(statement: Statement, ask: Ask) -> Bool {
   }
 }
 
-fn proposals(
-  evidence: Evidence,
-  among: Map<FactId, Statement>,
-  id: FactId,
-  reach: Reach,
-) -> List<Question> {
-  claim if evidence.sound.has(id) { result.first() == recall_of(id) } else { result.is_empty() }
+// The questions that this search finds on one fact.
+fn Search.problems_on(self, id: FactId) -> List<Problem> {
+  claim every problem in result {
+    problem.question.facts.has(id) and rests_on(problem, @evidence)
+  }
 
-  statement = evidence.sound.get(id) else return []
+  claim if @evidence.sound.has(id) {
+    any problem in result { problem.question == recall_of(id) }
+  }
+
+  var problems = List<Problem>()
+  for at, question in @proposals(id) {
+    invariant at == 0 or any problem in problems { problem.question == recall_of(id) }
+
+    problem = pose(@evidence, question) else continue
+    if question.facts.has(id) and is_clear(@evidence, problem) { problems.push(problem) }
+  }
+
+  problems
+}
+
+fn Search.proposals(self, id: FactId) -> List<Question> {
+  claim if @evidence.sound.has(id) { result.first() == recall_of(id) } else { result.is_empty() }
+
+  statement = @evidence.sound.get(id) else return []
   derived = if statement is :parent(_, child) {
-    routes_through(evidence.family, id, child).map(kinship_question)
+    routes_through(@evidence.family, id, child).map(kinship_question)
   } else {
-    date_questions(among, id, statement, reach)
+    @date_questions(id, statement)
   }
 
   [recall_of(id)] + derived
@@ -173,17 +170,13 @@ fn kinship_question(route: Route) -> Question {
   Question { kind: :kinship(chosen.up), facts: chosen.links }
 }
 
-fn date_questions(
-  sound: Map<FactId, Statement>,
-  id: FactId,
-  statement: Statement,
-  reach: Reach,
-) -> List<Question> {
+fn Search.date_questions(self, id: FactId, statement: Statement) -> List<Question> {
   var questions = List<Question>()
-  for other_id, other in sound {
+  year = birth_or_death_year(statement)
+  for other_id, other in @among {
     if other_id == id or other is :parent(_, _) { continue }
     var kinds: List<Kind> = [:ruler, :age, :successor]
-    if reach.spans(statement, other) {
+    if (year, birth_or_death_year(other)) is (some(a), some(b)) and @reach.spans(a, b) {
       kinds.push(:alive)
       is_first = goes_first(Int(id), Int(other_id))
       questions.push(Question {
@@ -198,23 +191,24 @@ fn date_questions(
     }
   }
 
-  questions + lifetime_questions(sound, id, reach)
+  questions + @lifetime_questions(id)
 }
 
 // Asks whether someone was alive for an event that's within reach of one end of their life.
-fn lifetime_questions(sound: Map<FactId, Statement>, id: FactId, reach: Reach) -> List<Question> {
-  var births = Map<PersonId, FactId>()
-  for birth, statement in sound {
-    if statement is :born(person, _) { births[person] = birth }
+fn Search.lifetime_questions(self, id: FactId) -> List<Question> {
+  var births = Map<PersonId, (FactId, Year)>()
+  for birth, statement in @among {
+    if statement is :born(person, year) { births[person] = (birth, year) }
   }
 
   var questions = List<Question>()
-  for death, statement in sound {
-    :died(person, _) = statement else continue
-    birth = births.get(person) else continue
-    events: List<FactId> = if id == birth or id == death { sound.keys() } else { [id] }
+  for death, statement in @among {
+    :died(person, death_year) = statement else continue
+    (birth, birth_year) = births.get(person) else continue
+    events: List<FactId> = if id == birth or id == death { @among.keys() } else { [id] }
     for event in events {
-      if reach.spans(sound[event], sound[birth]) or reach.spans(sound[event], statement) {
+      year = birth_or_death_year(@among[event]) else continue
+      if @reach.spans(year, birth_year) or @reach.spans(year, death_year) {
         questions.push(Question { kind: :alive, facts: [birth, death, event] })
       }
     }
@@ -223,10 +217,7 @@ fn lifetime_questions(sound: Map<FactId, Statement>, id: FactId, reach: Reach) -
   questions
 }
 
-fn Reach.spans(self, a: Statement, b: Statement) -> Bool {
-  (some((_, first)), some((_, second))) = (dated_event(a), dated_event(b)) else return false
-  self == :any_distance or (Int(first) - second).abs() <= near_years
-}
+fn birth_or_death_year(statement: Statement) -> Year? { dated_event(statement)?.1 }
 
 // "When she took the throne" is unclear of someone who took it twice, and "who took it next" is
 // unclear of a year in which two did. A contradicted reign counts, since it may turn out true.
