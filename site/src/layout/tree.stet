@@ -19,6 +19,17 @@ const flattest_slope = 5
 const below_cards = 6
 const above_cards = 14
 
+// A child's lines keep a little apart, so that each can show its own color. The outermost arrive
+// this far from the middle of the card, and a couple's run this far either side of one course.
+const spread = 8
+const couple_spread = 2
+
+// A couple's lines meet this far below where they turn.
+const meeting_depth = 16
+
+// However tall a curve is, it's pulled straight down from each end by no more than this.
+const longest_bend = 24
+
 // The middle of a card's top edge.
 pub data Spot { x: Int, y: Int }
 
@@ -28,6 +39,8 @@ data Lane { x: Int, top: Int, bottom: Int }
 pub type Tree {
   pub readonly spots: Map<PersonId, Spot>,
   lanes: Map<FactId, Lane>,
+  // The links in loops are here too. They place nobody, but they're still drawn.
+  family: Family,
   pub readonly width: Int,
   pub readonly height: Int,
 }
@@ -49,7 +62,8 @@ type Planter {
 
 // Siblings appear in the order of `people`.
 pub fn lay_out(people: [PersonId], links: [Link]) -> Tree {
-  family = Family(links).without_loops()
+  whole = Family(links)
+  family = whole.without_loops()
   rows = generations(people, family)
   var planter = Planter { family, rows, households: households(people, family, rows) }
   for head in planter.households.keys() {
@@ -70,7 +84,7 @@ pub fn lay_out(people: [PersonId], links: [Link]) -> Tree {
     }
   }
 
-  Tree { spots, lanes, width, height: (tops.max() else 0) + card_height + margin }
+  Tree { spots, lanes, family: whole, width, height: (tops.max() else 0) + card_height + margin }
 }
 
 // Children are below their parents, and parents are as close above their children as they can be.
@@ -177,9 +191,13 @@ fn Planter.plant(edit self, head: PersonId) -> Int {
 
 // Places the link's child, if they hang from it, and any lane. Returns where its line first leads.
 fn Planter.plant_link(edit self, link: Link) -> Int {
-  child = if main_parent(@family, link.child) == link.parent { @plant(link.child) } else { 0 }
-  if not needs_lane(@rows, link) { return child }
-  x = max(child, @leftmost(:lane(link)))
+  // With no lane, it's only below its household because the child hangs from it.
+  if not needs_lane(@rows, link) { return @plant(link.child) }
+  child = if main_parent(@family, link.child) == link.parent { @plant(link.child) } else { none }
+
+  // The lane is over its child if there's room, and otherwise as far left as it fits.
+  free = @leftmost(:lane(link))
+  x = if child is some(under) { max(under, free) } else { free }
   @place(:lane(link), x)
   x
 }
@@ -243,44 +261,60 @@ fn Planter.row_tops(self, width: Int) -> List<Int> {
   tops
 }
 
+// An SVG path for a link.
+pub fn Tree.line(self, link: Link) -> Text { "{@first_stretch(link)} {@last_stretch(link)}" }
+
+// From the parent's card, and down any lane, to the line's last turn.
+fn Tree.first_stretch(self, link: Link) -> Text {
+  from = @spots[link.parent]
+  top = from.y + card_height + below_cards
+  stub = "M{from.x} {from.y + card_height} L{from.x} {top}"
+  lane = @lanes.get(link.id) else return stub
+  (x, y) = @last_turn(link)
+  "{stub} {curve(from.x, top, x, lane.top - above_cards)} L{x} {y}"
+}
+
 // Where a link's line sets out on its last stretch, to the child.
 fn Tree.last_turn(self, link: Link) -> (Int, Int) {
   if @lanes.get(link.id) is some(lane) { return (lane.x, lane.bottom + below_cards) }
   (@spots[link.parent].x, @spots[link.parent].y + card_height + below_cards)
 }
 
-// An SVG path for a link. If two parents stand side by side, their lines meet halfway, and go on to
-// the child together.
-pub fn Tree.line(self, link: Link, links: [Link]) -> Text {
-  (from, to) = (@spots[link.parent], @spots[link.child])
-  top = from.y + card_height + below_cards
-  var path = "M{from.x} {from.y + card_height} L{from.x} {top}"
-  (x, y) = @last_turn(link)
-  if @lanes.get(link.id) is some(lane) {
-    path.add(" {curve(from.x, top, x, lane.top - above_cards)} L{x} {y}")
+fn Tree.last_stretch(self, link: Link) -> Text {
+  ((x, y), to) = (@last_turn(link), @spots[link.child])
+  arriving = @family.to_parents(link.child)
+  turns = arriving.map(other => @last_turn(other).0)
+
+  // Its place among the child's lines, from the middle: -1 or 1 of two, and -2, 0 or 2 of three.
+  side = 2 * turns.count(other => other < x) - (turns.size - 1)
+  if @are_from_couple(arriving) {
+    return joined(x, y, turns.sum() / 2, to, side * couple_spread)
   }
 
-  // A child's lines keep a little apart, so that each can show its own color.
-  arriving = links.filter(other => other.child == link.child)
-  sources = arriving.map(other => @last_turn(other).0).sorted()
-  side = 2 * sources.count(other => other < x) - (sources.size - 1)
-  bottom = to.y - above_cards
-  is_couple = sources.size == 2
-    and sources[1] - sources[0] == column_pitch
-    and arriving.all(other => @spots[other.parent].y == from.y and not @lanes.has(other.id))
-  if not is_couple {
-    end = to.x + side * 8 / max(1, sources.size - 1)
-    return "{path} {curve(x, y, end, bottom)} L{end} {to.y}"
-  }
-
-  (middle, aside) = (sources.sum() / 2, 2 * side)
-  drop = if to.x < middle { aside } else { -aside }
-  "{path} {curve(x, y, middle + aside, y + 16)} "
-    + "{curve(middle + aside, y + 16, to.x + aside, bottom, drop: drop)} L{to.x + aside} {to.y}"
+  end = to.x + side * spread / max(1, turns.size - 1)
+  "{curve(x, y, end, to.y - above_cards)} L{end} {to.y}"
 }
 
-// It stays between its ends, across and down.
-fn curve(x1: Int, y1: Int, x2: Int, y2: Int, drop: Int = 0) -> Text {
-  bend = min((y2 - y1).abs() * 3 / 4, 24)
-  "C{x1} {y1 + bend + drop} {x2} {y2 - bend + drop} {x2} {y2}"
+// Whether these are the links of two parents who stand side by side, and need no lane.
+fn Tree.are_from_couple(self, links: [Link]) -> Bool {
+  [first, second] = links else return false
+  (a, b) = (@spots[first.parent], @spots[second.parent])
+  a.y == b.y and (a.x - b.x).abs() == column_pitch and not links.any(it => @lanes.has(it.id))
+}
+
+// A couple's lines meet in the middle, and go on to the child together, each `aside` of the course.
+fn joined(x: Int, y: Int, middle: Int, to: Spot, aside: Int) -> Text {
+  (meeting_x, meeting_y, end) = (middle + aside, y + meeting_depth, to.x + aside)
+
+  // Being aside doesn't part them where they run across, so the one behind passes lower.
+  sag = if to.x < middle { aside } else { -aside }
+  "{curve(x, y, meeting_x, meeting_y)} "
+    + "{curve(meeting_x, meeting_y, end, to.y - above_cards, sag: sag)} L{end} {to.y}"
+}
+
+// It leaves and arrives heading down, and stays between its ends, since each bend is less than its
+// height. `sag` lowers its middle.
+fn curve(x1: Int, y1: Int, x2: Int, y2: Int, sag: Int = 0) -> Text {
+  bend = min((y2 - y1).abs() * 3 / 4, longest_bend)
+  "C{x1} {y1 + bend + sag} {x2} {y2 - bend + sag} {x2} {y2}"
 }

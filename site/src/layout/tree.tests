@@ -40,7 +40,7 @@ test "everyone has a card of their own, below their parents" (pairs: List<(Membe
 fn expect_true_lines(people: [PersonId], links: [Link]) {
   tree = lay_out(people, links)
   for link in Family(links).without_loops().links {
-    points = points_on(tree.line(link, links))
+    points = points_on(tree.line(link))
     touched = tree.spots.filter((_, spot) => touches(points, spot)).keys()
     expect touched.sorted() == [link.parent, link.child].sorted()
     expect points.all(it => 0.0 < it.x < F64(tree.width) and 0.0 < it.y < F64(tree.height))
@@ -99,7 +99,7 @@ test "the lines of separate families may cross, but never run together" {
   (people, links) = tangled_family(seed, 8 + seed % 50)
   family = Family(links)
   tree = lay_out(people, links)
-  traced = links.map(link => squares_under(points_on(tree.line(link, links))))
+  traced = links.map(link => squares_under(points_on(tree.line(link))))
   for i, a in links {
     for j, b in links[..i] {
       parents = family.to_parents(a.child).map(link => link.parent)

@@ -9,6 +9,12 @@ import ../rules/status { Status }
 const line_height = 14
 const dots_on_a_card = 7
 
+// A character's dates and dots share a footer, and their name is centered in the room above it.
+const footer_height = 28
+const footer_top = card_height - footer_height
+const detail_baseline = footer_top + 7
+const dots_middle = footer_top + 17
+
 pub view FamilyTree(
   canon: Canon,
   people: List<PersonId>,
@@ -27,7 +33,7 @@ pub view FamilyTree(
       <path
         class="line {(statuses.get(link.id) else :unseen).name}"
         data-link="{canon.name(link.parent)} to {canon.name(link.child)}"
-        d={@layout.line(link, links)}
+        d={@layout.line(link)}
       />
     }
     for person, spot in @layout.spots key person {
@@ -38,8 +44,9 @@ pub view FamilyTree(
 
 pub view Plaque(name: Str, detail: Str? = none, is_marked: Bool = false) {
   live lettering = lettering_of(name)
-  live middle = if detail is none { card_height / 2 } else { 22 }
+  live middle = (if detail is none { card_height } else { footer_top }) / 2
 
+  // In a verdict a plaque stands alone, so it needs a tooltip of its own.
   <g data-tip={tip_for(name)}>
     <rect
       class.marked={is_marked}
@@ -60,7 +67,7 @@ pub view Plaque(name: Str, detail: Str? = none, is_marked: Bool = false) {
         </tspan>
       }
     </text>
-    if detail is some(words) { <text class="detail" y="51">{words}</text> }
+    if detail is some(words) { <text class="detail" y={detail_baseline}>{words}</text> }
   </g>
 }
 
@@ -78,6 +85,8 @@ pub view CharacterCard(
   live dots = @own.keys().first_items(dots_on_a_card).map(id => statuses.get(id) else :unseen)
   live is_ruler = @own.any((_, fact) => fact.statement is :reigned(_))
 
+  // The plaque's tooltip is given again here, since this is what takes the keyboard's focus, and
+  // the crown and dots are outside the plaque.
   <g
     class="person"
     class.ruler={@is_ruler}
@@ -95,7 +104,12 @@ pub view CharacterCard(
       <path class="crown" d="M-50 5 l-2 -14 l6 5 l4 -8 l4 8 l6 -5 l-2 14 z"/>
     }
     for i, status in @dots key i {
-      <circle class="dot {status.name}" cx={i * 11 - (@dots.size - 1) * 11 / 2} cy="61" r="3.5"/>
+      <circle
+        class="dot {status.name}"
+        cx={i * 11 - (@dots.size - 1) * 11 / 2}
+        cy={dots_middle}
+        r="3.5"
+      />
     }
   </g>
 }

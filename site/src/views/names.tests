@@ -145,6 +145,16 @@ test "a name of over 24 characters keeps its end on its card, and is whole in a 
   expect_in_rows(tab, [name])
 }
 
+test "a card gives that tooltip to the keyboard too" {
+  name = "Nyx Stormborn of the House of Heron IV"
+  tab = open_with(Notebook(canon_of([], names: [name])), "/")
+  tab.resize(1280, 1000)
+  tab.focus("P2")
+  tab.press("shift+tab")
+  expect tab.is_focused(css(".person[aria-label='{name}']"))
+  expect becomes_true(2s, () => tab.texts(role(:tooltip)) == [name])
+}
+
 test "a verdict's card has that tooltip too" {
   name = "Nyx Stormborn of the House of Heron IV"
   tab = open_verdict(canon_of([parent(1, 2)], names: [name]), :kinship(1), [0])
