@@ -1,7 +1,9 @@
 import test_tabs { BrowserTab, css, open_tab, role }
 import ./rules/helpers { born, canon_of, died, parent, problem_in, reigned, study }
 import ./rules/notebook { Notebook }
-import ./steps { heading, open_with, open_world, tally }
+import ./steps {
+  add_character, add_fact, heading, open_with, open_world, rename, revise_fact, strike_fact, tally,
+}
 
 with test_tabs
 
@@ -48,28 +50,20 @@ test "a child is added with their facts, and is still there after a reload" {
 
 test "a new character's source is given to each of their facts" {
   tab = open_tab("/")
-  tab.click("Add a character")
-  for (field, text) in [
+  add_character(tab, [
     ("Name", "Quill"),
     ("Born in", "350"),
     ("Died in", "400"),
     ("One parent", "Nyx"),
     ("Other parent", "Jory"),
     ("Source", " Book 4,  ch. 1"),
-  ] {
-    tab.type(field, text)
-  }
-
-  tab.click("Save")
+  ])
   expect tab.texts(css(".dossier .fact small")) == List.filled(4, "Not yet asked · Book 4, ch. 1")
 }
 
 test "a form that's refused says why, keeps what was typed and saves nothing" {
   tab = open_tab("/")
-  tab.click("Add a character")
-  tab.type("Name", "maud")
-  tab.type("Born in", "long ago")
-  tab.click("Save")
+  add_character(tab, [("Name", "maud"), ("Born in", "long ago")])
   expect tab.has_text(css("dialog .alert"), "Another character has that name")
   tab.type("Name", "Maud II")
   tab.click("Save")
@@ -114,9 +108,7 @@ test "a question whose answer a revision changes is reviewed, though another cha
   var notebook = Notebook(world)
   study(edit notebook, problem_in(world, :ruler, [0, 1]), true, Clock.now())
   tab = open_with(notebook, "/facts")
-  tab.click("Revise: P1 was born in 15.")
-  tab.type("Year", "35")
-  tab.click("Save")
+  revise_fact(tab, "P1 was born in 15.", "Year", "35")
   tab.click(role(:link, "Drill"))
   answers = Map<Text, Text>.of_pairs([
     ("In what year was P1 born?", "35"),
@@ -137,13 +129,8 @@ test "a question whose answer a revision changes is reviewed, though another cha
 test "a new source and a new name reset nothing" {
   tab = open_studied()
   tab.click("P1")
-  tab.click("Revise: P1 was born in 15.")
-  tab.type("Source", "Book 9")
-  tab.click("Save")
-  tab.click("More for P1")
-  tab.click("Rename")
-  tab.type("Name", "Quill")
-  tab.click("Save")
+  revise_fact(tab, "P1 was born in 15.", "Source", "Book 9")
+  rename(tab, "P1", "Quill")
   expect dossier(tab) == ["Quill was born in 15.", "Quill died in 60."]
   expect tab.texts(css(".dossier .fact small")) == ["Known · Book 9", "Known"]
   tab.click("Close")
@@ -163,8 +150,7 @@ test "a contradiction is pointed out before it's saved, and striking it restores
   expect tally(tab) == ["Known 3", "Contradicted 2"]
 
   tab.click("P3")
-  tab.click("Strike: P3 has ruled Orn since 29.")
-  tab.click("Strike it")
+  strike_fact(tab, "P3 has ruled Orn since 29.")
   tab.click("Close")
   expect tally(tab) == ["Known 4"]
 }
@@ -172,9 +158,7 @@ test "a contradiction is pointed out before it's saved, and striking it restores
 test "removing a character asks first, and withdraws a question that names them" {
   tab = open_studied()
   tab.click("P1")
-  tab.click("Revise: P1 was born in 15.")
-  tab.type("Year", "12")
-  tab.click("Save")
+  revise_fact(tab, "P1 was born in 15.", "Year", "12")
   tab.click(role(:link, "Drill"))
   expect heading(tab) == "In what year was P1 born?"
 
@@ -199,8 +183,7 @@ test "a fact that another tab strikes can't be saved from an open form" {
   tab.click("Revise: P1 died in 60.")
   other = open_tab("/")
   other.click("P1")
-  other.click("Strike: P1 died in 60.")
-  other.click("Strike it")
+  strike_fact(other, "P1 died in 60.")
   tab.type("Year", "61")
   tab.click("Save")
   expect tab.is_visible("That fact has been struck from the canon.")
@@ -213,9 +196,7 @@ test "a form that was left open doesn't undo another tab's revision" {
   tab.click("Revise: P1 died in 60.")
   other = open_tab("/")
   other.click("P1")
-  other.click("Revise: P1 died in 60.")
-  other.type("Year", "61")
-  other.click("Save")
+  revise_fact(other, "P1 died in 60.", "Year", "61")
   tab.type("Source", "Book 9")
   tab.click("Save")
   expect dossier(other) == ["P1 was born in 15.", "P1 died in 61."]
@@ -268,10 +249,7 @@ test "a card gives the dates that there are, and a new fact opens on a birth unt
 
 test "a reign with no realm is refused, and doesn't add its new ruler" {
   tab = open_tab("/facts")
-  for control in ["Add a fact", "Reign"] { tab.click(control) }
-  tab.type("Ruler", "Quill")
-  tab.type("From", "400")
-  tab.click("Save")
+  add_fact(tab, "Reign", [("Ruler", "Quill"), ("From", "400")])
   expect tab.texts(css("dialog .alert")) == ["Name the realm that was ruled."]
   for control in ["Cancel", "Chronicle"] { tab.click(control) }
   expect tab.is_visible("16 characters and 58 facts")

@@ -2,7 +2,7 @@ import test_tabs { BrowserTab, css }
 import ./rules/canon { Canon }
 import ./rules/helpers { born, canon_of, died, parent, problem_in, reigned, study }
 import ./rules/notebook { Notebook }
-import ./steps { Turn, answer_rightly, heading, open_with, play_round }
+import ./steps { Turn, add_fact, answer_rightly, heading, open_with, play_round, strike_fact }
 
 with test_tabs
 
@@ -13,29 +13,6 @@ const cousins =
 
 const two_reigns =
   canon_of([born(1, 240), reigned(2, 230, 245), reigned(3, 245, 260)], names: names)
-
-fn add_parent(tab: BrowserTab, elder: Str, child: Str) {
-  tab.visit("/facts")
-  tab.click("Add a fact")
-  tab.click(css("dialog button", text: "Parent"))
-  tab.type("Child", child)
-  tab.type("Their parent", elder)
-  tab.click("Save")
-}
-
-fn add_birth(tab: BrowserTab, name: Str, year: Str) {
-  tab.visit("/facts")
-  tab.click("Add a fact")
-  tab.type("Character", name)
-  tab.type("Year", year)
-  tab.click("Save")
-}
-
-fn strike(tab: BrowserTab, words: Str) {
-  tab.visit("/facts")
-  tab.click(css("tbody [aria-label='Strike: {words}']"))
-  tab.click("Strike it")
-}
 
 fn statuses(tab: BrowserTab) -> List<Text> {
   tab.visit("/facts")
@@ -52,8 +29,8 @@ test "cousins whom a new fact makes siblings are asked about as a revision" {
   study(edit notebook, problem_in(cousins, :kinship(2), [4, 1, 0, 2]), true, Clock.now())
   study(edit notebook, problem_in(cousins, :kinship(0), [1, 4]), true, Clock.now())
   study(edit notebook, problem_in(cousins, :recall, [3]), true, Clock.now())
-  tab = open_with(notebook, "/")
-  add_parent(tab, "Fay", "Eve")
+  tab = open_with(notebook, "/facts")
+  add_fact(tab, "Parent", [("Child", "Eve"), ("Their parent", "Fay")])
   expect statuses(tab) == ["Known", "Known", "Known", "Known", "Known", "Not yet asked"]
   expect revisions(play_round(tab)) == ["What is Eve to Dun? Sibling"]
   expect revisions(play_round(tab)) == []
@@ -62,14 +39,15 @@ test "cousins whom a new fact makes siblings are asked about as a revision" {
 fn open_with_two_births() -> BrowserTab {
   tab = open_with(Notebook(two_reigns), "/")
   expect play_round(tab).size == 5
-  add_birth(tab, "Ann", "250")
+  tab.visit("/facts")
+  add_fact(tab, "Birth", [("Character", "Ann"), ("Year", "250")])
   tab.reload()
   tab
 }
 
 test "a year that's replaced by adding one and striking the other is asked as a revision" {
   tab = open_with_two_births()
-  strike(tab, "Ann was born in 240.")
+  strike_fact(tab, "Ann was born in 240.")
   expect statuses(tab) == ["Known", "Known", "Not yet asked"]
   expect revisions(play_round(tab))
     == ["In what year was Ann born? 250", "Who ruled Orn when Ann was born? Cai"]
@@ -77,7 +55,7 @@ test "a year that's replaced by adding one and striking the other is asked as a 
 
 test "a contradiction that's settled for the old year revises nothing" {
   tab = open_with_two_births()
-  strike(tab, "Ann was born in 250.")
+  strike_fact(tab, "Ann was born in 250.")
   expect statuses(tab) == ["Known", "Known", "Known"]
   expect revisions(play_round(tab)) == []
 }
@@ -87,9 +65,10 @@ test "a probe whose answer has changed is called a revision" {
   var notebook = Notebook(world)
   study(edit notebook, problem_in(world, :recall, [0]), true, Clock.now())
   study(edit notebook, problem_in(world, :recall, [1]), false, Clock.now())
-  tab = open_with(notebook, "/")
-  strike(tab, "Ann was born in 240.")
-  add_birth(tab, "Ann", "250")
+  tab = open_with(notebook, "/facts")
+  strike_fact(tab, "Ann was born in 240.")
+  tab.reload()
+  add_fact(tab, "Birth", [("Character", "Ann"), ("Year", "250")])
   tab.visit("/drill")
   expect heading(tab) == "To what age did Ann live?" and tab.is_visible("Reusing a weak fact")
   tab.press("0")

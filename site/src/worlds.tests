@@ -7,17 +7,14 @@ import ./rules/sample { sample_canon }
 import ./rules/helpers {
   all_known, born, canon_of, died, fact_at, parent, problem_in, reigned, study,
 }
-import ./steps { heading, open_with, tally }
+import ./steps {
+  add_character, add_fact, choose_file, download_canon, heading, open_with, rename, revise_fact,
+  tally,
+}
 import ./rules/notebook { Notebook }
 import ./rules/wording { sentence }
 
 with test_tabs
-
-fn choose_file(tab: BrowserTab, text: Str) {
-  tab.add_file("canon.json", "application/json", text.bytes)
-  tab.click("Share")
-  tab.type(css("input[type=file]"), "canon.json")
-}
 
 test "a blank world is started only once it's confirmed, and can be named" {
   tab = open_tab("/drill")
@@ -73,10 +70,7 @@ test "a colleague's revision comes up for review, and the rest stays known" {
   var notebook = Notebook(world)
   study(edit notebook, problem_in(world, :age, [0, 1]), true, Clock.now())
   tab = open_with(notebook, "/")
-  tab.click("Share")
-  tab.click("Download the canon")
-  tab.press("escape")
-  choose_file(tab, tab.downloads()[0].text().replace("60", "61"))
+  choose_file(tab, download_canon(tab).replace("60", "61"))
   expect tab.texts(css(".changes del")) == ["P1 died in 60."]
   expect tab.texts(css(".changes ins")) == ["P1 died in 61."]
   expect tab.has_text(role(:dialog), "It revises 1 fact, adds 0 and strikes 0.")
@@ -198,25 +192,15 @@ fn open_both() -> (BrowserTab, BrowserTab) {
   (open_with(all_known(world, now: Clock.now()), "/"), theirs)
 }
 
-fn rename(tab: BrowserTab, name: Str, new_name: Str) {
-  for control in [name, "More for {name}", "Rename"] { tab.click(control) }
-  tab.type("Name", new_name)
-  tab.click("Save")
-}
-
 fn send_file(from: BrowserTab, to: BrowserTab) {
   for tab in [from, to] { tab.reload() }
-  from.click("Share")
-  from.click("Download the canon")
-  choose_file(to, from.downloads()[0].text())
+  choose_file(to, download_canon(from))
 }
 
 test "a colleague's renaming resets nothing, though they revise a fact too" {
   (mine, theirs) = open_both()
   rename(theirs, "Maud", "Maude")
-  theirs.click("Revise: Maude died in 303.")
-  theirs.type("Year", "304")
-  theirs.click("Save")
+  revise_fact(theirs, "Maude died in 303.", "Year", "304")
   send_file(theirs, mine)
   expect mine.has_text(role(:dialog), "It revises 1 fact, adds 0 and strikes 0.")
   expect mine.texts(css(".changes small")) == ["Maud is renamed Maude."]
@@ -239,10 +223,7 @@ test "a colleague's file takes back my renaming, and resets nothing" {
 test "characters whom we added separately aren't taken for one" {
   (mine, theirs) = open_both()
   for (tab, name) in [(mine, "Fay"), (theirs, "Gil")] {
-    tab.click("Add a character")
-    tab.type("Name", name)
-    tab.type("Born in", "280")
-    tab.click("Save")
+    add_character(tab, [("Name", name), ("Born in", "280")])
   }
 
   send_file(theirs, mine)
@@ -271,10 +252,7 @@ test "a file that isn't a canon changes nothing, and the page first says what's 
 // A test can't kill the browser, so it looks in the one area that outlasts that.
 test "an edit is saved where a crash can't take it back" {
   tab = open_tab("/facts")
-  tab.click("Add a fact")
-  tab.type("Character", "Quill")
-  tab.type("Year", "333")
-  tab.click("Save")
+  add_fact(tab, "Birth", [("Character", "Quill"), ("Year", "333")])
   expect (tab.stored(:unsent, "notebook") else "").contains("Quill")
 }
 
@@ -294,10 +272,7 @@ test "what an earlier version of the page saved is carried on from" {
   tab.store(:local, "notebook", json.encode(notebook))
   tab.visit("/")
   expect tally(tab) == ["Known 1", "Not yet asked 1"]
-  tab.click("Add a character")
-  tab.type("Name", "Quill")
-  tab.type("Born in", "40")
-  tab.click("Save")
+  add_character(tab, [("Name", "Quill"), ("Born in", "40")])
   tab.reload()
   expect tab.is_visible("11 characters and 3 facts")
     and tally(tab) == ["Known 1", "Not yet asked 2"]

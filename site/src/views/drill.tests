@@ -1,5 +1,7 @@
 import test_tabs { BrowserTab, css, open_tab, role, wait }
-import ../steps { focus_on, heading, open_with, open_world, tally }
+import ../steps {
+  add_fact, focus_on, heading, open_with, open_world, revise_fact, strike_fact, tally,
+}
 import ../rules/evidence { Evidence }
 import ../rules/helpers { all_problems, born, canon_of, died, parent, problem_in, reigned, study }
 import ../rules/notebook { Notebook }
@@ -86,9 +88,7 @@ test "a fact that another tab revises during the probes is withdrawn, and then a
   tab.click("I don’t know")
   tab.click("15")
   other = open_tab("/facts")
-  other.click("Revise: P1 was born in 15.")
-  other.type("Year", "16")
-  other.click("Save")
+  revise_fact(other, "P1 was born in 15.", "Year", "16")
   expect heading(tab) == "The canon has changed under this question"
   tab.press("0")
   tab.click("Next question")
@@ -103,9 +103,7 @@ test "an editor who was right, and mends the canon, isn't marked wrong in the ro
   year = tab.texts(css(".choice")).first_where(it => it != "15") else panic("there are four")
   tab.click(year)
   tab.click("Facts")
-  tab.click("Revise: P1 was born in 15.")
-  tab.type("Year", year)
-  tab.click("Save")
+  revise_fact(tab, "P1 was born in 15.", "Year", year)
   tab.click(role(:link, "Drill"))
   expect tab.is_visible("It’s been withdrawn, so that you aren’t marked against an old version.")
   tab.click("Next question")
@@ -118,14 +116,10 @@ test "an editor who was right, and mends the canon, isn't marked wrong in the ro
 test "a question is withdrawn while another tab contradicts it, and takes no answer" {
   tab = open_at_who_ruled()
   other = open_tab("/facts")
-  other.click("Add a fact")
-  other.type("Character", "P1")
-  other.type("Year", "16")
-  other.click("Save")
+  add_fact(other, "Birth", [("Character", "P1"), ("Year", "16")])
   expect heading(tab) == "The canon has changed under this question"
   for key in ["1", "0", "0"] { tab.press(key) }
-  other.click(css(".case [aria-label='Strike: P1 was born in 16.']"))
-  other.click("Strike it")
+  strike_fact(other, "P1 was born in 16.", within: ".case")
   expect heading(tab) == who_ruled
   expect other.texts(css("tbody .tag")) == ["Not yet asked", "Not yet asked", "Not yet asked"]
 }

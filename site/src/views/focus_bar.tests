@@ -1,20 +1,16 @@
 import test_tabs { BrowserTab, css, open_tab, role }
 import ../rules/helpers { born, cited, problem_in, study }
 import ../rules/notebook { Notebook }
-import ../steps { answer_rightly, focus_on, heading, open_with, saved }
+import ../steps {
+  add_character, answer_rightly, download_canon, focus_on, heading, open_with, remove, rename,
+  revise_fact, save_form, saved, strike_fact,
+}
 
 with test_tabs
 
 const nothing_to_ask = "There’s nothing to ask in this focus"
 
 fn chips(tab: BrowserTab) -> List<Text> { tab.texts(css(".chip .pick")) }
-
-fn download(tab: BrowserTab) -> Text {
-  tab.click("Share")
-  tab.click("Download the canon")
-  tab.press("escape")
-  tab.downloads().last()?.text() else panic("it was downloaded")
-}
 
 test "a focus has every fact of any pick, and is named on both screens until it's cleared" {
   (first, second) = each(("Chronicle", "Drill"), ("Drill", "Chronicle"))
@@ -52,14 +48,9 @@ test "facts join and leave a book by their sources, and an empty pick stays list
   tab.type("Focus", "book")
   expect tab.texts(role(:option)) == ["Book 1 · book, 2 facts", "Book 12 · book, 1 fact"]
   focus_on(tab, "Book 12")
-  tab.click("Add a character")
-  for (field, text) in [
+  add_character(tab, [
     ("Name", "Ann"), ("Born in", "1"), ("Died in", "9"), ("Source", "Book 12, ch. 1"),
-  ] {
-    tab.type(field, text)
-  }
-
-  tab.click("Save")
+  ])
   expect chips(tab) == ["Book 12 · 3 facts"]
 
   // A question that's left waiting goes with the focus's last fact.
@@ -67,9 +58,7 @@ test "facts join and leave a book by their sources, and an empty pick stays list
   expect tab.is_visible("Question 1 of 10")
   tab.click("Facts")
   for words in ["P3 was born in 5.", "Ann was born in 1.", "Ann died in 9."] {
-    tab.click("Revise: {words}")
-    tab.type("Source", "Book 13")
-    tab.click("Save")
+    revise_fact(tab, words, "Source", "Book 13")
   }
 
   tab.click(role(:link, "Drill"))
@@ -77,35 +66,28 @@ test "facts join and leave a book by their sources, and an empty pick stays list
   expect saved(tab).facts == notebook.facts and saved(tab).questions == notebook.questions
 
   other = open_tab("/facts")
-  other.click("Revise: Ann died in 9.")
-  other.type("Source", "BOOK 12")
-  other.click("Save")
+  revise_fact(other, "Ann died in 9.", "Source", "BOOK 12")
   expect chips(tab) == ["BOOK 12 · 1 fact"] and tab.is_visible("Question 1 of 10")
 }
 
 test "a line follows a renaming and edits, is in no file, and goes with its world" {
   tab = open_tab("/")
   focus_on(tab, "Corvin")
-  for control in ["Corvin", "More for Corvin", "Rename"] { tab.click(control) }
-  tab.type("Name", "Corwin")
-  for control in ["Save", "Hale", "Add a child"] { tab.click(control) }
-  tab.type("Name", "Ivo")
-  tab.type("Born in", "330")
-  tab.click("Save")
+  rename(tab, "Corvin", "Corwin")
+  for control in ["Hale", "Add a child"] { tab.click(control) }
+  save_form(tab, [("Name", "Ivo"), ("Born in", "330")])
   tab.reload()
   expect chips(tab) == ["Corwin’s line · 18 facts"]
-  for control in ["Hale", "Strike: Bram is Hale’s father.", "Strike it"] { tab.click(control) }
+  tab.click("Hale")
+  strike_fact(tab, "Bram is Hale’s father.")
   expect chips(tab) == ["Corwin’s line · 13 facts"]
 
-  focused = download(tab)
+  focused = download_canon(tab)
   tab.click("Clear the focus")
-  expect download(tab) == focused
+  expect download_canon(tab) == focused
 
   focus_on(tab, "Corwin")
-  for control in ["Corwin", "More for Corwin", "Remove from the canon", "Remove"] {
-    tab.click(control)
-  }
-
+  remove(tab, "Corwin")
   expect chips(tab) == ["Corwin’s line · empty"]
   for control in ["World", "Start a blank world", "Replace it"] { tab.click(control) }
   expect chips(tab) == []

@@ -5,7 +5,7 @@ import ../rules/helpers {
   add_large_loop, all_problems, born, canon_of, died, parent, reigned, study,
 }
 import ../rules/notebook { Notebook }
-import ../steps { focus_on, open_with, open_world, tally }
+import ../steps { focus_on, open_with, open_world, strike_fact, tally }
 
 with test_tabs
 
@@ -30,8 +30,7 @@ test "the sample's contradiction is shown with its sources, and is settled by st
   expect tab.texts(css(".case h3")) == ["Born in two different years"]
   expect tab.texts(css(".case small"))
     == ["Contradicted · Book 1", "Contradicted · The Ferryman’s Tale"]
-  tab.click(css(".case [aria-label='Strike: Wren was born in 254.']"))
-  tab.click("Strike it")
+  strike_fact(tab, "Wren was born in 254.", within: ".case")
   expect tab.count(css(".case")) == 0
   tab.click("Chronicle")
   expect tab.texts(css(".person[aria-label=Wren] .detail")) == ["born 251"]
@@ -101,8 +100,7 @@ test "twelve contradictions are shown at most, and the rest are counted" {
   tab = open_with(Notebook(canon_of(births, names: ["Ann"])), "/facts")
   expect tab.is_visible("15 contradictions") and tab.count(css(".case")) == 12
   expect tab.is_visible("The other 3 will show as these are settled.")
-  tab.click(css("tbody [aria-label='Strike: Ann was born in 245.']"))
-  tab.click("Strike it")
+  strike_fact(tab, "Ann was born in 245.")
   expect tab.is_visible("10 contradictions") and tab.count(css(".case")) == 10
   expect not tab.has_text(css("main"), "will show as these are settled")
 }

@@ -8,7 +8,7 @@ import ../rules/notebook { Notebook }
 import ../rules/problems { pose }
 import ../rules/questions { recall_of }
 import ../rules/sample { sample_canon }
-import ../steps { Turn, answer_rightly, focus_on, heading, open_with, play_round, tally }
+import ../steps { Turn, add_fact, answer_rightly, focus_on, heading, open_with, play_round, tally }
 
 with test_tabs
 
@@ -82,13 +82,7 @@ test "a changed answer waits while its chain is outside, and is asked once that'
   cousins = "What is Eve to Dun?"
   focus_on(tab, "Book 1")
   tab.click("Facts")
-  tab.click("Add a fact")
-  tab.click(css("dialog button", text: "Parent"))
-  for (field, text) in [("Child", "Eve"), ("Their parent", "Fay"), ("Source", "Book 2")] {
-    tab.type(field, text)
-  }
-
-  tab.click("Save")
+  add_fact(tab, "Parent", [("Child", "Eve"), ("Their parent", "Fay"), ("Source", "Book 2")])
   expect play_round(tab).all(turn => turn.question != cousins)
   expect waiting(tab) == ["1 changed answer waits outside."]
   tab.visit("/")

@@ -7,7 +7,7 @@ import ../rules/helpers { born, canon_of, parent, problem_in, reigned, study }
 import ../rules/notebook { Notebook }
 import ../rules/questions { Kind }
 import ../rules/sample { sample_canon }
-import ../steps { open_with }
+import ../steps { miss_all, open_with }
 
 with test_tabs
 
@@ -115,7 +115,7 @@ fn open_verdict(canon: Canon, kind: Kind, positions: [Int]) -> BrowserTab {
   var notebook = Notebook(canon)
   study(edit notebook, problem_in(canon, kind, positions), false, Clock.now())
   tab = open_with(notebook, "/drill")
-  while tab.count(css(".choice")) > 0 { tab.press("0") }
+  miss_all(tab)
   tab.resize(each(1280, 390), 800)
   tab
 }

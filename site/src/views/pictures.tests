@@ -3,7 +3,7 @@ import ../rules/canon { Canon, Character }
 import ../rules/helpers { canon_of, parent, reigned }
 import ../rules/invent { invent }
 import ../rules/notebook { Notebook }
-import ../steps { focus_on, open_with, open_world }
+import ../steps { focus_on, miss_all, open_with, open_world }
 
 with test_tabs
 
@@ -89,7 +89,7 @@ test "a world of 300 opens on one family, and can be drilled" {
   expect 4 <= tab.count(css(".person")) <= 10
   tab.click("Start the drill")
   for _ in 0..3 {
-    while tab.count(css(".choice")) > 0 { tab.press("0") }
+    miss_all(tab)
     tab.click("Next")
   }
 

@@ -1,4 +1,3 @@
-import json
 import random
 import test_tabs { BrowserTab, css, open_tab, role }
 import ../rules/canon { Canon }
@@ -6,12 +5,15 @@ import ../rules/canon_file { write_canon }
 import ../rules/evidence { Evidence }
 import ../rules/facts { Fact, Statement, Year }
 import ../rules/helpers {
-  all_problems, born, canon_of, cited, died, fact_at, parent, problem_in, reigned, study,
+  all_problems, born, canon_of, cited, died, parent, problem_in, reigned, restate, state, study,
 }
 import ../rules/notebook { Notebook }
 import ../rules/sample { sample_canon }
 import ../rules/wording { prompt }
-import ../steps { answer_rightly, focus_on, heading, open_with, play_round, saved, tally }
+import ../steps {
+  answer_rightly, choose_file, focus_on, heading, miss_all, open_with, play_round, remove,
+  revise_fact, saved, store, strike_fact, tag_of, tally,
+}
 
 with test_tabs
 
@@ -30,12 +32,10 @@ fn open_after(questions: [Text], canon: Canon = sample_canon()) -> BrowserTab {
   open_with(notebook, "/facts")
 }
 
-fn revise(tab: BrowserTab, words: Str, field: Str, text: Str) {
+fn revise_in_facts(tab: BrowserTab, words: Str, field: Str, text: Str) {
   tab.visit("/facts")
   tab.type(css("input[type=search]"), words)
-  tab.click("Revise: {words}")
-  tab.type(field, text)
-  tab.click("Save")
+  revise_fact(tab, words, field, text)
 }
 
 // Answers rightly until the drill asks this.
@@ -57,7 +57,7 @@ fn was(words: Str) -> Text { "Before the revision, the answer was “{words}”.
 
 test "a revised year is asked beside the old one, which the verdict gives once" {
   tab = open_after([aldrics_birth])
-  revise(tab, "Aldric was born in 212.", "Year", "205")
+  revise_in_facts(tab, "Aldric was born in 212.", "Year", "205")
   drill_until(tab, aldrics_birth)
   years = tab.texts(css(".choice"))
   expect offers(tab, ["205", "212"]) and years == years.sorted()
@@ -67,14 +67,14 @@ test "a revised year is asked beside the old one, which the verdict gives once" 
 
   // Missing a question on his birth has it asked again, as a probe.
   tab.click("Next")
-  while tab.count(css(".choice")) > 0 { tab.press("0") }
+  miss_all(tab)
   expect tab.texts(css(".slipped .sentence")).has("Aldric was born in 205.")
   expect old_answers(tab) == []
 }
 
 test "picking the old age is a miss, which blames no fact that's known" {
   tab = open_after([aldrics_age])
-  revise(tab, "Aldric was born in 212.", "Year", "205")
+  revise_in_facts(tab, "Aldric was born in 212.", "Year", "205")
   drill_until(tab, aldrics_age)
   expect offers(tab, ["About 59", "About 66"])
   for choice in ["About 59", "205", "271"] { tab.click(choice) }
@@ -94,9 +94,7 @@ test "a ruler whom a file replaces is the old answer after a reload, and one who
   year = each(311, 299)
   tab.visit("/")
   edition = write_canon(sample_canon()).replace("301", "{year}")
-  tab.add_file("canon.json", "application/json", edition.bytes)
-  tab.click("Share")
-  tab.type(css("input[type=file]"), "canon.json")
+  choose_file(tab, edition)
   tab.click("Adopt it")
   tab.reload()
   drill_until(tab, question)
@@ -109,8 +107,8 @@ test "a ruler whom a file replaces is the old answer after a reload, and one who
 test "after two revisions, the old answer is the one that was shown" {
   question = "When did Bram rule Highfell?"
   tab = open_after([question])
-  revise(tab, "Bram ruled Highfell from 312 to 340.", "Until", "338")
-  revise(tab, "Bram ruled Highfell from 312 to 338.", "Until", "335")
+  revise_in_facts(tab, "Bram ruled Highfell from 312 to 340.", "Until", "338")
+  revise_in_facts(tab, "Bram ruled Highfell from 312 to 338.", "Until", "335")
   drill_until(tab, question)
   expect offers(tab, ["312 to 335", "312 to 340"])
   tab.click("312 to 335")
@@ -120,7 +118,7 @@ test "after two revisions, the old answer is the one that was shown" {
 test "a revised link offers the old parent and the old kinship" {
   (link, kinship) = ("Which of these is a parent of Hale?", "What is Hale to Bram?")
   tab = open_after([link, kinship])
-  revise(tab, "Bram is Hale’s father.", "Their parent", "Odile")
+  revise_in_facts(tab, "Bram is Hale’s father.", "Their parent", "Odile")
   for (question, right, before) in [(link, "Odile", "Bram"), (kinship, "Nephew", "Son")] {
     drill_until(tab, question)
     expect offers(tab, [right, before])
@@ -135,7 +133,7 @@ fn open_at_probe() -> BrowserTab {
   tab = open_after(["In what year was Ann born?"], canon: canon)
   tab.visit("/")
   focus_on(tab, "Book 1")
-  revise(tab, "Ann was born in 240.", "Year", "231")
+  revise_in_facts(tab, "Ann was born in 240.", "Year", "231")
   drill_until(tab, "To what age did Ann live?")
   tab.press("0")
   expect heading(tab) == "In what year was Ann born?" and offers(tab, ["231", "240"])
@@ -158,10 +156,10 @@ test "a probe's old answer is given beside its fact, whatever the reply" {
 
 test "a revision of what was never shown gives no old answer" {
   tab = open_tab("/facts")
-  revise(tab, "Aldric was born in 212.", "Year", "205")
+  revise_in_facts(tab, "Aldric was born in 212.", "Year", "205")
   drill_until(tab, aldrics_birth)
   for _ in 0..3 {
-    while tab.count(css(".choice")) > 0 { tab.press("0") }
+    miss_all(tab)
     expect old_answers(tab) == []
     tab.click("Next")
   }
@@ -192,14 +190,14 @@ test "picking the old answer saves just what another miss does" {
 
 test "two tabs that were dealt one change both give its old answer, and then neither does" {
   tab = open_after([aldrics_birth])
-  revise(tab, "Aldric was born in 212.", "Year", "205")
+  revise_in_facts(tab, "Aldric was born in 212.", "Year", "205")
   drill_until(tab, aldrics_birth)
   other = open_tab("/drill")
   for each_tab in [tab, other] { each_tab.click("212") }
   for each_tab in [tab, other] {
     expect old_answers(each_tab) == [was("212")]
     each_tab.click("Next")
-    while each_tab.count(css(".choice")) > 0 { each_tab.press("0") }
+    miss_all(each_tab)
     expect each_tab.texts(css(".slipped .sentence")).has("Aldric was born in 205.")
     expect old_answers(each_tab) == []
   }
@@ -208,9 +206,9 @@ test "two tabs that were dealt one change both give its old answer, and then nei
 test "a parent who has been removed is offered and told by name" {
   question = "Which of these is a parent of Hale?"
   tab = open_after([question])
-  revise(tab, "Bram is Hale’s father.", "Their parent", "Odile")
+  revise_in_facts(tab, "Bram is Hale’s father.", "Their parent", "Odile")
   tab.visit("/")
-  for step in ["Bram", "More for Bram", "Remove from the canon", "Remove"] { tab.click(step) }
+  remove(tab, "Bram")
   drill_until(tab, question)
   expect offers(tab, ["Odile", "Bram"])
   tab.click("Bram")
@@ -224,11 +222,9 @@ const was_bor_alive = "Was Bor alive when Ann was born?"
 fn open_with_ann_born_in(year: Str) -> BrowserTab {
   canon = canon_of([born(1, 240), born(2, 245), died(2, 300)], names: ["Ann", "Bor"])
   tab = open_after([who_first, was_bor_alive], canon: canon)
-  revise(tab, "Ann was born in 240.", "Year", year)
+  revise_in_facts(tab, "Ann was born in 240.", "Year", year)
   tab
 }
-
-fn tag_of(tab: BrowserTab) -> Text { tab.texts(css(".tally .tag")).join("") }
 
 // The question that's showing is a revision, which offers and then tells its old answer.
 fn expect_revision(tab: BrowserTab, right: Str, before: Str) {
@@ -260,7 +256,7 @@ test "a miss on a changed answer comes back until it's right, however far apart 
   }
 
   is_revised_again = each(false, true)
-  if is_revised_again { revise(tab, "Ann was born in 260.", "Year", "270") }
+  if is_revised_again { revise_in_facts(tab, "Ann was born in 260.", "Year", "270") }
   drill_until(tab, who_first)
   expect tag_of(tab) == if is_revised_again { "The canon was revised" } else { "Missed before" }
   tab.click("Bor")
@@ -275,16 +271,11 @@ fn open_after_first(canon: Canon) -> BrowserTab {
   open_with(notebook, "/facts")
 }
 
-fn add(tab: BrowserTab, statement: Statement) {
+// Another tab adds this fact.
+fn state_elsewhere(tab: BrowserTab, statement: Statement) {
   var notebook = saved(tab)
-  _ = notebook.add_fact(Fact { statement })
-  tab.store(:unsent, "notebook", json.encode(notebook))
-}
-
-fn strike(tab: BrowserTab, words: Str) {
-  tab.visit("/facts")
-  tab.click(css("tbody [aria-label='Strike: {words}']"))
-  tab.click("Strike it")
+  state(edit notebook, statement)
+  store(tab, notebook)
 }
 
 // Answers rightly, in as many rounds as it takes, until this is among the choices of the question.
@@ -309,8 +300,9 @@ fn expect_no_revision(tab: BrowserTab, right: Str) {
 test "the old answer goes to the reign that replaced it, and not to the one beside it" {
   question = "When did Bram rule Orn?"
   tab = open_after_first(canon_of([reigned(1, 300, 310), reigned(1, 320, 330)], names: ["Bram"]))
-  add(tab, reigned(1, 300, 312))
-  strike(tab, "Bram ruled Orn from 300 to 310.")
+  state_elsewhere(tab, reigned(1, 300, 312))
+  tab.reload()
+  strike_fact(tab, "Bram ruled Orn from 300 to 310.")
   drill_until_offered(tab, question, "300 to 312")
   expect_revision(tab, "300 to 312", "300 to 310")
   drill_until_offered(tab, question, "320 to 330")
@@ -322,14 +314,14 @@ test "a struck parent is the old answer to a later one, though the other is aske
   names: List<Text> = ["Maud", "Tancred", "Edric", "Senna"]
   tab = open_after_first(canon_of([parent(1, 3), parent(2, 3)], names: names))
   if each(true, false) {
-    strike(tab, "Maud is Edric’s parent.")
+    strike_fact(tab, "Maud is Edric’s parent.")
   } else {
-    revise(tab, "Maud is Edric’s parent.", "Child", "P5")
+    revise_in_facts(tab, "Maud is Edric’s parent.", "Child", "P5")
   }
 
   drill_until_offered(tab, question, "Tancred")
   expect_no_revision(tab, "Tancred")
-  add(tab, parent(4, 3))
+  state_elsewhere(tab, parent(4, 3))
   drill_until_offered(tab, question, "Senna")
   expect_revision(tab, "Senna", "Maud")
 }
@@ -347,10 +339,10 @@ fn leave_during_probes(tab: BrowserTab) {
 
 test "an answer that I left before seeing isn't the old one, and the last that I saw still is" {
   tab = open_after([anns_age], canon: ann)
-  revise(tab, "Ann was born in 240.", "Year", "231")
+  revise_in_facts(tab, "Ann was born in 240.", "Year", "231")
   leave_during_probes(tab)
   is_revised_again = each(true, false)
-  if is_revised_again { revise(tab, "Ann was born in 231.", "Year", "220") }
+  if is_revised_again { revise_in_facts(tab, "Ann was born in 231.", "Year", "220") }
   drill_until(tab, anns_age)
   expect_revision(tab, if is_revised_again { "About 80" } else { "About 69" }, "About 60")
 }
@@ -358,17 +350,17 @@ test "an answer that I left before seeing isn't the old one, and the last that I
 test "a question whose verdict I never saw has no old answer" {
   tab = open_after([], canon: ann)
   leave_during_probes(tab)
-  revise(tab, "Ann was born in 240.", "Year", "220")
+  revise_in_facts(tab, "Ann was born in 240.", "Year", "220")
   drill_until(tab, anns_age)
   tab.click("About 80")
   expect result_of(tab) == ["About 80", "That’s right."]
 }
 
 // Another tab revises the fact at this position.
-fn restate(tab: BrowserTab, position: Int, statement: Statement) {
+fn restate_elsewhere(tab: BrowserTab, position: Int, statement: Statement) {
   var notebook = saved(tab)
-  notebook.revise(fact_at(position), Fact { statement })
-  tab.store(:unsent, "notebook", json.encode(notebook))
+  restate(edit notebook, position, statement)
+  store(tab, notebook)
 }
 
 // Each question of a verdict on Ann, with its answer and any old answer, as the page gives them.
@@ -402,7 +394,8 @@ test "whenever I leave or the canon is revised, the old answer is the last that 
       tab.reload()
     } else if rng.chance(0.2) {
       (position, shift) = (rng.below(2), 5 * rng.below(3))
-      restate(tab, position, [born(1, Year(240 - shift)), died(1, Year(300 + shift))][position])
+      dates = [born(1, Year(240 - shift)), died(1, Year(300 + shift))]
+      restate_elsewhere(tab, position, dates[position])
     } else {
       tab.press("{rng.below(5)}")
     }
