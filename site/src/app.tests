@@ -1,5 +1,5 @@
-import test_tabs { css, open_tab }
-import ./steps { focus_on }
+import test_tabs { css, open_tab, role }
+import ./steps { add_character, focus_on, heading, revise_fact, tag_of }
 
 with test_tabs
 
@@ -11,6 +11,38 @@ test "a first visit shows the sample's family tree" {
   expect tab.texts(css(".person[aria-label=Hale] .detail")) == ["born 305"]
   expect tab.texts(css(".person[aria-label=Wren] .detail")) == ["born ?"]
   expect tab.count(css(".line")) == 19 and tab.count(css("[data-link='Isaut to Tamsin']")) == 1
+}
+
+test "the README's example runs as shown" {
+  tab = open_tab("/")
+  for control in ["World", "Start a blank world", "Replace it"] { tab.click(control) }
+  add_character(tab, [("Name", "Ann"), ("Born in", "240"), ("Died in", "300")])
+  tab.click(role(:link, "Drill"))
+  for (question, reply) in [
+    ("To what age did Ann live?", "I don’t know"),
+    ("In what year was Ann born?", "I don’t know"),
+    ("In what year did Ann die?", "300"),
+  ] {
+    expect heading(tab) == question
+    tab.click(reply)
+  }
+
+  expect tab.texts(css(".answer")) == ["About 60"]
+  expect tab.texts(css(".slipped .sentence")) == ["Ann was born in 240."]
+  tab.click("Next")
+  expect heading(tab) == "0 of 1 right"
+
+  tab.click("Facts")
+  revise_fact(tab, "Ann was born in 240.", "Year", "231")
+  tab.click(role(:link, "Drill"))
+  expect heading(tab) == "In what year was Ann born?" and tag_of(tab) == "The canon was revised"
+  expect tab.texts(css(".choice")).has("240")
+  tab.click("231")
+  expect tab.is_visible("Before the revision, the answer was “240”.")
+  tab.click("Next")
+  expect heading(tab) == "To what age did Ann live?" and tab.texts(css(".choice")).has("About 60")
+  tab.click("About 69")
+  expect tab.is_visible("That’s right.")
 }
 
 test "the timeline draws each life and reign at its dates" {
